@@ -1,0 +1,3 @@
+# Wrong Answers With Reasons
+
+Builds multiple-choice questions about what a Python program prints.

@@ -1,0 +1,60 @@
+// A program's output as it would stand on an exam paper, and when two outputs look the same.
+import unicode
+
+pub type Answer { pub readonly text: Text, pub readonly look: Text }
+  claim @look == look_of(@text)
+
+// Why an output can't be an option.
+pub type Unshowable = blank | control_characters
+
+pub fn Answer.new(text: Str) -> Answer {
+  claim if succeeds { result.text == text }
+
+  if has_control_characters(text) { fail Unshowable.control_characters }
+  look = look_of(text)
+  if look.is_empty() { fail Unshowable.blank }
+  Answer { text, look }
+}
+
+// A backspace, an escape or a direction mark can make any text look like any other.
+pub fn has_control_characters(text: Str) -> Bool {
+  text.chars.any(char => char.is_unsafe_to_print() and char is not '\n' | '\t')
+}
+
+// Keeps only what a reader can be sure of seeing: the words, and how they're divided into lines.
+// It errs toward calling two outputs the same, since that only costs an option.
+fn look_of(text: Str) -> Text {
+  var shapes = ""
+  for char in unicode.nfkd(text).chars {
+    if shape_of(char) is some(shape) { shapes.push_char(shape) }
+  }
+
+  lines = shapes.lines().map(line => unicode.words(line).join(" "))
+  lines.filter(line => not line.is_empty()).join("\n")
+}
+
+// Returns the character that stands for all those drawn like this one, or none if it's invisible.
+fn shape_of(char: Char) -> Char? {
+  // Unicode calls the Hangul fillers ignorable, but Korean fonts draw them as a space.
+  if char is '\u{115f}' | '\u{1160}' { return ' ' }
+  if unicode.is_default_ignorable(char) { return none }
+  lookalikes.get(char) else char
+}
+
+// Each group begins with an ASCII character. Most of the others are Greek or Cyrillic.
+const lookalike_groups = """
+  0OΟО 1lI|ΙІ AΑА BΒВ CС EΕЕ HΗН KΚК MΜМ NΝ PΡР TΤТ XΧХ YΥ ZΖ
+  aа cс eе iі oοо pр xх yу -‐‒–− '‘’
+  """
+
+const lookalikes: Map<Char, Char> = map_to_first(lookalike_groups)
+
+fn map_to_first(groups: Str) -> Map<Char, Char> {
+  var firsts = Map<Char, Char>()
+  for group in groups.words() {
+    chars = group.char_list()
+    for char in chars { firsts[char] = chars[0] }
+  }
+
+  firsts
+}

@@ -1,0 +1,32 @@
+fn look_alike(first: Str, second: Str) -> Bool { Answer(first).look == Answer(second).look }
+
+test "the amount of white space doesn't tell two outputs apart" {
+  spaced = each("1 2", "1 2 \n", "  1   2\n", "1\t2\n", "\n1 2\n\n", "1\u{a0}2", "1\u{3000}2")
+  expect look_alike("1 2\n", spaced)
+}
+
+test "nor does the way that a character is encoded" {
+  expect look_alike("한", "\u{1112}\u{1161}\u{11ab}")
+  expect look_alike("12", "１２")
+  expect look_alike("ab", "a\u{200b}b")
+  expect look_alike("가 나", "가\u{3164}나")
+}
+
+test "nor do characters that many fonts draw alike" {
+  expect look_alike("10", "lO")
+  expect look_alike("cop", "\u{441}\u{3bf}\u{440}")
+  expect look_alike("-3", "\u{2212}3")
+}
+
+test "differences that a reader can see do" {
+  expect not look_alike("1 2", each("12", "1\n2", "2 1", "1.0 2", "[1, 2]"))
+  expect not look_alike("True", "true")
+  expect not look_alike("간", "가ㄴ")
+}
+
+test "an output that can't be put on paper is no answer" {
+  expect Answer(each("", "\n", " \t\n", "\u{200b}", "\u{3164}")) fails :blank
+  expect Answer(each("1\r2", "12\x08", "\x1b[8m1", "\u{202e}21")) fails :control_characters
+}
+
+test "an answer keeps its exact text" { expect Answer("  １ \n").text == "  １ \n" }
