@@ -1,0 +1,160 @@
+"""Runs a program's syntax tree under a step limit, and collects what it prints.
+
+This changes the state of the process, which is only used for one run. The refusals here catch a
+setter's mistakes. It's the sandbox that holds a hostile program.
+"""
+import ast
+import builtins
+import contextlib
+import gc
+import io
+import resource
+import traceback
+import warnings
+
+FILE_NAME = "<program>"
+MAX_MEMORY_BYTES = 512 << 20
+
+# This isn't an identifier, so none of the program's own names can hide it.
+STEP = "<step>"
+
+# A question has one right answer only if the output follows from the program's text alone.
+PURE_MODULES = set("""
+    __future__ abc array bisect cmath collections copy dataclasses decimal enum fractions functools
+    heapq itertools json math operator queue re statistics string textwrap typing
+""".split())
+IMPURE_BUILTINS = ["input", "open", "breakpoint"]
+
+
+class ProgramFault(Exception):
+    """The message completes a sentence that begins "the program"."""
+
+    def __init__(self, message, line):
+        self.message = message.encode(errors="backslashreplace").decode()
+        self.line = line
+
+
+class OutOfSteps(Exception):
+    pass
+
+
+def parse(source):
+    warnings.simplefilter("ignore")
+    compile(source, FILE_NAME, "exec")  # Only this finds a misplaced `break` or `return`.
+    tree = ast.parse(source, FILE_NAME)
+    for node in ast.walk(tree):
+        for module in imported_modules(node):
+            if module.partition(".")[0] not in PURE_MODULES:
+                message = f"imports {module}, so its output may not follow from its text"
+                raise ProgramFault(message, node.lineno)
+    return tree
+
+
+def imported_modules(node):
+    if isinstance(node, ast.Import):
+        return [alias.name for alias in node.names]
+    if isinstance(node, ast.ImportFrom):
+        return ["." * node.level + (node.module or "")]
+    return []
+
+
+def may_use_sets(tree):
+    for node in ast.walk(tree):
+        match node:
+            case ast.Set() | ast.SetComp() | ast.Name(id="set" | "frozenset"):
+                return True
+            case ast.Attribute(attr="keys" | "items"):  # As in a.keys() & b.keys().
+                return True
+    return False
+
+
+class CountSteps(ast.NodeTransformer):
+    """Takes a step for each statement, each item of a comprehension and each call of a lambda."""
+
+    def visit(self, node):
+        self.generic_visit(node)
+        step = ast.Call(ast.Name(STEP, ast.Load()), [], [])
+        match node:
+            case ast.Expr(ast.Constant(str())) | ast.ImportFrom(module="__future__"):
+                return node  # These have to stay first in their block.
+            case ast.While() | ast.For() if not any(map(is_step, node.body)):
+                node.body.insert(0, ast.Expr(step))
+            case ast.comprehension():
+                node.ifs.insert(0, step)
+            case ast.Lambda():
+                node.body = ast.BoolOp(ast.And(), [step, node.body])
+        if isinstance(node, ast.stmt):
+            return [ast.copy_location(ast.Expr(step), node), node]
+        return node
+
+
+def is_step(statement):
+    match statement:
+        case ast.Expr(ast.Call(ast.Name(name))):
+            return name == STEP
+    return False
+
+
+class Supervisor:
+    """Stops a program. Every later step raises again, so an `except` can't keep it going."""
+
+    def __init__(self, step_limit):
+        self.steps_left = step_limit
+        self.stop = None
+
+    def step(self):
+        self.steps_left -= 1
+        if self.steps_left < 0 and self.stop is None:
+            self.stop = OutOfSteps()
+        if self.stop is not None:
+            raise self.stop
+        return True
+
+    def refusal(self, name):
+        def refuse(*_args, **_keywords):
+            message = f"calls {name}(), so its output doesn't follow from its text"
+            self.stop = ProgramFault(message, last_line(traceback.extract_stack()))
+            raise self.stop
+
+        return refuse
+
+
+def last_line(frames):
+    return next((frame.lineno for frame in reversed(frames) if frame.filename == FILE_NAME), None)
+
+
+def exit_program(code=None):
+    raise SystemExit(code)
+
+
+def fault_from(error):
+    detail = f": {error}" if str(error) else ""
+    line = last_line(traceback.extract_tb(error.__traceback__))
+    return ProgramFault(f"raises {type(error).__name__}{detail}", line)
+
+
+def run(tree, step_limit):
+    """Returns what the program prints, or raises ProgramFault or OutOfSteps."""
+    supervisor = Supervisor(step_limit)
+    names = vars(builtins) | {name: supervisor.refusal(name) for name in IMPURE_BUILTINS}
+    names |= {STEP: supervisor.step, "exit": exit_program, "quit": exit_program}
+    code = compile(ast.fix_missing_locations(CountSteps().visit(tree)), FILE_NAME, "exec")
+
+    resource.setrlimit(resource.RLIMIT_DATA, (MAX_MEMORY_BYTES, MAX_MEMORY_BYTES))
+    output = io.TextIOWrapper(io.BytesIO(), encoding="utf-8", newline="\n", write_through=True)
+    with contextlib.redirect_stdout(output), contextlib.redirect_stderr(io.StringIO()):
+        fault = execute(code, names)
+    if failure := supervisor.stop or fault:
+        raise failure
+    return output.buffer.getvalue().decode()
+
+
+def execute(code, names):
+    """Runs the code as the main module, and returns its fault if it has one."""
+    try:
+        exec(code, {"__name__": "__main__", "__builtins__": names})
+    except BaseException as error:
+        if not (isinstance(error, SystemExit) and error.code in (None, 0)):
+            return fault_from(error)
+    gc.collect()  # As Python exits, it runs any __del__ methods, which may print.
+    return None

@@ -1,0 +1,32 @@
+"""The Python side of python.stet."""
+from importlib.util import decode_source
+
+import interpreter
+from stet import Ending, Fault, Parsed, Program
+
+
+def parse(file):
+    try:
+        source = decode_source(bytes(file))
+        tree = interpreter.parse(source)
+    except SyntaxError as error:
+        return Parsed.invalid(Fault(f"isn't valid Python: {error.msg}", error.lineno))
+    except (ValueError, LookupError) as error:
+        return Parsed.invalid(Fault(f"can't be decoded: {error}", None))
+    except (RecursionError, MemoryError):
+        return Parsed.invalid(Fault("is nested too deeply for Python", None))
+    except interpreter.ProgramFault as fault:
+        return Parsed.invalid(Fault(fault.message, fault.line))
+    return Parsed.valid(Program(source, interpreter.may_use_sets(tree)))
+
+
+def run(source, step_limit):
+    tree = interpreter.parse(source)
+    try:
+        return Ending.printed(interpreter.run(tree, step_limit))
+    except interpreter.ProgramFault as fault:
+        return Ending.faulted(Fault(fault.message, fault.line))
+    except interpreter.OutOfSteps:
+        return Ending.out_of_steps
+    except RecursionError:
+        return Ending.faulted(Fault("is nested too deeply to rewrite", None))

@@ -1,0 +1,21 @@
+// Reads and runs the setter's program. python.py answers the port, in a new sandboxed process for
+// each call, so one run can't affect another.
+
+pub type StepLimit = Int where it >= 1, "must be at least 1"
+
+pub data Program { source: Text, may_use_sets: Bool }
+
+// Something that's wrong with a program, or that went wrong as it ran.
+pub data Fault { message: Text, line: Int? }
+
+pub type Parsed = valid(Program) | invalid(Fault)
+
+pub type Ending = printed(Text) | faulted(Fault) | out_of_steps
+
+// The step limit can't interrupt one long step, such as 9 ** 9 ** 9, so there's a time limit too.
+pub const time_limit = 10s
+
+pub port Python {
+  parse(file: [u8]) readonly within time_limit -> Parsed
+  run(source: Str, step_limit: StepLimit) readonly within time_limit -> Ending
+}

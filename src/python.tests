@@ -1,0 +1,70 @@
+// These tests call the real Python, in its sandbox.
+
+fn ending(source: Str, step_limit: StepLimit = 1000) -> Ending {
+  :ok(answer) = Python.run(source, step_limit) else fail NoAnswer {}
+  answer
+}
+
+fn parsed(file: [u8]) -> Parsed {
+  :ok(answer) = Python.parse(file) else fail NoAnswer {}
+  answer
+}
+
+test "a file is decoded as Python would decode it" {
+  expect parsed("\u{feff}a = 1\r\n") == :valid(Program { source: "a = 1\n", may_use_sets: false })
+  expect parsed(concat(["# coding: cp949\n'", [0xb0, 0xa1], "'"]))
+    == :valid(Program { source: "# coding: cp949\n'가'", may_use_sets: false })
+  expect parsed(concat(["\n\n'", [0xb0, 0xa1], "'"])) is :invalid(_)
+  expect parsed(each("a\0", "# coding: runes", "# coding: hex")) is :invalid(_)
+}
+
+test "a syntax error is reported with its line" {
+  expect parsed("a = 1\nbreak")
+    == :invalid(Fault { message: "isn't valid Python: 'break' outside loop", line: 2 })
+}
+
+test "a program can't depend on the outside world" {
+  expect parsed(each("import random", "from time import time", "import math, os.path"))
+    is :invalid(_)
+  expect ending("try:\n  input()\nexcept:\n  print(1)") is :faulted(Fault { line: some(2), .. })
+  expect ending("import math\ninput = 9\nprint(math.isqrt(input))") == :printed("3\n")
+}
+
+test "counting steps doesn't change what a program prints" {
+  source = each(
+    "print('가', end='\\n')",
+    "def f():\n  '가'\nprint(f.__doc__)",
+    "from __future__ import annotations\nx: Unknown = '가'\nprint(x)",
+    "print(*[(lambda: c)() for c in '가나' if c < '나'])",
+    "if __name__ == '__main__':\n  print('가')\n  exit()\nprint('나')",
+    "class A:\n  def __del__(self): print('가')\na = A()",
+    "from dataclasses import dataclass\n@dataclass\nclass A:\n  x: str\nprint(A('가').x)",
+  )
+
+  expect ending(source) == :printed("가\n")
+}
+
+test "an exception is reported with its line" {
+  expect ending("print(1)\n[][0]")
+    == :faulted(Fault { message: "raises IndexError: list index out of range", line: 2 })
+  expect ending("[0] * 10**9") == :faulted(Fault { message: "raises MemoryError", line: 1 })
+  expect ending(each("exit(3)", `print('\ud800')`, `raise Exception('\ud800')`)) is :faulted(_)
+}
+
+test "the step limit is exact" {
+  source = "for i in range(3):\n  print(i)"
+  expect ending(source, 4) == :printed("0\n1\n2\n")
+  expect ending(source, 3) == :out_of_steps
+}
+
+test "every kind of loop runs out of steps" {
+  source = each(
+    "while True: pass",
+    "while True: 'text'",
+    "while True:\n  try:\n    while True: pass\n  except BaseException: pass",
+    "[0 for _ in iter(int, 1) if False]",
+    "list(iter(lambda: 0, 1))",
+  )
+
+  expect ending(source) == :out_of_steps
+}
