@@ -1,1 +1,1 @@
-# files: src/interpreter.py
+# files: src/interpreter.py src/rewrites

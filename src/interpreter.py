@@ -133,10 +133,10 @@ def fault_from(error):
     return ProgramFault(f"raises {type(error).__name__}{detail}", line)
 
 
-def run(tree, step_limit):
+def run(tree, helpers, step_limit):
     """Returns what the program prints, or raises ProgramFault or OutOfSteps."""
     supervisor = Supervisor(step_limit)
-    names = vars(builtins) | {name: supervisor.refusal(name) for name in IMPURE_BUILTINS}
+    names = vars(builtins) | helpers | {name: supervisor.refusal(name) for name in IMPURE_BUILTINS}
     names |= {STEP: supervisor.step, "exit": exit_program, "quit": exit_program}
     code = compile(ast.fix_missing_locations(CountSteps().visit(tree)), FILE_NAME, "exec")
 

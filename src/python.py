@@ -2,6 +2,7 @@
 from importlib.util import decode_source
 
 import interpreter
+import rewrites
 from stet import Ending, Fault, Parsed, Program
 
 
@@ -20,10 +21,12 @@ def parse(file):
     return Parsed.valid(Program(source, interpreter.may_use_sets(tree)))
 
 
-def run(source, step_limit):
+def run(source, misunderstanding, step_limit):
     tree = interpreter.parse(source)
     try:
-        return Ending.printed(interpreter.run(tree, step_limit))
+        if misunderstanding is not None:
+            tree = rewrites.misread(tree, misunderstanding)
+        return Ending.printed(interpreter.run(tree, rewrites.HELPERS, step_limit))
     except interpreter.ProgramFault as fault:
         return Ending.faulted(Fault(fault.message, fault.line))
     except interpreter.OutOfSteps:

@@ -1,5 +1,6 @@
 // Reads and runs the setter's program. python.py answers the port, in a new sandboxed process for
 // each call, so one run can't affect another.
+import ./misunderstandings { Misunderstanding }
 
 pub type StepLimit = Int where it >= 1, "must be at least 1"
 
@@ -17,5 +18,11 @@ pub const time_limit = 10s
 
 pub port Python {
   parse(file: [u8]) readonly within time_limit -> Parsed
-  run(source: Str, step_limit: StepLimit) readonly within time_limit -> Ending
+
+  // With no misunderstanding, this runs the program as it's written.
+  run(
+    source: Str,
+    misunderstanding: Misunderstanding?,
+    step_limit: StepLimit,
+  ) readonly within time_limit -> Ending
 }

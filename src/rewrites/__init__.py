@@ -1,0 +1,19 @@
+"""Rewrites a program as a mistaken student would understand it."""
+import ast
+
+from . import positions  # Importing these registers their rewrites.
+from .registry import HELPERS, REWRITES
+
+__all__ = ["HELPERS", "misread"]
+
+
+def misread(tree, misunderstanding):
+    """Applies one misunderstanding throughout the tree, whose code then needs HELPERS to run."""
+    rewrite = REWRITES[misunderstanding]
+
+    class BottomUp(ast.NodeTransformer):
+        def visit(self, node):
+            self.generic_visit(node)
+            return rewrite(node) or node
+
+    return ast.fix_missing_locations(BottomUp().visit(tree))

@@ -1,0 +1,86 @@
+"""Misunderstandings of where counting starts and stops."""
+import ast
+from collections.abc import Sequence
+
+from .registry import call, helper, rewrite
+
+
+@rewrite
+def inclusive_range(node):
+    match node:
+        case ast.Call(ast.Name("range")):
+            return call(including_stop, node)
+
+
+@helper
+def including_stop(numbers):
+    if not isinstance(numbers, range):
+        return numbers
+    return range(numbers.start, numbers.stop + (1 if numbers.step > 0 else -1), numbers.step)
+
+
+@rewrite
+def range_from_one(node):
+    match node:
+        case ast.Call(ast.Name("range"), [count]) if not isinstance(count, ast.Starred):
+            return call(counted_from_one, node)
+
+
+@helper
+def counted_from_one(numbers):
+    return range(1, numbers.stop + 1) if isinstance(numbers, range) else numbers
+
+
+class Reindexed:
+    """Stands in for a sequence in a subscript, and translates the index."""
+
+    def __init__(self, sequence, translate):
+        self.sequence = sequence
+        self.translate = translate
+
+    def __getitem__(self, index):
+        return self.sequence[self.translate(index)]
+
+    def __setitem__(self, index, value):
+        self.sequence[self.translate(index)] = value
+
+    def __delitem__(self, index):
+        del self.sequence[self.translate(index)]
+
+
+@rewrite
+def index_from_one(node):
+    if isinstance(node, ast.Subscript):
+        node.value = call(indexed_from_one, node.value)
+
+
+@helper
+def indexed_from_one(value):
+    def translate(index):
+        if isinstance(index, slice):
+            return slice(translate(index.start), translate(index.stop), index.step)
+        if index == 0:
+            raise IndexError("there's no position 0")
+        return index - 1 if index is not None and index > 0 else index
+
+    return Reindexed(value, translate) if isinstance(value, Sequence) else value
+
+
+@rewrite
+def inclusive_slice(node):
+    match node:
+        case ast.Subscript(slice=ast.Slice()):
+            node.value = call(sliced_inclusively, node.value)
+
+
+@helper
+def sliced_inclusively(value):
+    def translate(part):
+        if part.stop is None:
+            return part
+        direction = -1 if part.step is not None and part.step < 0 else 1
+        # Moving on from -1 to 0, or back from 0 to -1, would jump to the other end.
+        reaches_end = (part.stop, direction) in [(-1, 1), (0, -1)]
+        return slice(part.start, None if reaches_end else part.stop + direction, part.step)
+
+    return Reindexed(value, translate) if isinstance(value, Sequence) else value

@@ -1,0 +1,30 @@
+"""What the rewrites are made from.
+
+Syntax doesn't say whether a[1] indexes a list or a dict, so most rewrites insert a call of a helper,
+which looks at the values as the program runs.
+"""
+import ast
+
+REWRITES = {}
+HELPERS = {}
+
+
+def rewrite(function):
+    """Registers a function that edits a node, or returns what replaces it, if it applies there."""
+    REWRITES[function.__name__] = function
+    return function
+
+
+def helper(function):
+    HELPERS[hidden_name(function)] = function
+    return function
+
+
+def call(function, *arguments):
+    """Returns the syntax for a call of a helper."""
+    return ast.Call(ast.Name(hidden_name(function), ast.Load()), list(arguments), [])
+
+
+def hidden_name(function):
+    # This isn't an identifier, so none of the program's own names can hide it.
+    return f"<{function.__name__}>"
