@@ -1,0 +1,106 @@
+// Finds the answer that a program gives, as it's written and under each misunderstanding.
+import tasks
+import ./answers { Answer, Unshowable }
+import ./misunderstandings { Misunderstanding }
+import ./python { Fault, Program, Python, StepLimit }
+
+// Why a program or a variant gives no answer.
+pub type Problem =
+  | faulted(Fault)
+  | out_of_steps(limit: StepLimit)
+  | out_of_time
+  | crashed
+  | unsteady
+  | unshowable(Unshowable)
+
+// Completes a sentence that begins "the program".
+pub fn Problem.phrase(self) -> Text {
+  match self {
+    :faulted(Fault { message, line: some(line) }) => "{message} (line {line})"
+    :faulted(Fault { message, line: none }) => message
+    :out_of_steps(limit) => "doesn't finish within {limit.with_noun("step", "steps")}"
+    :out_of_time => "doesn't finish within {python.time_limit}"
+    :crashed => "crashes Python"
+    :unsteady => "doesn't print the same thing every time"
+    :unshowable(:blank) => "prints nothing visible"
+    :unshowable(:control_characters) => "prints control characters"
+  }
+}
+
+pub data Mistake { misunderstanding: Misunderstanding, answer: Answer }
+pub data DeadEnd { misunderstanding: Misunderstanding, problem: Problem }
+
+// A misunderstanding that makes no difference to the output is in neither list.
+pub data Trials { correct: Answer, mistakes: List<Mistake>, dead_ends: List<DeadEnd> }
+
+pub fn read_program(file: [u8]) -> Program {
+  program = match Python.parse(file) {
+    :ok(:valid(valid)) => valid
+    :ok(:invalid(fault)) => fail Problem.faulted(fault)
+    :timed_out | :canceled => fail Problem.out_of_time
+    :malformed => fail Problem.crashed
+  }
+
+  // Students have to see the same program that Python ran.
+  if answers.has_control_characters(program.source) {
+    fail Problem.faulted(Fault { message: "contains control characters", line: none })
+  }
+
+  program
+}
+
+// Fails if the program as it's written gives no answer.
+pub fn run(program: Program, step_limit: StepLimit) -> Trials {
+  printed = output_of(program, none, step_limit)
+  correct = confirmed(printed, program, none, step_limit)
+  var mistakes = List<Mistake>(), dead_ends = List<DeadEnd>()
+  for misunderstanding in Misunderstanding.all {
+    {
+      output = output_of(program, misunderstanding, step_limit)
+      if output != printed {
+        answer = confirmed(output, program, misunderstanding, step_limit)
+        mistakes.push(Mistake { misunderstanding, answer })
+      }
+    } catch problem {
+      dead_ends.push(DeadEnd { misunderstanding, problem })
+    }
+  }
+
+  Trials { correct, mistakes, dead_ends }
+}
+
+// Each process has its own addresses and string hashes. One more run exposes a printed address, but
+// a set of two strings comes out in the same order half the time.
+const repeats = 1
+const repeats_with_sets = 24
+
+// Makes an answer of an output, if further runs print it too.
+fn confirmed(
+  output: Str,
+  program: Program,
+  misunderstanding: Misunderstanding?,
+  step_limit: StepLimit,
+) -> Answer {
+  answer = Answer(output) catch reason { fail Problem.unshowable(reason) }
+  count = if program.may_use_sets { repeats_with_sets } else { repeats }
+  for _ in 0..count {
+    if output_of(program, misunderstanding, step_limit) != output { fail Problem.unsteady }
+  }
+
+  answer
+}
+
+fn output_of(program: Program, misunderstanding: Misunderstanding?, step_limit: StepLimit) -> Text {
+  // If Python's process dies, the call panics.
+  reply = tasks.isolated(() => Python.run(program.source, misunderstanding, step_limit)) catch _ {
+    fail Problem.crashed
+  }
+
+  match reply {
+    :ok(:printed(output)) => output
+    :ok(:faulted(fault)) => fail Problem.faulted(fault)
+    :ok(:out_of_steps) => fail Problem.out_of_steps(step_limit)
+    :timed_out | :canceled => fail Problem.out_of_time
+    :malformed => fail Problem.crashed
+  }
+}
