@@ -1,0 +1,74 @@
+// These tests run the real main, and the real Python, on a simulated machine.
+import server/scenarios { CommandResult, run_command }
+
+const letters = "for i in range(2):\n    print('abcdef'[i + 1:3])\n"
+
+fn with_tool(scene: fn()) {
+  scenarios.run(main, autostart: false, files: [("letters.py", letters)], scene)
+}
+
+fn rejected(reason: Str) -> CommandResult {
+  CommandResult { exit_code: 1, stderr: "wrong-answers: question rejected: {reason}\n" }
+}
+
+test "it prints the question, the key and an explanation for each option" with scenarios {
+  sheet = """
+    What does this program print?
+
+        for i in range(2):
+            print('abcdef'[i + 1:3])
+
+    ① ab
+      b
+    ② bc
+      c
+    ③ c
+    ④ bcd
+      cd
+
+    Key: ②
+
+    Explanations
+    ① [index_from_one] Thinks a[1] is the first item. Positions start at 0.
+    ② Correct. This is what the program prints.
+    ③ [range_from_one] Thinks range(n) counts from 1 to n. It counts from 0 to n - 1.
+    ④ [inclusive_slice] Thinks a[i:j] includes a[j]. A slice stops just before it.
+    """
+
+  with_tool(() => {
+    expect run_command("letters.py --options 4") == CommandResult { stdout: "{sheet}\n" }
+  })
+}
+
+test "a question with too few distinct answers is rejected with the reason" with scenarios {
+  reason = """
+    it needs 4 distinct wrong answers, and has 3
+      range_from_one: prints c
+      index_from_one: prints ab ⏎ b
+      inclusive_slice: prints bcd ⏎ cd
+      inclusive_range: prints what looks like the right answer
+      No other misunderstanding changes the output.
+    """
+
+  with_tool(() => { expect run_command("letters.py") == rejected(reason) })
+}
+
+test "a program with no answer of its own is rejected with the reason" with scenarios {
+  with_tool(() => {
+    expect run_command("letters.py --steps 2")
+      == rejected("the program doesn't finish within 2 steps")
+    expect run_command("-", input: "print(")
+      == rejected("the program isn't valid Python: '(' was never closed (line 1)")
+    expect run_command("-", input: "1 / 0")
+      == rejected("the program raises ZeroDivisionError: division by zero (line 1)")
+    expect run_command("-", input: "") == rejected("the program prints nothing visible")
+  })
+}
+
+test "a bad command line or a missing file isn't a rejection" with scenarios {
+  with_tool(() => {
+    for line in ["", "missing.py", "letters.py --options 1", "letters.py --steps 0"] {
+      expect run_command(line).exit_code == 2
+    }
+  })
+}

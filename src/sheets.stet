@@ -1,0 +1,66 @@
+// Lays out a question, or the reason that there's none, as plain text.
+import unicode
+import ./misunderstandings
+import ./questions { Option, Question, TooFewAnswers }
+import ./trials { Trials }
+
+pub fn question_sheet(source: Str, question: Question) -> Text {
+  var sheet = "What does this program print?\n\n{labeled("    ", source)}\n"
+  for at, option in question.options { sheet.add(labeled("{label(at)} ", option.answer.text)) }
+
+  sheet.add("\nKey: {label(question.key)}\n\nExplanations\n")
+  for at, option in question.options { sheet.add(labeled("{label(at)} ", explanation(option))) }
+  sheet
+}
+
+fn explanation(option: Option) -> Text {
+  if option.causes.is_empty() { return "Correct. This is what the program prints." }
+  option.causes.map(cause => "[{cause.name}] {misunderstandings.explanation(cause)}").join("\n")
+}
+
+const circled_numbers: List<Char> = "①②③④⑤⑥⑦⑧⑨⑩⑪⑫⑬⑭⑮⑯⑰⑱⑲⑳".char_list()
+
+fn label(at: Size) -> Text {
+  if circled_numbers.get(at) is some(number) { "{number}" } else { "({at + 1})" }
+}
+
+// Puts the prefix before the text's first line, and lines the others up below that line.
+fn labeled(prefix: Str, text: Str) -> Text {
+  margin = " ".repeat(unicode.display_width(prefix))
+  var block = ""
+  for at, line in text.trim_end().lines() {
+    whole = if at == 0 { "{prefix}{line}" } else { "{margin}{line}" }
+    block.add("{whole.trim_end()}\n")
+  }
+
+  block
+}
+
+// Says what became of each misunderstanding, so that the setter can see what to change.
+pub fn shortage_report(shortage: TooFewAnswers, tried: Trials) -> Text {
+  needed = shortage.needed.with_noun("distinct wrong answer", "distinct wrong answers")
+  var lines: List<Text> = ["it needs {needed}, and has {shortage.found.size}"]
+  for option in shortage.found {
+    names = option.causes.map(cause => cause.name).join(", ")
+    lines.push("{names}: prints {preview(option.answer.text)}")
+  }
+
+  for mistake in tried.mistakes {
+    if mistake.answer.look == tried.correct.look {
+      lines.push("{mistake.misunderstanding.name}: prints what looks like the right answer")
+    }
+  }
+
+  for end in tried.dead_ends {
+    lines.push("{end.misunderstanding.name}: {end.problem.phrase()}")
+  }
+
+  lines.push("No {if lines.size > 1 { "other " } else { "" }}misunderstanding changes the output.")
+  lines.join("\n  ")
+}
+
+const preview_columns = 60
+
+fn preview(output: Str) -> Text {
+  unicode.truncate(output.trim_end().replace("\n", " ⏎ "), preview_columns)
+}
