@@ -40,3 +40,51 @@ test "inclusive_slice" {
   expect student.output("s = 'abcde'\nprint(s[3:1:-1], s[2:0:-1], s[0:4:2])") == "dcb cba ace"
   expect student.output("a = [1, 2, 3]\na[0:1] = []\nprint(a)") == "[3]"
 }
+
+test "assignment_copies" {
+  student = Misunderstanding.assignment_copies
+  expect student.output("a = [[1]]\nb = a\nb[0].append(2)\nprint(a, b)") == "[[1]] [[1, 2]]"
+  expect student.output("a = b = []\nc, d = a, a\nb.append(1)\nc.append(2)\nprint(a, d)") == "[] []"
+  expect student.output("a = dict(x=1)\nb: dict = a\nb['x'] = 2\nprint(a['x'])") == "1"
+  expect student.output("def f(x): x.append(1)\na = []\nf(a)\nprint(a)") == "[1]"
+}
+
+const passed_and_default = """
+  def add(item, items=[], *, other=None):
+    items.append(item)
+    return len(items)
+  a = []
+  print(add(1), add(2), add(3, a), add(4, items=a), a)
+  """
+
+test "call_copies" {
+  expect Misunderstanding.call_copies.output(passed_and_default) == "1 2 1 1 []"
+}
+
+test "default_is_fresh" {
+  expect Misunderstanding.default_is_fresh.output(passed_and_default) == "1 1 1 2 [3, 4]"
+}
+
+test "shallow_copy_is_deep" {
+  source = "a = [[1]]\nb = {each("a[:]", "a.copy()", "list(a)")}\nb[0][0] = 2\nprint(a, b)"
+  expect Misunderstanding.shallow_copy_is_deep.output(source) == "[[1]] [[2]]"
+}
+
+test "repeated_rows_separate" {
+  source = "a = [[0] * 2] * 2\na[0][0] = 2 * 3\nprint(a)"
+  expect Misunderstanding.repeated_rows_separate.output(source) == "[[6, 0], [0, 0]]"
+}
+
+test "sorted_in_place" {
+  source = "a = [1, 3, 2]\nsorted(a, reverse=True)\nprint(a, *sorted('ba'))"
+  expect Misunderstanding.sorted_in_place.output(source) == "[3, 2, 1] a b"
+}
+
+test "string_changes_in_place" {
+  student = Misunderstanding.string_changes_in_place
+  expect student.output("s = 'ab'\ns.upper()\nprint(s, s.replace('A', 'C'), s)") == "AB CB CB"
+  expect student.output("s = 'aB'\nprint(*[c.upper() for c in s.lower()])") == "A B"
+  expect student.output(
+    "class A:\n  def strip(self): return 1\na = A()\nprint(a.strip(), a.strip())"
+  ) == "1 1"
+}

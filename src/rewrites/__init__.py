@@ -1,8 +1,9 @@
 """Rewrites a program as a mistaken student would understand it."""
 import ast
 
-from . import positions  # Importing these registers their rewrites.
+from . import positions, sharing  # Importing these registers their rewrites.
 from .registry import HELPERS, REWRITES
+from .syntax import link_parents
 
 __all__ = ["HELPERS", "misread"]
 
@@ -10,6 +11,7 @@ __all__ = ["HELPERS", "misread"]
 def misread(tree, misunderstanding):
     """Applies one misunderstanding throughout the tree, whose code then needs HELPERS to run."""
     rewrite = REWRITES[misunderstanding]
+    link_parents(tree)
 
     class BottomUp(ast.NodeTransformer):
         def visit(self, node):

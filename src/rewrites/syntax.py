@@ -1,0 +1,30 @@
+"""Small tools for building and inspecting syntax trees.
+
+The rewrites' own variables have names in angle brackets, which no program can use.
+"""
+import ast
+
+EXPRESSION_SCOPES = ast.Lambda | ast.ListComp | ast.SetComp | ast.DictComp | ast.GeneratorExp
+SCOPES = ast.Module | ast.FunctionDef | ast.AsyncFunctionDef | ast.ClassDef | EXPRESSION_SCOPES
+
+
+def load(name):
+    return ast.Name(name, ast.Load())
+
+
+def store(name):
+    return ast.Name(name, ast.Store())
+
+
+def assign(name, value):
+    return ast.Assign([store(name)], value)
+
+
+def link_parents(tree):
+    for parent in ast.walk(tree):
+        for child in ast.iter_child_nodes(parent):
+            child.parent = parent
+
+
+def scope_of(node):
+    return node.parent if isinstance(node.parent, SCOPES) else scope_of(node.parent)
