@@ -88,3 +88,49 @@ test "string_changes_in_place" {
     "class A:\n  def strip(self): return 1\na = A()\nprint(a.strip(), a.strip())"
   ) == "1 1"
 }
+
+test "slash_drops_fraction" {
+  student = Misunderstanding.slash_drops_fraction
+  expect student.output("print(7 / 2, -7 / 2, 4 / 2, 7.0 / 2)") == "3 -3 2 3.5"
+  expect student.output("a = [7, 9]\nb = [0, 1]\na[b.pop()] /= 2\nprint(a, b)") == "[7, 4] [0]"
+}
+
+test "double_slash_keeps_fraction" {
+  source = "x = 9\nx //= 2\nprint(x, 7 // 2)"
+  expect Misunderstanding.double_slash_keeps_fraction.output(source) == "4.5 3.5"
+}
+
+test "division_toward_zero" {
+  source = "print(-7 // 2, -7 % 2, 7 // -2, 7 % -2, -7 // -2, 7 % 2)"
+  expect Misunderstanding.division_toward_zero.output(source) == "-3 -1 -3 1 3 1"
+}
+
+test "percent_is_quotient" {
+  expect Misunderstanding.percent_is_quotient.output("print('%d' % (17 % 5))") == "3"
+}
+
+test "power_is_product" {
+  expect Misunderstanding.power_is_product.output("x = 2 ** 3\nx **= 2\nprint(x)") == "12"
+}
+
+test "digits_are_numbers" {
+  student = Misunderstanding.digits_are_numbers
+  expect student.output("print('1' + '2' + '점', '2' * 3, 'a' * 2, 1 + 2)") == "3점 6 aa 3"
+  expect student.output("a = b = [1]\nb += [2]\nb[:1] += [3]\nprint(a)") == "[1, 3, 2]"
+}
+
+test "left_to_right" {
+  student = Misunderstanding.left_to_right
+  expect student.output("print(1 + 2 * 3, 1 + 2 * 3 + 4 * 5, 2 ** 3 ** 2)") == "9 65 64"
+  expect student.output("print(1 + (2 * 3), 1 + (2) * (3), 2 * (1 + 2 * 3))") == "7 9 18"
+  expect student.output(`print(f'값 {1 + 2 * 3} {1 + (2 * 3)}')`) == "값 9 7"
+}
+
+test "strict_includes_equal" {
+  source = "print(1 < 1 < 2, 2 > 2, 2 < 1)"
+  expect Misunderstanding.strict_includes_equal.output(source) == "True True False"
+}
+
+test "plus_equals_replaces" {
+  expect Misunderstanding.plus_equals_replaces.output("x = 1\nx += 5\nx -= 2\nprint(x)") == "3"
+}

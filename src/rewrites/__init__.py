@@ -1,7 +1,7 @@
 """Rewrites a program as a mistaken student would understand it."""
 import ast
 
-from . import positions, sharing  # Importing these registers their rewrites.
+from . import operators, positions, sharing  # Importing these registers their rewrites.
 from .registry import HELPERS, REWRITES
 from .syntax import link_parents
 
@@ -16,6 +16,9 @@ def misread(tree, misunderstanding):
     class BottomUp(ast.NodeTransformer):
         def visit(self, node):
             self.generic_visit(node)
-            return rewrite(node) or node
+            result = rewrite(node) or node
+            for replacement in result if isinstance(result, list) else [result]:
+                ast.copy_location(replacement, node)
+            return result
 
     return ast.fix_missing_locations(BottomUp().visit(tree))

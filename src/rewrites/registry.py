@@ -22,7 +22,11 @@ def helper(function):
 
 def call(function, *arguments):
     """Returns the syntax for a call of a helper."""
-    return ast.Call(ast.Name(hidden_name(function), ast.Load()), list(arguments), [])
+    return ast.Call(reference(function), list(arguments), [])
+
+
+def reference(function):
+    return ast.Name(hidden_name(function), ast.Load())
 
 
 def hidden_name(function):

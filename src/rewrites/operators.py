@@ -1,0 +1,167 @@
+"""Misunderstandings of what operators do."""
+import ast
+import copy
+import operator
+
+from .registry import call, helper, reference, rewrite
+from .syntax import assign, load
+
+OPERATOR_NAMES = {
+    ast.Add: "add", ast.Mult: "mul", ast.Div: "truediv", ast.FloorDiv: "floordiv", ast.Mod: "mod",
+}
+
+
+def reinterpret(node, kind, belief):
+    """Lets a helper answer for one kind of operator, unless it returns NotImplemented."""
+    if not (isinstance(node, ast.BinOp | ast.AugAssign) and isinstance(node.op, kind)):
+        return None
+    name = OPERATOR_NAMES[kind]
+    if isinstance(node, ast.BinOp):
+        return call(operate, reference(belief), ast.Constant(name), node.left, node.right)
+
+    # In a[f()] /= 2, the parts of the target have to be evaluated just once.
+    target, setup = node.target, []
+    for field in ("value", "slice"):
+        if hasattr(target, field):
+            setup.append(assign(f"<{field}>", getattr(target, field)))
+            setattr(target, field, load(f"<{field}>"))
+    current = copy.copy(target)
+    current.ctx = ast.Load()
+    result = call(operate, reference(belief), ast.Constant(f"i{name}"), current, node.value)
+    return [*setup, ast.Assign([target], result)]
+
+
+@helper
+def operate(belief, real_name, left, right):
+    result = belief(left, right)
+    return getattr(operator, real_name)(left, right) if result is NotImplemented else result
+
+
+def are_numbers(*values):
+    return all(isinstance(value, int | float) for value in values)
+
+
+@rewrite
+def slash_drops_fraction(node):
+    return reinterpret(node, ast.Div, whole_quotient)
+
+
+@helper
+def whole_quotient(left, right):
+    if isinstance(left, int) and isinstance(right, int):
+        return quotient_toward_zero(left, right)
+    return NotImplemented
+
+
+@rewrite
+def double_slash_keeps_fraction(node):
+    match node:
+        case ast.BinOp(op=ast.FloorDiv()) | ast.AugAssign(op=ast.FloorDiv()):
+            node.op = ast.Div()
+
+
+@rewrite
+def division_toward_zero(node):
+    return (
+        reinterpret(node, ast.FloorDiv, quotient_toward_zero)
+        or reinterpret(node, ast.Mod, remainder_toward_zero)
+    )
+
+
+@helper
+def quotient_toward_zero(left, right):
+    if not are_numbers(left, right):
+        return NotImplemented
+    return left // right if (left < 0) == (right < 0) else -(-left // right)
+
+
+@helper
+def remainder_toward_zero(left, right):
+    if not are_numbers(left, right):
+        return NotImplemented
+    return left % right if (left < 0) == (right < 0) else -(-left % right)
+
+
+@rewrite
+def percent_is_quotient(node):
+    return reinterpret(node, ast.Mod, quotient)
+
+
+@helper
+def quotient(left, right):
+    return left // right if are_numbers(left, right) else NotImplemented
+
+
+@rewrite
+def power_is_product(node):
+    match node:
+        case ast.BinOp(op=ast.Pow()) | ast.AugAssign(op=ast.Pow()):
+            node.op = ast.Mult()
+
+
+@rewrite
+def digits_are_numbers(node):
+    return reinterpret(node, ast.Add, numeric_sum) or reinterpret(node, ast.Mult, numeric_product)
+
+
+def as_number(value):
+    return int(value) if isinstance(value, str) and value.isdecimal() else value
+
+
+@helper
+def numeric_sum(left, right):
+    return on_digits(operator.add, left, right)
+
+
+@helper
+def numeric_product(left, right):
+    return on_digits(operator.mul, left, right)
+
+
+def on_digits(operation, *operands):
+    numbers = [as_number(operand) for operand in operands]
+    if are_numbers(*operands) or not are_numbers(*numbers):
+        return NotImplemented
+    return str(operation(*numbers))  # The rest of the program still expects a string.
+
+
+@rewrite
+def left_to_right(node):
+    if not isinstance(node, ast.BinOp) or continues_chain(node, node.parent):
+        return None
+    result, *rest = chain_of(node)
+    for op, operand in zip(rest[::2], rest[1::2]):
+        result = ast.BinOp(result, op, operand)
+    return result
+
+
+def continues_chain(node, parent):
+    """The tree has no parentheses, but an operand without them starts or ends with its parent."""
+    return isinstance(node, ast.BinOp) and isinstance(parent, ast.BinOp) and (
+        (node.lineno, node.col_offset) == (parent.lineno, parent.col_offset)
+        or (node.end_lineno, node.end_col_offset) == (parent.end_lineno, parent.end_col_offset)
+    )
+
+
+def chain_of(node):
+    """Returns operands and operators in turn, as they're written."""
+    left, right = (
+        chain_of(side) if continues_chain(side, node) else [side] for side in (node.left, node.right)
+    )
+    return [*left, node.op, *right]
+
+
+@rewrite
+def strict_includes_equal(node):
+    match node:
+        case ast.Lt():
+            return ast.LtE()
+        case ast.Gt():
+            return ast.GtE()
+
+
+@rewrite
+def plus_equals_replaces(node):
+    match node:
+        case ast.AugAssign(target, ast.Add(), value):
+            return ast.Assign([target], value)
