@@ -22,6 +22,13 @@ pub type Misunderstanding =
   | left_to_right
   | strict_includes_equal
   | plus_equals_replaces
+  | every_true_branch
+  | break_skips_one
+  | continue_ends_loop
+  | break_leaves_all_loops
+  | while_stops_at_once
+  | swap_in_sequence
+  | local_changes_global
 
 // What the student believes, and then what Python does.
 pub table explanation(misunderstanding: Misunderstanding) -> Str {
@@ -45,4 +52,11 @@ pub table explanation(misunderstanding: Misunderstanding) -> Str {
   :left_to_right               => "Works out arithmetic from left to right, ignoring precedence."
   :strict_includes_equal       => "Thinks < and > are true of equal values. Only <= and >= are."
   :plus_equals_replaces        => "Thinks x += y replaces x with y. It adds y to x."
+  :every_true_branch           => "Thinks every true elif runs. Only the first true branch does."
+  :break_skips_one             => "Thinks break skips one pass of the loop. It ends the loop."
+  :continue_ends_loop          => "Thinks continue ends the loop. It goes on to the next pass."
+  :break_leaves_all_loops      => "Thinks break ends every loop around it. It ends the innermost."
+  :while_stops_at_once         => "Thinks while stops once its test is false. It finishes the pass."
+  :swap_in_sequence            => "Thinks a, b = b, a assigns in turn. It reads both values first."
+  :local_changes_global        => "Thinks x = 1 in a function changes the global x. It sets a local."
 }

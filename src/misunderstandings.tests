@@ -134,3 +134,65 @@ test "strict_includes_equal" {
 test "plus_equals_replaces" {
   expect Misunderstanding.plus_equals_replaces.output("x = 1\nx += 5\nx -= 2\nprint(x)") == "3"
 }
+
+test "every_true_branch" {
+  source = """
+    for x in [0, 1, 2]:
+      if x > 1: print('a', end='')
+      elif x > 0: print('b', end='')
+      elif x > 5: print('c', end='')
+      else:
+        if x >= 0: print('d', end='')
+    """
+
+  expect Misunderstanding.every_true_branch.output(source) == "dbab"
+}
+
+const nested_loops = """
+  for row in 'ab':
+    for n in [1, 2, 3, 4, 5]:
+      if n == 2: continue
+      if n == 4: break
+      print(row, n, sep='', end=' ')
+  for row in 'cd':
+    for n in [1]: print(row, end='')
+  """
+
+test "break_skips_one" {
+  expect Misunderstanding.break_skips_one.output(nested_loops) == "a1 a3 a5 b1 b3 b5 cd"
+}
+
+test "continue_ends_loop" {
+  expect Misunderstanding.continue_ends_loop.output(nested_loops) == "a1 b1 cd"
+}
+
+test "break_leaves_all_loops" {
+  expect Misunderstanding.break_leaves_all_loops.output(nested_loops) == "a1 a3 cd"
+}
+
+test "while_stops_at_once" {
+  student = Misunderstanding.while_stops_at_once
+  expect student.output("n = 0\nwhile n < 2:\n  n += 1\n  print(n)\nelse: print('end')") == "1\nend"
+  expect student.output("a = [0, 2, 1]\nwhile a.pop():\n  print(a)") == "[0, 2]\n[0]"
+}
+
+test "swap_in_sequence" {
+  source = "a, b = 1, 2\na, b = b, a + b\nc, *d = a, b\nprint(a, b, d)"
+  expect Misunderstanding.swap_in_sequence.output(source) == "2 4 [4]"
+}
+
+test "local_changes_global" {
+  source = """
+    x = y = z = 0
+    def f(y):
+      x = y = z = 1
+      def g():
+        nonlocal z
+        z = 2
+      g()
+    f(0)
+    print(x, y, z)
+    """
+
+  expect Misunderstanding.local_changes_global.output(source) == "1 0 0"
+}

@@ -1,7 +1,7 @@
 """Rewrites a program as a mistaken student would understand it."""
 import ast
 
-from . import operators, positions, sharing  # Importing these registers their rewrites.
+from . import operators, positions, sharing, statements  # Importing these registers their rewrites.
 from .registry import HELPERS, REWRITES
 from .syntax import link_parents
 

@@ -2,7 +2,7 @@
 import ast
 
 from .registry import call, helper, rewrite
-from .syntax import EXPRESSION_SCOPES, assign, load, scope_of, store
+from .syntax import EXPRESSION_SCOPES, assign, load, scope_of, start_with, store
 
 
 @helper
@@ -47,8 +47,7 @@ def convert_parameters(function, convert):
 
     parameters = signature.posonlyargs + signature.args + signature.kwonlyargs
     names = [each.arg for each in [*parameters, signature.vararg, signature.kwarg] if each]
-    start = 0 if ast.get_docstring(function) is None else 1
-    function.body[start:start] = [assign(name, call(convert, load(name))) for name in names]
+    start_with(function, [assign(name, call(convert, load(name))) for name in names])
 
 
 @rewrite

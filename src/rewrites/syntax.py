@@ -28,3 +28,18 @@ def link_parents(tree):
 
 def scope_of(node):
     return node.parent if isinstance(node.parent, SCOPES) else scope_of(node.parent)
+
+
+def loop_around(node):
+    """Returns the loop that a `break` in this statement's place would leave, if there is one."""
+    parent = node.parent
+    if isinstance(parent, SCOPES):
+        return None
+    if isinstance(parent, ast.For | ast.While) and node not in parent.orelse:
+        return parent
+    return loop_around(parent)
+
+
+def start_with(function, statements):
+    start = 0 if ast.get_docstring(function) is None else 1
+    function.body[start:start] = statements

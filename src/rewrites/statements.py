@@ -1,0 +1,114 @@
+"""Misunderstandings of branches, loops, assignments and scope."""
+import ast
+
+from .registry import rewrite
+from .syntax import assign, load, loop_around, scope_of, start_with
+
+
+def when(test, *body):
+    return ast.If(test, list(body), [])
+
+
+def negated(test):
+    return ast.UnaryOp(ast.Not(), test)
+
+
+@rewrite
+def every_true_branch(node):
+    if not isinstance(node, ast.If) or is_elif(node):
+        return None
+    matched = f"<matched on line {node.lineno}>"
+    statements = [assign(matched, ast.Constant(False))]
+    while True:
+        statements.append(when(node.test, assign(matched, ast.Constant(True)), *node.body))
+        if not node.orelse:
+            return statements
+        if not is_elif(node.orelse[0]):
+            return [*statements, when(negated(load(matched)), *node.orelse)]
+        node = node.orelse[0]
+
+
+def is_elif(node):
+    """An `if` inside an `else` has the same tree as an `elif`, but it's indented."""
+    return (
+        isinstance(node, ast.If)
+        and isinstance(node.parent, ast.If)
+        and node.col_offset == node.parent.col_offset
+    )
+
+
+@rewrite
+def break_skips_one(node):
+    if isinstance(node, ast.Break):
+        return ast.Continue()
+
+
+@rewrite
+def continue_ends_loop(node):
+    if isinstance(node, ast.Continue):
+        return ast.Break()
+
+
+@rewrite
+def break_leaves_all_loops(node):
+    match node:
+        case ast.Break():
+            return [assign("<leaving>", ast.Constant(True)), node]
+        case ast.For() | ast.While() if loop_around(node):
+            return [node, when(load("<leaving>"), ast.Break())]
+        case ast.For() | ast.While():
+            return [assign("<leaving>", ast.Constant(False)), node]
+
+
+@rewrite
+def while_stops_at_once(node):
+    loop = isinstance(node, ast.stmt) and loop_around(node)
+    if isinstance(loop, ast.While) and not any(map(may_have_effects, ast.walk(loop.test))):
+        # `continue` leaves through the loop's own test, so that its `else` still runs.
+        return [node, when(negated(loop.test), ast.Continue())]
+
+
+def may_have_effects(node):
+    match node:
+        case ast.Call(ast.Name("abs" | "len" | "max" | "min" | "sum")):
+            return False
+    return isinstance(node, ast.Call | ast.NamedExpr | ast.Yield | ast.YieldFrom | ast.Await)
+
+
+@rewrite
+def swap_in_sequence(node):
+    match node:
+        case ast.Assign([ast.Tuple(targets)], ast.Tuple(values)) if len(targets) == len(values):
+            if not any(isinstance(part, ast.Starred) for part in targets + values):
+                return [ast.Assign([target], value) for target, value in zip(targets, values)]
+
+
+@rewrite
+def local_changes_global(node):
+    if not isinstance(node, ast.Module):
+        return
+    global_names = assigned_names(node)
+    functions = [each for each in ast.walk(node) if isinstance(each, ast.FunctionDef)]
+    for function in functions:
+        if names := (assigned_names(function) & global_names) - declared_names(function):
+            start_with(function, [ast.Global(sorted(names))])
+
+
+def assigned_names(scope):
+    return {
+        node.id
+        for node in ast.walk(scope)
+        if isinstance(node, ast.Name) and isinstance(node.ctx, ast.Store) and scope_of(node) is scope
+    }
+
+
+def declared_names(function):
+    """Returns the names that a function plainly marks as not being global."""
+    names = set()
+    for node in ast.walk(function):
+        match node:
+            case ast.arg(name) | ast.AnnAssign(ast.Name(name)) if scope_of(node) is function:
+                names.add(name)
+            case ast.Nonlocal(listed):
+                names.update(listed)
+    return names
