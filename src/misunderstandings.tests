@@ -13,6 +13,11 @@ test "every misunderstanding has a rewrite, which leaves unrelated code alone" {
   expect each(Misunderstanding.all).output("x = 1\nprint(x + 2)") == "3"
 }
 
+test "the + in a pattern isn't an operator" {
+  source = "match 1 + 2j:\n  case 1 + 2j: print('1' + '2')"
+  expect Misunderstanding.digits_are_numbers.output(source) == "3"
+}
+
 test "inclusive_range" {
   student = Misunderstanding.inclusive_range
   expect student.output("print(*range(2), '/', *range(1, 3))") == "0 1 2 / 1 2 3"

@@ -15,6 +15,8 @@ def misread(tree, misunderstanding):
 
     class BottomUp(ast.NodeTransformer):
         def visit(self, node):
+            if isinstance(node, ast.pattern):  # A pattern can't hold a call of a helper.
+                return node
             self.generic_visit(node)
             result = rewrite(node) or node
             for replacement in result if isinstance(result, list) else [result]:
