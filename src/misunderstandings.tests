@@ -39,6 +39,16 @@ test "index_from_one" {
   expect student.output("print('abc'[0])") == "raises IndexError: there's no position 0"
 }
 
+test "index_from_one covers every position, and not just those in brackets" {
+  student = Misunderstanding.index_from_one
+  expect student.output("s = 'abc'\nprint(s.index('b'), s[s.find('b')], s.find('a', 2))")
+    == "2 b -1"
+  expect student.output("a = [5, 6, 7]\na.insert(1, 4)\nprint(a.pop(2), a.pop(), a)")
+    == "5 7 [4, 6]"
+  expect student.output("print(*enumerate('a'), *enumerate('a', 0))") == "(1, 'a') (0, 'a')"
+  expect student.output(`print({0: 'a'}.pop(0))`) == "a"
+}
+
 test "inclusive_slice" {
   student = Misunderstanding.inclusive_slice
   expect student.output("s = 'abcde'\nprint(s[1:3], s[:-1], s[:-2], s[3:])") == "bcd abcde abcd de"

@@ -50,20 +50,53 @@ class Reindexed:
 
 @rewrite
 def index_from_one(node):
-    if isinstance(node, ast.Subscript):
-        node.value = call(indexed_from_one, node.value)
+    match node:
+        case ast.Subscript():
+            node.value = call(indexed_from_one, node.value)
+        case ast.Call(ast.Attribute(value, name)) if name in SEARCHES or name in ("insert", "pop"):
+            node.func = call(method_from_one, value, ast.Constant(name))
+        case ast.Call(ast.Name("enumerate")):
+            node.func = call(enumerating_from_one, node.func)
+
+
+SEARCHES = ("find", "index", "rfind", "rindex")
+
+
+def from_one(index):
+    if isinstance(index, slice):
+        return slice(from_one(index.start), from_one(index.stop), index.step)
+    if index == 0:
+        raise IndexError("there's no position 0")
+    return index - 1 if index is not None and index > 0 else index
 
 
 @helper
 def indexed_from_one(value):
-    def translate(index):
-        if isinstance(index, slice):
-            return slice(translate(index.start), translate(index.stop), index.step)
-        if index == 0:
-            raise IndexError("there's no position 0")
-        return index - 1 if index is not None and index > 0 else index
+    return Reindexed(value, from_one) if isinstance(value, Sequence) else value
 
-    return Reindexed(value, translate) if isinstance(value, Sequence) else value
+
+@helper
+def method_from_one(value, name):
+    method = getattr(value, name)
+
+    def search(item, *bounds):
+        position = method(item, *map(from_one, bounds))
+        return position + 1 if position >= 0 else position
+
+    def edit(*arguments):
+        return method(*map(from_one, arguments[:1]), *arguments[1:])
+
+    if not isinstance(value, Sequence):
+        return method
+    return search if name in SEARCHES else edit
+
+
+@helper
+def enumerating_from_one(function):
+    def numbered(iterable, start=1):
+        return enumerate(iterable, start)
+
+    return numbered if function is enumerate else function
 
 
 @rewrite
