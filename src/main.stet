@@ -1,4 +1,4 @@
-// wrong-answers [--options N] [--steps N] [--seed N] PROGRAM
+// wrong-answers [--options N] [--steps N] [--seed N] [--language en|ko] PROGRAM
 //
 // Exits with 1 if the question is rejected, 2 for a bad command line or a file that can't be read,
 // and 3 if the output was lost.
@@ -14,12 +14,13 @@ import ./trials
 // Builds a multiple-choice question on what a Python program prints.
 data Arguments {
   program: cli.FileOrDash,
-  options: OptionCount = 5,    // how many options, counting the right one
-  steps: StepLimit = 100_000,  // how many steps the program and each variant may take
-  seed: Int = 0,               // another seed puts the options in another order
+  options: OptionCount = 5,         // how many options, counting the right one
+  steps: StepLimit = 100_000,       // how many steps the program and each variant may take
+  seed: Int = 0,                    // another seed puts the options in another order
+  language: sheets.Language = :en,  // the language of the question and its explanations
 }
 
-Arguments is cli.Cli { program as "PROGRAM" }
+Arguments is cli.Cli { program as "PROGRAM", language as "--language" }
 
 type Rejection { reason: Text }
 
@@ -33,7 +34,7 @@ fn make_sheet(file: [u8], arguments: Arguments) -> Text {
     fail Rejection { reason: sheets.shortage_report(shortage, tried) }
   }
 
-  sheets.question_sheet(program.source, question)
+  sheets.question_sheet(program.source, question, arguments.language)
 }
 
 fn rejection_for(problem: trials.Problem) -> Rejection {

@@ -40,6 +40,16 @@ test "it prints the question, the key and an explanation for each option" with s
   })
 }
 
+test "in Korean, only the wording changes" with scenarios {
+  with_tool(() => {
+    english = run_command("letters.py --options 4").stdout
+    korean = run_command("letters.py --options 4 --language ko").stdout
+    expect korean.starts_with("다음 프로그램의 실행 결과로 옳은 것은?\n")
+    expect korean.lines()[1..13] == english.lines()[1..13]
+    expect korean.contains("\n정답: ②\n\n해설\n① [index_from_one] a[1]을 첫 번째 원소로 본다.")
+  })
+}
+
 test "a question with too few distinct answers is rejected with the reason" with scenarios {
   reason = """
     it needs 4 distinct wrong answers, and has 3

@@ -31,7 +31,7 @@ pub type Misunderstanding =
   | local_changes_global
 
 // What the student believes, and then what Python does.
-pub table explanation(misunderstanding: Misunderstanding) -> Str {
+pub table in_english(misunderstanding: Misunderstanding) -> Str {
   :inclusive_range             => "Thinks range() includes its stop value. It stops just before it."
   :range_from_one              => "Thinks range(n) counts from 1 to n. It counts from 0 to n - 1."
   :index_from_one              => "Thinks a[1] is the first item. Positions start at 0."
@@ -59,4 +59,34 @@ pub table explanation(misunderstanding: Misunderstanding) -> Str {
   :while_stops_at_once         => "Thinks while stops once its test is false. It finishes the pass."
   :swap_in_sequence            => "Thinks a, b = b, a assigns in turn. It reads both values first."
   :local_changes_global        => "Thinks x = 1 in a function changes the global x. It sets a local."
+}
+
+pub table in_korean(misunderstanding: Misunderstanding) -> Str {
+  :inclusive_range             => "range()가 끝값을 포함한다고 본다. 실제로는 끝값 직전에서 멈춘다."
+  :range_from_one              => "range(n)을 1부터 n까지로 본다. 실제로는 0부터 n - 1까지이다."
+  :index_from_one              => "a[1]을 첫 번째 원소로 본다. 실제로는 인덱스가 0부터 시작한다."
+  :inclusive_slice             => "a[i:j]가 a[j]를 포함한다고 본다. 실제로는 그 직전까지이다."
+  :assignment_copies           => "b = a가 리스트 등을 복사한다고 본다. 실제로는 같은 객체이다."
+  :call_copies                 => "함수가 리스트 등의 복사본을 받는다고 본다. 실제로는 원본을 받는다."
+  :shallow_copy_is_deep        => "얕은 복사가 안쪽 리스트도 복사한다고 본다. 실제로는 공유한다."
+  :repeated_rows_separate      => "[row] * n의 각 행이 별개라고 본다. 실제로는 모두 같은 객체이다."
+  :default_is_fresh            => "기본값을 호출마다 새로 만든다고 본다. 실제로는 한 번만 만든다."
+  :sorted_in_place             => "sorted(a)가 a를 바꾼다고 본다. 실제로는 새 리스트를 반환한다."
+  :string_changes_in_place     => "s.upper() 등이 s를 바꾼다고 본다. 실제로는 새 문자열을 반환한다."
+  :slash_drops_fraction        => "7 / 2를 3으로 본다. 실제로는 /의 결과가 실수이므로 3.5이다."
+  :double_slash_keeps_fraction => "7 // 2를 3.5로 본다. 실제로는 내림하므로 3이다."
+  :division_toward_zero        => "-7 // 2를 -3, -7 % 2를 -1로 본다. 실제로는 각각 -4와 1이다."
+  :percent_is_quotient         => "%가 몫을 구한다고 본다. 실제로는 나머지를 구한다."
+  :power_is_product            => "2 ** 3을 2 * 3으로 본다. 실제로는 2 * 2 * 2이다."
+  :digits_are_numbers          => "'1' + '2'를 3, '2' * 3을 6으로 본다. 실제로는 '12'와 '222'이다."
+  :left_to_right               => "연산자 우선순위를 무시하고 왼쪽부터 차례로 계산한다."
+  :strict_includes_equal       => "두 값이 같을 때에도 <와 >가 참이라고 본다. 실제로는 거짓이다."
+  :plus_equals_replaces        => "x += y가 x를 y로 바꾼다고 본다. 실제로는 x에 y를 더한다."
+  :every_true_branch           => "참인 elif가 모두 실행된다고 본다. 처음 참인 분기만 실행된다."
+  :break_skips_one             => "break가 이번 반복만 건너뛴다고 본다. 실제로는 반복문을 끝낸다."
+  :continue_ends_loop          => "continue가 반복문을 끝낸다고 본다. 실제로는 다음 반복으로 간다."
+  :break_leaves_all_loops      => "break가 바깥 반복문도 끝낸다고 본다. 가장 안쪽 반복문만 끝낸다."
+  :while_stops_at_once         => "조건이 거짓이 되는 즉시 while이 멈춘다고 본다. 본문은 마저 실행된다."
+  :swap_in_sequence            => "a, b = b, a가 차례로 대입한다고 본다. 오른쪽을 먼저 모두 계산한다."
+  :local_changes_global        => "함수 안의 대입이 전역 변수를 바꾼다고 본다. 지역 변수만 바뀐다."
 }

@@ -4,18 +4,42 @@ import ./misunderstandings
 import ./questions { Option, Question, TooFewAnswers }
 import ./trials { Trials }
 
-pub fn question_sheet(source: Str, question: Question) -> Text {
-  var sheet = "What does this program print?\n\n{labeled("    ", source)}\n"
+pub type Language = en | ko
+
+type Phrase = prompt | key | explanations | correct
+
+table wording(language: Language, phrase: Phrase) -> Str {
+  :en | :prompt       => "What does this program print?"
+  :en | :key          => "Key"
+  :en | :explanations => "Explanations"
+  :en | :correct      => "Correct. This is what the program prints."
+  :ko | :prompt       => "다음 프로그램의 실행 결과로 옳은 것은?"
+  :ko | :key          => "정답"
+  :ko | :explanations => "해설"
+  :ko | :correct      => "정답. 프로그램의 실제 실행 결과이다."
+}
+
+pub fn question_sheet(source: Str, question: Question, language: Language) -> Text {
+  var sheet = "{wording(language, :prompt)}\n\n{labeled("    ", source)}\n"
   for at, option in question.options { sheet.add(labeled("{label(at)} ", option.answer.text)) }
 
-  sheet.add("\nKey: {label(question.key)}\n\nExplanations\n")
-  for at, option in question.options { sheet.add(labeled("{label(at)} ", explanation(option))) }
+  sheet.add("\n{wording(language, :key)}: {label(question.key)}\n")
+  sheet.add("\n{wording(language, :explanations)}\n")
+  for at, option in question.options {
+    sheet.add(labeled("{label(at)} ", explanation(option, language)))
+  }
+
   sheet
 }
 
-fn explanation(option: Option) -> Text {
-  if option.causes.is_empty() { return "Correct. This is what the program prints." }
-  option.causes.map(cause => "[{cause.name}] {misunderstandings.explanation(cause)}").join("\n")
+fn explanation(option: Option, language: Language) -> Text {
+  if option.causes.is_empty() { return wording(language, :correct) }
+  reasons = option.causes.map(cause => match language {
+    :en => "[{cause.name}] {misunderstandings.in_english(cause)}"
+    :ko => "[{cause.name}] {misunderstandings.in_korean(cause)}"
+  })
+
+  reasons.join("\n")
 }
 
 const circled_numbers: List<Char> = "①②③④⑤⑥⑦⑧⑨⑩⑪⑫⑬⑭⑮⑯⑰⑱⑲⑳".char_list()
