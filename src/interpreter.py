@@ -30,7 +30,7 @@ class ProgramFault(Exception):
     """The message completes a sentence that begins "the program"."""
 
     def __init__(self, message, line):
-        self.message = message.encode(errors="backslashreplace").decode()
+        self.message = " ".join(message.split()).encode(errors="backslashreplace").decode()
         self.line = line
 
 
@@ -55,13 +55,15 @@ def imported_modules(node):
         return [alias.name for alias in node.names]
     if isinstance(node, ast.ImportFrom):
         return ["." * node.level + (node.module or "")]
+    if isinstance(node, ast.Name) and node.id == "__import__":
+        return ["a module through __import__"]
     return []
 
 
-def may_use_sets(tree):
+def may_use_hashes(tree):
     for node in ast.walk(tree):
         match node:
-            case ast.Set() | ast.SetComp() | ast.Name(id="set" | "frozenset"):
+            case ast.Set() | ast.SetComp() | ast.Name(id="set" | "frozenset" | "hash" | "id"):
                 return True
             case ast.Attribute(attr="keys" | "items"):  # As in a.keys() & b.keys().
                 return True
@@ -152,7 +154,7 @@ def run(tree, helpers, step_limit):
 def execute(code, names):
     """Runs the code as the main module, and returns its fault if it has one."""
     try:
-        exec(code, {"__name__": "__main__", "__builtins__": names})
+        exec(code, {"__name__": "__main__", "__doc__": None, "__builtins__": names})
     except BaseException as error:
         if not (isinstance(error, SystemExit) and error.code in (None, 0)):
             return fault_from(error)

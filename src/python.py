@@ -18,7 +18,7 @@ def parse(file):
         return Parsed.invalid(Fault("is nested too deeply for Python", None))
     except interpreter.ProgramFault as fault:
         return Parsed.invalid(Fault(fault.message, fault.line))
-    return Parsed.valid(Program(source, interpreter.may_use_sets(tree)))
+    return Parsed.valid(Program(source, interpreter.may_use_hashes(tree)))
 
 
 def run(source, misunderstanding, step_limit):

@@ -4,7 +4,7 @@ import ./misunderstandings { Misunderstanding }
 
 pub type StepLimit = Int where it >= 1, "must be at least 1"
 
-pub data Program { source: Text, may_use_sets: Bool }
+pub data Program { source: Text, may_use_hashes: Bool }
 
 // Something that's wrong with a program, or that went wrong as it ran.
 pub data Fault { message: Text, line: Int? }

@@ -11,9 +11,9 @@ fn parsed(file: [u8]) -> Parsed {
 }
 
 test "a file is decoded as Python would decode it" {
-  expect parsed("\u{feff}a = 1\r\n") == :valid(Program { source: "a = 1\n", may_use_sets: false })
+  expect parsed("\u{feff}a = 1\r\n") == :valid(Program { source: "a = 1\n", may_use_hashes: false })
   expect parsed(concat(["# coding: cp949\n'", [0xb0, 0xa1], "'"]))
-    == :valid(Program { source: "# coding: cp949\n'가'", may_use_sets: false })
+    == :valid(Program { source: "# coding: cp949\n'가'", may_use_hashes: false })
   expect parsed(concat(["\n\n'", [0xb0, 0xa1], "'"])) is :invalid(_)
   expect parsed(each("a\0", "# coding: runes", "# coding: hex")) is :invalid(_)
 }
@@ -24,16 +24,23 @@ test "a syntax error is reported with its line" {
 }
 
 test "a program can't depend on the outside world" {
-  expect parsed(each("import random", "from time import time", "import math, os.path"))
-    is :invalid(_)
+  expect parsed(
+    each("import random", "from time import time", "import math, os.path", "__import__('time')")
+  ) is :invalid(_)
   expect ending("try:\n  input()\nexcept:\n  print(1)") is :faulted(Fault { line: some(2), .. })
   expect ending("import math\ninput = 9\nprint(math.isqrt(input))") == :printed("3\n")
+}
+
+test "a program whose output could turn on a hash is marked" {
+  source = each(`{'a', 'b'}`, "set('ab')", "a.keys() & b", "hash('a') % 2", "id(a) < id(b)")
+  expect parsed(source) is :valid(Program { may_use_hashes: true, .. })
 }
 
 test "counting steps doesn't change what a program prints" {
   source = each(
     "print('가', end='\\n')",
     "def f():\n  '가'\nprint(f.__doc__)",
+    "print(__doc__ or '가')",
     "from __future__ import annotations\nx: Unknown = '가'\nprint(x)",
     "print(*[(lambda: c)() for c in '가나' if c < '나'])",
     "if __name__ == '__main__':\n  print('가')\n  exit()\nprint('나')",

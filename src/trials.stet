@@ -72,7 +72,7 @@ pub fn run(program: Program, step_limit: StepLimit) -> Trials {
 // Each process has its own addresses and string hashes. One more run exposes a printed address, but
 // a set of two strings comes out in the same order half the time.
 const repeats = 1
-const repeats_with_sets = 24
+const repeats_with_hashes = 24
 
 // Makes an answer of an output, if further runs print it too.
 fn confirmed(
@@ -82,7 +82,7 @@ fn confirmed(
   step_limit: StepLimit,
 ) -> Answer {
   answer = Answer(output) catch reason { fail Problem.unshowable(reason) }
-  count = if program.may_use_sets { repeats_with_sets } else { repeats }
+  count = if program.may_use_hashes { repeats_with_hashes } else { repeats }
   for _ in 0..count {
     if output_of(program, misunderstanding, step_limit) != output { fail Problem.unsteady }
   }
