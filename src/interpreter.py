@@ -85,7 +85,7 @@ class CountSteps(ast.NodeTransformer):
                 node.ifs.insert(0, step)
             case ast.Lambda():
                 node.body = ast.BoolOp(ast.And(), [step, node.body])
-        if isinstance(node, ast.stmt):
+        if isinstance(node, ast.stmt) and not getattr(node, "is_uncounted", False):
             return [ast.copy_location(ast.Expr(step), node), node]
         return node
 

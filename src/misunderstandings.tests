@@ -13,6 +13,11 @@ test "every misunderstanding has a rewrite, which leaves unrelated code alone" {
   expect each(Misunderstanding.all).output("x = 1\nprint(x + 2)") == "3"
 }
 
+test "a rewrite's bookkeeping takes no steps" {
+  source = "def f(n):\n  for i in [n]:\n    if i: print(i)\nf(1)"
+  expect Python.run(source, each(Misunderstanding.all), 5) == :ok(:printed("1\n"))
+}
+
 test "the + in a pattern isn't an operator" {
   source = "match 1 + 2j:\n  case 1 + 2j: print('1' + '2')"
   expect Misunderstanding.digits_are_numbers.output(source) == "3"

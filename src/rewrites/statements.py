@@ -2,11 +2,11 @@
 import ast
 
 from .registry import rewrite
-from .syntax import assign, load, loop_around, scope_of, start_with
+from .syntax import assign, load, loop_around, scope_of, start_with, uncounted
 
 
 def when(test, *body):
-    return ast.If(test, list(body), [])
+    return uncounted(ast.If(test, list(body), []))
 
 
 def negated(test):
@@ -91,7 +91,7 @@ def local_changes_global(node):
     functions = [each for each in ast.walk(node) if isinstance(each, ast.FunctionDef)]
     for function in functions:
         if names := (assigned_names(function) & global_names) - declared_names(function):
-            start_with(function, [ast.Global(sorted(names))])
+            start_with(function, [uncounted(ast.Global(sorted(names)))])
 
 
 def assigned_names(scope):

@@ -16,8 +16,14 @@ def store(name):
     return ast.Name(name, ast.Store())
 
 
+def uncounted(statement):
+    """Marks a rewrite's own bookkeeping, which mustn't use up the program's steps."""
+    statement.is_uncounted = True
+    return statement
+
+
 def assign(name, value):
-    return ast.Assign([store(name)], value)
+    return uncounted(ast.Assign([store(name)], value))
 
 
 def link_parents(tree):
