@@ -1,0 +1,78 @@
+#!/usr/bin/env python3
+"""Reads the built program's sheets as a student would, and compares each key with plain Python."""
+import os
+import re
+import subprocess
+import sys
+
+PROGRAMS = [
+    """\
+scores = [3, 1, 4]
+backup = scores
+for i in range(3):
+    backup.append(i + 2)
+print(len(scores), sum(scores[1:5]))
+""",
+    """\
+total = 0
+for i in range(1, 10):
+    if i % 3 == 0:
+        continue
+    if total > 12:
+        break
+    total += i
+print("합계:", total)
+""",
+    """\
+for i in range(3):
+    print(" " * (3 - i) + "*" * (1 + 2 * i), "②③④⑤"[1:3])
+""",
+    """\
+class Counter:
+    def __init__(self, items):
+        self.items = items
+    def __del__(self):
+        print("끝", self.items[1:3])
+def squares(n):
+    yield from (i ** 2 for i in range(n))
+numbers = [9]
+counter = Counter(numbers)
+numbers += squares(3)
+""",
+    # This takes every step that the default limit allows.
+    """\
+for i in range(99_999):
+    print(i // 2, i % 7, i ** 2)
+""",
+]
+
+
+def output_of(command, source):
+    options = {"stdout": subprocess.PIPE, "encoding": "utf-8", "check": True}
+    return subprocess.run(command, input=source, **options).stdout
+
+
+def sheet_for(source, *arguments):
+    return output_of([os.environ["PROGRAM"], "-", *arguments], source)
+
+
+def entries(block):
+    parts = re.split("^([①-⑤]) ", block, flags=re.MULTILINE)
+    texts = [text.replace("\n  ", "\n") for text in parts[2::2]]
+    return dict(zip(parts[1::2], texts))
+
+
+def checked_key(source):
+    question, key, explanations = re.split(r"\nKey: (.)\n", sheet_for(source))
+    options, reasons = entries(question), entries(explanations)
+    printed = output_of([sys.executable, "-X", "utf8", "-"], source)
+    assert [label for label, text in options.items() if text == printed] == [key], source
+    assert len({tuple(text.split()) for text in options.values()}) == 5, source
+    for label in options:
+        assert reasons[label].startswith("Correct" if label == key else "["), source
+    return key
+
+
+keys = {checked_key(source) for source in PROGRAMS}
+assert len(keys) > 1, "every question has the same key"
+assert sheet_for(PROGRAMS[0]) == sheet_for(PROGRAMS[0]) != sheet_for(PROGRAMS[0], "--seed", "1")
