@@ -5,6 +5,8 @@
   that wrong answers are outputs, so today a variant that ends either way gives no answer.
 - May a wrong answer combine two misunderstandings? The spec says "a named misunderstanding", so
   today each variant has one, applied throughout the program. Pairs would reject fewer questions.
+- The spec names two misunderstandings. The other 25, their order and the Korean wording are ours,
+  and no teacher has reviewed them. Do they match the board's own list and terms?
 
 ## Rules that must always hold
 1. Exactly one option is what the program prints, and the key names that option.
@@ -13,3 +15,25 @@
 4. An answer that points to fewer misunderstandings is never passed over for one that points to more.
 5. If too few distinct answers arise, the question is rejected with the reason. It's never padded.
 6. No program or variant keeps the command running forever.
+
+## Other rules
+- A file is decoded as Python would: UTF-8, unless a line such as `# coding: cp949` says otherwise.
+- The program is rejected if it raises an exception, exits with an error, prints nothing visible,
+  or prints or contains control characters other than tabs and line ends. Standard error is ignored.
+- It's also rejected if it calls `input`, `open` or `breakpoint`, or imports a module that isn't in
+  `PURE_MODULES` in src/interpreter.py. That rules out `sys`, `time` and `random`, even with a seed.
+- An output has to repeat in one more run, or in 24 more if the program may use sets or hashes.
+- A step is a statement, an item of a comprehension or a call of a lambda. Since one step can take
+  any time or memory, each run also gets 10 seconds and 512 MiB.
+- A variant that breaks any of those rules gives no answer, and the others are still used.
+- Outputs that differ only in indentation, blank lines or the number of spaces look the same. A line
+  break in place of a space is a difference, and so is a space in place of none.
+- An answer that several misunderstandings share is used only when needed, and is explained by each.
+- Among equally telling answers, the order in src/misunderstandings.stet decides.
+- Under `index_from_one`, position 0 is an error, and negative positions are unchanged.
+- The copying misunderstandings apply to lists, tuples, dicts and sets, and not to other objects or
+  to a lambda's parameters.
+- `string_changes_in_place` applies to a plain variable, outside comprehensions and lambdas.
+- `while_stops_at_once` leaves a loop alone if its test may have effects.
+- `local_changes_global` leaves parameters, annotated locals and `nonlocal` names alone.
+- Rejections and other messages are always in English.

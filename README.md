@@ -1,3 +1,80 @@
 # Wrong Answers With Reasons
 
-Builds multiple-choice questions about what a Python program prints.
+Builds a multiple-choice question on what a short Python program prints. It rewrites the program as
+students with each of 27 misunderstandings would read it, runs the variants under a step limit, and
+picks the wrong answers that best tell those students apart.
+
+## Running it
+Build it with `stet build`, which needs Python 3.11 or later and a C compiler. That writes tmp/main,
+and the folder tmp/main.foreign, which has to stay beside it.
+
+```
+$ tmp/main examples/scores.py
+What does this program print?
+
+    scores = [3, 1, 4]
+    backup = scores
+    for i in range(3):
+        backup.append(i + 2)
+    print(len(scores), sum(scores[1:5]))
+
+① 7 10
+② 3 5
+③ 6 10
+④ 6 14
+⑤ 6 12
+
+Key: ③
+
+Explanations
+① [inclusive_range] Thinks range() includes its stop value. It stops just before it.
+② [assignment_copies] Thinks b = a copies a list or dict. Both names share one object.
+③ Correct. This is what the program prints.
+④ [inclusive_slice] Thinks a[i:j] includes a[j]. A slice stops just before it.
+⑤ [range_from_one] Thinks range(n) counts from 1 to n. It counts from 0 to n - 1.
+```
+
+If too few distinct answers arise, it says why, on standard error:
+
+```
+$ tmp/main examples/fibonacci.py
+wrong-answers: question rejected: it needs 4 distinct wrong answers, and has 2
+  inclusive_range: prints 결과: 13
+  swap_in_sequence: prints 결과: 32
+  No other misunderstanding changes the output.
+```
+
+| Option | Default | Meaning |
+|-|-|-|
+| `--options N` | 5 | How many options, counting the right one |
+| `--steps N` | 100000 | How many steps the program and each variant may take |
+| `--seed N` | 0 | Shuffles the options. The same program and seed give the same order |
+| `--language en\|ko` | en | English or Korean, for the question and its explanations |
+
+Give `-` as the program to read standard input. The exit code is 1 for a rejected question, 2 for a
+bad command line or a file that can't be read, and 3 if the output was lost. NOTES.md says which
+programs are accepted.
+
+## The misunderstandings
+src/misunderstandings.stet names and explains them all. To add one, list it there, write a rewrite of
+the same name in src/rewrites/, and give it a test in src/misunderstandings.tests.
+
+## What's proved
+Whatever outputs the runs give, these hold of the options that are chosen (src/questions.stet):
+- Exactly one option is the original's output, and the key is that option.
+- No two options look the same.
+- Every wrong option is exactly the output of a misunderstanding, and names just those
+  misunderstandings whose outputs look like it.
+- No wrong answer is passed over for one that more misunderstandings share.
+- The choice fails just when there are too few distinct wrong answers. Otherwise it has as many
+  options as were asked for.
+
+## What's only tested, or checked as it runs
+- What "look the same" means (src/answers.stet) is tested. It ignores the amount of white space,
+  invisible characters, Unicode forms and a short list of lookalikes such as O and 0. It knows
+  nothing of your font.
+- All the Python is only tested: each rewrite against outputs worked out by hand, the limits against
+  runaway programs, and the key against plain Python.
+- Pairing each run with its misunderstanding, laying out the sheet and wording a rejection are tested.
+- That a program prints the same thing every time is checked on each run, by running it again. That
+  can miss an output that only rarely changes.

@@ -1,5 +1,5 @@
-// The named misunderstandings. Each has a rewrite of the same name in rewrites/. The commonest come
-// first, because this order breaks ties when there are more wrong answers than a question needs.
+// The named misunderstandings. Each has a rewrite of the same name in rewrites/. When there are
+// more wrong answers than a question needs, a tie goes to the one that's listed first.
 
 pub type Misunderstanding =
   | inclusive_range

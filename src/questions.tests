@@ -21,7 +21,7 @@ test "an answer with one cause is chosen before an answer with two" {
   expect question_from(["2", "2", "3", "4"], 3).sorted_texts() == ["3", "4", "7"]
 }
 
-test "a tie goes to the commoner misunderstanding" {
+test "a tie goes to the earlier misunderstanding" {
   expect question_from(["5", "4", "3", "2"], 3).sorted_texts() == ["4", "5", "7"]
 }
 
