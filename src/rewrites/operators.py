@@ -146,7 +146,8 @@ def continues_chain(node, parent):
 def chain_of(node):
     """Returns operands and operators in turn, as they're written."""
     left, right = (
-        chain_of(side) if continues_chain(side, node) else [side] for side in (node.left, node.right)
+        chain_of(side) if continues_chain(side, node) else [side]
+        for side in (node.left, node.right)
     )
     return [*left, node.op, *right]
 

@@ -1,7 +1,7 @@
 """What the rewrites are made from.
 
-Syntax doesn't say whether a[1] indexes a list or a dict, so most rewrites insert a call of a helper,
-which looks at the values as the program runs.
+Syntax doesn't say whether a[1] indexes a list or a dict, so most rewrites insert a call of a
+helper, which looks at the values as the program runs.
 """
 import ast
 

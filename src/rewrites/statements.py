@@ -98,7 +98,8 @@ def assigned_names(scope):
     return {
         node.id
         for node in ast.walk(scope)
-        if isinstance(node, ast.Name) and isinstance(node.ctx, ast.Store) and scope_of(node) is scope
+        if isinstance(node, ast.Name) and isinstance(node.ctx, ast.Store)
+        if scope_of(node) is scope
     }
 
 
