@@ -82,3 +82,121 @@ test "a bad command line or a missing file isn't a rejection" with scenarios {
     }
   })
 }
+
+// `ending` is all of the sheet that comes after the program.
+fn expect_sheet(source: Str, options: Int, ending: Str) {
+  listing = source.lines().map(line => "    {line}\n").join("")
+  sheet = "What does this program print?\n\n{listing}\n{ending}\n"
+  with_tool(() => {
+    expect run_command("- --options {options}", input: "{source}\n")
+      == CommandResult { stdout: sheet }
+  })
+}
+
+test "assigning a slice isn't blamed on assignment_copies" with scenarios {
+  ending = """
+    ① [[1, 2, 5], [3, 4]]
+    ② [[1, 2], [3, 4]]
+
+    Key: ①
+
+    Explanations
+    ① Correct. This is what the program prints.
+    ② [shallow_copy_is_deep] Thinks a[:] or a.copy() copies inner lists too. They're shared.
+    """
+
+  expect_sheet("a = [[1, 2], [3, 4]]\nb = a[:]\nb[0].append(5)\nprint(a)", 2, ending)
+}
+
+test "passing a slice isn't blamed on call_copies" with scenarios {
+  ending = """
+    ① [[0], [0]]
+    ② [[1], [0]]
+
+    Key: ②
+
+    Explanations
+    ① [shallow_copy_is_deep] Thinks a[:] or a.copy() copies inner lists too. They're shared.
+    ② Correct. This is what the program prints.
+    """
+
+  expect_sheet("def f(g):\n    g[0][0] = 1\na = [[0], [0]]\nf(a[:])\nprint(a)", 2, ending)
+}
+
+test "a question on repeated rows offers the answer with separate rows" with scenarios {
+  source = """
+    grid = [[0] * 4] * 2
+    for i in range(2):
+        grid[1][i + 1] += i + 2 * 3
+    print(grid)
+    """
+
+  ending = """
+    ① [[0, 6, 7, 8], [0, 6, 7, 8]]
+    ② [[0, 0, 7, 8], [0, 0, 7, 8]]
+    ③ [[6, 7, 0, 0], [6, 7, 0, 0]]
+    ④ [[0, 0, 0, 0], [0, 6, 7, 0]]
+    ⑤ [[0, 6, 7, 0], [0, 6, 7, 0]]
+
+    Key: ⑤
+
+    Explanations
+    ① [inclusive_range] Thinks range() includes its stop value. It stops just before it.
+    ② [range_from_one] Thinks range(n) counts from 1 to n. It counts from 0 to n - 1.
+    ③ [index_from_one] Thinks a[1] is the first item. Positions start at 0.
+    ④ [repeated_rows_separate] Thinks [row] * n makes n separate rows. It repeats the same one.
+    ⑤ Correct. This is what the program prints.
+    """
+
+  expect_sheet(source, 5, ending)
+}
+
+test "a new list that a function returns isn't blamed on assignment_copies" with scenarios {
+  source = """
+    def make():
+        g = [[0] * 2] * 2
+        return g
+    grid = make()
+    grid[0][0] = 5
+    print(grid)
+    """
+
+  ending = """
+    ① [[5, 0], [5, 0]]
+    ② [[5, 0], [0, 0]]
+
+    Key: ①
+
+    Explanations
+    ① Correct. This is what the program prints.
+    ② [repeated_rows_separate] Thinks [row] * n makes n separate rows. It repeats the same one.
+    """
+
+  expect_sheet(source, 2, ending)
+}
+
+test "a returned list that's still held is blamed on assignment_copies" with scenarios {
+  source = """
+    def add(x, box=[]):
+        box.append(x)
+        return box
+    a = add(1)
+    b = add(2)
+    print(a, b)
+    """
+
+  ending = """
+    ① [1] [2]
+    ② [1, 2] [1, 2]
+    ③ [1] [1, 2]
+
+    Key: ②
+
+    Explanations
+    ① [default_is_fresh] Thinks a default argument is new in each call. It's made once.
+    ② Correct. This is what the program prints.
+    ③ [assignment_copies] Thinks b = a copies a list or dict. Both names share one object.
+    """
+
+  expect_sheet(source, 3, ending)
+}
