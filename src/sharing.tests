@@ -1,0 +1,118 @@
+// Tries each way of coming by a container with each way of assigning or passing it. A student who
+// thinks that these copy gets a copy just when the program already holds the container.
+import ./misunderstandings { Misunderstanding }
+import ./python { Python }
+
+const setup = """
+  import functools, itertools
+  row = [0]
+  grid = [row, row]
+  cube = [[row, row]]
+  table = dict(key=[row, row])
+  pairs = zip(grid, grid)
+  product = itertools.product(grid, grid)
+  class Shelf:
+    grid = [row, row]
+  def make():
+    new = [row, row]
+    return new
+  def make_recursively():
+    new = []
+    def fill():
+      new.append(row)
+      if len(new) < 2: fill()
+    fill()
+    return new
+  def from_global(): return grid
+  def from_default(kept=[row, row]): return kept
+  from_closure = (lambda kept: lambda: kept)([row, row])
+  from_cache = functools.cache(make)
+  """
+
+// Each of these, and of the held containers, has `row` in it twice.
+const new_containers: List<Text> = [
+  "grid[:]",
+  "grid.copy()",
+  "list(grid)",
+  "[row] * 2",
+  "[row, row]",
+  "(row, row)",
+  "grid + []",
+  "sorted(grid)",
+  "[each for each in grid]",
+  "make()",
+  "make_recursively()",
+  "next(pairs)",
+  "next(product)",
+  "(grid[:] if grid else grid)",
+  "([] or grid[:])",
+  "cube.pop()",
+]
+
+const held_containers: List<Text> = [
+  "grid",
+  "cube[0]",
+  "cube[:][0]",
+  "table.get('key')",
+  "Shelf.grid",
+  "max(cube)",
+  "from_global()",
+  "from_default()",
+  "from_closure()",
+  "from_cache()",
+  "(grid if grid else [])",
+  "([] or grid)",
+  "(named := grid[:])",
+]
+
+// In `code`, VALUE stands for a container, and USE for a statement that changes it through `x`.
+fn expect_copies_only_held(student: Misunderstanding, code: Str) {
+  for value in new_containers + held_containers {
+    program = code.replace("VALUE", value).replace("USE", "x[0].append(1); print(*x, row)")
+    output = if held_containers.has(value) { "[0, 1] [0] [0]\n" } else { "[0, 1] [0, 1] [0, 1]\n" }
+    ending = Python.run("{setup}\n{program}", student, 1000)
+    expect (value, ending) == (value, :ok(:printed(output)))
+  }
+}
+
+test "assignment_copies copies just the containers that are already held" {
+  code = each(
+    "x = VALUE\nUSE",
+    "x: list = VALUE\nUSE",
+    "if x := VALUE: USE",
+    "x, y = VALUE, 0\nUSE",
+    "y, *z, [x] = 0, 1, 2, [VALUE]\nUSE",
+    "def f(): return VALUE, grid[0]\nx, y = f()\nUSE",
+    "def f():\n  x = VALUE\n  USE\nf()",
+    "a = [0]\na[0] = VALUE\nfor x in a: USE",
+    "Shelf.a, Shelf.b = VALUE, 0\nfor x in [Shelf.a]: USE",
+    "class A:\n  a = VALUE\nfor x in [A.a]: USE",
+  )
+
+  expect_copies_only_held(:assignment_copies, code)
+}
+
+test "call_copies copies just the containers that are already held" {
+  code = each(
+    "def f(x): USE\nf(VALUE)",
+    "def f(*, x=None): USE\nf(x=VALUE)",
+    "def f(x): USE\nf(*[VALUE])",
+    "def f(*args):\n  for x in args: USE\nf(VALUE)",
+    "def f(**named):\n  for x in named.values(): USE\nf(a=VALUE)",
+    "def f(x):\n  def g(): USE\n  g()\nf(VALUE)",
+    "def f(x):\n  USE\n  yield\nsteps = f(VALUE)\nnext(steps)",
+    "class A:\n  def __init__(self, x): USE\nA(VALUE)",
+    "class A:\n  def f(self, x): USE\nA().f(VALUE)",
+    "def f(x): USE\nlist(map(f, map(lambda _: VALUE, [0])))",
+  )
+
+  expect_copies_only_held(:call_copies, code)
+}
+
+test "a default that's made afresh has the shape that the program gave it" {
+  default = each("[[0]] * 2", "[[0], [0]]", "([0],) * 2", "dict.fromkeys([0, 1], [0])")
+  function = "def f(x={default}):\n  x[0].append(1)\n  print(x)\n"
+  :ok(:printed(first_call)) = Python.run("{function}f()", none, 1000) else fail NoAnswer {}
+  expect Python.run("{function}f()\nf()", :default_is_fresh, 1000)
+    == :ok(:printed(first_call.repeat(2)))
+}
