@@ -11,7 +11,8 @@
 ## Rules that must always hold
 1. Exactly one option is what the program prints, and the key names that option.
 2. No two options look the same.
-3. Every wrong option is what the program would print under the misunderstanding named for it.
+3. Every wrong option is what the program would print under the misunderstanding named for it. It's
+   explained only by misunderstandings that, as they're worded, would lead a student to it.
 4. An answer that points to fewer misunderstandings is never passed over for one that points to more.
 5. If too few distinct answers arise, the question is rejected with the reason. It's never padded.
 6. No program or variant keeps the command running forever.
@@ -33,6 +34,13 @@
 - Under `index_from_one`, position 0 is an error, and negative positions are unchanged.
 - The copying misunderstandings apply to lists, tuples, dicts and sets, and not to other objects or
   to a lambda's parameters.
+- `assignment_copies` and `call_copies` apply only where a container that the program already holds
+  gets a further name or place, and there they copy at every depth. One that has just been built is
+  left as it is, whatever it contains.
+- In `a = b = value`, every target gets a copy. Unpacking, `*args` and `**keywords` go item by item.
+  `*rest` and `b[:] = a` copy nothing, and nor does `a = f(a)` or a swap of variables, unless
+  something else still holds the container.
+- A parameter's own default counts as its default, even if the caller passes that very object.
 - `string_changes_in_place` applies to a plain variable, outside comprehensions and lambdas.
 - `while_stops_at_once` leaves a loop alone if its test may have effects.
 - `local_changes_global` leaves parameters, annotated locals and `nonlocal` names alone.

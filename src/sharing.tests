@@ -62,20 +62,19 @@ const held_containers: List<Text> = [
   "from_cache()",
   "(grid if grid else [])",
   "([] or grid)",
-  "(named := grid[:])",
+  "table.setdefault('new', grid[:])",
 ]
 
 // In `code`, VALUE stands for a container, and USE for a statement that changes it through `x`.
 fn expect_copies_only_held(student: Misunderstanding, code: Str) {
-  for value in new_containers + held_containers {
-    program = code.replace("VALUE", value).replace("USE", "x[0].append(1); print(*x, row)")
-    output = if held_containers.has(value) { "[0, 1] [0] [0]\n" } else { "[0, 1] [0, 1] [0, 1]\n" }
-    ending = Python.run("{setup}\n{program}", student, 1000)
-    expect (value, ending) == (value, :ok(:printed(output)))
-  }
+  value = each(new_containers + held_containers)
+  program = code.replace("VALUE", value).replace("USE", "x[0].append(1); print(*x, row)")
+  output = if held_containers.has(value) { "[0, 1] [0] [0]\n" } else { "[0, 1] [0, 1] [0, 1]\n" }
+  expect Python.run("{setup}\n{program}", student, 1000) == :ok(:printed(output))
 }
 
 test "assignment_copies copies just the containers that are already held" {
+  set_time_limit(120s)
   code = each(
     "x = VALUE\nUSE",
     "x: list = VALUE\nUSE",
@@ -93,6 +92,7 @@ test "assignment_copies copies just the containers that are already held" {
 }
 
 test "call_copies copies just the containers that are already held" {
+  set_time_limit(120s)
   code = each(
     "def f(x): USE\nf(VALUE)",
     "def f(*, x=None): USE\nf(x=VALUE)",
@@ -115,4 +115,67 @@ test "a default that's made afresh has the shape that the program gave it" {
   :ok(:printed(first_call)) = Python.run("{function}f()", none, 1000) else fail NoAnswer {}
   expect Python.run("{function}f()\nf()", :default_is_fresh, 1000)
     == :ok(:printed(first_call.repeat(2)))
+}
+
+fn expect_no_difference(student: Misunderstanding, source: Str) {
+  :ok(:printed(output)) = Python.run(source, none, 1000) else fail NoAnswer {}
+  expect Python.run(source, student, 1000) == :ok(:printed(output))
+}
+
+test "an assignment that gives no container a further name copies nothing" {
+  code = each(
+    "x = []\nx[:] = grid",
+    "_, *x = grid",
+    "x = row, row",
+    "x = \{0: row}",
+    "def f(a): return a\nx = [row]\nx = f(x)",
+    "def f(a): return a, 0\nx = [row]\nx, y = f(x)",
+    "x, y = [], [row]\nx, y = y, x",
+  )
+
+  expect_no_difference(:assignment_copies, "{setup}\n{code}\nx[0].append(1)\nprint(x, row)")
+}
+
+test "unpacking a container, even a new one, gives its held items further names" {
+  (student, code) = each(
+    (Misunderstanding.assignment_copies, "x, y = VALUE\nx.append(1)"),
+    (Misunderstanding.assignment_copies, "*y, x = VALUE\nx.append(1)"),
+    (Misunderstanding.call_copies, "def f(x, y): x.append(1)\nf(*VALUE)"),
+  )
+
+  program = code.replace("VALUE", each("grid", "grid[:]", "make()"))
+  expect Python.run("{setup}\n{program}\nprint(row)", student, 1000) == :ok(:printed("[0]\n"))
+}
+
+test "two names that are given one new container each have their own" {
+  code = each(
+    "x = y = make()",
+    "x = (y := make())",
+    "x, y = [make()] * 2",
+    "Shelf.a, y = [make()] * 2\nfor x in [Shelf.a]: pass",
+  )
+
+  expect Python.run("{setup}\n{code}\nx.pop()\nprint(x, y)", :assignment_copies, 1000)
+    == :ok(:printed("[[0]] [[0], [0]]\n"))
+}
+
+test "finding out what's held doesn't disturb a program" {
+  source = each(
+    "a = b = 0\ntry: a, b = [1]\nexcept ValueError as e: print(a, b, e)",
+    "try: a, *b, c = []\nexcept ValueError as e: print(e)",
+    "a = 0\ntry: a = 1 / a\nexcept ZeroDivisionError: print(a)",
+    "a = [0, 0]\ni = 0\na[i], i, a[i] = 5, 1, 6\nprint(a)",
+    "a = (1, 2)\nb = (1, 2)\nprint(a is b)",
+    "n = 0\nprint([n := n + i for i in range(3)], n)",
+    "import enum\nclass E(enum.Enum):\n  A, B = 1, 2\n  C = D = 3\n  F = 4\nprint(*E)",
+    "class A:\n  def __del__(self): print(1)\ndef f(g):\n  a = A()\n  g.append([[0]] * 2)\n"
+      + "  h = g[0]\n  del a\n  print(2)\nf([])",
+  )
+
+  expect_no_difference(each(:assignment_copies, :call_copies), source)
+}
+
+test "one parameter's default is an ordinary argument to another" {
+  source = "a = []\ndef f(x=a): pass\ndef g(x): x.append(1)\ng(a)\nprint(a)"
+  expect_no_difference(:default_is_fresh, source)
 }

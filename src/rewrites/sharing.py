@@ -1,8 +1,9 @@
 """Misunderstandings of what's copied, what's shared and what's changed in place."""
 import ast
 
-from .registry import call, helper, rewrite
-from .syntax import EXPRESSION_SCOPES, assign, load, scope_of, start_with, store
+from .holding import counts_as_held
+from .registry import call, helper, reference, rewrite
+from .syntax import EXPRESSION_SCOPES, assign, first_of, load, scope_of, start_with, store
 
 
 @helper
@@ -16,60 +17,152 @@ def copied(value):
     return value.copy() if kind is set else value
 
 
+def boxed(value, giving_up=None):
+    """Returns the syntax for [value], which then clears the variable that's named, if one is."""
+    box = ast.List([value], ast.Load())
+    if giving_up is None:
+        return box
+    return first_of(box, ast.NamedExpr(store(giving_up), ast.Constant(None)))
+
+
 @rewrite
 def assignment_copies(node):
     match node:
-        case ast.Assign(targets=[_]) | ast.AnnAssign(value=ast.expr()) | ast.NamedExpr():
-            node.value = call(copied, node.value)
-        case ast.Assign(targets, value):
-            copies = [ast.Assign([target], call(copied, load("<value>"))) for target in targets]
-            return [assign("<value>", value), *copies]
-
-
-DEFAULT_VALUES = []
+        case ast.Assign([_, _, *_] as targets):
+            node.targets = [ast.Tuple(targets, ast.Store())]
+            node.value = call(copies, node.value, ast.Constant(len(targets)))
+        case ast.Assign([ast.Tuple(targets)]) if all(map(is_variable, targets)):
+            # Whether a, b = f(a) gives anything a further name only shows once it's done.
+            return [node, *(assign(each.id, as_assigned(load(each.id), each)) for each in targets)]
+        case ast.Assign([ast.Name()], ast.Tuple()):
+            pass  # Python keeps a constant such as (1, 2), which would make it seem to be held.
+        case ast.Assign([target]) | ast.AnnAssign(target, value=ast.expr()) | ast.NamedExpr(target):
+            node.value = as_assigned(node.value, target)
 
 
 @helper
-def noted_as_default(value):
-    DEFAULT_VALUES.append(value)
+def copies(value, count):
+    return [copied(value) for _ in range(count)]
+
+
+def is_variable(target):
+    """A name in a class's body isn't one, since an Enum's can't be assigned twice."""
+    return isinstance(target, ast.Name) and not isinstance(scope_of(target), ast.ClassDef)
+
+
+def as_assigned(value, target):
+    # In a = f(a), `a` isn't a further name for what only `a` held.
+    box = boxed(value, giving_up=target.id if is_variable(target) else None)
+    return call(copied_if_assigned, box, ast.Constant(kept_by(target)))
+
+
+WHOLE = "whole"
+
+
+def kept_by(target):
+    """Says what a target keeps of a value: WHOLE, or pairs of a position and what's kept there."""
+    match target:
+        case ast.Tuple(parts) | ast.List(parts):
+            pairs, shift = [], 0
+            for at, part in enumerate(parts):
+                if isinstance(part, ast.Starred):  # This gets a new list.
+                    shift = len(parts)  # The positions after it count from the end.
+                else:
+                    pairs.append((at - shift, kept_by(part)))
+            return tuple(pairs)
+        case ast.Subscript(slice=ast.Slice()):  # b[:] = a is a shallow copy.
+            return ()
+    return WHOLE
+
+
+@helper
+def copied_if_assigned(box, kept, key=0):
+    if kept == WHOLE:
+        return copied_if_held(box, key)
+    if type(box[key]) in (list, tuple) and kept:
+        items = box[key] = list(box[key])  # This drops a tuple that only carried the items.
+        for at, kept_there in kept:
+            if -len(items) <= at < len(items):  # If not, unpacking is about to raise its own error.
+                items[at] = copied_if_assigned(items, kept_there, at)
+    return box[key]
+
+
+def copied_if_held(box, key):
+    return copied(box[key]) if counts_as_held(box, key) else box[key]
+
+
+# The keys are a parameter's site and a value's id, as a `def` that runs again makes a new default.
+DEFAULT_VALUES = {}
+
+
+def site_of(parameter):
+    return ast.Constant((parameter.lineno, parameter.col_offset))
+
+
+@helper
+def noted_as_default(value, site):
+    DEFAULT_VALUES[site, id(value)] = value
     return value
 
 
-def is_default(value):
-    return any(value is default for default in DEFAULT_VALUES)
+def is_default(value, site):
+    return (site, id(value)) in DEFAULT_VALUES
 
 
 def convert_parameters(function, convert):
-    """Makes a function begin by passing each of its parameters through a helper."""
+    """Makes a function begin by setting each parameter to the expression that `convert` gives."""
     signature = function.args
-    for defaults in (signature.defaults, signature.kw_defaults):
-        defaults[:] = [value and call(noted_as_default, value) for value in defaults]
+    positional = signature.posonlyargs + signature.args
 
-    parameters = signature.posonlyargs + signature.args + signature.kwonlyargs
-    names = [each.arg for each in [*parameters, signature.vararg, signature.kwarg] if each]
-    start_with(function, [assign(name, call(convert, load(name))) for name in names])
+    def noted(default, parameter):
+        return default and call(noted_as_default, default, site_of(parameter))
+
+    optional = positional[len(positional) - len(signature.defaults):]
+    signature.defaults = list(map(noted, signature.defaults, optional))
+    signature.kw_defaults = list(map(noted, signature.kw_defaults, signature.kwonlyargs))
+
+    named = positional + signature.kwonlyargs
+    parameters = [each for each in [*named, signature.vararg, signature.kwarg] if each]
+    start_with(function, [assign(each.arg, convert(each)) for each in parameters])
 
 
 @rewrite
 def call_copies(node):
     if isinstance(node, ast.FunctionDef):
-        convert_parameters(node, copied_if_passed)
+        convert_parameters(node, as_passed)
+
+
+def as_passed(parameter):
+    box = boxed(load(parameter.arg), giving_up=parameter.arg)
+    if parameter in (parameter.parent.vararg, parameter.parent.kwarg):
+        return call(each_copied_if_held, box)
+    return call(copied_if_passed, box, site_of(parameter))
 
 
 @helper
-def copied_if_passed(value):
-    return value if is_default(value) else copied(value)
+def copied_if_passed(box, site):
+    return box[0] if is_default(box[0], site) else copied_if_held(box, 0)
+
+
+@helper
+def each_copied_if_held(box):
+    """*args and **keywords are always new, but the arguments that they gather may not be."""
+    if type(box[0]) is dict:
+        keywords = box.pop()
+        return {name: copied_if_held(keywords, name) for name in keywords}
+    arguments = list(box.pop())
+    return tuple(copied_if_held(arguments, at) for at in range(len(arguments)))
 
 
 @rewrite
 def default_is_fresh(node):
     if isinstance(node, ast.FunctionDef):
-        convert_parameters(node, copied_if_default)
+        convert_parameters(node, lambda each: call(copied_if_default, load(each.arg), site_of(each)))
 
 
 @helper
-def copied_if_default(value):
-    return copied(value) if is_default(value) else value
+def copied_if_default(value, site):
+    return copied(value) if is_default(value, site) else value
 
 
 @rewrite
@@ -118,8 +211,7 @@ def string_changes_in_place(node):
                 # This builds (result := s.upper(), s := edited_string(s, result))[0].
                 result = ast.NamedExpr(store("<result>"), node)
                 edit = ast.NamedExpr(store(name), call(edited_string, load(name), load("<result>")))
-                pair = ast.Tuple([result, edit], ast.Load())
-                return ast.Subscript(pair, ast.Constant(0), ast.Load())
+                return first_of(result, edit)
 
 
 @helper

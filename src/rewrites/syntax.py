@@ -16,6 +16,11 @@ def store(name):
     return ast.Name(name, ast.Store())
 
 
+def first_of(*expressions):
+    """Returns an expression that evaluates them all in turn, and has the value of the first."""
+    return ast.Subscript(ast.Tuple(list(expressions), ast.Load()), ast.Constant(0), ast.Load())
+
+
 def uncounted(statement):
     """Marks a rewrite's own bookkeeping, which mustn't use up the program's steps."""
     statement.is_uncounted = True
