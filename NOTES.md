@@ -41,6 +41,7 @@
   `*rest` and `b[:] = a` copy nothing, and nor does `a = f(a)` or a swap of variables, unless
   something else still holds the container.
 - A parameter's own default counts as its default, even if the caller passes that very object.
+  `default_is_fresh` copies it in each call, but rows that it repeats stay one object.
 - `string_changes_in_place` applies to a plain variable, outside comprehensions and lambdas.
 - `while_stops_at_once` leaves a loop alone if its test may have effects.
 - `local_changes_global` leaves parameters, annotated locals and `nonlocal` names alone.

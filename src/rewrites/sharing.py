@@ -7,13 +7,13 @@ from .syntax import EXPRESSION_SCOPES, assign, first_of, load, scope_of, start_w
 
 
 @helper
-def copied(value):
+def copied(value, copy_item=None):
     """Copies containers at every depth. Unlike deepcopy, it separates items that were shared."""
-    kind = type(value)
+    kind, copy_item = type(value), copy_item or copied
     if kind in (list, tuple):
-        return kind(map(copied, value))
+        return kind(map(copy_item, value))
     if kind is dict:
-        return {key: copied(item) for key, item in value.items()}
+        return {key: copy_item(item) for key, item in value.items()}
     return value.copy() if kind is set else value
 
 
@@ -162,7 +162,14 @@ def default_is_fresh(node):
 
 @helper
 def copied_if_default(value, site):
-    return copied(value) if is_default(value, site) else value
+    return rebuilt(value, {}) if is_default(value, site) else value
+
+
+def rebuilt(value, done):
+    """Copies containers at every depth, but items that were one object still are."""
+    if id(value) not in done:
+        done[id(value)] = copied(value, lambda item: rebuilt(item, done))
+    return done[id(value)]
 
 
 @rewrite
