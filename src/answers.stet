@@ -16,6 +16,12 @@ pub fn Answer.new(text: Str) -> Answer {
   Answer { text, look }
 }
 
+// Counts code points, leaving out any white space at the very end.
+pub fn Answer.length(self) -> Int {
+  (shown, _) = unicode.split_suffix_where(@text, char => char.is_space())
+  shown.char_count()
+}
+
 // A backspace, an escape or a direction mark can make any text look like any other.
 pub fn has_control_characters(text: Str) -> Bool {
   text.chars.any(char => char.is_unsafe_to_print() and char is not '\n' | '\t')

@@ -30,3 +30,9 @@ test "an output that can't be put on paper is no answer" {
 }
 
 test "an answer keeps its exact text" { expect Answer("  １ \n").text == "  １ \n" }
+
+test "a length counts code points, apart from white space at the very end" {
+  text = each("abc", "가나😀", "\u{1112}\u{1161}\u{11ab}", "a\nb", " \na", "a\u{3000}b")
+  expect Answer("{text}{each("", "\n", " \t\n\n", "\u{3000}\u{a0}\n")}").length() == 3
+  expect Answer("a \nb").length() == 4
+}
