@@ -16,6 +16,8 @@
 4. An answer that points to fewer misunderstandings is never passed over for one that points to more.
 5. If too few distinct answers arise, the question is rejected with the reason. It's never padded.
 6. No program or variant keeps the command running forever.
+7. No wrong option is too long, by the limit in README.md. A question that has enough usable answers
+   isn't rejected for having a long one too.
 
 ## Other rules
 - A file is decoded as Python would: UTF-8, unless a line such as `# coding: cp949` says otherwise.

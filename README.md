@@ -55,26 +55,35 @@ Give `-` as the program to read standard input. The exit code is 1 for a rejecte
 bad command line or a file that can't be read, and 3 if the output was lost. NOTES.md says which
 programs are accepted.
 
+A wrong answer is unusable if it's longer than 80 characters and also more than five times as long
+as the right answer, which may have any length. Characters are Unicode code points. A line break
+counts as one, and white space at the very end is left out. An unusable answer is never offered or
+counted, and adds no cause to another option. A rejection lists it as too long.
+
 ## The misunderstandings
 src/misunderstandings.stet names and explains them all. To add one, list it there, write a rewrite of
 the same name in src/rewrites/, and give it a test in src/misunderstandings.tests.
 
 ## What's proved
-Whatever outputs the runs give, these hold of the options that are chosen (src/questions.stet):
+Whatever outputs the runs give, these hold of the options that are chosen (src/questions.stet and
+src/trials.stet):
 - Exactly one option is the original's output, and the key is that option.
 - No two options look the same.
+- No option is too long, and no answer within the limit is turned away for its length.
 - Every wrong option is exactly the output of a misunderstanding, and names just those
-  misunderstandings whose outputs look like it.
+  misunderstandings whose usable outputs look like it.
 - No wrong answer is passed over for one that more misunderstandings share.
-- The choice fails just when there are too few distinct wrong answers. Otherwise it has as many
-  options as were asked for.
+- The choice fails just when there are too few distinct, usable wrong answers. Otherwise it has as
+  many options as were asked for.
 
 ## What's only tested, or checked as it runs
 - What "look the same" means (src/answers.stet) is tested. It ignores the amount of white space,
   invisible characters, Unicode forms and a short list of lookalikes such as O and 0. It knows
   nothing of your font.
+- Counting an answer's characters is tested.
 - All the Python is only tested: each rewrite against outputs worked out by hand, the limits against
-  runaway programs, and the key against plain Python.
+  runaway programs, and the key against plain Python. Which containers an assignment or a call
+  copies is tested on many ways of coming by one and of handing it on (src/sharing.tests).
 - Pairing each run with its misunderstanding, laying out the sheet and wording a rejection are tested.
 - That a program prints the same thing every time is checked on each run, by running it again. That
   can miss an output that only rarely changes.

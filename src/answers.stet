@@ -22,6 +22,14 @@ pub fn Answer.length(self) -> Int {
   shown.char_count()
 }
 
+// Nobody would believe a wrong answer that's long, and far longer than the right one.
+pub fn Answer.is_too_long_beside(self, correct: Answer) -> Bool {
+  @length() > max(always_usable_length, max_length_ratio * correct.length())
+}
+
+const always_usable_length = 80
+const max_length_ratio = 5
+
 // A backspace, an escape or a direction mark can make any text look like any other.
 pub fn has_control_characters(text: Str) -> Bool {
   text.chars.any(char => char.is_unsafe_to_print() and char is not '\n' | '\t')

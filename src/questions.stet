@@ -28,6 +28,8 @@ pub fn Question.new(
   count: OptionCount,
   edit rng: random.Rng,
 ) -> Question {
+  proved require every mistake in mistakes { not mistake.answer.is_too_long_beside(correct) }
+
   // A question is rejected just when there are too few distinct answers.
   claim fails == (wrong_options(correct, mistakes).size < count - 1)
   claim if succeeds { result.options.size == count }

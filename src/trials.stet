@@ -12,6 +12,7 @@ pub type Problem =
   | crashed
   | unsteady
   | unshowable(Unshowable)
+  | too_long
 
 // Completes a sentence that begins "the program".
 pub fn Problem.phrase(self) -> Text {
@@ -24,6 +25,7 @@ pub fn Problem.phrase(self) -> Text {
     :unsteady => "doesn't print the same thing every time"
     :unshowable(:blank) => "prints nothing visible"
     :unshowable(:control_characters) => "prints control characters"
+    :too_long => "prints an answer too long to be an option"
   }
 }
 
@@ -31,7 +33,21 @@ pub data Mistake { misunderstanding: Misunderstanding, answer: Answer }
 pub data DeadEnd { misunderstanding: Misunderstanding, problem: Problem }
 
 // A misunderstanding that makes no difference to the output is in neither list.
-pub data Trials { correct: Answer, mistakes: List<Mistake>, dead_ends: List<DeadEnd> }
+pub type Trials {
+  pub readonly correct: Answer,
+  pub readonly mistakes: List<Mistake> = [],
+  pub readonly dead_ends: List<DeadEnd> = [],
+}
+  claim every mistake in @mistakes { not mistake.answer.is_too_long_beside(@correct) }
+
+fn Trials.add_mistake(edit self, mistake: Mistake) {
+  // A wrong answer is turned away just when it's too long, and the others are kept either way.
+  claim fails == (mistake.answer.length() > 80 and mistake.answer.length() > 5 * @correct.length())
+  claim @mistakes == if succeeds { old @mistakes + [mistake] } else { old @mistakes }
+
+  if mistake.answer.is_too_long_beside(@correct) { fail Problem.too_long }
+  @mistakes.push(mistake)
+}
 
 pub fn read_program(file: [u8]) -> Program {
   program = match Python.parse(file) {
@@ -52,21 +68,20 @@ pub fn read_program(file: [u8]) -> Program {
 // Fails if the program as it's written gives no answer.
 pub fn run(program: Program, step_limit: StepLimit) -> Trials {
   printed = output_of(program, none, step_limit)
-  correct = confirmed(printed, program, none, step_limit)
-  var mistakes = List<Mistake>(), dead_ends = List<DeadEnd>()
+  var tried = Trials { correct: confirmed(printed, program, none, step_limit) }
   for misunderstanding in Misunderstanding.all {
     {
       output = output_of(program, misunderstanding, step_limit)
       if output != printed {
         answer = confirmed(output, program, misunderstanding, step_limit)
-        mistakes.push(Mistake { misunderstanding, answer })
+        tried.add_mistake(Mistake { misunderstanding, answer })
       }
     } catch problem {
-      dead_ends.push(DeadEnd { misunderstanding, problem })
+      tried.dead_ends.push(DeadEnd { misunderstanding, problem })
     }
   }
 
-  Trials { correct, mistakes, dead_ends }
+  tried
 }
 
 // Each process has its own addresses and string hashes. One more run exposes a printed address, but

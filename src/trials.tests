@@ -38,3 +38,24 @@ test "a run that's late or broken has no answer" {
   Python.run.answer_next(:malformed)
   expect trials_of("print(1)") fails :crashed
 }
+
+// The program prints `right`, or `wrong` under strict_includes_equal. Both are Python expressions.
+fn is_usable(right: Str, wrong: Str) -> Bool {
+  trials = trials_of("print({wrong} if 1 < 1 else {right})")
+  if trials.mistakes.size == 1 { return true }
+  expect trials.dead_ends
+    == [DeadEnd { misunderstanding: :strict_includes_equal, problem: :too_long }]
+  false
+}
+
+test "a wrong answer is unusable just when it's over both limits" {
+  expect is_usable("1", "'가' * 80") and not is_usable("1", "'가' * 81")
+  expect is_usable("'가' * 17", "'x' * 85") and not is_usable("'가' * 17", "'x' * 86")
+  expect is_usable("1", "('x' * 80).ljust(89)") and not is_usable("'a'.ljust(99)", "'x' * 81")
+  expect is_usable("'x' * 30000", "1")
+}
+
+test "an answer that's too long adds no cause to one that looks like it" {
+  trials = trials_of("print(' ' * 80 + 'b' if 1 < 1 else 'b' if 2 ** 3 == 6 else 'a')")
+  expect trials.mistakes.map(mistake => mistake.misunderstanding) == [:power_is_product]
+}
