@@ -1,12 +1,9 @@
 # Notes
 
 ## Open questions
-- Should "the program raises an error" or "it prints nothing" be offered as an option? The spec says
-  that wrong answers are outputs, so today a variant that ends either way gives no answer.
-- May a wrong answer combine two misunderstandings? The spec says "a named misunderstanding", so
-  today each variant has one, applied throughout the program. Pairs would reject fewer questions.
-- The spec names two misunderstandings. The other 25, their order and the Korean wording are ours,
-  and no teacher has reviewed them. Do they match the board's own list and terms?
+- Should the copy that `b = a` or `f(a)` makes keep repeated rows together? Today it separates them,
+  so `a = b = [[0] * 2] * 2` can give an option that `assignment_copies` explains along with
+  `repeated_rows_separate`.
 
 ## Rules that must always hold
 1. Exactly one option is what the program prints, and the key names that option.
@@ -28,7 +25,9 @@
 - An output has to repeat in one more run, or in 24 more if the program may use sets or hashes.
 - A step is a statement, an item of a comprehension or a call of a lambda. Since one step can take
   any time or memory, each run also gets 10 seconds and 512 MiB.
-- A variant that breaks any of those rules gives no answer, and the others are still used.
+- A variant that breaks any of those rules gives no answer, and the others are still used. So an
+  error, or printing nothing, is never an option.
+- Each variant has one misunderstanding, applied throughout the program.
 - Outputs that differ only in indentation, blank lines or the number of spaces look the same. A line
   break in place of a space is a difference, and so is a space in place of none.
 - An answer that several misunderstandings share is used only when needed, and is explained by each.
