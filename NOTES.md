@@ -41,6 +41,8 @@
 - In `a = b = value`, every target gets a copy. Unpacking, `*args` and `**keywords` go item by item.
   `*rest` and `b[:] = a` copy nothing, and nor does `a = f(a)` or a swap of variables, unless
   something else still holds the container.
+- Telling whether a container with shared parts is held can take a search of the program's data. If a
+  program hands on many thousands of those, that variant can run out of time.
 - A parameter's own default counts as its default, even if the caller passes that very object.
   `default_is_fresh` copies it in each call, but rows that it repeats stay one object.
 - `string_changes_in_place` applies to a plain variable, outside comprehensions and lambdas.
