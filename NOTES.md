@@ -10,7 +10,8 @@
 2. No two options look the same.
 3. Every wrong option is what the program would print under the misunderstanding named for it. It's
    explained only by misunderstandings that, as they're worded, would lead a student to it.
-4. An answer that points to fewer misunderstandings is never passed over for one that points to more.
+4. An answer that points to fewer misunderstandings is never passed over for one that points to
+   more.
 5. If too few distinct answers arise, the question is rejected with the reason. It's never padded.
 6. No program or variant keeps the command running forever.
 7. No wrong option is too long, by the limit in README.md. A question that has enough usable answers
@@ -41,8 +42,8 @@
 - In `a = b = value`, every target gets a copy. Unpacking, `*args` and `**keywords` go item by item.
   `*rest` and `b[:] = a` copy nothing, and nor does `a = f(a)` or a swap of variables, unless
   something else still holds the container.
-- Telling whether a container with shared parts is held can take a search of the program's data. If a
-  program hands on many thousands of those, that variant can run out of time.
+- Telling whether a container with shared parts is held can take a search of the program's data. If
+  a program hands on many thousands of those, that variant can run out of time.
 - A parameter's own default counts as its default, even if the caller passes that very object.
   `default_is_fresh` copies it in each call, but rows that it repeats stay one object.
 - `string_changes_in_place` applies to a plain variable, outside comprehensions and lambdas.

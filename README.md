@@ -84,6 +84,7 @@ src/trials.stet):
 - All the Python is only tested: each rewrite against outputs worked out by hand, the limits against
   runaway programs, and the key against plain Python. Which containers an assignment or a call
   copies is tested on many ways of coming by one and of handing it on (src/sharing.tests).
-- Pairing each run with its misunderstanding, laying out the sheet and wording a rejection are tested.
+- Pairing each run with its misunderstanding, laying out the sheet and wording a rejection are
+  tested.
 - That a program prints the same thing every time is checked on each run, by running it again. That
   can miss an output that only rarely changes.

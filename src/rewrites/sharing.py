@@ -2,7 +2,7 @@
 import ast
 
 from .holding import counts_as_held
-from .registry import call, helper, reference, rewrite
+from .registry import call, helper, rewrite
 from .syntax import EXPRESSION_SCOPES, assign, first_of, load, scope_of, start_with, store
 
 
@@ -157,7 +157,11 @@ def each_copied_if_held(box):
 @rewrite
 def default_is_fresh(node):
     if isinstance(node, ast.FunctionDef):
-        convert_parameters(node, lambda each: call(copied_if_default, load(each.arg), site_of(each)))
+        convert_parameters(node, as_fresh)
+
+
+def as_fresh(parameter):
+    return call(copied_if_default, load(parameter.arg), site_of(parameter))
 
 
 @helper
