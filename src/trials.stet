@@ -50,6 +50,8 @@ fn Trials.add_mistake(edit self, mistake: Mistake) {
 }
 
 pub fn read_program(file: [u8]) -> Program {
+  claim if succeeds { Python.parse(file) returned :ok(:valid(result)) }
+
   program = match Python.parse(file) {
     :ok(:valid(valid)) => valid
     :ok(:invalid(fault)) => fail Problem.faulted(fault)
@@ -65,8 +67,51 @@ pub fn read_program(file: [u8]) -> Program {
   program
 }
 
+// Python printed exactly this in a run with that misunderstanding, or with none.
+pub spec fn was_printed(output: Str, misunderstanding: Misunderstanding?) -> Bool {
+  any Python.run(_, asked, _) returned :ok(:printed(text)) {
+    asked == misunderstanding and text == output
+  }
+}
+
+spec fn was_confirmed(answer: Answer, misunderstanding: Misunderstanding?) -> Bool {
+  any confirmed(_, _, asked, _) returned found { asked == misunderstanding and found == answer }
+}
+
+spec fn was_always_printed(output: Str, misunderstanding: Misunderstanding?) -> Bool {
+  every Python.run(_, asked, _) returned reply {
+    asked == misunderstanding and reply is :ok(:printed(text)) and text == output
+  }
+}
+
 // Fails if the program as it's written gives no answer.
 pub fn run(program: Program, step_limit: StepLimit) -> Trials {
+  // Every run is of this program, and has the step limit.
+  claim before Python.run(source, _, limit) { source == program.source and limit == step_limit }
+
+  // The right answer comes from the program as it's written.
+  claim if succeeds { was_printed(result.correct.text, none) }
+
+  // Each wrong answer comes from the misunderstanding that it's paired with.
+  claim if succeeds {
+    every mistake in result.mistakes { was_printed(mistake.answer.text, mistake.misunderstanding) }
+  }
+
+  // No answer rests on just one run.
+  claim if succeeds { was_confirmed(result.correct, none) }
+  claim if succeeds {
+    every mistake in result.mistakes { was_confirmed(mistake.answer, mistake.misunderstanding) }
+  }
+
+  // Every misunderstanding is accounted for, unless it was seen to make no difference.
+  claim if succeeds {
+    every misunderstanding in Misunderstanding.all {
+      result.mistakes.any(mistake => mistake.misunderstanding == misunderstanding)
+        or result.dead_ends.any(end => end.misunderstanding == misunderstanding)
+        or was_printed(result.correct.text, misunderstanding)
+    }
+  }
+
   printed = output_of(program, none, step_limit)
   var tried = Trials { correct: confirmed(printed, program, none, step_limit) }
   for misunderstanding in Misunderstanding.all {
@@ -96,9 +141,18 @@ fn confirmed(
   misunderstanding: Misunderstanding?,
   step_limit: StepLimit,
 ) -> Answer {
+  claim if succeeds { result.text == output }
+  claim if succeeds {
+    Python.run.calls.size >= if program.may_use_hashes { 24 } else { 1 }
+  }
+
+  claim if succeeds { was_always_printed(output, misunderstanding) }
+
   answer = Answer(output) catch reason { fail Problem.unshowable(reason) }
   count = if program.may_use_hashes { repeats_with_hashes } else { repeats }
   for _ in 0..count {
+    invariant was_always_printed(output, misunderstanding)
+
     if output_of(program, misunderstanding, step_limit) != output { fail Problem.unsteady }
   }
 
@@ -106,6 +160,9 @@ fn confirmed(
 }
 
 fn output_of(program: Program, misunderstanding: Misunderstanding?, step_limit: StepLimit) -> Text {
+  claim if succeeds { was_printed(result, misunderstanding) }
+  claim if succeeds { was_always_printed(result, misunderstanding) }
+
   // If Python's process dies, the call panics.
   reply = tasks.isolated(() => Python.run(program.source, misunderstanding, step_limit)) catch _ {
     fail Problem.crashed
