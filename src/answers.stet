@@ -1,8 +1,10 @@
 // A program's output as it would stand on an exam paper, and when two outputs look the same.
 import unicode
 
-pub type Answer { pub readonly text: Text, pub readonly look: Text }
-  claim @look == look_of(@text)
+// A sheet shows just the `lines`, so the look is judged from those.
+pub type Answer { pub readonly text: Text, pub readonly lines: List<Text>, pub readonly look: Text }
+  claim @lines == lines_on_paper(@text)
+  claim @look == look_of(@lines)
 
 // Why an output can't be an option.
 pub type Unshowable = blank | control_characters
@@ -11,9 +13,41 @@ pub fn Answer.new(text: Str) -> Answer {
   claim if succeeds { result.text == text }
 
   if has_control_characters(text) { fail Unshowable.control_characters }
-  look = look_of(text)
+  lines = lines_on_paper(text)
+  look = look_of(lines)
   if look.is_empty() { fail Unshowable.blank }
-  Answer { text, look }
+  Answer { text, lines, look }
+}
+
+// Leaves out the white space at the end of each line, and of the whole text.
+pub fn lines_on_paper(text: Str) -> List<Text> {
+  claim every line in result { not line.has('\n') }
+  claim result.flat_map(line => ink_of(line)) == ink_of(text)
+
+  lines = text.trim_end().lines()
+  trimmed = lines.map(line => copy line.trim_end())
+  proof trimming_keeps_ink(text)
+  proof utf8_chars_lines(text.trim_end(), code => is_ink(code))
+  prove every line in lines { ink_of(line.trim_end()) == ink_of(line) } by {
+    trimming_keeps_ink(line)
+  }
+
+  proof flat_map_same(trimmed, line => ink_of(line), lines, line => ink_of(line))
+  trimmed
+}
+
+// The characters of a text, apart from ASCII's white space and byte order marks.
+spec fn ink_of(text: [u8]) -> [Int] { utf8_chars(text).filter(code => is_ink(code)) }
+
+spec fn is_ink(code: Int) -> Bool { code is not 9..=13 | 32 | 0xfeff }
+
+proof fn trimming_keeps_ink(text: Str) {
+  claim ink_of(text.trim_end()) == ink_of(text)
+
+  spec rest = text.bytes[text.trim_end().size..]
+  utf8_chars_cut(text, text.trim_end().size)
+  utf8_chars_trimmed(rest, code => is_ink(code))
+  prove rest.trim().size == 0
 }
 
 // Counts code points, leaving out any white space at the very end.
@@ -37,14 +71,14 @@ pub fn has_control_characters(text: Str) -> Bool {
 
 // Keeps only what a reader can be sure of seeing: the words, and how they're divided into lines.
 // It errs toward calling two outputs the same, since that only costs an option.
-fn look_of(text: Str) -> Text {
+fn look_of(lines: [Text]) -> Text {
   var shapes = ""
-  for char in unicode.nfkd(text).chars {
+  for char in unicode.nfkd(lines.join("\n")).chars {
     if shape_of(char) is some(shape) { shapes.push_char(shape) }
   }
 
-  lines = shapes.lines().map(line => unicode.words(line).join(" "))
-  lines.filter(line => not line.is_empty()).join("\n")
+  spaced = shapes.lines().map(line => unicode.words(line).join(" "))
+  spaced.filter(line => not line.is_empty()).join("\n")
 }
 
 // Returns the character that stands for all those drawn like this one, or none if it's invisible.

@@ -36,3 +36,7 @@ test "a length counts code points, apart from white space at the very end" {
   expect Answer("{text}{each("", "\n", " \t\n\n", "\u{3000}\u{a0}\n")}").length() == 3
   expect Answer("a \nb").length() == 4
 }
+
+test "on paper, an output keeps its indentation and its inner blank lines" {
+  expect Answer("\n  1  2 \n\n\t3\t\n \n").lines == ["", "  1  2", "", "\t3"]
+}

@@ -15,6 +15,9 @@ pub type Question { pub readonly options: List<Option>, pub readonly key: Size }
   // No two options look the same.
   claim @options.all_distinct(option => option.answer.look)
 
+  // The key has no cause, and every other option has one.
+  claim every at, option in @options { option.causes.is_empty() == (at == @key) }
+
   // No option is both longer than 80 characters and more than five times as long as the key.
   claim every option in @options {
     option.answer.length() <= 80 or option.answer.length() <= 5 * @options[@key].answer.length()

@@ -1,6 +1,7 @@
 // Lays out a question, or the reason that there's none, as plain text.
 import unicode
-import ./misunderstandings
+import ./answers
+import ./misunderstandings { Misunderstanding }
 import ./questions { Option, Question, TooFewAnswers }
 import ./trials { Trials }
 
@@ -20,44 +21,53 @@ table wording(language: Language, phrase: Phrase) -> Str {
 }
 
 pub fn question_sheet(source: Str, question: Question, language: Language) -> Text {
-  var sheet = "{wording(language, :prompt)}\n\n{labeled("    ", source)}\n"
-  for at, option in question.options { sheet.add(labeled("{label(at)} ", option.answer.text)) }
+  claim result == sheet_for(answers.lines_on_paper(source), question, language)
 
-  sheet.add("\n{wording(language, :key)}: {label(question.key)}\n")
-  sheet.add("\n{wording(language, :explanations)}\n")
+  listing = labeled("    ", answers.lines_on_paper(source))
+  var options = "", explanations = ""
   for at, option in question.options {
-    sheet.add(labeled("{label(at)} ", explanation(option, language)))
+    invariant options == options_part(question, at)
+    invariant explanations == explanations_part(question, at, language)
+
+    options.add(labeled("{label(at)} ", option.answer.lines))
+    explanations.add(labeled("{label(at)} ", explanation(option, language)))
   }
 
-  sheet
+  "{wording(language, :prompt)}\n\n{listing}\n{options}"
+    + "\n{wording(language, :key)}: {label(question.key)}\n"
+    + "\n{wording(language, :explanations)}\n{explanations}"
 }
 
-fn explanation(option: Option, language: Language) -> Text {
-  if option.causes.is_empty() { return wording(language, :correct) }
-  reasons = option.causes.map(cause => match language {
+fn explanation(option: Option, language: Language) -> List<Text> {
+  if option.causes.is_empty() { return [wording(language, :correct)] }
+  option.causes.map(cause => match language {
     :en => "[{cause.name}] {misunderstandings.in_english(cause)}"
     :ko => "[{cause.name}] {misunderstandings.in_korean(cause)}"
   })
-
-  reasons.join("\n")
 }
 
 const circled_numbers: List<Char> = "①②③④⑤⑥⑦⑧⑨⑩⑪⑫⑬⑭⑮⑯⑰⑱⑲⑳".char_list()
 
 fn label(at: Size) -> Text {
+  claim result == numeral(at)
+
   if circled_numbers.get(at) is some(number) { "{number}" } else { "({at + 1})" }
 }
 
-// Puts the prefix before the text's first line, and lines the others up below that line.
-fn labeled(prefix: Str, text: Str) -> Text {
-  margin = " ".repeat(unicode.display_width(prefix))
-  var block = ""
-  for at, line in text.trim_end().lines() {
-    whole = if at == 0 { "{prefix}{line}" } else { "{margin}{line}" }
-    block.add("{whole.trim_end()}\n")
+// Puts the prefix before the first line, and lines the others up below that line.
+fn labeled(prefix: Str, lines: [Text]) -> Text {
+  claim result == block(prefix, lines)
+
+  margin = " ".repeat(prefix.char_count())
+  var text = ""
+  for at, line in lines {
+    invariant text == block(prefix, lines[..at])
+
+    lead: Str = if at == 0 { prefix } else { margin }
+    text.add(if line.is_empty() { "{lead.trim_end_chars(" ")}\n" } else { "{lead}{line}\n" })
   }
 
-  block
+  text
 }
 
 // Says what became of each misunderstanding, so that the setter can see what to change.
@@ -87,4 +97,76 @@ const preview_columns = 60
 
 fn preview(output: Str) -> Text {
   unicode.truncate(output.trim_end().replace("\n", " ⏎ "), preview_columns)
+}
+
+// What a sheet has to be, byte for byte.
+pub spec fn sheet_for(listing: [Text], question: Question, language: Language) -> [u8] {
+  count = question.options.size
+  wording(language, :prompt).bytes
+    + "\n\n"
+    + block("    ", listing)
+    + "\n"
+    + options_part(question, count)
+    + "\n"
+    + wording(language, :key)
+    + ": "
+    + numeral(question.key)
+    + "\n"
+    + "\n"
+    + wording(language, :explanations)
+    + "\n"
+    + explanations_part(question, count, language)
+}
+
+// The first `count` options, each beside its own number.
+spec fn options_part(question: Question, count: Int) -> [u8] {
+  at = count - 1
+  option = question.options.get(at) else return []
+  options_part(question, at) + block(numeral(at) + " ", option.answer.lines)
+}
+
+// Beside each of those numbers, the key is called correct, and any other option has all its causes.
+spec fn explanations_part(question: Question, count: Int, language: Language) -> [u8] {
+  at = count - 1
+  option = question.options.get(at) else return []
+  reasons = option.causes.map(cause => reason_for(cause, language))
+  lines = if at == question.key { [wording(language, :correct).bytes] } else { reasons }
+  explanations_part(question, at, language) + block(numeral(at) + " ", lines)
+}
+
+spec fn reason_for(cause: Misunderstanding, language: Language) -> [u8] {
+  "[".bytes + cause.name + "] " + match language {
+    :en => misunderstandings.in_english(cause).bytes
+    :ko => misunderstandings.in_korean(cause).bytes
+  }
+}
+
+// In UTF-8, the circled numbers run from E2 91 A0.
+spec fn numeral(at: Int) -> [u8] {
+  if 0 <= at < 20 { return [0xe2, 0x91, u8(0xa0 + at)] }
+  "(".bytes + signed_decimal(at + 1) + ")"
+}
+
+spec fn block(prefix: [u8], lines: [[u8]]) -> [u8] {
+  line = lines.last() else return []
+  lead = if lines.size == 1 { prefix } else { repeated_byte(' ', utf8_chars(prefix).size) }
+  whole = if line.size == 0 { lead.trim_end_chars(" ") } else { lead + line }
+  block(prefix, lines[..lines.size - 1]) + whole + "\n"
+}
+
+// The key's number can't be taken for another option's.
+pub proof fn numbers_differ(first: Size, second: Size) {
+  claim (numeral(first) == numeral(second)) == (first == second)
+}
+
+// Whatever a program says or prints, no later line of it can pose as an option or as the key.
+pub proof fn later_lines_are_indented(prefix: Str, lines: [Text]) {
+  require prefix.size > 0, not prefix.has('\n'), every line in lines { not line.has('\n') }
+  claim is_indented(block(prefix, lines))
+
+  if lines.size > 0 { later_lines_are_indented(prefix, lines[..lines.size - 1]) }
+}
+
+spec fn is_indented(text: [u8]) -> Bool {
+  every at in 1..text.size { text[at - 1] != '\n' or text[at] is ' ' | '\n' }
 }
