@@ -25,6 +25,30 @@ Arguments is cli.Cli { program as "PROGRAM", language as "--language" }
 type Rejection { reason: Text }
 
 fn make_sheet(file: [u8], arguments: Arguments) -> Text {
+  // The program that's shown is the one in the file, and is the one that's run.
+  claim before trials.run(program, limit) {
+    trials.read_program(file) returned program and limit == arguments.steps
+  }
+
+  claim before sheets.question_sheet(source, _, _) {
+    any trials.run(program, _) returned _ { source == program.source }
+  }
+
+  // The options are chosen from all that the trials found.
+  claim before Question.new(correct, mistakes, count, _) {
+    count == arguments.options
+      and any trials.run returned tried { correct == tried.correct and mistakes == tried.mistakes }
+  }
+
+  // The sheet is of that question, whose options are what the runs printed.
+  claim before sheets.question_sheet(_, question, language) {
+    Question.new returned question and is_truthful(question) and language == arguments.language
+  }
+
+  claim if succeeds { sheets.question_sheet returned result }
+
+  claim fails == (trials.read_program failed _ or trials.run failed _ or Question.new failed _)
+
   program = trials.read_program(file) catch problem { fail rejection_for(problem) }
   tried = trials.run(program, arguments.steps) catch problem { fail rejection_for(problem) }
 
@@ -37,11 +61,31 @@ fn make_sheet(file: [u8], arguments: Arguments) -> Text {
   sheets.question_sheet(program.source, question, arguments.language)
 }
 
+// The key is what the program printed as it's written. Each other option is what it printed under a
+// misunderstanding that's named for that option.
+spec fn is_truthful(question: Question) -> Bool {
+  every at, option in question.options {
+    if at == question.key {
+      trials.was_printed(option.answer.text, none)
+    } else {
+      any cause in option.causes { trials.was_printed(option.answer.text, cause) }
+    }
+  }
+}
+
 fn rejection_for(problem: trials.Problem) -> Rejection {
   Rejection { reason: "the program {problem.phrase()}" }
 }
 
 fn main() -> u8 {
+  // It writes one whole sheet or nothing, and its exit code doesn't hide a rejection or a loss.
+  claim before io.write_stdout(bytes) {
+    not io.write_stdout called and any make_sheet returned sheet { bytes == sheet.bytes }
+  }
+
+  claim make_sheet never failed or result == 1
+  claim io.write_stdout never failed or result == 3
+
   arguments = cli.read<Arguments>("wrong-answers") catch e { return cli.report(e) }
   file = io.reader_or_stdin(arguments.program.path()).read_all() catch e {
     return io.report(2, "wrong-answers: {e}")

@@ -80,7 +80,9 @@ spec fn is_explained(option: Option, mistakes: [Mistake]) -> Bool {
   option.causes == mistakes
       .filter(mistake => mistake.answer.look == option.answer.look)
       .map(mistake => mistake.misunderstanding)
-    and any mistake in mistakes { mistake.answer == option.answer }
+    and any mistake in mistakes {
+      mistake.answer == option.answer and option.causes.has(mistake.misunderstanding)
+    }
 }
 
 // Returns one option for each distinct wrong answer, in the order of the mistakes.
