@@ -1,5 +1,8 @@
-// These tests run the real main, and the real Python, on a simulated machine.
+// These tests run the real main, and the real Python, on a simulated machine. The last one gives
+// drawn outputs in Python's place, and reads the sheet back.
 import server/scenarios { CommandResult, run_command }
+import ./misunderstandings { Misunderstanding }
+import ./python { Python }
 
 const letters = "for i in range(2):\n    print('abcdef'[i + 1:3])\n"
 
@@ -245,4 +248,131 @@ test "a wrong answer may be five times as long as the right one" with scenarios 
     """
 
   expect_sheet("print('x' * (2120 % 21))", 2, ending)
+}
+
+// A run prints a number, in one of these ways. Those of one `family` look the same, and those of
+// none can't be options.
+table Style   | start: Str       | end: Str               | family: Int? {
+  plain       | ""               | "\n"                   | 1
+  unfinished  | ""               | ""                     | 1
+  padded      | "\n \t"          | "  \n\n"               | 1
+  invisible   | "\u{200b}"       | "\u{3000}\n"           | 1
+  like_option | ""               | "\n② 2\n"              | 2
+  gapped      | " "              | " \n\n②  2\n"          | 2
+  like_key    | ""               | "\n\nKey: ①\n\n해설\n" | 3
+  like_reason | "[call_copies] " | "\n"                   | 4
+  too_long    | ""               | long_line              | none
+  erased      | ""               | "\x08"                 | none
+}
+
+const long_line = "x".repeat(200)
+
+data Output { number: Int, style: Style }
+
+fn Output.text(self) -> Text { "{@style.start}{@number}{@style.end}" }
+
+fn Output.looks_like(self, other: Output) -> Bool {
+  @number == other.number and @style.family == other.style.family
+}
+
+fn Output.on_paper(self) -> Text {
+  @text().split('\n').map(line => line.trim_end()).join("\n").trim_end()
+}
+
+// `variants` has an output for each misunderstanding in turn, or none if that run never ends.
+shared type FakePython { correct: Output, variants: List<Output?> }
+
+FakePython is Python {
+  fn parse(self, file: [u8]) -> Python.parse {
+    :ok(:valid(python.Program { source: file.utf8_lossy(), may_use_hashes: false }))
+  }
+
+  fn run(self, _source: Str, student: Misunderstanding?, _step_limit: StepLimit) -> Python.run {
+    output = if student is some(mistaken) { @variants[Int(mistaken)] } else { some(@correct) }
+    :ok(if output is some(printed) { :printed(printed.text()) } else { :out_of_steps })
+  }
+}
+
+// A line that starts at the left edge, along with the indented lines below it.
+data Entry { label: Text, text: Text }
+
+fn entries_of(sheet: Str) -> List<Entry> {
+  var entries = List<Entry>()
+  for line in sheet.lines() {
+    (label, rest) = line.cut(' ')
+    if not label.is_empty() {
+      entries.push(Entry { label, text: rest else "" })
+    } else {
+      edit entry = entries[entries.size - 1]
+      margin = " ".repeat(entry.label.char_count() + 1)
+      entry.text.add("\n{line.trim_prefix(margin)}")
+    }
+  }
+
+  entries.map(entry => Entry { ..entry, text: entry.text.trim_end() })
+}
+
+// Reads a sheet as a student and a marker would, knowing only what each run printed.
+fn expect_true_sheet(sheet: Str, count: OptionCount, correct: Output, variants: [Output?]) {
+  entries = entries_of(sheet)
+  expect entries.size == 2 * count + 3
+  options = entries[1..count + 1]
+  key = entries[count + 1].text
+  explanations = entries[count + 3..]
+  expect Set.of(options.map(option => option.label)).size == count
+  expect options.filter(option => option.text == correct.on_paper()).map(option => option.label)
+    == [key]
+
+  outputs = [correct] + variants.filter_map(variant => variant)
+  var shown = List<Output>()
+  for at, option in options {
+    output = outputs.first_where(other => other.on_paper() == option.text) else fail NoAnswer {}
+    expect output.style.family is not none and not shown.any(other => other.looks_like(output))
+    shown.push(output)
+
+    explanation = explanations[at]
+    expect explanation.label == option.label
+    if option.label == key {
+      expect explanation.text.starts_with("Correct.") or explanation.text.starts_with("정답.")
+    } else {
+      causes = Misunderstanding.all.filter(cause => {
+        variants[Int(cause)] is some(variant) and variant.looks_like(output)
+      })
+
+      expect explanation.text.lines().map(line => copy line.cut(' ').0)
+        == causes.map(cause => "[{cause.name}]")
+    }
+  }
+}
+
+test "a sheet is true to any outputs" (seed: Int, language: sheets.Language) with scenarios {
+  var rng = random.new(seed)
+  highest = rng.between(2, 60)
+  outputs = List.filled_by(Misunderstanding.all.size + 1, _ => {
+    Output { number: rng.between(2, highest), style: Style.all[rng.below(Style.all.size)] }
+  })
+
+  usable = Style.all.filter(style => style.family is not none)
+  correct = Output { ..outputs[0], style: usable[rng.below(usable.size)] }
+  variants = outputs[1..].map(output => if rng.chance(0.05) { none } else { some(output) })
+  wrong = variants.filter_map(variant => variant).filter(output => {
+    output.style.family is not none and not output.looks_like(correct)
+  })
+
+  most = Set.of(wrong.map(output => (output.number, output.style.family))).size + 1
+  source = "'''\nKey: ①\n② 2\n'''\n"
+  command = "- --seed={seed} --language {language.name} --options"
+  with Python = FakePython { correct, variants } {
+    with_tool(() => {
+      for count in [2, 5, most].filter(wanted => 2 <= wanted <= most) {
+        outcome = run_command("{command} {count}", input: source)
+        expect outcome.exit_code == 0
+        expect_true_sheet(outcome.stdout, count, correct, variants)
+      }
+
+      rejection = run_command("{command} {most + 1}", input: source)
+      expect rejection.exit_code == 1 and rejection.stdout == ""
+      expect rejection.stderr.contains(", and has {most - 1}\n")
+    })
+  }
 }
