@@ -23,6 +23,25 @@ test "the + in a pattern isn't an operator" {
   expect Misunderstanding.digits_are_numbers.output(source) == "3"
 }
 
+// A program may print the message of an error that it catches.
+fn expect_same_error(student: Misunderstanding, code: Str) {
+  source = "try: {code}\nexcept Exception as error: print(repr(error))"
+  :ok(:printed(error)) = Python.run(source, none, 1000) else fail NoAnswer {}
+  expect error.contains("Error(") and student.output(source) == error.trim_end()
+}
+
+test "an operator that fails does so as it really would" {
+  (student, code) = each(
+    (Misunderstanding.slash_drops_fraction, "7 / 0"),
+    (Misunderstanding.double_slash_keeps_fraction, "7 // 0"),
+    (Misunderstanding.double_slash_keeps_fraction, "'a' // 2"),
+    (Misunderstanding.percent_is_quotient, "7 % 0"),
+    (Misunderstanding.power_is_product, "'a' ** 2"),
+  )
+
+  expect_same_error(student, code)
+}
+
 test "inclusive_range" {
   student = Misunderstanding.inclusive_range
   expect student.output("print(*range(2), '/', *range(1, 3))") == "0 1 2 / 1 2 3"
@@ -123,6 +142,11 @@ test "double_slash_keeps_fraction" {
 test "division_toward_zero" {
   source = "print(-7 // 2, -7 % 2, 7 // -2, 7 % -2, -7 // -2, 7 % 2)"
   expect Misunderstanding.division_toward_zero.output(source) == "-3 -1 -3 1 3 1"
+}
+
+test "division_toward_zero gives no zero a sign of its own" {
+  source = "print(-4.0 % 2, -1.0 // 2)"
+  expect Misunderstanding.division_toward_zero.output(source) == "0.0 0.0"
 }
 
 test "percent_is_quotient" {

@@ -2,12 +2,14 @@
 import ast
 import copy
 import operator
+from numbers import Number
 
 from .registry import call, helper, reference, rewrite
 from .syntax import assign, load
 
 OPERATOR_NAMES = {
     ast.Add: "add", ast.Mult: "mul", ast.Div: "truediv", ast.FloorDiv: "floordiv", ast.Mod: "mod",
+    ast.Pow: "pow",
 }
 
 
@@ -33,12 +35,15 @@ def reinterpret(node, kind, belief):
 
 @helper
 def operate(belief, real_name, left, right):
-    result = belief(left, right)
+    try:
+        result = belief(left, right)
+    except ZeroDivisionError:  # The real operator has its own message, which may be printed.
+        result = NotImplemented
     return getattr(operator, real_name)(left, right) if result is NotImplemented else result
 
 
 def are_numbers(*values):
-    return all(isinstance(value, int | float) for value in values)
+    return all(isinstance(value, (int, float, Number)) for value in values)
 
 
 @rewrite
@@ -55,9 +60,12 @@ def whole_quotient(left, right):
 
 @rewrite
 def double_slash_keeps_fraction(node):
-    match node:
-        case ast.BinOp(op=ast.FloorDiv()) | ast.AugAssign(op=ast.FloorDiv()):
-            node.op = ast.Div()
+    return reinterpret(node, ast.FloorDiv, exact_quotient)
+
+
+@helper
+def exact_quotient(left, right):
+    return left / right if are_numbers(left, right) else NotImplemented
 
 
 @rewrite
@@ -72,14 +80,16 @@ def division_toward_zero(node):
 def quotient_toward_zero(left, right):
     if not are_numbers(left, right):
         return NotImplemented
-    return left // right if (left < 0) == (right < 0) else -(-left // right)
+    # Subtracting from 0 can't give -0.0, as a minus sign would.
+    return left // right if left // right >= 0 else 0 - (-left // right)
 
 
 @helper
 def remainder_toward_zero(left, right):
     if not are_numbers(left, right):
         return NotImplemented
-    return left % right if (left < 0) == (right < 0) else -(-left % right)
+    remainder = left % right
+    return remainder if remainder == 0 or (left < 0) == (right < 0) else -(-left % right)
 
 
 @rewrite
@@ -94,9 +104,12 @@ def quotient(left, right):
 
 @rewrite
 def power_is_product(node):
-    match node:
-        case ast.BinOp(op=ast.Pow()) | ast.AugAssign(op=ast.Pow()):
-            node.op = ast.Mult()
+    return reinterpret(node, ast.Pow, product)
+
+
+@helper
+def product(left, right):
+    return left * right if are_numbers(left, right) else NotImplemented
 
 
 @rewrite

@@ -1,0 +1,63 @@
+// Draws Python code from the forms in forms.tests, both as it's written and as a student reads it.
+import random
+import ./forms { Kind }
+import ./misunderstandings { Misunderstanding }
+
+pub data Code { written: Text, as_read: Text }
+
+pub type Drawer { student: Misunderstanding, rng: random.Rng, names_used: Int = 0 }
+
+pub fn Drawer.new(student: Misunderstanding, seed: Int) -> Drawer {
+  Drawer { student, rng: random.stream(seed, Int(student)) }
+}
+
+// `outer` has the kinds of the forms that this code stands inside.
+pub fn Drawer.draw(edit self, kind: Kind, outer: [Kind] = []) -> Code {
+  if kind is :name {
+    @names_used += 1
+    return Code { written: "v{@names_used}", as_read: "v{@names_used}" }
+  }
+
+  choices = forms.of(kind)
+  is_deep = outer.count(each => each == kind) >= 2
+  form = choices[if is_deep { 0 } else { @rng.below(choices.size) }]
+  var parts = Map<Text, Code>()
+  for piece in form.written.split('$').list()[1..] {
+    hole = hole_at(piece)
+    if not parts.has(hole) { parts[hole] = @draw(kind_of(hole), outer + [kind]) }
+  }
+
+  Code {
+    written: filled(form.written, hole => parts[hole].written),
+    as_read: filled(form.as_read_by(@student), hole => parts[hole].as_read),
+  }
+}
+
+const hole_chars = ascii_set("abcdefghijklmnopqrstuvwxyz_0123456789")
+
+fn hole_at(piece: Str) -> Str { piece[..piece.skip(0, hole_chars)] }
+
+fn kind_of(hole: Str) -> Kind {
+  Kind.from_name(hole.trim_end_chars(ascii_set("0123456789"))) else panic("no kind fits {hole}")
+}
+
+// Code that takes several lines is indented like the line that has its hole.
+fn filled(template: Str, code_for: fn(Str) -> Text) -> Text {
+  var lines = List<Text>()
+  for line in template.lines() {
+    margin = line[..line.skip(0, " ")]
+    pieces = line.split('$').list()
+    var text = copy pieces[0]
+    for piece in pieces[1..] {
+      hole = hole_at(piece)
+      text.add(code_for(hole).replace("\n", "\n{margin}"))
+      text.add(piece[hole.size..])
+    }
+
+    lines.push(text)
+  }
+
+  lines.join("\n")
+}
+
+expect filled("if $a:\n  $b2", hole => "{hole}\n{hole}") == "if a\na:\n  b2\n  b2"
