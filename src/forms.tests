@@ -21,17 +21,34 @@ pub fn Form.as_read_by(self, student: Misunderstanding) -> Text {
 }
 
 // A `name` is a variable that nothing else uses.
-pub type Kind = case | simple | number | atom | digit | test | name
+pub type Kind =
+  | case
+  | simple
+  | number
+  | atom
+  | digit
+  | test
+  | range
+  | position
+  | slice
+  | text
+  | error
+  | name
 
 // Code that's already nested deeply gets the first form of its kind.
 pub fn of(kind: Kind) -> List<Form> {
   match kind {
     :case => [Form(case)]
-    :simple => simple_statements
+    :simple => simple_statements + sequence_statements
     :number => numbers
-    :atom => ["$digit", "x", "y", "(-$digit)", "($number)", "2.5"].map(Form.new)
+    :atom => atoms
     :digit => ["2", "0", "1", "3", "4"].map(Form.new)
     :test => tests
+    :range => ranges
+    :position => positions
+    :slice => slices
+    :text => texts
+    :error => errors
     :name => []
   }
 }
@@ -40,12 +57,16 @@ pub fn of(kind: Kind) -> List<Form> {
 const case = """
   x = 3
   y = -7
+  s = ' aBcd'
+  t = '12'
+  a = [3, 1, 2, 5]
+  d = dict(enumerate('abc', 0))
   try:
     $simple
     $simple2
   except Exception as error:
     print(repr(error))
-  print(x, y)
+  print(x, y, s, t, a, d)
   """
 
 // The functions that the readings call. Most begin with the real operation, for its errors.
@@ -63,6 +84,22 @@ pub const beliefs = """
   def quotient(a, b):
     a % b
     return a // b
+  def position(i):
+    if type(i) is not int or i < 0: return i
+    if i == 0: raise IndexError("there's no position 0")
+    return i - 1
+  def through(items, start, stop, step=1):
+    items[start:stop:step]
+    places = range(len(items))
+    last = stop + len(items) if stop < 0 else stop
+    kept = [items[i] for i in places[start::step] if (i <= last if step > 0 else i >= last)]
+    return ''.join(kept) if type(items) is str else kept
+  def on_digits(a, sign, b):
+    are_digits = all(str(each).strip('0123456789') == '' != each for each in (a, b))
+    return str(eval(f'int(a) \{sign} int(b)')) if are_digits else eval(f'a \{sign} b')
+  def in_order(items, **keywords):
+    items.sort(**keywords)
+    return items[:]
   """
 
 const numbers: List<Form> = [
@@ -87,6 +124,21 @@ const numbers: List<Form> = [
     .reads(:power_is_product, "$atom + 3 * ($digit * 2)"),
 ]
 
+const atoms: List<Form> = [
+  Form("$digit"),
+  Form("x"),
+  Form("y"),
+  Form("2.5"),
+  Form("(-$digit)"),
+  Form("($number)"),
+  Form("($number)"),
+  Form("len($text)"),
+  Form("sum($range)"),
+  Form("a[$position]"),
+  Form("a.index(2)").reads(:index_from_one, "(a.index(2) + 1)"),
+  Form("s.find('c', $position)").reads(:index_from_one, "(s.find('c', $position) + 1 or -1)"),
+]
+
 const tests: List<Form> = [
   Form("$atom <= $atom2"),
   Form("$atom >= $digit"),
@@ -100,7 +152,7 @@ const tests: List<Form> = [
 const simple_statements: List<Form> = [
   Form("print($number)"),
   Form("print($test)"),
-  Form(`print(f'값 {$number}', '%s' % x)`),
+  Form(`print(f"값 {$number}", '%s' % x)`),
   Form("x = $number"),
   Form("y -= $number"),
   Form("x *= $digit"),
@@ -114,4 +166,93 @@ const simple_statements: List<Form> = [
     .reads(:division_toward_zero, "y = left_over(y, $atom)"),
   Form("x = $digit\nx **= $digit2").reads(:power_is_product, "x = $digit * $digit2"),
   Form("x, y = y, $number").reads(:swap_in_sequence, "x = y\ny = $number"),
+]
+
+const ranges: List<Form> = [
+  Form("range($digit)")
+    .reads(:inclusive_range, "range($digit + 1)")
+    .reads(:range_from_one, "range(1, $digit + 1)"),
+  Form("range($digit, $digit2)").reads(:inclusive_range, "range($digit, $digit2 + 1)"),
+  Form("range(0, $digit, 2)").reads(:inclusive_range, "range(0, $digit + 1, 2)"),
+  Form("range(4, $digit, -1)").reads(:inclusive_range, "range(4, $digit - 1, -1)"),
+  Form("range(*[1, $digit])").reads(:inclusive_range, "range(1, $digit + 1)"),
+  Form("(1, 2, 3)"),
+]
+
+const positions: List<Form> = [
+  Form("$digit").reads(:index_from_one, "position($digit)"),
+  Form("2").reads(:index_from_one, "1"),
+  Form("x").reads(:index_from_one, "position(x)"),
+  Form("-1"),
+  Form("-3"),
+]
+
+const slices: List<Form> = [
+  Form("a[$position:]"),
+  Form("s[::-1]"),
+  Form("a[:$position]").reads(:inclusive_slice, "through(a, None, $position)"),
+  Form("s[$position:$position2]").reads(:inclusive_slice, "through(s, $position, $position2)"),
+  Form("s[:$position:2]").reads(:inclusive_slice, "through(s, None, $position, 2)"),
+  Form("a[$position:$position2:-1]")
+    .reads(:inclusive_slice, "through(a, $position, $position2, -1)"),
+]
+
+const texts: List<Form> = [
+  Form("s"),
+  Form("t"),
+  Form("'$digit'"),
+  Form("s[$position]"),
+  Form("($text + '$digit')").reads(:digits_are_numbers, "on_digits($text, '+', '$digit')"),
+  Form("('$digit' + $text)").reads(:digits_are_numbers, "on_digits('$digit', '+', $text)"),
+  Form("(t * $digit)").reads(:digits_are_numbers, "on_digits(t, '*', $digit)"),
+  Form("s.upper()").reads(:string_changes_in_place, "(s := s.upper())"),
+  Form("s.strip().lower()").reads(:string_changes_in_place, "(s := s.strip()).lower()"),
+  Form("t.replace('1', '$digit')")
+    .reads(:string_changes_in_place, "(t := t.replace('1', '$digit'))"),
+  Form("s.center(7, '.')"),
+  Form("''.join([s.swapcase() for _ in 'a'])"),
+]
+
+const sequence_statements: List<Form> = [
+  Form("print($text, s)"),
+  Form("print($text, $text2)"),
+  Form("s = $text"),
+  Form("t += '$digit'")
+    .reads(:digits_are_numbers, "t = on_digits(t, '+', '$digit')")
+    .reads(:plus_equals_replaces, "t = '$digit'"),
+  Form("print(*$range, 2 in $range2)"),
+  Form("print($slice, $slice2)"),
+  Form("print(*enumerate(t), *enumerate(t, $digit))")
+    .reads(:index_from_one, "print(*enumerate(t, 1), *enumerate(t, $digit))"),
+  Form("print(sorted(a, reverse=True), sorted(s))")
+    .reads(:sorted_in_place, "print(in_order(a, reverse=True), sorted(s))"),
+  Form("a[$position] = $number"),
+  Form("a[$position] //= 2")
+    .reads(:double_slash_keeps_fraction, "a[$position] = with_fraction(a[$position], 2)")
+    .reads(:division_toward_zero, "a[$position] = toward_zero(a[$position], 2)"),
+  Form("a += [$number]").reads(:plus_equals_replaces, "a = [$number]"),
+  Form("a[$position], a[-1] = a[-1], a[$position]")
+    .reads(:swap_in_sequence, "a[$position] = a[-1]\na[-1] = a[$position]"),
+  Form("a.insert($position, $number)"),
+  Form("print(a.pop($position), a.pop())"),
+  Form("a[1:2] = [7, 8, 9]")
+    .reads(:index_from_one, "a[0:1] = [7, 8, 9]")
+    .reads(:inclusive_slice, "a[1:3] = [7, 8, 9]"),
+  Form("del a[$position]"),
+  Form("d[$digit] = d.pop($digit2)"),
+  Form("print($error)"),
+]
+
+// A question may well ask what these raise.
+const errors: List<Form> = [
+  Form("s + 1").reads(:digits_are_numbers, "on_digits(s, '+', 1)"),
+  Form("s < 1"),
+  Form("None > x"),
+  Form("s ** 2"),
+  Form("a[s]"),
+  Form("a[0.0]"),
+  Form("a[:s]"),
+  Form("range(2.5)"),
+  Form("sorted(x)"),
+  Form("x.upper()"),
 ]

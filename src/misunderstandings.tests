@@ -30,13 +30,17 @@ fn expect_same_error(student: Misunderstanding, code: Str) {
   expect error.contains("Error(") and student.output(source) == error.trim_end()
 }
 
-test "an operator that fails does so as it really would" {
+test "an operation that fails does so as it really would" {
   (student, code) = each(
     (Misunderstanding.slash_drops_fraction, "7 / 0"),
     (Misunderstanding.double_slash_keeps_fraction, "7 // 0"),
     (Misunderstanding.double_slash_keeps_fraction, "'a' // 2"),
     (Misunderstanding.percent_is_quotient, "7 % 0"),
     (Misunderstanding.power_is_product, "'a' ** 2"),
+    (Misunderstanding.strict_includes_equal, "'a' < 1"),
+    (Misunderstanding.index_from_one, "[1]['a']"),
+    (Misunderstanding.index_from_one, "[1][0.0]"),
+    (Misunderstanding.inclusive_slice, "[1][:'a']"),
   )
 
   expect_same_error(student, code)
@@ -173,6 +177,12 @@ test "left_to_right" {
 test "strict_includes_equal" {
   source = "print(1 < 1 < 2, 2 > 2, 2 < 1)"
   expect Misunderstanding.strict_includes_equal.output(source) == "True True False"
+}
+
+test "strict_includes_equal needs no <= of a class, and works in any chain" {
+  student = Misunderstanding.strict_includes_equal
+  expect student.output("class A:\n  def __lt__(a, b): return True\nprint(A() < A())") == "True"
+  expect student.output("print(1 < 1 in [1], 2 > 2 == 2 != 3 >= 3 <= 4)") == "True True"
 }
 
 test "plus_equals_replaces" {

@@ -167,11 +167,46 @@ def chain_of(node):
 
 @rewrite
 def strict_includes_equal(node):
-    match node:
-        case ast.Lt():
-            return ast.LtE()
-        case ast.Gt():
-            return ast.GtE()
+    if not (isinstance(node, ast.Compare) and has_any(node.ops, ast.Lt | ast.Gt)):
+        return
+    if has_any(node.ops, ast.Is | ast.IsNot | ast.In | ast.NotIn):  # These need the real operands.
+        node.ops = [INCLUDING_EQUAL.get(type(op), type(op))() for op in node.ops]
+    else:
+        node.left = call(Lenient, node.left)
+        node.comparators = [call(Lenient, operand) for operand in node.comparators]
+
+
+INCLUDING_EQUAL = {ast.Lt: ast.LtE, ast.Gt: ast.GtE}
+
+
+def has_any(operators, kinds):
+    return any(isinstance(each, kinds) for each in operators)
+
+
+@helper
+class Lenient:
+    """Stands in for an operand. Using <= for < would fail differently, and may not be defined."""
+
+    def __init__(self, value):
+        self.value = value
+
+    def __lt__(self, other):
+        return self.value < other.value or self.value == other.value
+
+    def __gt__(self, other):
+        return self.value > other.value or self.value == other.value
+
+    def __le__(self, other):
+        return self.value <= other.value
+
+    def __ge__(self, other):
+        return self.value >= other.value
+
+    def __eq__(self, other):
+        return self.value == other.value
+
+    def __ne__(self, other):
+        return self.value != other.value
 
 
 @rewrite

@@ -65,9 +65,11 @@ SEARCHES = ("find", "index", "rfind", "rindex")
 def from_one(index):
     if isinstance(index, slice):
         return slice(from_one(index.start), from_one(index.stop), index.step)
+    if not isinstance(index, int) or index < 0:
+        return index
     if index == 0:
         raise IndexError("there's no position 0")
-    return index - 1 if index is not None and index > 0 else index
+    return index - 1
 
 
 @helper
@@ -109,7 +111,7 @@ def inclusive_slice(node):
 @helper
 def sliced_inclusively(value):
     def translate(part):
-        if part.stop is None:
+        if not (isinstance(part.stop, int) and isinstance(part.step, int | None)):
             return part
         direction = -1 if part.step is not None and part.step < 0 else 1
         # Moving on from -1 to 0, or back from 0 to -1, would jump to the other end.
