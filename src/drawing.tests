@@ -22,14 +22,15 @@ pub fn Drawer.draw(edit self, kind: Kind, outer: [Kind] = []) -> Code {
   is_deep = outer.count(each => each == kind) >= 2
   form = choices[if is_deep { 0 } else { @rng.below(choices.size) }]
   var parts = Map<Text, Code>()
-  for piece in form.written.split('$').list()[1..] {
+  reading = form.as_read_by(@student)
+  for piece in "{form.written}\n{reading}".split('$').list()[1..] {
     hole = hole_at(piece)
     if not parts.has(hole) { parts[hole] = @draw(kind_of(hole), outer + [kind]) }
   }
 
   Code {
     written: filled(form.written, hole => parts[hole].written),
-    as_read: filled(form.as_read_by(@student), hole => parts[hole].as_read),
+    as_read: filled(reading, hole => parts[hole].as_read),
   }
 }
 

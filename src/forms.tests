@@ -20,9 +20,14 @@ pub fn Form.as_read_by(self, student: Misunderstanding) -> Text {
   @readings.get(student) else @written
 }
 
-// A `name` is a variable that nothing else uses.
+// A `step` is a statement inside a loop, and a `name` is a variable that nothing else uses.
 pub type Kind =
   | case
+  | block
+  | statement
+  | loop
+  | steps
+  | step
   | simple
   | number
   | atom
@@ -39,6 +44,11 @@ pub type Kind =
 pub fn of(kind: Kind) -> List<Form> {
   match kind {
     :case => [Form(case)]
+    :block => [Form("$statement\n$statement2")]
+    :statement => statements + branches("$block")
+    :loop => loops
+    :steps => [Form("$step\n$step2")]
+    :step => steps + branches("$steps")
     :simple => simple_statements + sequence_statements
     :number => numbers
     :atom => atoms
@@ -57,16 +67,17 @@ pub fn of(kind: Kind) -> List<Form> {
 const case = """
   x = 3
   y = -7
+  i = 1
+  n = 2
   s = ' aBcd'
   t = '12'
   a = [3, 1, 2, 5]
   d = dict(enumerate('abc', 0))
   try:
-    $simple
-    $simple2
+    $block
   except Exception as error:
     print(repr(error))
-  print(x, y, s, t, a, d)
+  print(x, y, i, n, s, t, a, d)
   """
 
 // The functions that the readings call. Most begin with the real operation, for its errors.
@@ -100,7 +111,92 @@ pub const beliefs = """
   def in_order(items, **keywords):
     items.sort(**keywords)
     return items[:]
+  class Leave(BaseException): pass
+  watches = []
+  class Watch(BaseException):
+    def __init__(self, test): self.test = test
+    def __enter__(self): watches.append(self)
+    def __exit__(self, kind, error, trace): return watches.pop() is error
+  def glance():
+    for watch in watches:
+      try: is_over = not watch.test()
+      except Exception: is_over = False
+      if is_over: raise watch
   """
+
+const statements: List<Form> = [
+  Form("$simple"),
+  Form("$simple"),
+  Form("$simple"),
+  Form("$simple"),
+  Form("$loop").reads(:break_leaves_all_loops, "try:\n  $loop\nexcept Leave: pass"),
+  Form("$loop").reads(:break_leaves_all_loops, "try:\n  $loop\nexcept Leave: pass"),
+]
+
+// `body` is the hole for what they contain.
+fn branches(body: Str) -> List<Form> {
+  every_branch = """
+    $name = $test
+    if $name:
+      {body}
+    $name2 = $test2
+    if $name2:
+      $simple
+    if not ($name or $name2):
+      $simple2
+    """
+
+  [
+    Form("if $test:\n  {body}"),
+    Form("if $test:\n  $simple\nelse:\n  if $test2:\n    {body}"),
+    Form("if $test:\n  $simple\nelif $test2:\n  {body}")
+      .reads(:every_true_branch, "if $test:\n  $simple\nif $test2:\n  {body}"),
+    Form("if $test:\n  {body}\nelif $test2:\n  $simple\nelse:\n  $simple2")
+      .reads(:every_true_branch, every_branch),
+    Form("try:\n  {body}\nexcept Exception as error:\n  print(repr(error))"),
+  ]
+}
+
+const loops: List<Form> = [
+  Form("for i in $range:\n  $steps"),
+  Form("for i in (1, 2, 3):\n  print(i)\n  $steps\nelse:\n  print('else')"),
+  while_loop("$name >= 1"),
+  while_loop("$name >= 1 and abs(n)"),
+  while_loop("$name >= 1 and d[n - 1]"),  // This fails once n is 0.
+]
+
+// The student glances at the tests of all the loops that are running, after anything that they read
+// has changed.
+fn while_loop(test: Str) -> Form {
+  watched = """
+    $name = 3
+    while {test}:
+      with Watch(lambda: {test}):
+        $name -= 1
+        glance()
+        $steps
+    else:
+      print('else')
+    """
+
+  Form("$name = 3\nwhile {test}:\n  $name -= 1\n  $steps\nelse:\n  print('else')")
+    .reads(:while_stops_at_once, watched)
+}
+
+const steps: List<Form> = [
+  Form("$simple").reads(:while_stops_at_once, "$simple\nglance()"),
+  Form("$simple").reads(:while_stops_at_once, "$simple\nglance()"),
+  Form("n -= 1\nprint(n)").reads(:while_stops_at_once, "n -= 1\nglance()\nprint(n)"),
+  Form("n -= 1\nprint(n)").reads(:while_stops_at_once, "n -= 1\nglance()\nprint(n)"),
+  Form("if $test: break")
+    .reads(:break_skips_one, "if $test: continue")
+    .reads(:break_leaves_all_loops, "if $test: raise Leave"),
+  Form("if $test: continue").reads(:continue_ends_loop, "if $test: break"),
+  Form("$loop"),
+  Form("$loop"),
+  Form("for _ in 'a': pass\nelse:\n  $step"),
+  Form("try:\n  $step\nfinally:\n  for _ in 'a': pass\n  print('finally')"),
+]
 
 const numbers: List<Form> = [
   Form("$atom"),
@@ -128,6 +224,7 @@ const atoms: List<Form> = [
   Form("$digit"),
   Form("x"),
   Form("y"),
+  Form("i"),
   Form("2.5"),
   Form("(-$digit)"),
   Form("($number)"),

@@ -224,10 +224,32 @@ test "break_leaves_all_loops" {
   expect Misunderstanding.break_leaves_all_loops.output(nested_loops) == "a1 a3 cd"
 }
 
+test "break_leaves_all_loops lets a finally finish" {
+  source = "for i in 'ab':\n  try: break\n  finally:\n    for j in 'c': pass\n    print(i, j)"
+  expect Misunderstanding.break_leaves_all_loops.output(source) == "a c"
+}
+
 test "while_stops_at_once" {
   student = Misunderstanding.while_stops_at_once
   expect student.output("n = 0\nwhile n < 2:\n  n += 1\n  print(n)\nelse: print('end')") == "1\nend"
   expect student.output("a = [0, 2, 1]\nwhile a.pop():\n  print(a)") == "[0, 2]\n[0]"
+}
+
+test "while_stops_at_once stops inside an inner loop too, but not inside a finally" {
+  student = Misunderstanding.while_stops_at_once
+  loop_start = "n = 0\nwhile n < 2:\n"
+  expect student.output("{loop_start}  for c in 'abc':\n    n += 1\n    print(c)") == "a"
+  expect student.output("{loop_start}  try: n += 2\n  finally:\n    pass\n    print(n)") == "2"
+}
+
+test "while_stops_at_once adds no error or effect by looking at a test" {
+  source = each(
+    "a, i = [1], 0\nwhile a[i]:\n  i += 1\n  print(i)\n  break",
+    "def sum(): return not print(1)\nwhile sum():\n  pass\n  break",
+    "while max('a', key=lambda _: print(1)):\n  pass\n  break",
+  )
+
+  expect Misunderstanding.while_stops_at_once.output(source) == "1"
 }
 
 test "swap_in_sequence" {

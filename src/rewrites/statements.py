@@ -1,8 +1,9 @@
 """Misunderstandings of branches, loops, assignments and scope."""
 import ast
+import functools
 
 from .registry import rewrite
-from .syntax import assign, load, loop_around, scope_of, start_with, uncounted
+from .syntax import SCOPES, assign, load, loop_around, module_of, scope_of, start_with, uncounted
 
 
 def when(test, *body):
@@ -51,27 +52,60 @@ def continue_ends_loop(node):
 
 @rewrite
 def break_leaves_all_loops(node):
+    def leave(loop):
+        return [assign(leaving(loop), ast.Constant(True)), ast.Break()]
+
     match node:
         case ast.Break():
-            return [assign("<leaving>", ast.Constant(True)), node]
-        case ast.For() | ast.While() if loop_around(node):
-            return [node, when(load("<leaving>"), ast.Break())]
-        case ast.For() | ast.While():
-            return [assign("<leaving>", ast.Constant(False)), node]
+            return leave(loop_around(node))
+        case ast.For() | ast.While() if outer := loop_around(node):
+            start = assign(leaving(node), ast.Constant(False))
+            return [start, node, when(load(leaving(node)), *leave(outer))]
+
+
+def leaving(loop):
+    """Each loop has its own flag, since a `finally` may run another loop on the way out."""
+    return f"<leaving line {loop.lineno}>"
 
 
 @rewrite
 def while_stops_at_once(node):
-    loop = isinstance(node, ast.stmt) and loop_around(node)
-    if isinstance(loop, ast.While) and not any(map(may_have_effects, ast.walk(loop.test))):
-        # `continue` leaves through the loop's own test, so that its `else` still runs.
-        return [node, when(negated(loop.test), ast.Continue())]
+    if not isinstance(node, ast.stmt):
+        return None
+    # `continue` leaves through a loop's own test, so that its `else` still runs. After a `break`,
+    # the check that follows the inner loop takes over.
+    checks = [
+        jump_unless(loop.test, ast.Continue() if loop is loop_around(node) else ast.Break())
+        for loop in loops_open_to(node)
+        if can_be_rechecked(loop)
+    ]
+    return [node, *checks]
+
+
+def loops_open_to(statement):
+    """Returns the loops that may be left from here, outermost first. A `finally` has to finish."""
+    parent = statement.parent
+    if isinstance(parent, SCOPES) or statement in getattr(parent, "finalbody", []):
+        return []
+    return loops_open_to(parent) + ([parent] if parent is loop_around(statement) else [])
+
+
+def jump_unless(test, jump):
+    """A test that raises partway through a pass, as a[i] may, isn't false."""
+    ignore = ast.ExceptHandler(None, None, [uncounted(ast.Pass())])
+    return uncounted(ast.Try([when(negated(test), uncounted(jump))], [ignore], [], []))
+
+
+@functools.cache
+def can_be_rechecked(loop):
+    return isinstance(loop, ast.While) and not any(map(may_have_effects, ast.walk(loop.test)))
 
 
 def may_have_effects(node):
     match node:
-        case ast.Call(ast.Name("abs" | "len" | "max" | "min" | "sum")):
-            return False
+        case ast.Call(ast.Name("abs" | "len" | "max" | "min" | "sum" as name), keywords=[]):
+            nodes = ast.walk(module_of(node))
+            return any(isinstance(each, ast.FunctionDef) and each.name == name for each in nodes)
     return isinstance(node, ast.Call | ast.NamedExpr | ast.Yield | ast.YieldFrom | ast.Await)
 
 

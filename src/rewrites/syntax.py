@@ -41,6 +41,10 @@ def scope_of(node):
     return node.parent if isinstance(node.parent, SCOPES) else scope_of(node.parent)
 
 
+def module_of(node):
+    return node if isinstance(node, ast.Module) else module_of(node.parent)
+
+
 def loop_around(node):
     """Returns the loop that a `break` in this statement's place would leave, if there is one."""
     parent = node.parent
