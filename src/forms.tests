@@ -20,9 +20,11 @@ pub fn Form.as_read_by(self, student: Misunderstanding) -> Text {
   @readings.get(student) else @written
 }
 
-// A `step` is a statement inside a loop, and a `name` is a variable that nothing else uses.
+// `top` is code outside any function, a `step` is a statement inside a loop, and a `name` is a
+// variable that nothing else uses.
 pub type Kind =
   | case
+  | top
   | block
   | statement
   | loop
@@ -37,6 +39,10 @@ pub type Kind =
   | position
   | slice
   | text
+  | held_row
+  | new_row
+  | row
+  | new_grid
   | error
   | name
 
@@ -44,12 +50,13 @@ pub type Kind =
 pub fn of(kind: Kind) -> List<Form> {
   match kind {
     :case => [Form(case)]
+    :top => tops
     :block => [Form("$statement\n$statement2")]
     :statement => statements + branches("$block")
     :loop => loops
     :steps => [Form("$step\n$step2")]
     :step => steps + branches("$steps")
-    :simple => simple_statements + sequence_statements
+    :simple => simple_statements + sequence_statements + sharing_statements
     :number => numbers
     :atom => atoms
     :digit => ["2", "0", "1", "3", "4"].map(Form.new)
@@ -58,13 +65,19 @@ pub fn of(kind: Kind) -> List<Form> {
     :position => positions
     :slice => slices
     :text => texts
+    :held_row => ["a", "b", "g[$position]", "h[-1]"].map(Form.new)
+    :new_row => new_rows
+    :row => ["$held_row", "$new_row"].map(Form.new)
+    :new_grid => new_grids
     :error => errors
     :name => []
   }
 }
 
 // An error's message is printed too, since that's no more a student's to change than the rest.
+// Adding to each row at the end shows which are shared.
 const case = """
+  import copy
   x = 3
   y = -7
   i = 1
@@ -72,12 +85,16 @@ const case = """
   s = ' aBcd'
   t = '12'
   a = [3, 1, 2, 5]
+  b = [4, 6]
+  g = [[1, 2], [3]]
+  h = [b, a]
   d = dict(enumerate('abc', 0))
   try:
-    $block
+    $top
   except Exception as error:
     print(repr(error))
-  print(x, y, i, n, s, t, a, d)
+  for $name in (*g, *h): $name.append(0)
+  print(x, y, i, n, s, t, a, b, g, h, d)
   """
 
 // The functions that the readings call. Most begin with the real operation, for its errors.
@@ -111,6 +128,7 @@ pub const beliefs = """
   def in_order(items, **keywords):
     items.sort(**keywords)
     return items[:]
+  def apart(value): return eval(repr(value))
   class Leave(BaseException): pass
   watches = []
   class Watch(BaseException):
@@ -123,6 +141,48 @@ pub const beliefs = """
       except Exception: is_over = False
       if is_over: raise watch
   """
+
+const tops: List<Form> = [
+  Form("$block"),
+  Form("$block"),
+  Form("$block"),
+  Form(function("", "a, b, g, h"))
+    .reads(:local_changes_global, function("global y, i", "a, b, g, h"))
+    .reads(:call_copies, function("", "apart(a), apart(b), apart(g), apart(h)")),
+  Form(function("", "[1, 2, 3], h=$new_grid, g=[a, a], b=$new_row")).reads(
+    :local_changes_global,
+    function("global y, i", "[1, 2, 3], h=$new_grid, g=[a, a], b=$new_row"),
+  ),
+  Form("def $name():\n  print($text)\n$name()")
+    .reads(:string_changes_in_place, "def $name():\n  global s, t\n  print($text)\n$name()"),
+  Form("class $name:\n  print($text)")
+    .reads(:string_changes_in_place, "class $name:\n  global s, t\n  print($text)"),
+  Form(closure("")).reads(:string_changes_in_place, closure("nonlocal s, t")),
+]
+
+fn function(declaration: Str, containers: Str) -> Text {
+  """
+    def $name(x, n, s, t, a, b, g, h):
+      {declaration}
+      y, i = 5, 2
+      $block
+      g[-1].append(9)
+      print(x, y, i, n, s, t, a, b, g, h)
+    $name(x, n, s, t, {containers})
+    """
+}
+
+fn closure(declaration: Str) -> Text {
+  """
+    def $name(s, t):
+      def $name2():
+        {declaration}
+        print($text)
+      $name2()
+      print(s, t)
+    $name(s, t)
+    """
+}
 
 const statements: List<Form> = [
   Form("$simple"),
@@ -339,6 +399,59 @@ const sequence_statements: List<Form> = [
   Form("d[$digit] = d.pop($digit2)"),
   Form("print($error)"),
 ]
+
+const new_rows: List<Form> = [
+  Form("[$digit, $digit2]"),
+  Form("[0] * 3"),
+  Form("a[:]"),
+  Form("b.copy()"),
+  Form("list($range)"),
+  Form("b + [1]"),
+  Form("sorted(a)").reads(:sorted_in_place, "in_order(a)"),
+]
+
+const new_grids: List<Form> = [
+  Form("[$row, $row2]"),
+  Form("[$row] * 2").reads(:repeated_rows_separate, "apart([$row] * 2)"),
+  Form("2 * [$row]").reads(:repeated_rows_separate, "apart(2 * [$row])"),
+  Form("h[:]").reads(:shallow_copy_is_deep, "apart(h)"),
+  Form("g[::-1]").reads(:shallow_copy_is_deep, "apart(g[::-1])"),
+  Form("h.copy()").reads(:shallow_copy_is_deep, "apart(h)"),
+  Form("list(g)").reads(:shallow_copy_is_deep, "apart(g)"),
+  Form("copy.copy(h)").reads(:shallow_copy_is_deep, "apart(h)"),
+  Form(`[*dict({0: $row}).values()]`).reads(:shallow_copy_is_deep, "[apart($row)]"),
+  Form("copy.deepcopy(h)"),
+  Form("h + [$row]"),
+  Form("[$name for $name in g]"),
+  Form("list(reversed(h))"),
+  Form("list(dict(key=$row).values())"),
+]
+
+const sharing_statements: List<Form> = [
+  Form("b = $held_row").reads(:assignment_copies, "b = apart($held_row)"),
+  Form("g[$position] = $held_row").reads(:assignment_copies, "g[$position] = apart($held_row)"),
+  Form("g = h").reads(:assignment_copies, "g = apart(h)"),
+  Form("a = b = $row").reads(:assignment_copies, "a = apart($row)\nb = apart(a)"),
+  Form("b = $new_row"),
+  Form("g = $new_grid"),
+  Form("g = $new_grid"),
+  Form("g.append($row)"),
+  Form("$held_row.append($number)"),
+  Form("print(a is b, g == h)"),
+  Form(with_default("[[0]]", "g"))
+    .reads(:default_is_fresh, with_default("None", "g"))
+    .reads(:call_copies, with_default("[[0]]", "apart(g)")),
+]
+
+fn with_default(default: Str, argument: Str) -> Text {
+  """
+    def $name(item, rows={default}):
+      if rows is None: rows = [[0]]
+      rows[-1].append(item)
+      print(rows)
+    $name(1), $name(2), $name(3, {argument})
+    """
+}
 
 // A question may well ask what these raise.
 const errors: List<Form> = [

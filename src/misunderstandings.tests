@@ -113,6 +113,18 @@ test "shallow_copy_is_deep" {
   expect Misunderstanding.shallow_copy_is_deep.output(source) == "[[1]] [[2]]"
 }
 
+test "shallow_copy_is_deep isn't blamed where nothing is copied" {
+  code = each(
+    "b = list(reversed(a))",
+    "b = dict([(0, a[0])])",
+    "b = [dict(key=a[0])['key']]",
+    "def copy(x): return x\nb = copy(a)",
+  )
+
+  source = "a = [[1]]\n{code}\nb[0][0] = 2\nprint(a)"
+  expect Misunderstanding.shallow_copy_is_deep.output(source) == "[[2]]"
+}
+
 test "repeated_rows_separate" {
   source = "a = [[0] * 2] * 2\na[0][0] = 2 * 3\nprint(a)"
   expect Misunderstanding.repeated_rows_separate.output(source) == "[[6, 0], [0, 0]]"
@@ -130,6 +142,13 @@ test "string_changes_in_place" {
   expect student.output(
     "class A:\n  def strip(self): return 1\na = A()\nprint(a.strip(), a.strip())"
   ) == "1 1"
+}
+
+test "string_changes_in_place reaches a variable outside the function" {
+  student = Misunderstanding.string_changes_in_place
+  expect student.output("s = 'a'\ndef f(): s.upper()\nf()\nprint(s)") == "A"
+  expect student.output("def f(s):\n  def g(): s.upper()\n  g()\n  print(s)\nf('a')") == "A"
+  expect student.output("def f(s): print(str.upper(s), s)\nf('a')") == "A a"
 }
 
 test "slash_drops_fraction" {

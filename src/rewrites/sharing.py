@@ -1,9 +1,13 @@
 """Misunderstandings of what's copied, what's shared and what's changed in place."""
 import ast
+import copy
+from types import BuiltinMethodType, MethodDescriptorType
 
 from .holding import counts_as_held
 from .registry import call, helper, rewrite
-from .syntax import EXPRESSION_SCOPES, assign, first_of, load, scope_of, start_with, store
+from .syntax import (
+    EXPRESSION_SCOPES, assign, first_of, item, load, own_variables, scope_of, start_with, store,
+)
 
 
 @helper
@@ -13,7 +17,7 @@ def copied(value, copy_item=None):
     if kind in (list, tuple):
         return kind(map(copy_item, value))
     if kind is dict:
-        return {key: copy_item(item) for key, item in value.items()}
+        return {key: copy_item(part) for key, part in value.items()}
     return value.copy() if kind is set else value
 
 
@@ -172,18 +176,31 @@ def copied_if_default(value, site):
 def rebuilt(value, done):
     """Copies containers at every depth, but items that were one object still are."""
     if id(value) not in done:
-        done[id(value)] = copied(value, lambda item: rebuilt(item, done))
+        done[id(value)] = copied(value, lambda part: rebuilt(part, done))
     return done[id(value)]
 
 
 @rewrite
 def shallow_copy_is_deep(node):
     match node:
-        case (
-            ast.Subscript(slice=ast.Slice(), ctx=ast.Load())
-            | ast.Call(ast.Attribute(attr="copy") | ast.Name("copy" | "list" | "dict"))
-        ):
+        case ast.Subscript(slice=ast.Slice(), ctx=ast.Load()):
             return call(copied, node)
+        case ast.Call(ast.Attribute(attr="copy") | ast.Name("copy" | "list" | "dict")):
+            node.func = call(copying_deeply, node.func)
+
+
+@helper
+def copying_deeply(function):
+    def convert(*arguments, **keywords):
+        """list(zip(a, b)) and dict(key=row) build a container, and don't copy one."""
+        arguments = [copied(each) if type(each) is function else each for each in arguments]
+        return function(*arguments, **keywords)
+
+    if function is list or function is dict:
+        return convert
+    if function is copy.copy or isinstance(function, BuiltinMethodType | MethodDescriptorType):
+        return lambda *arguments, **keywords: copied(function(*arguments, **keywords))
+    return function
 
 
 @rewrite
@@ -218,13 +235,31 @@ STRING_EDITS = "capitalize lower lstrip replace rstrip strip swapcase title uppe
 def string_changes_in_place(node):
     match node:
         case ast.Call(ast.Attribute(ast.Name(name), method)) if method in STRING_EDITS:
-            if not isinstance(scope_of(node), EXPRESSION_SCOPES):  # These restrict `:=`.
-                # This builds (result := s.upper(), s := edited_string(s, result))[0].
-                result = ast.NamedExpr(store("<result>"), node)
-                edit = ast.NamedExpr(store(name), call(edited_string, load(name), load("<result>")))
-                return first_of(result, edit)
+            scope = scope_of(node)
+            if isinstance(scope, EXPRESSION_SCOPES):  # These restrict `:=`.
+                return None
+            if name not in own_variables(scope):  # `:=` would make it a local.
+                return call(editing_outer, closure_over(name), ast.Constant(name), load(name), node)
+
+            # This builds (s := with_new_value(s, s.upper()), s := s[1])[0][0].
+            pair = ast.NamedExpr(store(name), call(with_new_value, load(name), node))
+            return item(first_of(pair, ast.NamedExpr(store(name), item(load(name), 1))), 0)
 
 
 @helper
-def edited_string(receiver, result):
-    return result if isinstance(receiver, str) else receiver
+def with_new_value(receiver, result):
+    return result, result if isinstance(receiver, str) else receiver
+
+
+def closure_over(name):
+    return ast.Lambda(ast.arguments([], [], None, [], [], None, []), load(name))
+
+
+@helper
+def editing_outer(closure, name, receiver, result):
+    if isinstance(receiver, str):
+        if closure.__closure__:
+            closure.__closure__[0].cell_contents = result
+        else:
+            closure.__globals__[name] = result
+    return result

@@ -3,6 +3,7 @@
 The rewrites' own variables have names in angle brackets, which no program can use.
 """
 import ast
+import functools
 
 EXPRESSION_SCOPES = ast.Lambda | ast.ListComp | ast.SetComp | ast.DictComp | ast.GeneratorExp
 SCOPES = ast.Module | ast.FunctionDef | ast.AsyncFunctionDef | ast.ClassDef | EXPRESSION_SCOPES
@@ -18,7 +19,11 @@ def store(name):
 
 def first_of(*expressions):
     """Returns an expression that evaluates them all in turn, and has the value of the first."""
-    return ast.Subscript(ast.Tuple(list(expressions), ast.Load()), ast.Constant(0), ast.Load())
+    return item(ast.Tuple(list(expressions), ast.Load()), 0)
+
+
+def item(sequence, index):
+    return ast.Subscript(sequence, ast.Constant(index), ast.Load())
 
 
 def uncounted(statement):
@@ -39,6 +44,19 @@ def link_parents(tree):
 
 def scope_of(node):
     return node.parent if isinstance(node.parent, SCOPES) else scope_of(node.parent)
+
+
+@functools.cache
+def own_variables(scope):
+    """Returns a scope's parameters, and the names that it assigns."""
+    names, nodes = set(), list(ast.iter_child_nodes(scope))
+    while nodes:
+        match node := nodes.pop():
+            case ast.arg(name) | ast.Name(name, ast.Store()):
+                names.add(name)
+        if not isinstance(node, SCOPES):
+            nodes.extend(ast.iter_child_nodes(node))
+    return names
 
 
 def module_of(node):
