@@ -5,10 +5,11 @@ import ./misunderstandings { Misunderstanding }
 
 pub data Code { written: Text, as_read: Text }
 
-pub type Drawer { student: Misunderstanding, rng: random.Rng, names_used: Int = 0 }
+// A form that the student misreads is `favor` times as likely as another.
+pub type Drawer { student: Misunderstanding, favor: F64, rng: random.Rng, names_used: Int = 0 }
 
-pub fn Drawer.new(student: Misunderstanding, seed: Int) -> Drawer {
-  Drawer { student, rng: random.stream(seed, Int(student)) }
+pub fn Drawer.new(student: Misunderstanding, favor: F64, seed: Int) -> Drawer {
+  Drawer { student, favor, rng: random.stream(seed, Int(student)) }
 }
 
 // `outer` has the kinds of the forms that this code stands inside.
@@ -20,7 +21,8 @@ pub fn Drawer.draw(edit self, kind: Kind, outer: [Kind] = []) -> Code {
 
   choices = forms.of(kind)
   is_deep = outer.count(each => each == kind) >= 2
-  form = choices[if is_deep { 0 } else { @rng.below(choices.size) }]
+  weights = choices.map(choice => if choice.is_misread_by(@student) { @favor } else { 1.0 })
+  form = choices[if is_deep { 0 } else { @rng.weighted(weights) else panic("no {kind.name} fits") }]
   var parts = Map<Text, Code>()
   reading = form.as_read_by(@student)
   for piece in "{form.written}\n{reading}".split('$').list()[1..] {

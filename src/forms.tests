@@ -16,6 +16,8 @@ fn Form.reads(take self, student: Misunderstanding, reading: Str) -> Form {
   form
 }
 
+pub fn Form.is_misread_by(self, student: Misunderstanding) -> Bool { @readings.has(student) }
+
 pub fn Form.as_read_by(self, student: Misunderstanding) -> Text {
   @readings.get(student) else @written
 }
@@ -30,6 +32,7 @@ pub type Kind =
   | loop
   | steps
   | step
+  | jump
   | simple
   | number
   | atom
@@ -44,6 +47,7 @@ pub type Kind =
   | row
   | new_grid
   | error
+  | bystander
   | name
 
 // Code that's already nested deeply gets the first form of its kind.
@@ -56,6 +60,7 @@ pub fn of(kind: Kind) -> List<Form> {
     :loop => loops
     :steps => [Form("$step\n$step2")]
     :step => steps + branches("$steps")
+    :jump => jumps
     :simple => simple_statements + sequence_statements + sharing_statements
     :number => numbers
     :atom => atoms
@@ -70,6 +75,7 @@ pub fn of(kind: Kind) -> List<Form> {
     :row => ["$held_row", "$new_row"].map(Form.new)
     :new_grid => new_grids
     :error => errors
+    :bystander => bystanders.map(Form.new)
     :name => []
   }
 }
@@ -158,8 +164,13 @@ const tops: List<Form> = [
   Form("class $name:\n  print($text)")
     .reads(:string_changes_in_place, "class $name:\n  global s, t\n  print($text)"),
   Form(closure("")).reads(:string_changes_in_place, closure("nonlocal s, t")),
+  Form(mortal("+= $digit")).reads(:plus_equals_replaces, mortal("= $digit")),
+  Form(mortal("*= $digit")),
+  Form("$bystander\n$statement"),
+  Form("$bystander\n$statement"),
 ]
 
+// Its last line shows any variables that a rewrite has added.
 fn function(declaration: Str, containers: Str) -> Text {
   """
     def $name(x, n, s, t, a, b, g, h):
@@ -168,7 +179,23 @@ fn function(declaration: Str, containers: Str) -> Text {
       $block
       g[-1].append(9)
       print(x, y, i, n, s, t, a, b, g, h)
+      print([name for name in locals() if not name.isidentifier()])
     $name(x, n, s, t, {containers})
+    """
+}
+
+// This shows just when an object is freed.
+fn mortal(change: Str) -> Text {
+  """
+    class $name:
+      __count = 1
+      def __del__(self): print('freed', self.__count)
+      def run():
+        $name2 = $name()
+        $name2.__count {change}
+        del $name2
+        print('deleted')
+    $name.run()
     """
 }
 
@@ -208,6 +235,7 @@ fn branches(body: Str) -> List<Form> {
 
   [
     Form("if $test:\n  {body}"),
+    Form("if $test:\n  $simple\nelse:\n  {body}"),
     Form("if $test:\n  $simple\nelse:\n  if $test2:\n    {body}"),
     Form("if $test:\n  $simple\nelif $test2:\n  {body}")
       .reads(:every_true_branch, "if $test:\n  $simple\nif $test2:\n  {body}"),
@@ -220,6 +248,7 @@ fn branches(body: Str) -> List<Form> {
 const loops: List<Form> = [
   Form("for i in $range:\n  $steps"),
   Form("for i in (1, 2, 3):\n  print(i)\n  $steps\nelse:\n  print('else')"),
+  Form("for $name in 'ab':\n  for i in (1, 2, 3):\n    $jump\n    $step\n  print($name)"),
   while_loop("$name >= 1"),
   while_loop("$name >= 1 and abs(n)"),
   while_loop("$name >= 1 and d[n - 1]"),  // This fails once n is 0.
@@ -248,14 +277,19 @@ const steps: List<Form> = [
   Form("$simple").reads(:while_stops_at_once, "$simple\nglance()"),
   Form("n -= 1\nprint(n)").reads(:while_stops_at_once, "n -= 1\nglance()\nprint(n)"),
   Form("n -= 1\nprint(n)").reads(:while_stops_at_once, "n -= 1\nglance()\nprint(n)"),
-  Form("if $test: break")
-    .reads(:break_skips_one, "if $test: continue")
-    .reads(:break_leaves_all_loops, "if $test: raise Leave"),
-  Form("if $test: continue").reads(:continue_ends_loop, "if $test: break"),
+  Form("$jump"),
+  Form("$jump"),
   Form("$loop"),
   Form("$loop"),
   Form("for _ in 'a': pass\nelse:\n  $step"),
   Form("try:\n  $step\nfinally:\n  for _ in 'a': pass\n  print('finally')"),
+]
+
+const jumps: List<Form> = [
+  Form("if $test: break")
+    .reads(:break_skips_one, "if $test: continue")
+    .reads(:break_leaves_all_loops, "if $test: raise Leave"),
+  Form("if $test: continue").reads(:continue_ends_loop, "if $test: break"),
 ]
 
 const numbers: List<Form> = [
@@ -300,6 +334,8 @@ const tests: List<Form> = [
   Form("$atom <= $atom2"),
   Form("$atom >= $digit"),
   Form("$atom != $digit"),
+  Form("i != $digit"),
+  Form("x > 3").reads(:strict_includes_equal, "x >= 3"),
   Form("$digit < $atom").reads(:strict_includes_equal, "$digit <= $atom"),
   Form("$atom > $digit").reads(:strict_includes_equal, "$atom >= $digit"),
   Form("$digit < $atom <= $number").reads(:strict_includes_equal, "$digit <= $atom <= $number"),
@@ -465,4 +501,24 @@ const errors: List<Form> = [
   Form("range(2.5)"),
   Form("sorted(x)"),
   Form("x.upper()"),
+]
+
+// No misunderstanding speaks of these, though each looks like something that one does speak of.
+const bystanders: List<Text> = [
+  "def $name(range, sorted, enumerate, list): print(range(1), sorted(2), enumerate(3), list(4))\n"
+    + "$name(str, float, bool, hex)",
+  "class $name:\n  def __getitem__(self, at): return at\nprint($name()[0], $name()[1:2])",
+  "class $name:\n  def __pow__(a, b): return 'power'\n  def __floordiv__(a, b): return 'floor'\n"
+    + "  def __mod__(a, b): return 'mod'\nprint($name() ** 2, $name() // 2, $name() % 2)",
+  "class $name:\n  def upper(self): return 1\n  def pop(self, at): return at\n"
+    + "$name2 = $name()\nprint($name2.upper(), $name2.upper(), $name2.pop(0))",
+  "class $name:\n  def copy(self): return g\nprint($name().copy() is g)",
+  "import enum\nclass $name(enum.Enum):\n  A = B = 1\n  if x: C = 2\n  else: D = 3\nprint(*$name)",
+  "import dataclasses\n@dataclasses.dataclass\nclass $name:\n  'Text.'\n  items: list[int]\n"
+    + "print($name([1]), $name.__doc__, $name.__annotations__)",
+  "def $name(*, key=0):\n  'Text.'\n  yield key\nprint(*$name(), $name.__doc__)",
+  "match a:\n  case [3, *$name]: print($name)\n  case 1 + 2j: pass",
+  "print('%d%%' % 5, 'ab' * 2, '1' '2', divmod(-7, 2), pow(2, 3), 1 << 2, d[0])",
+  "$name, $name2 = divmod(7, 2)\n$name, *$name2 = 1, $name, $name2\nprint($name, $name2)",
+  "$name = [-1, -2]\na[$name.pop()] *= 2\nprint($name)",
 ]

@@ -18,6 +18,26 @@ test "a rewrite's bookkeeping takes no steps" {
   expect Python.run(source, each(Misunderstanding.all), 5) == :ok(:printed("1\n"))
 }
 
+test "a rewrite's bookkeeping can't be seen, and keeps nothing alive" {
+  source = """
+    class A:
+      n = 1
+      def __del__(self): print('freed')
+    def f():
+      a, s = A(), 'S'
+      a.n *= 1
+      del a
+      for _ in 'a':
+        if s.upper() == '': pass
+        elif s:
+          for _ in 'a': break
+      print(*locals())
+    f()
+    """
+
+  expect Python.run(source, each(Misunderstanding.all), 1000) == :ok(:printed("freed\ns _\n"))
+}
+
 test "the + in a pattern isn't an operator" {
   source = "match 1 + 2j:\n  case 1 + 2j: print('1' + '2')"
   expect Misunderstanding.digits_are_numbers.output(source) == "3"
@@ -221,6 +241,18 @@ test "every_true_branch" {
   expect Misunderstanding.every_true_branch.output(source) == "dbab"
 }
 
+test "every_true_branch keeps track of each call's own branches" {
+  source = """
+    def f(n):
+      if n == 1: yield from f(0)
+      elif n == 2: yield 'b'
+      else: yield 'c'
+    print(*f(1))
+    """
+
+  expect Misunderstanding.every_true_branch.output(source) == "c"
+}
+
 const nested_loops = """
   for row in 'ab':
     for n in [1, 2, 3, 4, 5]:
@@ -274,6 +306,10 @@ test "while_stops_at_once adds no error or effect by looking at a test" {
 test "swap_in_sequence" {
   source = "a, b = 1, 2\na, b = b, a + b\nc, *d = a, b\nprint(a, b, d)"
   expect Misunderstanding.swap_in_sequence.output(source) == "2 4 [4]"
+}
+
+test "swap_in_sequence takes one step for a swap" {
+  expect Python.run("a, b = 1, 2\nprint(a, b)", :swap_in_sequence, 2) == :ok(:printed("1 2\n"))
 }
 
 test "local_changes_global" {

@@ -19,15 +19,15 @@ fn outputs_of(cases: [Text], student: Misunderstanding?, prelude: Str = "") -> L
   }
 }
 
-fn drawn_cases(student: Misunderstanding, seed: Int, is_wanted: fn(Code) -> Bool) -> List<Code> {
-  var drawer = Drawer(student, seed), cases = List<Code>()
-  for _ in 0..500 {
+fn drawn_cases(student: Misunderstanding, seed: Int, is_misread: Bool) -> List<Code> {
+  var drawer = Drawer(student, if is_misread { 10.0 } else { 1.0 }, seed), cases = List<Code>()
+  for _ in 0..5000 {
     case = drawer.draw(:case)
-    if is_wanted(case) { cases.push(case) }
-    if cases.size == cases_per_program { break }
+    if (case.as_read != case.written) == is_misread { cases.push(case) }
+    if cases.size == cases_per_program { return cases }
   }
 
-  cases
+  panic("forms.tests needs more forms for {student.name}")
 }
 
 // A failure shows the first case that differs, which can be run alone.
@@ -39,13 +39,25 @@ fn expect_outputs(cases: [Code], student: Misunderstanding, expected: [Text]) {
 }
 
 test "a rewrite changes just what its explanation speaks of" {
+  set_time_limit(120s)
   student = each(Misunderstanding.all)
-  cases = drawn_cases(student, each(0..program_count), case => case.as_read != case.written)
-  expect_outputs(cases, student, outputs_of(cases.map(case => case.as_read), none, forms.beliefs))
+  var changed = 0
+  for seed in 0..program_count {
+    cases = drawn_cases(student, seed, is_misread: true)
+    expected = outputs_of(cases.map(case => case.as_read), none, forms.beliefs)
+    expect_outputs(cases, student, expected)
+    for at, output in outputs_of(cases.map(case => case.written), none) {
+      if output != expected[at] { changed += 1 }
+    }
+  }
+
+  // The cases show little unless the misunderstanding matters in some of them.
+  expect changed >= 5
 }
 
 test "a rewrite leaves alone a program without its construct" {
+  set_time_limit(120s)
   student = each(Misunderstanding.all)
-  cases = drawn_cases(student, each(0..program_count), case => case.as_read == case.written)
+  cases = drawn_cases(student, each(0..program_count), is_misread: false)
   expect_outputs(cases, student, outputs_of(cases.map(case => case.written), none))
 }

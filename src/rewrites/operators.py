@@ -1,11 +1,10 @@
 """Misunderstandings of what operators do."""
 import ast
-import copy
 import operator
 from numbers import Number
 
 from .registry import call, helper, reference, rewrite
-from .syntax import assign, load
+from .syntax import load
 
 OPERATOR_NAMES = {
     ast.Add: "add", ast.Mult: "mul", ast.Div: "truediv", ast.FloorDiv: "floordiv", ast.Mod: "mod",
@@ -21,16 +20,48 @@ def reinterpret(node, kind, belief):
     if isinstance(node, ast.BinOp):
         return call(operate, reference(belief), ast.Constant(name), node.left, node.right)
 
-    # In a[f()] /= 2, the parts of the target have to be evaluated just once.
-    target, setup = node.target, []
-    for field in ("value", "slice"):
-        if hasattr(target, field):
-            setup.append(assign(f"<{field}>", getattr(target, field)))
-            setattr(target, field, load(f"<{field}>"))
-    current = copy.copy(target)
-    current.ctx = ast.Load()
-    result = call(operate, reference(belief), ast.Constant(f"i{name}"), current, node.value)
-    return [*setup, ast.Assign([target], result)]
+    operation = [reference(belief), ast.Constant(f"i{name}")]
+    if isinstance(node.target, ast.Name):
+        current = load(node.target.id)
+        return ast.Assign([node.target], call(operate, *operation, current, node.value))
+    node.target.value = call(Owner, *operation, node.target.value)
+    return node
+
+
+@helper
+class Owner:
+    """Stands in for `a` in a[f()] /= 2 or a.b /= 2, whose parts Python then evaluates just once."""
+
+    def __init__(self, belief, real_name, owner):
+        object.__setattr__(self, "parts", (belief, real_name, owner))
+
+    def __getattribute__(self, name):
+        *operation, owner = parts_of(self)
+        return LeftOperand(*operation, getattr(owner, name))
+
+    def __getitem__(self, index):
+        *operation, owner = parts_of(self)
+        return LeftOperand(*operation, owner[index])
+
+    def __setattr__(self, name, value):
+        setattr(parts_of(self)[-1], name, value)
+
+    def __setitem__(self, index, value):
+        parts_of(self)[-1][index] = value
+
+
+def parts_of(owner):
+    return object.__getattribute__(owner, "parts")
+
+
+class LeftOperand:
+    def __init__(self, *arguments):
+        self.arguments = arguments
+
+    def update(self, right):
+        return operate(*self.arguments, right)
+
+    __iadd__ = __imul__ = __itruediv__ = __ifloordiv__ = __imod__ = __ipow__ = update
 
 
 @helper

@@ -1,9 +1,10 @@
 """Misunderstandings of branches, loops, assignments and scope."""
 import ast
 import functools
+import inspect
 
-from .registry import rewrite
-from .syntax import SCOPES, assign, load, loop_around, module_of, scope_of, start_with, uncounted
+from .registry import call, helper, rewrite
+from .syntax import SCOPES, loop_around, module_of, scope_of, start_with, uncounted
 
 
 def when(test, *body):
@@ -14,18 +15,41 @@ def negated(test):
     return ast.UnaryOp(ast.Not(), test)
 
 
+# A flag belongs to one call, as a local would, but locals() and an Enum can't see it. It's always
+# set before it's read, so it doesn't matter that a later call may get the same id.
+FLAGS = {}
+
+
+def set_flag(name, value):
+    return uncounted(ast.Expr(call(write_flag, ast.Constant(name), ast.Constant(value))))
+
+
+def flag(name):
+    return call(read_flag, ast.Constant(name))
+
+
+@helper
+def write_flag(name, value):
+    FLAGS[id(inspect.currentframe().f_back), name] = value
+
+
+@helper
+def read_flag(name):
+    return FLAGS[id(inspect.currentframe().f_back), name]
+
+
 @rewrite
 def every_true_branch(node):
-    if not isinstance(node, ast.If) or is_elif(node):
+    if not isinstance(node, ast.If) or is_elif(node) or not any(map(is_elif, node.orelse[:1])):
         return None
-    matched = f"<matched on line {node.lineno}>"
-    statements = [assign(matched, ast.Constant(False))]
+    matched = f"matched on line {node.lineno}"
+    statements = [set_flag(matched, False)]
     while True:
-        statements.append(when(node.test, assign(matched, ast.Constant(True)), *node.body))
+        statements.append(when(node.test, set_flag(matched, True), *node.body))
         if not node.orelse:
             return statements
         if not is_elif(node.orelse[0]):
-            return [*statements, when(negated(load(matched)), *node.orelse)]
+            return [*statements, when(negated(flag(matched)), *node.orelse)]
         node = node.orelse[0]
 
 
@@ -53,19 +77,18 @@ def continue_ends_loop(node):
 @rewrite
 def break_leaves_all_loops(node):
     def leave(loop):
-        return [assign(leaving(loop), ast.Constant(True)), ast.Break()]
+        return [set_flag(leaving(loop), True), ast.Break()]
 
     match node:
         case ast.Break():
             return leave(loop_around(node))
         case ast.For() | ast.While() if outer := loop_around(node):
-            start = assign(leaving(node), ast.Constant(False))
-            return [start, node, when(load(leaving(node)), *leave(outer))]
+            return [set_flag(leaving(node), False), node, when(flag(leaving(node)), *leave(outer))]
 
 
 def leaving(loop):
     """Each loop has its own flag, since a `finally` may run another loop on the way out."""
-    return f"<leaving line {loop.lineno}>"
+    return f"leaving the loop on line {loop.lineno}"
 
 
 @rewrite
@@ -114,7 +137,8 @@ def swap_in_sequence(node):
     match node:
         case ast.Assign([ast.Tuple(targets)], ast.Tuple(values)) if len(targets) == len(values):
             if not any(isinstance(part, ast.Starred) for part in targets + values):
-                return [ast.Assign([target], value) for target, value in zip(targets, values)]
+                steps = [ast.Assign([target], value) for target, value in zip(targets, values)]
+                return [*steps[:1], *map(uncounted, steps[1:])]
 
 
 @rewrite

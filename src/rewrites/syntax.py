@@ -1,6 +1,6 @@
 """Small tools for building and inspecting syntax trees.
 
-The rewrites' own variables have names in angle brackets, which no program can use.
+A rewrite adds no variable, since that would show in locals() and could keep an object alive.
 """
 import ast
 import functools
