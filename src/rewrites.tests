@@ -1,5 +1,6 @@
 // Runs each rewrite on drawn programs. It has to print just what Python prints for the program that
 // the student has in mind, which forms.tests spells out.
+import codec
 import ./drawing { Code, Drawer }
 import ./forms
 import ./misunderstandings { Misunderstanding }
@@ -60,4 +61,12 @@ test "a rewrite leaves alone a program without its construct" {
   student = each(Misunderstanding.all)
   cases = drawn_cases(student, each(0..program_count), is_misread: false)
   expect_outputs(cases, student, outputs_of(cases.map(case => case.written), none))
+}
+
+// The tests above count steps on both sides, as the run that gives the key does.
+test "counting steps doesn't change what a drawn program prints" {
+  student = each(Misunderstanding.all)
+  cases = drawn_cases(student, program_count, is_misread: true).map(case => case.written)
+  uncounted = cases.map(case => "exec(bytes.fromhex('{codec.hex(case)}'))")
+  expect outputs_of(cases, none) == outputs_of(uncounted, none)
 }
