@@ -4,7 +4,7 @@ import operator
 from numbers import Number
 
 from .registry import call, helper, reference, rewrite
-from .syntax import load
+from .syntax import load, mangled
 
 OPERATOR_NAMES = {
     ast.Add: "add", ast.Mult: "mul", ast.Div: "truediv", ast.FloorDiv: "floordiv", ast.Mod: "mod",
@@ -20,48 +20,32 @@ def reinterpret(node, kind, belief):
     if isinstance(node, ast.BinOp):
         return call(operate, reference(belief), ast.Constant(name), node.left, node.right)
 
+    # In a[f()] /= 2, the parts of the target have to be evaluated just once.
     operation = [reference(belief), ast.Constant(f"i{name}")]
-    if isinstance(node.target, ast.Name):
-        current = load(node.target.id)
-        return ast.Assign([node.target], call(operate, *operation, current, node.value))
-    node.target.value = call(Owner, *operation, node.target.value)
-    return node
+    match node.target:
+        case ast.Name(variable):
+            return ast.Assign([node.target], call(operate, *operation, load(variable), node.value))
+        case ast.Subscript(owner, index):
+            place = call(item_place, owner, index)
+        case ast.Attribute(owner, attribute):
+            place = call(attribute_place, owner, ast.Constant(mangled(attribute, node)))
+    return ast.Expr(call(update, *operation, place, node.value))
 
 
 @helper
-class Owner:
-    """Stands in for `a` in a[f()] /= 2 or a.b /= 2, whose parts Python then evaluates just once."""
-
-    def __init__(self, belief, real_name, owner):
-        object.__setattr__(self, "parts", (belief, real_name, owner))
-
-    def __getattribute__(self, name):
-        *operation, owner = parts_of(self)
-        return LeftOperand(*operation, getattr(owner, name))
-
-    def __getitem__(self, index):
-        *operation, owner = parts_of(self)
-        return LeftOperand(*operation, owner[index])
-
-    def __setattr__(self, name, value):
-        setattr(parts_of(self)[-1], name, value)
-
-    def __setitem__(self, index, value):
-        parts_of(self)[-1][index] = value
+def item_place(owner, index):
+    return operator.setitem, owner, index, owner[index]
 
 
-def parts_of(owner):
-    return object.__getattribute__(owner, "parts")
+@helper
+def attribute_place(owner, name):
+    return setattr, owner, name, getattr(owner, name)
 
 
-class LeftOperand:
-    def __init__(self, *arguments):
-        self.arguments = arguments
-
-    def update(self, right):
-        return operate(*self.arguments, right)
-
-    __iadd__ = __imul__ = __itruediv__ = __ifloordiv__ = __imod__ = __ipow__ = update
+@helper
+def update(belief, real_name, place, right):
+    store, owner, key, current = place
+    store(owner, key, operate(belief, real_name, current, right))
 
 
 @helper
@@ -73,8 +57,11 @@ def operate(belief, real_name, left, right):
     return getattr(operator, real_name)(left, right) if result is NotImplemented else result
 
 
-def are_numbers(*values):
-    return all(isinstance(value, (int, float, Number)) for value in values)
+NUMBERS = (int, float, Number)  # The first two are much quicker to test for.
+
+
+def are_numbers(left, right):
+    return isinstance(left, NUMBERS) and isinstance(right, NUMBERS)
 
 
 @rewrite

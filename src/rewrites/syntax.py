@@ -63,6 +63,15 @@ def module_of(node):
     return node if isinstance(node, ast.Module) else module_of(node.parent)
 
 
+def mangled(name, node):
+    """Returns the real name of an attribute at this node. In class A, __x is _A__x."""
+    if isinstance(node, ast.Module) or not name.startswith("__") or name.endswith("__"):
+        return name
+    if isinstance(node, ast.ClassDef):
+        return f"_{owner}{name}" if (owner := node.name.lstrip("_")) else name
+    return mangled(name, node.parent)
+
+
 def loop_around(node):
     """Returns the loop that a `break` in this statement's place would leave, if there is one."""
     parent = node.parent
