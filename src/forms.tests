@@ -385,6 +385,9 @@ const slices: List<Form> = [
   Form("s[::-1]"),
   Form("a[:$position]").reads(:inclusive_slice, "through(a, None, $position)"),
   Form("s[$position:$position2]").reads(:inclusive_slice, "through(s, $position, $position2)"),
+  Form("s[$position:0:-1]")
+    .reads(:inclusive_slice, "s[$position::-1]")
+    .reads(:index_from_one, "s[$position:position(0):-1]"),
   Form("s[:$position:2]").reads(:inclusive_slice, "through(s, None, $position, 2)"),
   Form("a[$position:$position2:-1]")
     .reads(:inclusive_slice, "through(a, $position, $position2, -1)"),
@@ -471,6 +474,7 @@ const sharing_statements: List<Form> = [
   Form("b = $new_row"),
   Form("g = $new_grid"),
   Form("g = $new_grid"),
+  Form("g = h + [a]\nh = $new_grid"),
   Form("g.append($row)"),
   Form("$held_row.append($number)"),
   Form("print(a is b, g == h)"),
