@@ -4,6 +4,10 @@
 - Should the copy that `b = a` or `f(a)` makes keep repeated rows together? Today it separates them,
   so `a = b = [[0] * 2] * 2` can give an option that `assignment_copies` explains along with
   `repeated_rows_separate`.
+- Should `double_slash_keeps_fraction` make `6 // 2` into `3.0`? Today it does, as `/` would, though
+  its explanation only speaks of `7 // 2`.
+- What should a program print if it catches the error for position 0 under `index_from_one`, and
+  prints the message? Today the option has "there's no position 0", which Python never says.
 
 ## Rules that must always hold
 1. Exactly one option is what the program prints, and the key names that option.
@@ -34,6 +38,11 @@
 - An answer that several misunderstandings share is used only when needed, and is explained by each.
 - Among equally telling answers, the order in src/misunderstandings.stet decides.
 - Under `index_from_one`, position 0 is an error, and negative positions are unchanged.
+- The misunderstandings of `/`, `//`, `%` and `**` apply to numbers, and not to a class's own
+  operators. An operation that fails for the student too has Python's own message.
+- `left_to_right` leaves a minus sign alone, so `-2 ** 2` is still -4.
+- `shallow_copy_is_deep` applies to a slice, a built-in `copy`, `list` of a list and `dict` of a dict.
+  `repeated_rows_separate` applies to `*`, and not to `*=`.
 - The copying misunderstandings apply to lists, tuples, dicts and sets, and not to other objects or
   to a lambda's parameters.
 - `assignment_copies` and `call_copies` apply only where a container that the program already holds
@@ -46,7 +55,10 @@
   a program hands on many thousands of those, that variant can run out of time.
 - A parameter's own default counts as its default, even if the caller passes that very object.
   `default_is_fresh` copies it in each call, but rows that it repeats stay one object.
-- `string_changes_in_place` applies to a plain variable, outside comprehensions and lambdas.
-- `while_stops_at_once` leaves a loop alone if its test may have effects.
+- `string_changes_in_place` applies to a plain variable, even one from outside the function, but not
+  in comprehensions and lambdas.
+- `while_stops_at_once` looks at the test after each statement in the loop, including those in inner
+  loops, but lets a call or a `finally` finish. A test that raises there doesn't stop the loop. It
+  leaves a loop alone if its test may have effects.
 - `local_changes_global` leaves parameters, annotated locals and `nonlocal` names alone.
 - Rejections and other messages are always in English.

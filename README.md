@@ -62,13 +62,24 @@ counted, and adds no cause to another option. A rejection lists it as too long.
 
 ## The misunderstandings
 src/misunderstandings.stet names and explains them all. To add one, list it there, write a rewrite of
-the same name in src/rewrites/, and give it a test in src/misunderstandings.tests.
+the same name in src/rewrites/, give it a test in src/misunderstandings.tests, and say in
+src/forms.tests how its student reads the code that it's about.
 
 ## What's proved
-Whatever outputs the runs give, these hold of the options that are chosen (src/questions.stet and
-src/trials.stet):
+The proofs cover the Stet code, whatever Python answers. They stop where Python is asked to run a
+program under a misunderstanding, so they don't show that it does that rightly.
+
+Of the runs (src/trials.stet):
+- Every run is of the program that's shown, and is given the step limit.
+- The right answer is what Python printed for the program as it's written. Each wrong answer is what
+  it printed under the misunderstanding that the answer is paired with.
+- Each of those answers was printed again, in as many more runs as NOTES.md says.
+- Every misunderstanding gives a wrong answer, is listed as giving none, or was seen to make no
+  difference.
+
+Of the options (src/questions.stet and src/trials.stet):
 - Exactly one option is the original's output, and the key is that option.
-- No two options look the same.
+- No two options look the same, judging by the very lines that the sheet prints for them.
 - No option is too long, and no answer within the limit is turned away for its length.
 - Every wrong option is exactly the output of a misunderstanding, and names just those
   misunderstandings whose usable outputs look like it.
@@ -76,15 +87,30 @@ src/trials.stet):
 - The choice fails just when there are too few distinct, usable wrong answers. Otherwise it has as
   many options as were asked for.
 
+Of the sheet (src/sheets.stet, src/answers.stet and src/main.stet):
+- Each option stands beside a number of its own, and the key gives the right option's number.
+- Each explanation has its option's number. The key's says that it's correct, and any other gives
+  the name and the wording of each of that option's misunderstandings.
+- The program and the outputs lose nothing on paper but white space and byte order marks. Their
+  later lines are indented, so none can pose as an option or as the key.
+- The command writes at most one sheet, which is the one for those runs and options. It exits with 1
+  if the question is rejected, and with 3 if the sheet couldn't be written.
+
 ## What's only tested, or checked as it runs
+- All the Python is only tested.
+  - Each rewrite is run on drawn programs (src/rewrites.tests). It has to print what plain Python
+    prints for the student's own reading, and to leave alone a program without its construct. The
+    programs come from the forms in src/forms.tests, with fixed seeds, so they have no other Python.
+  - Each also has cases worked out by hand. Which containers an assignment or a call copies is
+    tested on many ways of coming by one and of handing it on (src/sharing.tests).
+  - The key is compared with plain Python, and the limits are tried on runaway programs.
+- Nothing but a reader checks that an explanation's words fit its rewrite, in either language.
 - What "look the same" means (src/answers.stet) is tested. It ignores the amount of white space,
   invisible characters, Unicode forms and a short list of lookalikes such as O and 0. It knows
   nothing of your font.
-- Counting an answer's characters is tested.
-- All the Python is only tested: each rewrite against outputs worked out by hand, the limits against
-  runaway programs, and the key against plain Python. Which containers an assignment or a call
-  copies is tested on many ways of coming by one and of handing it on (src/sharing.tests).
-- Pairing each run with its misunderstanding, laying out the sheet and wording a rejection are
-  tested.
+- It's tested that a program or a variant is only turned away for a good reason, and how a rejection
+  words that. So are counting an answer's characters, keeping its indentation and line breaks, and
+  reading the command line and the file.
+- Sheets for drawn outputs are read back as a student and a marker would (src/main.tests).
 - That a program prints the same thing every time is checked on each run, by running it again. That
   can miss an output that only rarely changes.
