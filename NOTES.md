@@ -41,8 +41,8 @@
 - The misunderstandings of `/`, `//`, `%` and `**` apply to numbers, and not to a class's own
   operators. An operation that fails for the student too has Python's own message.
 - `left_to_right` leaves a minus sign alone, so `-2 ** 2` is still -4.
-- `shallow_copy_is_deep` applies to a slice, a built-in `copy`, `list` of a list and `dict` of a dict.
-  `repeated_rows_separate` applies to `*`, and not to `*=`.
+- `shallow_copy_is_deep` applies to a slice, a built-in `copy`, `list` of a list and `dict` of a
+  dict. `repeated_rows_separate` applies to `*`, and not to `*=`.
 - The copying misunderstandings apply to lists, tuples, dicts and sets, and not to other objects or
   to a lambda's parameters.
 - `assignment_copies` and `call_copies` apply only where a container that the program already holds

@@ -67,13 +67,13 @@ src/forms.tests how its student reads the code that it's about.
 
 ## What's proved
 The proofs cover the Stet code, whatever Python answers. They stop where Python is asked to run a
-program under a misunderstanding, so they don't show that it does that rightly.
+program, so they don't show that it applies the misunderstanding or the step limit rightly.
 
 Of the runs (src/trials.stet):
 - Every run is of the program that's shown, and is given the step limit.
 - The right answer is what Python printed for the program as it's written. Each wrong answer is what
   it printed under the misunderstanding that the answer is paired with.
-- Each of those answers was printed again, in as many more runs as NOTES.md says.
+- Each of those answers was printed again by a further run.
 - Every misunderstanding gives a wrong answer, is listed as giving none, or was seen to make no
   difference.
 

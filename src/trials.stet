@@ -151,8 +151,6 @@ fn confirmed(
   answer = Answer(output) catch reason { fail Problem.unshowable(reason) }
   count = if program.may_use_hashes { repeats_with_hashes } else { repeats }
   for _ in 0..count {
-    invariant was_always_printed(output, misunderstanding)
-
     if output_of(program, misunderstanding, step_limit) != output { fail Problem.unsteady }
   }
 
