@@ -51,6 +51,31 @@ test "counting steps doesn't change what a program prints" {
   expect ending(source) == :printed("가\n")
 }
 
+test "an object is freed at the end, even if a type hint names its class" {
+  source = """
+    from typing import Optional
+    class Node:
+      def __del__(self): print('freed')
+    head: Optional[Node] = Node()
+    """
+
+  expect ending(source) == :printed("freed\n")
+}
+
+test "the program is the main module, where a library looks up its names" {
+  source = """
+    from dataclasses import dataclass
+    from typing import ClassVar
+    @dataclass
+    class A:
+      x: int
+      count: 'ClassVar[int]' = 0
+    print(A(1))
+    """
+
+  expect ending(source) == :printed("A(x=1)\n")
+}
+
 test "an exception is reported with its line" {
   expect ending("print(1)\n[][0]")
     == :faulted(Fault { message: "raises IndexError: list index out of range", line: 2 })
