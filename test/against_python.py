@@ -1,6 +1,7 @@
 #!/usr/bin/env python3
 """Reads the built program's sheets as a student would, and compares each key with plain Python."""
 import os
+import random
 import re
 import subprocess
 import sys
@@ -46,6 +47,42 @@ for i in range(99_999):
 """,
 ]
 
+MORTAL = """\
+import dataclasses, functools, typing
+class A:
+    def __init__(self, name): self.name = name
+    def __del__(self): print("freed", self.name)
+def paused(name):
+    try: yield
+    finally: print("closed", name)
+print(2 ** 3)
+"""
+
+# Ways to leave something for Python to free as it exits. VAR is a variable, and NUM is a new number.
+LEFTOVERS = [
+    "VAR = None",
+    "VAR = A(NUM)",
+    "VAR = [A(NUM), A(-NUM)]",
+    "VAR = dict(first=A(NUM), second=A(-NUM))",
+    "VAR = A(NUM)\nVAR.next = A(-NUM)",
+    "VAR = A(NUM)\nVAR.next = VAR",
+    "VAR: typing.Optional[A] = A(NUM)",
+    "VAR = paused(NUM)\nnext(VAR)",
+    "VAR = functools.cache(A)\nVAR(NUM)",
+    "A.VAR = A(NUM)",
+    "def VAR(kept=A(NUM)): pass",
+    "@dataclasses.dataclass\nclass VAR:\n    n: 'typing.ClassVar[int]' = NUM\nprint(VAR())",
+]
+ENDINGS = ["", "", "exit()", "def stop(last): exit()\nstop(A(0))"]
+
+
+def program_with_leftovers(rng):
+    parts = [
+        rng.choice(LEFTOVERS).replace("VAR", rng.choice(["a", "b", "c", "_d"])).replace("NUM", digit)
+        for digit in "12345"
+    ]
+    return MORTAL + "\n".join([*parts, rng.choice(ENDINGS)])
+
 
 def output_of(command, source):
     options = {"stdout": subprocess.PIPE, "encoding": "utf-8", "check": True}
@@ -62,12 +99,13 @@ def entries(block):
     return dict(zip(parts[1::2], texts))
 
 
-def checked_key(source):
-    question, key, explanations = re.split(r"\nKey: (.)\n", sheet_for(source))
+def checked_key(source, count=5):
+    sheet = sheet_for(source, "--options", str(count))
+    question, key, explanations = re.split(r"\nKey: (.)\n", sheet)
     options, reasons = entries(question), entries(explanations)
     printed = output_of([sys.executable, "-X", "utf8", "-"], source)
     assert [label for label, text in options.items() if text == printed] == [key], source
-    assert len({tuple(text.split()) for text in options.values()}) == 5, source
+    assert len({tuple(text.split()) for text in options.values()}) == count, source
     for label in options:
         assert reasons[label].startswith("Correct" if label == key else "["), source
     return key
@@ -76,3 +114,6 @@ def checked_key(source):
 keys = {checked_key(source) for source in PROGRAMS}
 assert len(keys) > 1, "every question has the same key"
 assert sheet_for(PROGRAMS[0]) == sheet_for(PROGRAMS[0]) != sheet_for(PROGRAMS[0], "--seed", "1")
+
+for seed in range(20):
+    checked_key(program_with_leftovers(random.Random(seed)), count=2)
