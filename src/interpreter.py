@@ -9,7 +9,9 @@ import contextlib
 import gc
 import io
 import resource
+import sys
 import traceback
+import types
 import warnings
 
 FILE_NAME = "<program>"
@@ -153,10 +155,21 @@ def run(tree, helpers, step_limit):
 
 def execute(code, names):
     """Runs the code as the main module, and returns its fault if it has one."""
+    gc.freeze()  # Our own objects have no part in the program's garbage collection.
+    sys.modules["__main__"] = main = types.ModuleType("__main__")
+    vars(main).update(__annotations__={}, __builtins__=names)
+    gc.collect()  # This makes the module older than all that the program builds, as Python's is.
     try:
-        exec(code, {"__name__": "__main__", "__doc__": None, "__builtins__": names})
+        exec(code, vars(main))
     except BaseException as error:
         if not (isinstance(error, SystemExit) and error.code in (None, 0)):
             return fault_from(error)
-    gc.collect()  # As Python exits, it runs any __del__ methods, which may print.
+
+    # As Python exits, it frees what's left, which may print. It collects once before it lets go of
+    # the modules, and that decides the order.
+    gc.collect()
+    del sys.modules["__main__"], main
+    for clear_cache in getattr(sys.modules.get("typing"), "_cleanups", []):
+        clear_cache()  # This may hold the program's classes.
+    gc.collect()
     return None
