@@ -1,4 +1,4 @@
-fn trials_of(source: Str) -> Trials { run(read_program(source), 1000) }
+fn trials_of(source: Str, steps: StepLimit = 1000) -> Trials { run(read_program(source), steps) }
 
 test "each misunderstanding that changes the output gives a mistake or a dead end" {
   trials = trials_of("print('abc'[0:2])")
@@ -20,6 +20,12 @@ test "a program with no single output has no answer" {
   expect trials_of(
     each(`print({'가', '나', '다'})`, "print(*set('abc'))", "print(hash('a'))")
   ) fails :unsteady
+}
+
+test "a program that catches our own limits has no answer" {
+  counting = "def f(n):\n  try: return f(n + 1)\n  except RecursionError: return n\nprint(f(1))"
+  expect trials_of(counting, 10_000) fails :unsteady
+  expect trials_of("try: print(len([0] * 10 ** 8))\nexcept: print('error')") fails :faulted(_)
 }
 
 test "a set is fine if its order doesn't show" {
