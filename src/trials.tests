@@ -28,6 +28,34 @@ test "a program that catches our own limits has no answer" {
   expect trials_of("try: print(len([0] * 10 ** 8))\nexcept: print('error')") fails :faulted(_)
 }
 
+// Each of these carries on after whatever RISKY raises.
+const catchers: List<Text> = [
+  "try: RISKY\nexcept Exception: pass",
+  "try: RISKY\nexcept: 'ignored'",
+  "try: RISKY\nexcept* Exception: pass",
+  "for _ in 'a':\n  try: RISKY\n  finally: break",
+  "class A:\n  def __enter__(self): pass\n  def __exit__(self, *error): return 1\nwith A(): RISKY",
+]
+
+test "no way of catching an error lets the depth of the stack into an answer" {
+  catcher = each(catchers).replace("RISKY", "f()")
+  source = "n = 0\ndef f():\n  global n\n  n += 1\n  f()\n{catcher}"
+  expect trials_of("{source}\nprint({each("n", "n % 2", "n > 995")})", 10_000) fails :unsteady
+}
+
+test "no way of catching an error gets past the memory limit" {
+  catcher = each(catchers).replace("RISKY", "print(len([0] * 10 ** 8))")
+  expect trials_of("{catcher}\nprint(1)") fails :faulted(Fault {
+    message: "raises MemoryError",
+    ..,
+  })
+}
+
+test "a program may catch a recursion that never ends" {
+  source = "def f(): f()\ntry: f()\nexcept RecursionError: print('too deep')"
+  expect trials_of(source, 10_000).correct.text == "too deep\n"
+}
+
 test "a set is fine if its order doesn't show" {
   expect trials_of("print(*sorted(set('aba')))").correct.text == "a b\n"
 }
