@@ -16,6 +16,7 @@ import warnings
 
 FILE_NAME = "<program>"
 MAX_MEMORY_BYTES = 512 << 20
+EXTRA_FRAMES = 101  # It's more than we use ourselves, and prime, so that depth % 10 changes too.
 
 # This isn't an identifier, so none of the program's own names can hide it.
 STEP = "<step>"
@@ -38,6 +39,12 @@ class ProgramFault(Exception):
 
 class OutOfSteps(Exception):
     pass
+
+
+def limit_space(has_more_stack):
+    resource.setrlimit(resource.RLIMIT_DATA, (MAX_MEMORY_BYTES, MAX_MEMORY_BYTES))
+    if has_more_stack:
+        sys.setrecursionlimit(sys.getrecursionlimit() + EXTRA_FRAMES)
 
 
 def parse(source):
@@ -81,7 +88,7 @@ class CountSteps(ast.NodeTransformer):
         match node:
             case ast.Expr(ast.Constant(str())) | ast.ImportFrom(module="__future__"):
                 return node  # These have to stay first in their block.
-            case ast.While() | ast.For() if not any(map(is_step, node.body)):
+            case ast.While() | ast.For() | ast.ExceptHandler() if not any(map(is_step, node.body)):
                 node.body.insert(0, ast.Expr(step))
             case ast.comprehension():
                 node.ifs.insert(0, step)
@@ -108,8 +115,11 @@ class Supervisor:
 
     def step(self):
         self.steps_left -= 1
-        if self.steps_left < 0 and self.stop is None:
-            self.stop = OutOfSteps()
+        if self.stop is None:
+            if self.steps_left < 0:
+                self.stop = OutOfSteps()
+            elif (caught := sys.exception()) is not None:
+                self.stop = memory_fault(caught)
         if self.stop is not None:
             raise self.stop
         return True
@@ -121,6 +131,13 @@ class Supervisor:
             raise self.stop
 
         return refuse
+
+
+def memory_fault(error):
+    """A MemoryError counts even if it's caught, since plain Python might have had enough."""
+    if isinstance(error, BaseExceptionGroup):
+        return next(filter(None, map(memory_fault, error.exceptions)), None)
+    return fault_from(error) if isinstance(error, MemoryError) else None
 
 
 def last_line(frames):
@@ -144,7 +161,6 @@ def run(tree, helpers, step_limit):
     names |= {STEP: supervisor.step, "exit": exit_program, "quit": exit_program}
     code = compile(ast.fix_missing_locations(CountSteps().visit(tree)), FILE_NAME, "exec")
 
-    resource.setrlimit(resource.RLIMIT_DATA, (MAX_MEMORY_BYTES, MAX_MEMORY_BYTES))
     output = io.TextIOWrapper(io.BytesIO(), encoding="utf-8", newline="\n", write_through=True)
     with contextlib.redirect_stdout(output), contextlib.redirect_stderr(io.StringIO()):
         fault = execute(code, names)

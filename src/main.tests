@@ -287,7 +287,13 @@ FakePython is Python {
     :ok(:valid(python.Program { source: file.utf8_lossy(), may_use_hashes: false }))
   }
 
-  fn run(self, _source: Str, student: Misunderstanding?, _step_limit: StepLimit) -> Python.run {
+  fn run(
+    self,
+    _source: Str,
+    student: Misunderstanding?,
+    _step_limit: StepLimit,
+    _stack: python.Stack,
+  ) -> Python.run {
     output = if student is some(mistaken) { @variants[Int(mistaken)] } else { some(@correct) }
     :ok(if output is some(printed) { :printed(printed.text()) } else { :out_of_steps })
   }

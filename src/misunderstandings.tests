@@ -2,7 +2,7 @@
 import ./python { Python }
 
 fn Misunderstanding.output(self, source: Str) -> Text {
-  match Python.run(source, self, 1000) {
+  match Python.run(source, self, 1000, :smaller) {
     :ok(:printed(text)) => copy text.trim_end()
     :ok(:faulted(fault)) => fault.message
     else => fail NoAnswer {}
@@ -15,7 +15,7 @@ test "every misunderstanding has a rewrite, which leaves unrelated code alone" {
 
 test "a rewrite's bookkeeping takes no steps" {
   source = "def f(n):\n  for i in [n]:\n    if i: print(i)\nf(1)"
-  expect Python.run(source, each(Misunderstanding.all), 5) == :ok(:printed("1\n"))
+  expect Python.run(source, each(Misunderstanding.all), 5, :smaller) == :ok(:printed("1\n"))
 }
 
 test "a rewrite's bookkeeping can't be seen, and keeps nothing alive" {
@@ -35,7 +35,8 @@ test "a rewrite's bookkeeping can't be seen, and keeps nothing alive" {
     f()
     """
 
-  expect Python.run(source, each(Misunderstanding.all), 1000) == :ok(:printed("freed\ns _\n"))
+  expect Python.run(source, each(Misunderstanding.all), 1000, :smaller)
+    == :ok(:printed("freed\ns _\n"))
 }
 
 test "the + in a pattern isn't an operator" {
@@ -46,7 +47,7 @@ test "the + in a pattern isn't an operator" {
 // A program may print the message of an error that it catches.
 fn expect_same_error(student: Misunderstanding, code: Str) {
   source = "try: {code}\nexcept Exception as error: print(repr(error))"
-  :ok(:printed(error)) = Python.run(source, none, 1000) else fail NoAnswer {}
+  :ok(:printed(error)) = Python.run(source, none, 1000, :smaller) else fail NoAnswer {}
   expect error.contains("Error(") and student.output(source) == error.trim_end()
 }
 
@@ -309,7 +310,8 @@ test "swap_in_sequence" {
 }
 
 test "swap_in_sequence takes one step for a swap" {
-  expect Python.run("a, b = 1, 2\nprint(a, b)", :swap_in_sequence, 2) == :ok(:printed("1 2\n"))
+  expect Python.run("a, b = 1, 2\nprint(a, b)", :swap_in_sequence, 2, :smaller)
+    == :ok(:printed("1 2\n"))
 }
 
 test "local_changes_global" {

@@ -3,7 +3,7 @@ from importlib.util import decode_source
 
 import interpreter
 import rewrites
-from stet import Ending, Fault, Parsed, Program
+from stet import Ending, Fault, Parsed, Program, Stack
 
 
 def parse(file):
@@ -21,7 +21,8 @@ def parse(file):
     return Parsed.valid(Program(source, interpreter.may_use_hashes(tree)))
 
 
-def run(source, misunderstanding, step_limit):
+def run(source, misunderstanding, step_limit, stack):
+    interpreter.limit_space(has_more_stack=stack == Stack.larger)
     tree = interpreter.parse(source)
     try:
         if misunderstanding is not None:

@@ -4,6 +4,9 @@ import ./misunderstandings { Misunderstanding }
 
 pub type StepLimit = Int where it >= 1, "must be at least 1"
 
+// How deeply calls can nest, beside plain Python. Our own calls keep it from being just the same.
+pub type Stack = smaller | larger
+
 pub data Program { source: Text, may_use_hashes: Bool }
 
 // Something that's wrong with a program, or that went wrong as it ran.
@@ -24,5 +27,6 @@ pub port Python {
     source: Str,
     misunderstanding: Misunderstanding?,
     step_limit: StepLimit,
+    stack: Stack,
   ) readonly within time_limit -> Ending
 }

@@ -1,7 +1,7 @@
 // These tests call the real Python, in its sandbox.
 
 fn ending(source: Str, step_limit: StepLimit = 1000) -> Ending {
-  :ok(answer) = Python.run(source, none, step_limit) else fail NoAnswer {}
+  :ok(answer) = Python.run(source, none, step_limit, :smaller) else fail NoAnswer {}
   answer
 }
 

@@ -13,7 +13,7 @@ const divider = "next case"
 
 fn outputs_of(cases: [Text], student: Misunderstanding?, prelude: Str = "") -> List<Text> {
   source = "{prelude}\n{cases.join("\nprint('{divider}')\n")}"
-  match Python.run(source, student, 1_000_000) {
+  match Python.run(source, student, 1_000_000, :smaller) {
     :ok(:printed(output)) => output.split_text("{divider}\n").map(part => copy part)
     :ok(:faulted(fault)) => panic("{fault.message} in\n{source}")
     else => fail NoAnswer {}

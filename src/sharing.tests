@@ -70,7 +70,7 @@ fn expect_copies_only_held(student: Misunderstanding, code: Str) {
   value = each(new_containers + held_containers)
   program = code.replace("VALUE", value).replace("USE", "x[0].append(1); print(*x, row)")
   output = if held_containers.has(value) { "[0, 1] [0] [0]\n" } else { "[0, 1] [0, 1] [0, 1]\n" }
-  expect Python.run("{setup}\n{program}", student, 1000) == :ok(:printed(output))
+  expect Python.run("{setup}\n{program}", student, 1000, :smaller) == :ok(:printed(output))
 }
 
 test "assignment_copies copies just the containers that are already held" {
@@ -112,14 +112,15 @@ test "call_copies copies just the containers that are already held" {
 test "a default that's made afresh has the shape that the program gave it" {
   default = each("[[0]] * 2", "[[0], [0]]", "([0],) * 2", "dict.fromkeys([0, 1], [0])")
   function = "def f(x={default}):\n  x[0].append(1)\n  print(x)\n"
-  :ok(:printed(first_call)) = Python.run("{function}f()", none, 1000) else fail NoAnswer {}
-  expect Python.run("{function}f()\nf()", :default_is_fresh, 1000)
+  :ok(:printed(first_call)) = Python.run("{function}f()", none, 1000, :smaller)
+    else fail NoAnswer {}
+  expect Python.run("{function}f()\nf()", :default_is_fresh, 1000, :smaller)
     == :ok(:printed(first_call.repeat(2)))
 }
 
 fn expect_no_difference(student: Misunderstanding, source: Str) {
-  :ok(:printed(output)) = Python.run(source, none, 1000) else fail NoAnswer {}
-  expect Python.run(source, student, 1000) == :ok(:printed(output))
+  :ok(:printed(output)) = Python.run(source, none, 1000, :smaller) else fail NoAnswer {}
+  expect Python.run(source, student, 1000, :smaller) == :ok(:printed(output))
 }
 
 test "an assignment that gives no container a further name copies nothing" {
@@ -144,7 +145,8 @@ test "unpacking a container, even a new one, gives its held items further names"
   )
 
   program = code.replace("VALUE", each("grid", "grid[:]", "make()"))
-  expect Python.run("{setup}\n{program}\nprint(row)", student, 1000) == :ok(:printed("[0]\n"))
+  expect Python.run("{setup}\n{program}\nprint(row)", student, 1000, :smaller)
+    == :ok(:printed("[0]\n"))
 }
 
 test "two names that are given one new container each have their own" {
@@ -155,7 +157,7 @@ test "two names that are given one new container each have their own" {
     "Shelf.a, y = [make()] * 2\nfor x in [Shelf.a]: pass",
   )
 
-  expect Python.run("{setup}\n{code}\nx.pop()\nprint(x, y)", :assignment_copies, 1000)
+  expect Python.run("{setup}\n{code}\nx.pop()\nprint(x, y)", :assignment_copies, 1000, :smaller)
     == :ok(:printed("[[0]] [[0], [0]]\n"))
 }
 

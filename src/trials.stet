@@ -2,7 +2,7 @@
 import tasks
 import ./answers { Answer, Unshowable }
 import ./misunderstandings { Misunderstanding }
-import ./python { Fault, Program, Python, StepLimit }
+import ./python { Fault, Program, Python, Stack, StepLimit }
 
 // Why a program or a variant gives no answer.
 pub type Problem =
@@ -69,7 +69,7 @@ pub fn read_program(file: [u8]) -> Program {
 
 // Python printed exactly this in a run with that misunderstanding, or with none.
 pub spec fn was_printed(output: Str, misunderstanding: Misunderstanding?) -> Bool {
-  any Python.run(_, asked, _) returned :ok(:printed(text)) {
+  any Python.run(_, asked, _, _) returned :ok(:printed(text)) {
     asked == misunderstanding and text == output
   }
 }
@@ -79,7 +79,7 @@ spec fn was_confirmed(answer: Answer, misunderstanding: Misunderstanding?) -> Bo
 }
 
 spec fn was_always_printed(output: Str, misunderstanding: Misunderstanding?) -> Bool {
-  every Python.run(_, asked, _) returned reply {
+  every Python.run(_, asked, _, _) returned reply {
     asked == misunderstanding and reply is :ok(:printed(text)) and text == output
   }
 }
@@ -87,7 +87,7 @@ spec fn was_always_printed(output: Str, misunderstanding: Misunderstanding?) -> 
 // Fails if the program as it's written gives no answer.
 pub fn run(program: Program, step_limit: StepLimit) -> Trials {
   // Every run is of this program, and has the step limit.
-  claim before Python.run(source, _, limit) { source == program.source and limit == step_limit }
+  claim before Python.run(source, _, limit, _) { source == program.source and limit == step_limit }
 
   // The right answer comes from the program as it's written.
   claim if succeeds { was_printed(result.correct.text, none) }
@@ -134,7 +134,8 @@ pub fn run(program: Program, step_limit: StepLimit) -> Trials {
 const repeats = 1
 const repeats_with_hashes = 24
 
-// Makes an answer of an output, if further runs print it too.
+// Makes an answer of an output, if further runs print it too. They have more stack, which exposes
+// an output that depends on where a RecursionError comes.
 fn confirmed(
   output: Str,
   program: Program,
@@ -151,18 +152,25 @@ fn confirmed(
   answer = Answer(output) catch reason { fail Problem.unshowable(reason) }
   count = if program.may_use_hashes { repeats_with_hashes } else { repeats }
   for _ in 0..count {
-    if output_of(program, misunderstanding, step_limit) != output { fail Problem.unsteady }
+    if output_of(program, misunderstanding, step_limit, :larger) != output { fail Problem.unsteady }
   }
 
   answer
 }
 
-fn output_of(program: Program, misunderstanding: Misunderstanding?, step_limit: StepLimit) -> Text {
+fn output_of(
+  program: Program,
+  misunderstanding: Misunderstanding?,
+  step_limit: StepLimit,
+  stack: Stack = :smaller,
+) -> Text {
   claim if succeeds { was_printed(result, misunderstanding) }
   claim if succeeds { was_always_printed(result, misunderstanding) }
 
   // If Python's process dies, the call panics.
-  reply = tasks.isolated(() => Python.run(program.source, misunderstanding, step_limit)) catch _ {
+  reply = tasks.isolated(() => {
+    Python.run(program.source, misunderstanding, step_limit, stack)
+  }) catch _ {
     fail Problem.crashed
   }
 

@@ -45,10 +45,8 @@ test "no way of catching an error lets the depth of the stack into an answer" {
 
 test "no way of catching an error gets past the memory limit" {
   catcher = each(catchers).replace("RISKY", "print(len([0] * 10 ** 8))")
-  expect trials_of("{catcher}\nprint(1)") fails :faulted(Fault {
-    message: "raises MemoryError",
-    ..,
-  })
+  source = "{catcher}\nprint(1)"
+  expect trials_of(source) fails :faulted(Fault { message: "raises MemoryError", .. })
 }
 
 test "a program may catch a recursion that never ends" {
