@@ -18,6 +18,11 @@ test "nor do characters that many fonts draw alike" {
   expect look_alike("-3", "\u{2212}3")
 }
 
+test "nor do characters that are drawn as a gap, or as the same empty box" {
+  expect look_alike("a\u{2800}", "a\u{2800}\u{2800}")
+  expect look_alike("\u{e008}", "\u{e006}")
+}
+
 test "differences that a reader can see do" {
   expect not look_alike("1 2", each("12", "1\n2", "2 1", "1.0 2", "[1, 2]"))
   expect not look_alike("True", "true")
