@@ -23,6 +23,15 @@ test "nor do characters that are drawn as a gap, or as the same empty box" {
   expect look_alike("\u{e008}", "\u{e006}")
 }
 
+test "all the characters that have no agreed shape look the same" {
+  box = Answer("\u{e000}").look
+  for code in 0..=0x10ffff {
+    char = Char.of(u32(code)) else continue
+    if char.is_unsafe_to_print() or unicode.is_default_ignorable(char) { continue }
+    if unicode.category(char).label is "Co" | "Cn" { expect Answer("{char}").look == box }
+  }
+}
+
 test "differences that a reader can see do" {
   expect not look_alike("1 2", each("12", "1\n2", "2 1", "1.0 2", "[1, 2]"))
   expect not look_alike("True", "true")
