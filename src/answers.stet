@@ -83,10 +83,17 @@ fn look_of(lines: [Text]) -> Text {
 
 // Returns the character that stands for all those drawn like this one, or none if it's invisible.
 fn shape_of(char: Char) -> Char? {
-  // Unicode calls the Hangul fillers ignorable, but Korean fonts draw them as a space.
-  if char is '\u{115f}' | '\u{1160}' { return ' ' }
+  if is_gap(char) { return ' ' }
   if unicode.is_default_ignorable(char) { return none }
+  if unicode.category(char) is :private_use | :unassigned { return '□' }
   lookalikes.get(char) else char
+}
+
+// Unicode calls the Hangul fillers ignorable and the Braille blank a symbol, but fonts draw them as
+// a space.
+fn is_gap(char: Char) -> Bool {
+  char is '\u{115f}' | '\u{1160}' | '\u{3164}' | '\u{ffa0}' | '\u{2800}'
+    or (char.is_space() and char != '\n')
 }
 
 // Each group begins with an ASCII character. Most of the others are Greek or Cyrillic.
