@@ -78,6 +78,19 @@ test "a program with no answer of its own is rejected with the reason" with scen
   })
 }
 
+test "a question can't turn on what's invisible in the program" with scenarios {
+  hidden = each("a  \nb", "a\u{200b}b", "\u{1112}\u{1161}\u{11ab}", "a\u{a0}b", "a\tb")
+  start = "s = '''{hidden}'''\n"
+  refusal = rejected("the program depends on white space or characters that can't be seen on paper")
+  with_tool(() => {
+    expect run_command("- --options 2", input: "{start}print(ascii(s), 1 < 1)") == refusal
+    expect run_command("- --options 2", input: "{start}print(1 < 1 and ascii(s))") == refusal
+
+    // They do no harm if the options look the same without them.
+    expect run_command("- --options 2", input: "{start}if s: \n\tprint(s, 1 < 1)").exit_code == 0
+  })
+}
+
 test "a bad command line or a missing file isn't a rejection" with scenarios {
   with_tool(() => {
     for line in ["", "missing.py", "letters.py --options 1", "letters.py --steps 0"] {
