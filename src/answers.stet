@@ -50,6 +50,8 @@ proof fn trimming_keeps_ink(text: Str) {
   prove rest.trim().size == 0
 }
 
+pub fn Answer.looks_like(self, output: Str) -> Bool { @look == look_of(lines_on_paper(output)) }
+
 // Counts code points, leaving out any white space at the very end.
 pub fn Answer.length(self) -> Int {
   (shown, _) = unicode.split_suffix_where(@text, char => char.is_space())
@@ -79,6 +81,20 @@ fn look_of(lines: [Text]) -> Text {
 
   spaced = shapes.lines().map(line => unicode.words(line).join(" "))
   spaced.filter(line => not line.is_empty()).join("\n")
+}
+
+// Returns what a reader would type in from the paper.
+pub fn retyped(text: Str) -> Text {
+  var typed = ""
+  for char in text.replace("\t", "    ").chars {
+    if is_gap(char) {
+      typed.push(' ')
+    } else if not unicode.is_default_ignorable(char) {
+      typed.push_char(char)
+    }
+  }
+
+  unicode.nfc(typed).split('\n').map(line => copy line.trim_end()).join("\n")
 }
 
 // Returns the character that stands for all those drawn like this one, or none if it's invisible.

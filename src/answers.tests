@@ -54,3 +54,8 @@ test "a length counts code points, apart from white space at the very end" {
 test "on paper, an output keeps its indentation and its inner blank lines" {
   expect Answer("\n  1  2 \n\n\t3\t\n \n").lines == ["", "  1  2", "", "\t3"]
 }
+
+test "retyping changes only what can't be seen" {
+  expect retyped("if x:\n  print('한  ①O')\n") == "if x:\n  print('한  ①O')\n"
+  expect retyped("\ta\u{3000}\u{1112}\u{1161}\u{11ab}\u{200b} \nb") == "    a 한\nb"
+}

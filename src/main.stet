@@ -34,6 +34,11 @@ fn make_sheet(file: [u8], arguments: Arguments) -> Text {
     any trials.run(program, _) returned _ { source == program.source }
   }
 
+  // The key is right for the program that a student reads off the paper, too.
+  claim before sheets.question_sheet(source, question, _) {
+    trials.holds_on_paper(source, question.options[question.key].answer, none)
+  }
+
   // The options are chosen from all that the trials found.
   claim before Question.new(correct, mistakes, count, _) {
     count == arguments.options

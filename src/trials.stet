@@ -74,6 +74,18 @@ pub spec fn was_printed(output: Str, misunderstanding: Misunderstanding?) -> Boo
   }
 }
 
+// Retyping the source changes nothing, or gave a program that printed something like this answer.
+pub spec fn holds_on_paper(
+  source: Str,
+  answer: Answer,
+  misunderstanding: Misunderstanding?,
+) -> Bool {
+  answers.retyped(source) == source
+    or any Python.run(typed, asked, _, _) returned :ok(:printed(text)) {
+      typed == answers.retyped(source) and asked == misunderstanding and answer.looks_like(text)
+    }
+}
+
 spec fn was_confirmed(answer: Answer, misunderstanding: Misunderstanding?) -> Bool {
   any confirmed(_, _, asked, _) returned found { asked == misunderstanding and found == answer }
 }
