@@ -52,10 +52,17 @@ fn make_sheet(file: [u8], arguments: Arguments) -> Text {
 
   claim if succeeds { sheets.question_sheet returned result }
 
-  claim fails == (trials.read_program failed _ or trials.run failed _ or Question.new failed _)
+  claim fails
+    == (trials.read_program failed _
+      or trials.run failed _
+      or trials.check_on_paper failed _
+      or Question.new failed _)
 
   program = trials.read_program(file) catch problem { fail rejection_for(problem) }
   tried = trials.run(program, arguments.steps) catch problem { fail rejection_for(problem) }
+  trials.check_on_paper(program, tried, arguments.steps) catch problem {
+    fail rejection_for(problem)
+  }
 
   // The source is part of the seed, or every question in a paper would have the same key.
   var rng = random.stream(sha256.sha256(program.source).load_le64(0), arguments.seed)

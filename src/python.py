@@ -11,7 +11,7 @@ def parse(file):
         source = decode_source(bytes(file))
         tree = interpreter.parse(source)
     except SyntaxError as error:
-        return Parsed.invalid(Fault(f"isn't valid Python: {error.msg}", error.lineno))
+        return Parsed.invalid(syntax_fault(error))
     except (ValueError, LookupError) as error:
         return Parsed.invalid(Fault(f"can't be decoded: {error}", None))
     except (RecursionError, MemoryError):
@@ -23,14 +23,20 @@ def parse(file):
 
 def run(source, misunderstanding, step_limit, stack):
     interpreter.limit_space(has_more_stack=stack == Stack.larger)
-    tree = interpreter.parse(source)
     try:
+        tree = interpreter.parse(source)
         if misunderstanding is not None:
             tree = rewrites.misread(tree, misunderstanding)
         return Ending.printed(interpreter.run(tree, rewrites.HELPERS, step_limit))
     except interpreter.ProgramFault as fault:
         return Ending.faulted(Fault(fault.message, fault.line))
+    except SyntaxError as error:
+        return Ending.faulted(syntax_fault(error))
     except interpreter.OutOfSteps:
         return Ending.out_of_steps
     except RecursionError:
         return Ending.faulted(Fault("is nested too deeply to rewrite", None))
+
+
+def syntax_fault(error):
+    return Fault(f"isn't valid Python: {error.msg}", error.lineno)

@@ -11,6 +11,7 @@ pub type Problem =
   | out_of_time
   | crashed
   | unsteady
+  | illegible
   | unshowable(Unshowable)
   | too_long
 
@@ -23,6 +24,7 @@ pub fn Problem.phrase(self) -> Text {
     :out_of_time => "doesn't finish within {python.time_limit}"
     :crashed => "crashes Python"
     :unsteady => "doesn't print the same thing every time"
+    :illegible => "depends on white space or characters that can't be seen on paper"
     :unshowable(:blank) => "prints nothing visible"
     :unshowable(:control_characters) => "prints control characters"
     :too_long => "prints an answer too long to be an option"
@@ -139,6 +141,40 @@ pub fn run(program: Program, step_limit: StepLimit) -> Trials {
   }
 
   tried
+}
+
+// Paper doesn't show a space at the end of a line, or how a syllable is stored. This fails if an
+// answer depends on something like that.
+pub fn check_on_paper(program: Program, tried: Trials, step_limit: StepLimit) {
+  claim before Python.run(_, _, limit, _) { limit == step_limit }
+  claim if succeeds { holds_on_paper(program.source, tried.correct, none) }
+  claim if succeeds {
+    every mistake in tried.mistakes {
+      holds_on_paper(program.source, mistake.answer, mistake.misunderstanding)
+    }
+  }
+
+  // A program that hides nothing is never turned away.
+  claim if answers.retyped(program.source) == program.source { succeeds }
+
+  typed = Program { ..program, source: answers.retyped(program.source) }
+  if typed.source == program.source { return }
+  if not prints_like(tried.correct, typed, none, step_limit) { fail Problem.illegible }
+  for mistake in tried.mistakes {
+    if not prints_like(mistake.answer, typed, mistake.misunderstanding, step_limit) {
+      fail Problem.illegible
+    }
+  }
+}
+
+fn prints_like(
+  answer: Answer,
+  program: Program,
+  misunderstanding: Misunderstanding?,
+  step_limit: StepLimit,
+) -> Bool {
+  output = output_of(program, misunderstanding, step_limit) catch _ { return false }
+  answer.looks_like(output)
 }
 
 // Each process has its own addresses and string hashes. One more run exposes a printed address, but

@@ -91,3 +91,8 @@ test "an answer that's too long adds no cause to one that looks like it" {
   trials = trials_of("print(' ' * 80 + 'b' if 1 < 1 else 'b' if 2 ** 3 == 6 else 'a')")
   expect trials.mistakes.map(mistake => mistake.misunderstanding) == [:power_is_product]
 }
+
+test "a variable with an invisible name can't be put on paper" {
+  program = read_program("\u{3164} = 1\nprint(\u{3164})")
+  expect check_on_paper(program, run(program, 9), 9) fails :illegible
+}
