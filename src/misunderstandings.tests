@@ -44,6 +44,17 @@ test "the + in a pattern isn't an operator" {
   expect Misunderstanding.digits_are_numbers.output(source) == "3"
 }
 
+test "a constant that's read rightly is still one object" {
+  expect Misunderstanding.digits_are_numbers.output("a = 'ab'\nb = 'a' + 'b'\nprint(a is b)")
+    == "True"
+}
+
+test "a type hint isn't a position" {
+  source =
+    "from __future__ import annotations\nclass A: x: list[int]\nprint(A.__annotations__['x'])"
+  expect Misunderstanding.index_from_one.output(source) == "list[int]"
+}
+
 // A program may print the message of an error that it catches.
 fn expect_same_error(student: Misunderstanding, code: Str) {
   source = "try: {code}\nexcept Exception as error: print(repr(error))"
