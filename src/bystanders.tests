@@ -1,0 +1,43 @@
+// Code that all the students read rightly, though a rewrite has to handle it. If one of them prints
+// something else, that option would be published with a false explanation.
+import ./misunderstandings { Misunderstanding }
+import ./python { Python }
+
+fn expect_all_agree(lines: [Text], except: [Misunderstanding] = []) {
+  source = lines.join("\n")
+  student = each(Misunderstanding.all.filter(other => not except.has(other)))
+  :ok(:printed(output)) = Python.run(source, none, 100_000, :smaller) else fail NoAnswer {}
+  expect Python.run(source, student, 100_000, :smaller) == :ok(:printed(output))
+}
+
+// Each has the same value under every misunderstanding.
+const constants: List<Text> = [
+  "'a' + 'b'",
+  "'ab' * 2",
+  "500 + 500",
+  "10 * 100 - 1",
+  "-(250 * 4)",
+  "5.0 / 2",
+  "2000.0 // 2",
+  "300300 % 1000",
+  "2.0 ** 2",
+  "(1, 1000)[-1]",
+]
+
+test "equal constants stay one object" {
+  expect_all_agree(constants.map(constant => "a = {constant}\nb = {constant}\nprint(a is b)"))
+}
+
+test "a set of constants keeps its order" {
+  sets = constants[2..].map(constant => "\{10, 20, 30, 40, {constant}}")
+  expect_all_agree(sets.map(set => "print({set})\nfor x in {set}: print(x)"))
+}
+
+test "a postponed type hint keeps its text" {
+  hints = ["list[int]", "range(1 + 2 * 3 // 4 < 5)", "sorted(s.upper()[1:2])"]
+  uses = hints.map(hint => {
+    "x: {hint} = 0\ndef f(a: {hint}) -> {hint}: pass\nprint(__annotations__, f.__annotations__)"
+  })
+
+  expect_all_agree(["from __future__ import annotations"] + uses)
+}
