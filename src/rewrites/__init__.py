@@ -2,8 +2,9 @@
 import ast
 
 from . import operators, positions, sharing, statements  # Importing these registers their rewrites.
+from . import constants
 from .registry import HELPERS, REWRITES
-from .syntax import link_parents
+from .syntax import is_type_hint, link_parents
 
 __all__ = ["HELPERS", "misread"]
 
@@ -15,10 +16,14 @@ def misread(tree, misunderstanding):
 
     class BottomUp(ast.NodeTransformer):
         def visit(self, node):
-            if isinstance(node, ast.pattern):  # A pattern can't hold a call of a helper.
+            # A pattern can't hold a call of a helper, and a type hint may be kept as text.
+            if isinstance(node, ast.pattern) or is_type_hint(node):
                 return node
+            constant = constants.folded(node)
             self.generic_visit(node)
             result = rewrite(node) or node
+            if constant and constants.hides(result, constant):
+                result = constant
             for replacement in result if isinstance(result, list) else [result]:
                 ast.copy_location(replacement, node)
             return result

@@ -42,6 +42,11 @@ def link_parents(tree):
             child.parent = parent
 
 
+def is_type_hint(node):
+    parent = getattr(node, "parent", None)
+    return node in (getattr(parent, "annotation", None), getattr(parent, "returns", None))
+
+
 def scope_of(node):
     return node.parent if isinstance(node.parent, SCOPES) else scope_of(node.parent)
 
