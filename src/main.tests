@@ -217,6 +217,17 @@ test "a returned list that's still held is blamed on assignment_copies" with sce
   expect_sheet(source, 3, ending)
 }
 
+test "the same set in another order isn't a wrong answer" with scenarios {
+  source = each(
+    "def show(s): print(s)\nnumbers = set([10, 20, 30, 40, 50])\nshow(numbers)",
+    "a = [8, 0]\nsorted(a)\nprint(set(a))",
+  )
+
+  with_tool(() => {
+    expect run_command("- --options 2", input: source).stdout == ""
+  })
+}
+
 const binary = """
   n = 13
   s = ""
