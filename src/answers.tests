@@ -1,3 +1,5 @@
+import random
+
 fn look_alike(first: Str, second: Str) -> Bool { Answer(first).look == Answer(second).look }
 
 test "the amount of white space doesn't tell two outputs apart" {
@@ -30,6 +32,26 @@ test "all the characters that have no agreed shape look the same" {
     if char.is_unsafe_to_print() or unicode.is_default_ignorable(char) { continue }
     if unicode.category(char).label is "Co" | "Cn" { expect Answer("{char}").look == box }
   }
+}
+
+fn set_text(numbers: [Int], item: Str) -> Text {
+  "\{{numbers.map(number => item.replace("N", "{number}")).join(", ")}}"
+}
+
+test "two sets look the same just when they have the same items" (seed: Int) {
+  var rng = random.new(seed), first = [0, 1, 10, -1], second = first
+  rng.shuffle(edit first)
+  rng.shuffle(edit second)
+  item = each("N", "'N'", "'N, a: \}'", `"N'"`, "(N, 1)", "(1, (N, 2))", "frozenset(\{N, 7})")
+  place = each("SET", "it's SET (1, 2", "[SET, SET]", "\{'a': SET, 'b': 1}", "1\nSET\n2")
+  texts = [first, second].map(numbers => place.replace("SET", set_text(numbers[..3], item)))
+  expect look_alike(texts[0], texts[1]) == (first[3] == second[3])
+}
+
+test "order does count outside a set" {
+  expect not look_alike("[1, 2]", "[2, 1]")
+  expect not look_alike(`{1: 0, 2: 0}`, `{2: 0, 1: 0}`)
+  expect not look_alike(`{(1, 2), (3, 4)}`, `{(1, 4), (3, 2)}`)
 }
 
 test "differences that a reader can see do" {

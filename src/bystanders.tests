@@ -41,3 +41,22 @@ test "a postponed type hint keeps its text" {
 
   expect_all_agree(["from __future__ import annotations"] + uses)
 }
+
+// VALUE is handed on to `x` in each way that some student takes for a copy.
+const handovers: List<Text> = [
+  "a = VALUE\nx = a\nUSE",
+  "a = x = VALUE\nUSE",
+  "def f(x): USE\na = VALUE\nf(a)",
+  "def f(x=VALUE): USE\nf()",
+  "for x in [VALUE][:]: USE",
+  "for x in [VALUE] * 2: USE",
+]
+
+fn handed_on(values: [Text], use: Str) -> List<Text> {
+  handovers.flat_map(code => values.map(value => code.replace("VALUE", value).replace("USE", use)))
+}
+
+test "a set that's handed on keeps its order" {
+  sets = List.filled_by(9, size => "set(b'{"(2<FPZdnx".first_bytes(size)}')")
+  expect_all_agree(handed_on(sets + [`{10, 20, 30, 40, 50}`], "print(*x)"))
+}
