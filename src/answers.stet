@@ -1,5 +1,6 @@
 // A program's output as it would stand on an exam paper, and when two outputs look the same.
 import unicode
+import ./set_order
 
 // A sheet shows just the `lines`, so the look is judged from those.
 pub type Answer { pub readonly text: Text, pub readonly lines: List<Text>, pub readonly look: Text }
@@ -72,7 +73,8 @@ pub fn has_control_characters(text: Str) -> Bool {
 }
 
 // Keeps only what a reader can be sure of seeing: the words, and how they're divided into lines.
-// It errs toward calling two outputs the same, since that only costs an option.
+// A set's order doesn't count. It errs toward calling two outputs the same, since that only costs
+// an option.
 fn look_of(lines: [Text]) -> Text {
   var shapes = ""
   for char in unicode.nfkd(lines.join("\n")).chars {
@@ -80,7 +82,7 @@ fn look_of(lines: [Text]) -> Text {
   }
 
   spaced = shapes.lines().map(line => unicode.words(line).join(" "))
-  spaced.filter(line => not line.is_empty()).join("\n")
+  spaced.filter(line => not line.is_empty()).map(set_order.with_sets_sorted).join("\n")
 }
 
 // Returns what a reader would type in from the paper.

@@ -18,7 +18,19 @@ def copied(value, copy_item=None):
         return kind(map(copy_item, value))
     if kind is dict:
         return {key: copy_item(part) for key, part in value.items()}
-    return value.copy() if kind is set else value
+    return copied_set(value) if kind is set else value
+
+
+def copied_set(value):
+    """A set's order follows from how it was filled, so this looks for a way that keeps it."""
+    order, plain = list(value), value.copy()
+    if list(plain) == order or not set(map(type, order)) <= {int, float, tuple}:
+        return plain  # Other items have no steady order, or have a __hash__ that mustn't be run.
+    refilled = (set(order[start:] + order[:start]) for start in range(REFILL_TRIES))
+    return next((each for each in refilled if list(each) == order), plain)
+
+
+REFILL_TRIES = 10
 
 
 def boxed(value, giving_up=None):
