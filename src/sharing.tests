@@ -181,3 +181,14 @@ test "one parameter's default is an ordinary argument to another" {
   source = "a = []\ndef f(x=a): pass\ndef g(x): x.append(1)\ng(a)\nprint(a)"
   expect_no_difference(:default_is_fresh, source)
 }
+
+test "a list that the caller passes is an argument, even if it's also the default" {
+  source = "a = []\ndef f(x=a): x.append(1)\nf(a)\nprint(a)"
+  expect_no_difference(:default_is_fresh, source)
+  expect Python.run(source, :call_copies, 1000, :smaller) == :ok(:printed("[]\n"))
+}
+
+test "a default doesn't keep the program's objects alive" {
+  source = "class A:\n  def __del__(self): print('freed')\ndef f(key=lambda: 0): pass\na = A()"
+  expect_no_difference(each(:call_copies, :default_is_fresh), source)
+}
