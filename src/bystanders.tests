@@ -60,3 +60,16 @@ test "a set that's handed on keeps its order" {
   sets = List.filled_by(9, size => "set(b'{"(2<FPZdnx".first_bytes(size)}')")
   expect_all_agree(handed_on(sets + [`{10, 20, 30, 40, 50}`], "print(*x)"))
 }
+
+test "an object that's handed on is freed at the same time" {
+  mortal = "class A:\n  def __del__(self): print('freed')"
+  uses = handed_on(["A()", "[A()]", "dict(key=A())"], "print('used')")
+  expect_all_agree([mortal] + uses.map(use => "{use}\na = x = f = None\nprint('dropped')"))
+}
+
+test "a function's defaults can be looked at" {
+  expect_all_agree([
+    "def f(a=[1], b=2, *, c=(3,)): pass\ndef g(): pass",
+    "print(f.__defaults__, f.__kwdefaults__, g.__defaults__, g.__kwdefaults__)",
+  ])
+}
