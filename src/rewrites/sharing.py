@@ -107,57 +107,52 @@ def copied_if_held(box, key):
     return copied(box[key]) if counts_as_held(box, key) else box[key]
 
 
-# The keys are a parameter's site and a value's id, as a `def` that runs again makes a new default.
-DEFAULT_VALUES = {}
+@helper
+class Default:
+    """Wraps a default, so that a call can tell it from the same object passed as an argument."""
+
+    def __init__(self, value):
+        self.value = value
 
 
-def site_of(parameter):
-    return ast.Constant((parameter.lineno, parameter.col_offset))
+def convert_parameters(node, convert):
+    """Makes a function begin by setting each parameter to the expression that `convert` gives."""
+    match node:
+        case ast.FunctionDef(args=signature):
+            signature.defaults = [call(Default, each) for each in signature.defaults]
+            signature.kw_defaults = [each and call(Default, each) for each in signature.kw_defaults]
+            named = signature.posonlyargs + signature.args + signature.kwonlyargs
+            parameters = [each for each in [*named, signature.vararg, signature.kwarg] if each]
+            start_with(node, [assign(each.arg, convert(each)) for each in parameters])
+        case ast.Attribute(attr="__defaults__" | "__kwdefaults__", ctx=ast.Load()):
+            return call(unwrapped, node)
 
 
 @helper
-def noted_as_default(value, site):
-    DEFAULT_VALUES[site, id(value)] = value
-    return value
+def unwrapped(defaults):
+    def plain(each):
+        return each.value if type(each) is Default else each
 
-
-def is_default(value, site):
-    return (site, id(value)) in DEFAULT_VALUES
-
-
-def convert_parameters(function, convert):
-    """Makes a function begin by setting each parameter to the expression that `convert` gives."""
-    signature = function.args
-    positional = signature.posonlyargs + signature.args
-
-    def noted(default, parameter):
-        return default and call(noted_as_default, default, site_of(parameter))
-
-    optional = positional[len(positional) - len(signature.defaults):]
-    signature.defaults = list(map(noted, signature.defaults, optional))
-    signature.kw_defaults = list(map(noted, signature.kw_defaults, signature.kwonlyargs))
-
-    named = positional + signature.kwonlyargs
-    parameters = [each for each in [*named, signature.vararg, signature.kwarg] if each]
-    start_with(function, [assign(each.arg, convert(each)) for each in parameters])
+    if type(defaults) is dict:
+        return {name: plain(each) for name, each in defaults.items()}
+    return defaults and tuple(map(plain, defaults))
 
 
 @rewrite
 def call_copies(node):
-    if isinstance(node, ast.FunctionDef):
-        convert_parameters(node, as_passed)
+    return convert_parameters(node, as_passed)
 
 
 def as_passed(parameter):
     box = boxed(load(parameter.arg), giving_up=parameter.arg)
     if parameter in (parameter.parent.vararg, parameter.parent.kwarg):
         return call(each_copied_if_held, box)
-    return call(copied_if_passed, box, site_of(parameter))
+    return call(copied_if_passed, box)
 
 
 @helper
-def copied_if_passed(box, site):
-    return box[0] if is_default(box[0], site) else copied_if_held(box, 0)
+def copied_if_passed(box):
+    return box[0].value if type(box[0]) is Default else copied_if_held(box, 0)
 
 
 @helper
@@ -172,17 +167,12 @@ def each_copied_if_held(box):
 
 @rewrite
 def default_is_fresh(node):
-    if isinstance(node, ast.FunctionDef):
-        convert_parameters(node, as_fresh)
-
-
-def as_fresh(parameter):
-    return call(copied_if_default, load(parameter.arg), site_of(parameter))
+    return convert_parameters(node, lambda parameter: call(copied_if_default, load(parameter.arg)))
 
 
 @helper
-def copied_if_default(value, site):
-    return rebuilt(value, {}) if is_default(value, site) else value
+def copied_if_default(given):
+    return rebuilt(given.value, {}) if type(given) is Default else given
 
 
 def rebuilt(value, done):
