@@ -202,3 +202,13 @@ test "a default is made afresh just when it's left out, and copied just when it'
   output = if passed.has(call) == (student is :call_copies) { "[]\n" } else { "[1]\n" }
   expect Python.run(source, student, 1000, :smaller) == :ok(:printed(output))
 }
+
+test "a list that contains itself can be copied" {
+  source = "a = [1]\na.append(a)\ntry: b = a\nexcept Exception: print('error')\nprint(len(a))"
+  expect_no_difference(:assignment_copies, source)
+}
+
+test "a tuple of numbers has no inner lists or rows to copy" {
+  source = "t = (1, 2)\nprint(t[:] is t, t * 1 is t)"
+  expect_no_difference(each(:shallow_copy_is_deep, :repeated_rows_separate), source)
+}
