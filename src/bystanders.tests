@@ -73,3 +73,21 @@ test "a function's defaults can be looked at" {
     "print(f.__defaults__, f.__kwdefaults__, g.__defaults__, g.__kwdefaults__)",
   ])
 }
+
+test "a container that's handed on keeps its shape, even if it contains itself" {
+  tie = "def tied(inner, key, wrap):\n  inner.__setitem__(key, wrap(inner))\n  return inner"
+  wraps = ["it", "[it]", "(it, 1)", "dict(parent=it)", "[it, it]"]
+  values = wraps.flat_map(wrap => {
+    ["[1, 2], -1", "dict(), 'next'"].map(start => "tied({start}, lambda it: {wrap})")
+  })
+
+  expect_all_agree([tie] + handed_on(values, "print(x)"))
+}
+
+test "what a slice or * gives is left as it is, if it has no container inside" {
+  expect_all_agree([
+    "t, a = (1, 2), [1, 2]",
+    "class A:\n  def __getitem__(self, at): return a\n  def __mul__(self, count): return a",
+    "import copy\nprint(t[:] is t, t * 1 is t, copy.copy(t) is t, A()[:] is a, A() * 2 is a)",
+  ])
+}
