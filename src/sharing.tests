@@ -118,6 +118,10 @@ test "a default that's made afresh has the shape that the program gave it" {
     == :ok(:printed(first_call.repeat(2)))
 }
 
+test "a set that a default repeats stays one set" {
+  expect_no_difference(:default_is_fresh, "def f(x=[set()] * 2): print(x[0].add(1), x)\nf()")
+}
+
 fn expect_no_difference(student: Misunderstanding, source: Str) {
   :ok(:printed(output)) = Python.run(source, none, 1000, :smaller) else fail NoAnswer {}
   expect Python.run(source, student, 1000, :smaller) == :ok(:printed(output))

@@ -3,22 +3,35 @@ import ast
 import copy
 from types import BuiltinMethodType, MethodDescriptorType
 
-from .holding import counts_as_held
+from .holding import CONTAINERS, counts_as_held
 from .registry import call, helper, rewrite
 from .syntax import (
     EXPRESSION_SCOPES, assign, first_of, item, load, own_variables, scope_of, start_with, store,
 )
 
 
+def copied(value, keeps_sharing=False, made=None):
+    """Copies containers at every depth. Unless it's told not to, it separates shared items."""
+    kind, made = type(value), {} if made is None else made
+    if kind not in CONTAINERS:
+        return value
+    if kind is tuple:
+        return tuple(copied(part, keeps_sharing, made) for part in value)
+    if id(value) in made:  # It's shared, or it contains itself.
+        return made[id(value)]
+    made[id(value)] = new = copied_set(value) if kind is set else value.copy()
+    if kind is not set:
+        for key, part in value.items() if kind is dict else enumerate(value):
+            new[key] = copied(part, keeps_sharing, made)
+    return new if keeps_sharing else made.pop(id(value))
+
+
 @helper
-def copied(value, copy_item=None):
-    """Copies containers at every depth. Unlike deepcopy, it separates items that were shared."""
-    kind, copy_item = type(value), copy_item or copied
-    if kind in (list, tuple):
-        return kind(map(copy_item, value))
-    if kind is dict:
-        return {key: copy_item(part) for key, part in value.items()}
-    return copied_set(value) if kind is set else value
+def with_rows_copied(value):
+    if type(value) not in CONTAINERS:
+        return value
+    parts = value.values() if type(value) is dict else value
+    return copied(value) if any(type(part) in CONTAINERS for part in parts) else value
 
 
 def copied_set(value):
@@ -172,21 +185,14 @@ def default_is_fresh(node):
 
 @helper
 def copied_if_default(given):
-    return rebuilt(given.value, {}) if type(given) is Default else given
-
-
-def rebuilt(value, done):
-    """Copies containers at every depth, but items that were one object still are."""
-    if id(value) not in done:
-        done[id(value)] = copied(value, lambda part: rebuilt(part, done))
-    return done[id(value)]
+    return copied(given.value, keeps_sharing=True) if type(given) is Default else given
 
 
 @rewrite
 def shallow_copy_is_deep(node):
     match node:
         case ast.Subscript(slice=ast.Slice(), ctx=ast.Load()):
-            return call(copied, node)
+            return call(with_rows_copied, node)
         case ast.Call(ast.Attribute(attr="copy") | ast.Name("copy" | "list" | "dict")):
             node.func = call(copying_deeply, node.func)
 
@@ -201,7 +207,7 @@ def copying_deeply(function):
     if function is list or function is dict:
         return convert
     if function is copy.copy or isinstance(function, BuiltinMethodType | MethodDescriptorType):
-        return lambda *arguments, **keywords: copied(function(*arguments, **keywords))
+        return lambda *arguments, **keywords: with_rows_copied(function(*arguments, **keywords))
     return function
 
 
@@ -209,7 +215,7 @@ def copying_deeply(function):
 def repeated_rows_separate(node):
     match node:
         case ast.BinOp(op=ast.Mult()):
-            return call(copied, node)
+            return call(with_rows_copied, node)
 
 
 @rewrite
