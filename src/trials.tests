@@ -96,3 +96,13 @@ test "a variable with an invisible name can't be put on paper" {
   program = read_program("\u{3164} = 1\nprint(\u{3164})")
   expect check_on_paper(program, run(program, 9), 9) fails :illegible
 }
+
+test "no wrong answer has words that a rewrite made up" {
+  source = each(
+    "try: print('ab'[0])\nexcept IndexError as error: print(error)",
+    "try: sorted([1], True)\nexcept TypeError as error: print(error)",
+    "print(range(3))",
+  )
+
+  expect trials_of(source).mistakes == []
+}
