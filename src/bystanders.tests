@@ -91,3 +91,17 @@ test "what a slice or * gives is left as it is, if it has no container inside" {
     "import copy\nprint(t[:] is t, t * 1 is t, copy.copy(t) is t, A()[:] is a, A() * 2 is a)",
   ])
 }
+
+test "a call with the wrong arguments has Python's own message" {
+  functions = [
+    "sorted", "enumerate", "range", "list", "dict", "a.copy", "a.index", "a.insert", "a.pop",
+    "s.find", "s.strip",
+  ]
+  calls = functions.flat_map(function => {
+    ["", "None", "a, a, a, a", "wrong=1", "a, wrong=1"].map(arguments => {
+      "a, s = [1], 's'\ntry: {function}({arguments})\nexcept Exception as error: print(repr(error))"
+    })
+  })
+
+  expect_all_agree(calls)
+}

@@ -78,6 +78,21 @@ test "an operation that fails does so as it really would" {
   expect_same_error(student, code)
 }
 
+test "a variant gives no answer if it shows what its rewrite made up" {
+  (student, start, text) = each(
+    (Misunderstanding.inclusive_range, "for x in [range(3)]:", "range(0, 4)"),
+    (Misunderstanding.range_from_one, "for x in [range(3)]:", "range(1, 4)"),
+    (
+      Misunderstanding.index_from_one,
+      "try: [1][0]\nexcept Exception as x:",
+      "there's no position 0",
+    ),
+  )
+
+  source = "{start} print({each("x", "[x]", `f'<{x}>'`)})"
+  expect student.output(source) == "prints \"{text}\", which no student would write"
+}
+
 test "inclusive_range" {
   student = Misunderstanding.inclusive_range
   expect student.output("print(*range(2), '/', *range(1, 3))") == "0 1 2 / 1 2 3"
