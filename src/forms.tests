@@ -81,6 +81,7 @@ pub fn of(kind: Kind) -> List<Form> {
 }
 
 // An error's message is printed too, since that's no more a student's to change than the rest.
+// Its case is swapped, or a made-up message would cost all the cases in a program their outputs.
 // Adding to each row at the end shows which are shared.
 const case = """
   import copy
@@ -98,7 +99,7 @@ const case = """
   try:
     $top
   except Exception as error:
-    print(repr(error))
+    print(repr(error).swapcase())
   for $name in (*g, *h): $name.append(0)
   print(x, y, i, n, s, t, a, b, g, h, d)
   """
@@ -241,7 +242,7 @@ fn branches(body: Str) -> List<Form> {
       .reads(:every_true_branch, "if $test:\n  $simple\nif $test2:\n  {body}"),
     Form("if $test:\n  {body}\nelif $test2:\n  $simple\nelse:\n  $simple2")
       .reads(:every_true_branch, every_branch),
-    Form("try:\n  {body}\nexcept Exception as error:\n  print(repr(error))"),
+    Form("try:\n  {body}\nexcept Exception as error:\n  print(repr(error).swapcase())"),
   ]
 }
 

@@ -27,7 +27,7 @@ def run(source, misunderstanding, step_limit, stack):
         tree = interpreter.parse(source)
         if misunderstanding is not None:
             tree = rewrites.misread(tree, misunderstanding)
-        return Ending.printed(interpreter.run(tree, rewrites.HELPERS, step_limit))
+        output = interpreter.run(tree, rewrites.HELPERS, step_limit)
     except interpreter.ProgramFault as fault:
         return Ending.faulted(Fault(fault.message, fault.line))
     except SyntaxError as error:
@@ -36,6 +36,9 @@ def run(source, misunderstanding, step_limit, stack):
         return Ending.out_of_steps
     except RecursionError:
         return Ending.faulted(Fault("is nested too deeply to rewrite", None))
+    if text := rewrites.made_up_text_in(output):
+        return Ending.faulted(Fault(f'prints "{text}", which no student would write', None))
+    return Ending.printed(output)
 
 
 def syntax_fault(error):

@@ -3,10 +3,11 @@ import ast
 
 from . import operators, positions, sharing, statements  # Importing these registers their rewrites.
 from . import constants
+from .positions import made_up_text_in
 from .registry import HELPERS, REWRITES
 from .syntax import is_type_hint, link_parents
 
-__all__ = ["HELPERS", "misread"]
+__all__ = ["HELPERS", "made_up_text_in", "misread"]
 
 
 def misread(tree, misunderstanding):

@@ -1,8 +1,26 @@
 """Misunderstandings of where counting starts and stops."""
 import ast
+import re
 from collections.abc import Sequence
 
 from .registry import call, helper, rewrite
+
+NO_POSITION = "there's no position 0"
+
+# How the ranges that the helpers have made would be printed. A student who miscounts range(3) still
+# wouldn't write it as range(0, 4).
+MADE_UP_RANGES = set()
+
+
+def made_up(numbers):
+    MADE_UP_RANGES.add(repr(numbers))
+    return numbers
+
+
+def made_up_text_in(output):
+    if NO_POSITION in output:
+        return NO_POSITION
+    return min(MADE_UP_RANGES.intersection(re.findall(r"range\([-\d, ]+\)", output)), default=None)
 
 
 @rewrite
@@ -16,7 +34,8 @@ def inclusive_range(node):
 def including_stop(numbers):
     if not isinstance(numbers, range):
         return numbers
-    return range(numbers.start, numbers.stop + (1 if numbers.step > 0 else -1), numbers.step)
+    stop = numbers.stop + (1 if numbers.step > 0 else -1)
+    return made_up(range(numbers.start, stop, numbers.step))
 
 
 @rewrite
@@ -28,7 +47,7 @@ def range_from_one(node):
 
 @helper
 def counted_from_one(numbers):
-    return range(1, numbers.stop + 1) if isinstance(numbers, range) else numbers
+    return made_up(range(1, numbers.stop + 1)) if isinstance(numbers, range) else numbers
 
 
 class Reindexed:
@@ -68,7 +87,7 @@ def from_one(index):
     if not isinstance(index, int) or index < 0:
         return index
     if index == 0:
-        raise IndexError("there's no position 0")
+        raise IndexError(NO_POSITION)
     return index - 1
 
 
@@ -81,12 +100,13 @@ def indexed_from_one(value):
 def method_from_one(value, name):
     method = getattr(value, name)
 
-    def search(item, *bounds):
-        position = method(item, *map(from_one, bounds))
+    def search(*arguments, **keywords):
+        unbound = getattr(type(value), name)  # A bound method words its errors differently.
+        position = unbound(value, *arguments[:1], *map(from_one, arguments[1:]), **keywords)
         return position + 1 if position >= 0 else position
 
-    def edit(*arguments):
-        return method(*map(from_one, arguments[:1]), *arguments[1:])
+    def edit(*arguments, **keywords):
+        return method(*map(from_one, arguments[:1]), *arguments[1:], **keywords)
 
     if not isinstance(value, Sequence):
         return method
@@ -95,8 +115,10 @@ def method_from_one(value, name):
 
 @helper
 def enumerating_from_one(function):
-    def numbered(iterable, start=1):
-        return enumerate(iterable, start)
+    def numbered(*arguments, **keywords):
+        if (len(arguments), *keywords) in [(1,), (0, "iterable")]:
+            keywords["start"] = 1
+        return enumerate(*arguments, **keywords)
 
     return numbered if function is enumerate else function
 

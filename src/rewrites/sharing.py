@@ -227,9 +227,9 @@ def sorted_in_place(node):
 
 @helper
 def sorting_in_place(function):
-    def sort(items, **keywords):
-        result = sorted(items, **keywords)
-        if isinstance(items, list):
+    def sort(*arguments, **keywords):
+        result = sorted(*arguments, **keywords)
+        if isinstance(items := arguments[0], list):
             items[:] = result
         return result
 
