@@ -124,6 +124,11 @@ test "index_from_one covers every position, and not just those in brackets" {
   expect student.output(`print({0: 'a'}.pop(0))`) == "a"
 }
 
+test "index_from_one leaves the arguments of a class's own method alone" {
+  source = "class Bag(list):\n  def insert(self, item): print(item)\nBag().insert(5)"
+  expect Misunderstanding.index_from_one.output(source) == "5"
+}
+
 test "inclusive_slice" {
   student = Misunderstanding.inclusive_slice
   expect student.output("s = 'abcde'\nprint(s[1:3], s[:-1], s[:-2], s[3:])") == "bcd abcde abcd de"
@@ -323,6 +328,7 @@ test "while_stops_at_once stops inside an inner loop too, but not inside a final
 test "while_stops_at_once adds no error or effect by looking at a test" {
   source = each(
     "a, i = [1], 0\nwhile a[i]:\n  i += 1\n  print(i)\n  break",
+    "items = iter('aba')\nwhile 'a' in items:\n  pass\n  print(len([*items]) - 1)",
     "def sum(): return not print(1)\nwhile sum():\n  pass\n  break",
     "while max('a', key=lambda _: print(1)):\n  pass\n  break",
   )
