@@ -105,3 +105,38 @@ test "a call with the wrong arguments has Python's own message" {
 
   expect_all_agree(calls)
 }
+
+test "no rewrite calls a class's own methods more often" {
+  (method, test) = each(
+    ("def __len__(self)", "a"),
+    ("def __bool__(self)", "a"),
+    ("def __contains__(self, item)", "0 in a"),
+    ("def __getitem__(self, at)", "a[1]"),
+    ("def __gt__(self, other)", "a > 0"),
+    ("@property\n  def left(self)", "a.left"),
+  )
+
+  expect_all_agree([
+    "class A:\n  n = 2\n  {method}:\n    self.calls.append(1)\n    return bool(self.n)",
+    "a = A()\na.calls = []\nwhile {test}: a.n -= 1\nprint(a.calls)",
+  ])
+}
+
+test "comparing two objects prints no more than it did" {
+  expect_all_agree([
+    "class A:\n  def __lt__(a, b): return bool(print('<'))\n  def __eq__(a, b): return bool(print('=='))",
+    "print(A() < A(), A() > A(), [A()] < [A()])",
+  ])
+}
+
+test "looking at a loop's test uses up and adds nothing" {
+  tests = [
+    "1 in items", "2 not in items", "sum(items)", "[*items]", "[x for x in items]", "counts[key]",
+  ]
+  loops = tests.map(test => {
+    "items, counts, key = iter([1, 0, 1]), collections.defaultdict(int, a=1), 'a'\n"
+      + "while {test}:\n  key = 'b'\n  print(*counts)\n  break"
+  })
+
+  expect_all_agree(["import collections"] + loops, except: [:break_skips_one])
+}

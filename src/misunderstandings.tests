@@ -129,6 +129,29 @@ test "index_from_one leaves the arguments of a class's own method alone" {
   expect Misunderstanding.index_from_one.output(source) == "5"
 }
 
+test "index_from_one moves a position once, however a class passes it on" {
+  wrapper = """
+    def __init__(self, items): self.items = items
+      def __len__(self): return len(self.items)
+      def __getitem__(self, at): return self.items[at]
+      def index(self, item): return self.items.index(item)
+      def pop(self, at): return self.items.pop(at)
+    """
+
+  (base, body) = each(
+    ("object", wrapper),
+    ("abc.Sequence", wrapper),
+    ("list", "pass"),
+    ("UserList", "pass"),
+    ("list", "def pop(self, at): return super().pop(at)"),
+    ("list", "def pop(self, at): return self[at]"),
+  )
+
+  start = "from collections import UserList, abc\nclass A({base}):\n  {body}\na = A([*'abcd'])"
+  expect Misunderstanding.index_from_one.output("{start}\nprint(a[3], a.index('c'), a.pop(3))")
+    == "c 3 c"
+}
+
 test "inclusive_slice" {
   student = Misunderstanding.inclusive_slice
   expect student.output("s = 'abcde'\nprint(s[1:3], s[:-1], s[:-2], s[3:])") == "bcd abcde abcd de"
