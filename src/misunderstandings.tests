@@ -359,6 +359,13 @@ test "while_stops_at_once adds no error or effect by looking at a test" {
   expect Misunderstanding.while_stops_at_once.output(source) == "1"
 }
 
+test "while_stops_at_once still applies beside a class's own methods" {
+  (method, test) = each(("__len__(s): return s.n", "a"), ("__add__(s, t): print(t)", "n"))
+  source =
+    "class A:\n  def {method}\na = A()\nn = a.n = 2\nwhile {test}:\n  n = a.n = n - 1\n  print(n)"
+  expect Misunderstanding.while_stops_at_once.output(source) == "1"
+}
+
 test "swap_in_sequence" {
   source = "a, b = 1, 2\na, b = b, a + b\nc, *d = a, b\nprint(a, b, d)"
   expect Misunderstanding.swap_in_sequence.output(source) == "2 4 [4]"

@@ -1,5 +1,6 @@
 """Misunderstandings of what operators do."""
 import ast
+import contextlib
 import operator
 from numbers import Number
 
@@ -195,6 +196,7 @@ def strict_includes_equal(node):
 
 
 INCLUDING_EQUAL = {ast.Lt: ast.LtE, ast.Gt: ast.GtE}
+SCALARS = (int, float, str)
 
 
 def has_any(operators, kinds):
@@ -208,11 +210,17 @@ class Lenient:
     def __init__(self, value):
         self.value = value
 
+    def is_tied_with(self, other):
+        if type(self.value) in SCALARS and type(other.value) in SCALARS:
+            return self.value == other.value
+        with contextlib.redirect_stdout(None):  # The program didn't ask for this call of __eq__.
+            return self.value == other.value
+
     def __lt__(self, other):
-        return self.value < other.value or self.value == other.value
+        return self.value < other.value or self.is_tied_with(other)
 
     def __gt__(self, other):
-        return self.value > other.value or self.value == other.value
+        return self.value > other.value or self.is_tied_with(other)
 
     def __le__(self, other):
         return self.value <= other.value

@@ -1,9 +1,18 @@
 """Misunderstandings of where counting starts and stops."""
 import ast
+import functools
 import re
-from collections.abc import Sequence
+from array import array
+from collections import UserList, UserString, deque
+
+from interpreter import FILE_NAME
 
 from .registry import call, helper, rewrite
+
+# A sequence that the program defines keeps its items in one of these, so its positions move there.
+SEQUENCES = (
+    list, str, tuple, range, bytes, bytearray, memoryview, array, deque, UserList, UserString,
+)
 
 NO_POSITION = "there's no position 0"
 
@@ -93,24 +102,30 @@ def from_one(index):
 
 @helper
 def indexed_from_one(value):
-    return Reindexed(value, from_one) if isinstance(value, Sequence) else value
+    return Reindexed(value, from_one) if isinstance(value, SEQUENCES) else value
 
 
 @helper
 def method_from_one(value, name):
     method = getattr(value, name)
+    owner = value.__self__ if type(value) is super else value
+    if not isinstance(owner, SEQUENCES) or is_programs_own(method):
+        return method
+    if type(value) is str:  # Its bound methods word their errors differently.
+        method = functools.partial(getattr(str, name), value)
 
     def search(*arguments, **keywords):
-        unbound = getattr(type(value), name)  # A bound method words its errors differently.
-        position = unbound(value, *arguments[:1], *map(from_one, arguments[1:]), **keywords)
+        position = method(*arguments[:1], *map(from_one, arguments[1:]), **keywords)
         return position + 1 if position >= 0 else position
 
     def edit(*arguments, **keywords):
         return method(*map(from_one, arguments[:1]), *arguments[1:], **keywords)
 
-    if not isinstance(value, Sequence):
-        return method
     return search if name in SEARCHES else edit
+
+
+def is_programs_own(method):
+    return hasattr(method, "__code__") and method.__code__.co_filename == FILE_NAME
 
 
 @helper
@@ -140,4 +155,4 @@ def sliced_inclusively(value):
         reaches_end = (part.stop, direction) in [(-1, 1), (0, -1)]
         return slice(part.start, None if reaches_end else part.stop + direction, part.step)
 
-    return Reindexed(value, translate) if isinstance(value, Sequence) else value
+    return Reindexed(value, translate) if isinstance(value, SEQUENCES) else value

@@ -1,10 +1,10 @@
 """Misunderstandings of branches, loops, assignments and scope."""
 import ast
-import functools
 import inspect
 
+from .rechecking import harmless_test
 from .registry import call, helper, rewrite
-from .syntax import SCOPES, loop_around, module_of, scope_of, start_with, uncounted
+from .syntax import SCOPES, loop_around, scope_of, start_with, uncounted
 
 
 def when(test, *body):
@@ -98,9 +98,9 @@ def while_stops_at_once(node):
     # `continue` leaves through a loop's own test, so that its `else` still runs. After a `break`,
     # the check that follows the inner loop takes over.
     checks = [
-        jump_unless(loop.test, ast.Continue() if loop is loop_around(node) else ast.Break())
+        jump_unless(test, ast.Continue() if loop is loop_around(node) else ast.Break())
         for loop in loops_open_to(node)
-        if can_be_rechecked(loop)
+        if (test := harmless_test(loop))
     ]
     return [node, *checks]
 
@@ -117,19 +117,6 @@ def jump_unless(test, jump):
     """A test that raises partway through a pass, as a[i] may, isn't false."""
     ignore = ast.ExceptHandler(None, None, [uncounted(ast.Pass())])
     return uncounted(ast.Try([when(negated(test), uncounted(jump))], [ignore], [], []))
-
-
-@functools.cache
-def can_be_rechecked(loop):
-    return isinstance(loop, ast.While) and not any(map(may_have_effects, ast.walk(loop.test)))
-
-
-def may_have_effects(node):
-    match node:
-        case ast.Call(ast.Name("abs" | "len" | "max" | "min" | "sum" as name), keywords=[]):
-            nodes = ast.walk(module_of(node))
-            return any(isinstance(each, ast.FunctionDef) and each.name == name for each in nodes)
-    return isinstance(node, ast.Call | ast.NamedExpr | ast.Yield | ast.YieldFrom | ast.Await)
 
 
 @rewrite
