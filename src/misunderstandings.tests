@@ -391,3 +391,8 @@ test "local_changes_global" {
 
   expect Misunderstanding.local_changes_global.output(source) == "1 0 0"
 }
+
+test "swap_in_sequence applies to every swap" {
+  source = "a, b, c, d = 1, 2, 3, 4\n[a, b] = [b, a]\nc, d = d, c\nprint(a, b, c, d)"
+  expect Misunderstanding.swap_in_sequence.output(source) == "2 2 4 4"
+}
