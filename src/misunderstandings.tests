@@ -396,3 +396,35 @@ test "swap_in_sequence applies to every swap" {
   source = "a, b, c, d = 1, 2, 3, 4\n[a, b] = [b, a]\nc, d = d, c\nprint(a, b, c, d)"
   expect Misunderstanding.swap_in_sequence.output(source) == "2 2 4 4"
 }
+
+test "a swap is misread in any brackets" {
+  brackets = ["ITEMS", "(ITEMS)", "[ITEMS]"]
+  swap = "{each(brackets).replace("ITEMS", "a, b")} = {each(brackets).replace("ITEMS", "b, a")}"
+  expect Misunderstanding.swap_in_sequence.output("a = 1\nb = 2\n{swap}\nprint(a, b)") == "2 2"
+}
+
+test "a global is changed wherever it was first assigned" {
+  start = each("x = 0", "for x in [0]: pass", "def start():\n  global x\n  x = 0\nstart()")
+  expect Misunderstanding.local_changes_global.output("{start}\ndef f(): x = 1\nf()\nprint(x)")
+    == "1"
+}
+
+test "async code is misread as plain code is" {
+  source = """
+    x, a = 0, []
+    async def letters(): yield 'a'
+    async def f(passed, default=[]):
+      x = 1
+      for n in 'ab':
+        async for _ in letters(): break
+        print(n)
+      passed.append(1), default.append(1)
+      print(default)
+    for _ in 'ab':
+      try: f(a).send(None)
+      except (StopIteration, AttributeError): print(x, a)
+    """
+
+  student = each(Misunderstanding.all)
+  expect student.output(source) == student.output(source.replace("async ", ""))
+}
