@@ -131,7 +131,7 @@ class Default:
 def convert_parameters(node, convert):
     """Makes a function begin by setting each parameter to the expression that `convert` gives."""
     match node:
-        case ast.FunctionDef(args=signature):
+        case ast.FunctionDef(args=signature) | ast.AsyncFunctionDef(args=signature):
             signature.defaults = [call(Default, each) for each in signature.defaults]
             signature.kw_defaults = [each and call(Default, each) for each in signature.kw_defaults]
             named = signature.posonlyargs + signature.args + signature.kwonlyargs

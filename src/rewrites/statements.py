@@ -4,7 +4,7 @@ import inspect
 
 from .rechecking import harmless_test
 from .registry import call, helper, rewrite
-from .syntax import SCOPES, loop_around, scope_of, start_with, uncounted
+from .syntax import FUNCTIONS, SCOPES, loop_around, scope_of, start_with, uncounted
 
 
 def when(test, *body):
@@ -82,7 +82,7 @@ def break_leaves_all_loops(node):
     match node:
         case ast.Break():
             return leave(loop_around(node))
-        case ast.For() | ast.While() if outer := loop_around(node):
+        case ast.For() | ast.AsyncFor() | ast.While() if outer := loop_around(node):
             return [set_flag(leaving(node), False), node, when(flag(leaving(node)), *leave(outer))]
 
 
@@ -122,8 +122,10 @@ def jump_unless(test, jump):
 @rewrite
 def swap_in_sequence(node):
     match node:
-        case ast.Assign([ast.Tuple(targets)], ast.Tuple(values)) if len(targets) == len(values):
-            if not any(isinstance(part, ast.Starred) for part in targets + values):
+        case ast.Assign([ast.Tuple() | ast.List() as left], ast.Tuple() | ast.List() as right):
+            targets, values = left.elts, right.elts
+            has_star = any(isinstance(part, ast.Starred) for part in targets + values)
+            if len(targets) == len(values) and not has_star:
                 steps = [ast.Assign([target], value) for target, value in zip(targets, values)]
                 return [*steps[:1], *map(uncounted, steps[1:])]
 
@@ -132,8 +134,9 @@ def swap_in_sequence(node):
 def local_changes_global(node):
     if not isinstance(node, ast.Module):
         return
-    global_names = assigned_names(node)
-    functions = [each for each in ast.walk(node) if isinstance(each, ast.FunctionDef)]
+    declarations = [each.names for each in ast.walk(node) if isinstance(each, ast.Global)]
+    global_names = assigned_names(node).union(*declarations)
+    functions = [each for each in ast.walk(node) if isinstance(each, FUNCTIONS)]
     for function in functions:
         if names := (assigned_names(function) & global_names) - declared_names(function):
             start_with(function, [uncounted(ast.Global(sorted(names)))])

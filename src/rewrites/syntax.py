@@ -6,7 +6,8 @@ import ast
 import functools
 
 EXPRESSION_SCOPES = ast.Lambda | ast.ListComp | ast.SetComp | ast.DictComp | ast.GeneratorExp
-SCOPES = ast.Module | ast.FunctionDef | ast.AsyncFunctionDef | ast.ClassDef | EXPRESSION_SCOPES
+FUNCTIONS = ast.FunctionDef | ast.AsyncFunctionDef
+SCOPES = ast.Module | FUNCTIONS | ast.ClassDef | EXPRESSION_SCOPES
 
 
 def load(name):
@@ -82,7 +83,7 @@ def loop_around(node):
     parent = node.parent
     if isinstance(parent, SCOPES):
         return None
-    if isinstance(parent, ast.For | ast.While) and node not in parent.orelse:
+    if isinstance(parent, ast.For | ast.AsyncFor | ast.While) and node not in parent.orelse:
         return parent
     return loop_around(parent)
 
