@@ -83,6 +83,13 @@ test "an exception is reported with its line" {
   expect ending(each("exit(3)", `print('\ud800')`, `raise Exception('\ud800')`)) is :faulted(_)
 }
 
+test "an exception's message can't garble the reason for a rejection" {
+  expect ending(`raise Exception('\x1b[8m가')`)
+    == :faulted(Fault { message: `raises Exception: \x1b[8m가`, line: 1 })
+  expect ending("class E(Exception):\n  def __str__(self): return 1\nraise E")
+    == :faulted(Fault { message: "raises E", line: 3 })
+}
+
 test "the step limit is exact" {
   source = "for i in range(3):\n  print(i)"
   expect ending(source, 4) == :printed("0\n1\n2\n")
