@@ -90,6 +90,12 @@ test "an exception's message can't garble the reason for a rejection" {
     == :faulted(Fault { message: "raises E", line: 3 })
 }
 
+test "no character in a fault is unsafe to print" {
+  :faulted(fault) = ending("raise Exception(''.join(map(chr, range(0x10000))))")
+    else fail NoAnswer {}
+  expect not fault.message.chars.any(char => char.is_unsafe_to_print())
+}
+
 test "the step limit is exact" {
   source = "for i in range(3):\n  print(i)"
   expect ending(source, 4) == :printed("0\n1\n2\n")
