@@ -33,7 +33,8 @@ class ProgramFault(Exception):
     """The message completes a sentence that begins "the program"."""
 
     def __init__(self, message, line):
-        self.message = " ".join(message.split()).encode(errors="backslashreplace").decode()
+        one_line = " ".join(message.split())
+        self.message = "".join(c if c.isprintable() else ascii(c)[1:-1] for c in one_line)
         self.line = line
 
 
@@ -149,7 +150,9 @@ def exit_program(code=None):
 
 
 def fault_from(error):
-    detail = f": {error}" if str(error) else ""
+    detail = ""
+    with contextlib.suppress(BaseException):  # The program's own __str__ may do anything.
+        detail = f": {error}" if str(error) else ""
     line = last_line(traceback.extract_tb(error.__traceback__))
     return ProgramFault(f"raises {type(error).__name__}{detail}", line)
 
