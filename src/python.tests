@@ -36,6 +36,11 @@ test "a program whose output could turn on a hash is marked" {
   expect parsed(source) is :valid(Program { may_use_hashes: true, .. })
 }
 
+test "so is one that reaches a hash in a way that its syntax doesn't show" {
+  source = each(`eval("{'a', 'b'}")`, `exec("print({'a', 'b'})")`, "'a'.__hash__() % 2")
+  expect parsed(source) is :valid(Program { may_use_hashes: true, .. })
+}
+
 test "counting steps doesn't change what a program prints" {
   source = each(
     "print('가', end='\\n')",
