@@ -75,6 +75,8 @@ def may_use_hashes(tree):
         match node:
             case ast.Set() | ast.SetComp() | ast.Name(id="set" | "frozenset" | "hash" | "id"):
                 return True
+            case ast.Name(id="eval" | "exec") | ast.Attribute(attr="__hash__"):
+                return True
             case ast.Attribute(attr="keys" | "items"):  # As in a.keys() & b.keys().
                 return True
     return False
