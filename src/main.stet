@@ -98,6 +98,16 @@ fn main() -> u8 {
   claim make_sheet never failed or result == 1
   claim io.write_stdout never failed or result == 3
 
+  // A sheet that's made is written, and then the command succeeds.
+  claim after make_sheet returned _ { io.write_stdout called }
+  claim if io.write_stdout returned _ { result == 0 }
+
+  // Once the file is read, the question is made from just those bytes.
+  claim after io.Reader.read_all returned _ { make_sheet called }
+  claim before make_sheet(file, _) {
+    any io.Reader.read_all returned bytes { file == bytes }
+  }
+
   arguments = cli.read<Arguments>("wrong-answers") catch e { return cli.report(e) }
   file = io.reader_or_stdin(arguments.program.path()).read_all() catch e {
     return io.report(2, "wrong-answers: {e}")
