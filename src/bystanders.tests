@@ -140,3 +140,7 @@ test "looking at a loop's test uses up and adds nothing" {
 
   expect_all_agree(["import collections"] + loops, except: [:break_skips_one])
 }
+
+test "a program's own words aren't taken for a rewrite's" {
+  expect_all_agree([`print("there's no position 0 in range(1, 4)")`])
+}

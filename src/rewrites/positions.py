@@ -16,20 +16,19 @@ SEQUENCES = (
 
 NO_POSITION = "there's no position 0"
 
-# How the ranges that the helpers have made would be printed. A student who miscounts range(3) still
-# wouldn't write it as range(0, 4).
-MADE_UP_RANGES = set()
+# How the values that the helpers have made up would be printed. A student who miscounts range(3)
+# still wouldn't write it as range(0, 4).
+MADE_UP = set()
 
 
-def made_up(numbers):
-    MADE_UP_RANGES.add(repr(numbers))
-    return numbers
+def made_up(value):
+    MADE_UP.add(str(value))
+    return value
 
 
 def made_up_text_in(output):
-    if NO_POSITION in output:
-        return NO_POSITION
-    return min(MADE_UP_RANGES.intersection(re.findall(r"range\([-\d, ]+\)", output)), default=None)
+    suspects = re.findall(rf"range\([-\d, ]+\)|{NO_POSITION}", output)
+    return min(MADE_UP.intersection(suspects), default=None)
 
 
 @rewrite
@@ -96,7 +95,7 @@ def from_one(index):
     if not isinstance(index, int) or index < 0:
         return index
     if index == 0:
-        raise IndexError(NO_POSITION)
+        raise IndexError(made_up(NO_POSITION))
     return index - 1
 
 
