@@ -6,7 +6,7 @@ import cli
 import io
 import random
 import sha256
-import ./python { StepLimit }
+import ./python { Python, StepLimit }
 import ./questions { OptionCount, Question }
 import ./sheets
 import ./trials
@@ -25,6 +25,8 @@ Arguments is cli.Cli { program as "PROGRAM", language as "--language" }
 type Rejection { reason: Text }
 
 fn make_sheet(file: [u8], arguments: Arguments) -> Text {
+  claim before Python.run(_, _, limit, _) { limit == arguments.steps }
+
   // The program that's shown is the one in the file, and is the one that's run.
   claim before trials.run(program, limit) {
     trials.read_program(file) returned program and limit == arguments.steps
