@@ -124,7 +124,8 @@ test "no rewrite calls a class's own methods more often" {
 
 test "comparing two objects prints no more than it did" {
   expect_all_agree([
-    "class A:\n  def __lt__(a, b): return bool(print('<'))\n  def __eq__(a, b): return bool(print('=='))",
+    "class A:\n  def __lt__(a, b): return bool(print('<'))",
+    "  def __eq__(a, b): return bool(print('=='))",
     "print(A() < A(), A() > A(), [A()] < [A()])",
   ])
 }

@@ -58,7 +58,7 @@ def paused(name):
 print(2 ** 3)
 """
 
-# Ways to leave something for Python to free as it exits. VAR is a variable, and NUM is a new number.
+# Ways to leave something for Python to free as it exits. VAR is a variable, and NUM is a number.
 LEFTOVERS = [
     "VAR = None",
     "VAR = A(NUM)",
@@ -78,8 +78,8 @@ ENDINGS = ["", "", "exit()", "def stop(last): exit()\nstop(A(0))"]
 
 def program_with_leftovers(rng):
     parts = [
-        rng.choice(LEFTOVERS).replace("VAR", rng.choice(["a", "b", "c", "_d"])).replace("NUM", digit)
-        for digit in "12345"
+        rng.choice(LEFTOVERS).replace("VAR", rng.choice(["a", "b", "c", "_d"])).replace("NUM", n)
+        for n in "12345"
     ]
     return MORTAL + "\n".join([*parts, rng.choice(ENDINGS)])
 

@@ -28,7 +28,8 @@ def harmless_test(loop):
     if any(may_have_effects(node, pure) for node in ast.walk(loop.test)):
         return None
     methods = [function for function in functions if may_run_unseen(function.name, loop.test)]
-    avoids_objects = any(may_have_effects(node, pure) for each in methods for node in ast.walk(each))
+    unseen = [node for method in methods for node in ast.walk(method)]
+    avoids_objects = any(may_have_effects(node, pure) for node in unseen)
 
     class Guarded(ast.NodeTransformer):
         def visit(self, node):
