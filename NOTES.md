@@ -6,8 +6,19 @@
   `repeated_rows_separate`.
 - Should `double_slash_keeps_fraction` make `6 // 2` into `3.0`? Today it does, as `/` would, though
   its explanation only speaks of `7 // 2`.
-- What should a program print if it catches the error for position 0 under `index_from_one`, and
-  prints the message? Today the option has "there's no position 0", which Python never says.
+- Should a question be rejected if its key is an accident of this Python? Today these are accepted:
+  a loop over a set of numbers, `is` on equal constants, and the order in which several objects are
+  freed at the end, which even `python -S` changes. A copy of a set that has lost items can loop in
+  another order, and that option is then blamed on copying.
+- Should sets of strings be refused outright? Today a key that hashing changes only rarely gets
+  through the repeated runs, as in `s.pop(); print('1' in s)` for a large set.
+- Should the misunderstandings reach further? Today none copies a `Counter`, a `defaultdict`, a
+  `deque` or a lambda's argument, and a generator's argument is copied when it starts.
+  `default_is_fresh` doesn't work out `x=n` again, and `string_changes_in_place` skips
+  `words[0].upper()` and the second call in `s.strip().upper()`. A program that mixes these with the
+  usual forms gets an option that's only partly misread.
+- Should an option name a misunderstanding whose output only looks like it? Today it does, even if
+  the two are indented differently, which matters in a pattern of stars.
 
 ## Rules that must always hold
 1. Exactly one option is what the program prints, and the key names that option.
@@ -27,17 +38,26 @@
   or prints or contains control characters other than tabs and line ends. Standard error is ignored.
 - It's also rejected if it calls `input`, `open` or `breakpoint`, or imports a module that isn't in
   `PURE_MODULES` in src/interpreter.py. That rules out `sys`, `time` and `random`, even with a seed.
-- An output has to repeat in one more run, or in 24 more if the program may use sets or hashes.
+- It's rejected if any answer would look different for the program as a reader would retype it: with
+  no spaces at the ends of lines, no invisible characters, plain spaces for tabs and other gaps, and
+  whole syllables for jamo.
+- An output has to repeat in one more run, or in 24 more if the program may use sets or hashes, or
+  uses `eval` or `exec`. Those runs have a larger stack, so it can't depend on the stack's size.
 - A step is a statement, an item of a comprehension or a call of a lambda. Since one step can take
-  any time or memory, each run also gets 10 seconds and 512 MiB.
+  any time or memory, each run also gets 10 seconds and 512 MiB. A MemoryError counts even if the
+  program catches it.
 - A variant that breaks any of those rules gives no answer, and the others are still used. So an
   error, or printing nothing, is never an option.
+- Nor does a variant give an answer if it prints a miscounted range itself, as `range(0, 4)`, or the
+  message for position 0.
 - Each variant has one misunderstanding, applied throughout the program.
 - Outputs that differ only in indentation, blank lines or the number of spaces look the same. A line
-  break in place of a space is a difference, and so is a space in place of none.
+  break in place of a space is a difference, and so is a space in place of none. The order of the
+  items in a printed set, or in any braces with no colon, is no difference.
 - An answer that several misunderstandings share is used only when needed, and is explained by each.
 - Among equally telling answers, the order in src/misunderstandings.stet decides.
-- Under `index_from_one`, position 0 is an error, and negative positions are unchanged.
+- Under `index_from_one`, position 0 is an error, and negative positions are unchanged. A class's
+  own methods get their arguments as they're written.
 - The misunderstandings of `/`, `//`, `%` and `**` apply to numbers, and not to a class's own
   operators. An operation that fails for the student too has Python's own message.
 - `left_to_right` leaves a minus sign alone, so `-2 ** 2` is still -4.
@@ -52,13 +72,15 @@
   `*rest` and `b[:] = a` copy nothing, and nor does `a = f(a)` or a swap of variables, unless
   something else still holds the container.
 - Telling whether a container with shared parts is held can take a search of the program's data. If
-  a program hands on many thousands of those, that variant can run out of time.
-- A parameter's own default counts as its default, even if the caller passes that very object.
-  `default_is_fresh` copies it in each call, but rows that it repeats stay one object.
+  a program hands on many thousands of those, that variant can run out of time. So can copying a
+  dozen containers that all hold each other.
+- `default_is_fresh` copies a default in each call that leaves it out, but rows that it repeats stay
+  one object. If the caller passes that very object, it's an argument like any other.
 - `string_changes_in_place` applies to a plain variable, even one from outside the function, but not
   in comprehensions and lambdas.
 - `while_stops_at_once` looks at the test after each statement in the loop, including those in inner
   loops, but lets a call or a `finally` finish. A test that raises there doesn't stop the loop. It
-  leaves a loop alone if its test may have effects.
+  doesn't look where that may have effects, as a call, an iterator or a class's own method may.
 - `local_changes_global` leaves parameters, annotated locals and `nonlocal` names alone.
+- No misunderstanding applies inside a type hint.
 - Rejections and other messages are always in English.

@@ -70,10 +70,12 @@ The proofs cover the Stet code, whatever Python answers. They stop where Python 
 program, so they don't show that it applies the misunderstanding or the step limit rightly.
 
 Of the runs (src/trials.stet):
-- Every run is of the program that's shown, and is given the step limit.
+- Every answer comes from a run of the program in the file, and every run is given the step limit.
 - The right answer is what Python printed for the program as it's written. Each wrong answer is what
   it printed under the misunderstanding that the answer is paired with.
 - Each of those answers was printed again by a further run.
+- If retyping the program from the paper would change it, the retyped one printed answers that look
+  the same. What retyping changes is only tested.
 - Every misunderstanding gives a wrong answer, is listed as giving none, or was seen to make no
   difference.
 
@@ -93,8 +95,8 @@ Of the sheet (src/sheets.stet, src/answers.stet and src/main.stet):
   the name and the wording of each of that option's misunderstandings.
 - The program and the outputs lose nothing on paper but white space and byte order marks. Their
   later lines are indented, so none can pose as an option or as the key.
-- The command writes at most one sheet, which is the one for those runs and options. It exits with 1
-  if the question is rejected, and with 3 if the sheet couldn't be written.
+- If there's a sheet for those runs and options, the command writes it once, and writes no other. It
+  exits with 0 if that worked, with 3 if it didn't, and with 1 if the question is rejected.
 
 ## What's only tested, or checked as it runs
 - All the Python is only tested.
@@ -103,11 +105,14 @@ Of the sheet (src/sheets.stet, src/answers.stet and src/main.stet):
     programs come from the forms in src/forms.tests, with fixed seeds, so they have no other Python.
   - Each also has cases worked out by hand. Which containers an assignment or a call copies is
     tested on many ways of coming by one and of handing it on (src/sharing.tests).
-  - The key is compared with plain Python, and the limits are tried on runaway programs.
+  - Every rewrite is run on code that it handles but mustn't disturb, such as constants, sets and a
+    class's own methods (src/bystanders.tests).
+  - The key is compared with plain Python, on five programs and on drawn ones that leave objects to
+    be freed at the end. The limits are tried on runaway programs, and on ones that catch errors.
 - Nothing but a reader checks that an explanation's words fit its rewrite, in either language.
 - What "look the same" means (src/answers.stet) is tested. It ignores the amount of white space,
-  invisible characters, Unicode forms and a short list of lookalikes such as O and 0. It knows
-  nothing of your font.
+  invisible characters, Unicode forms, the order in a set and a short list of lookalikes such as O
+  and 0. Private and unassigned characters count as one. It knows nothing of your font.
 - It's tested that a program or a variant is only turned away for a good reason, and how a rejection
   words that. So are counting an answer's characters, keeping its indentation and line breaks, and
   reading the command line and the file.
