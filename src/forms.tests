@@ -430,7 +430,8 @@ const sequence_statements: List<Form> = [
   Form("a += [$number]").reads(:plus_equals_replaces, "a = [$number]"),
   Form("a[$position], a[-1] = a[-1], a[$position]")
     .reads(:swap_in_sequence, "a[$position] = a[-1]\na[-1] = a[$position]"),
-  Form("a.insert($position, $number)"),
+  Form("a.insert($position, $number)")
+    .reads(:index_from_one, "$name = $number\na.insert($position, $name)"),
   Form("print(a.pop($position), a.pop())"),
   Form("a[1:2] = [7, 8, 9]")
     .reads(:index_from_one, "a[0:1] = [7, 8, 9]")

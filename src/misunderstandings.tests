@@ -152,6 +152,10 @@ test "index_from_one moves a position once, however a class passes it on" {
     == "c 3 c"
 }
 
+test "index_from_one works out a call's arguments before it refuses position 0" {
+  expect_same_error(:index_from_one, "[].insert(0, [].index(2))")
+}
+
 test "inclusive_slice" {
   student = Misunderstanding.inclusive_slice
   expect student.output("s = 'abcde'\nprint(s[1:3], s[:-1], s[:-2], s[3:])") == "bcd abcde abcd de"
