@@ -228,6 +228,18 @@ test "the same set in another order isn't a wrong answer" with scenarios {
   })
 }
 
+test "a program that relies on the order of a set is rejected, with the line" with scenarios {
+  source = each(
+    "a = [30, 10, 20, 10]\nb = list(set(a))\nprint(b[1])\n",
+    "s = \{str(i) for i in range(200)}\ns.pop()\nprint('1' in s, 7 // 2)\n",
+  )
+
+  with_tool(() => {
+    expect run_command("- --options 2", input: source)
+      == rejected("the program relies on the order of a set (line 2)")
+  })
+}
+
 const binary = """
   n = 13
   s = ""
