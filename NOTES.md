@@ -6,19 +6,11 @@
   `repeated_rows_separate`.
 - Should `double_slash_keeps_fraction` make `6 // 2` into `3.0`? Today it does, as `/` would, though
   its explanation only speaks of `7 // 2`.
-- Should a question be rejected if its key is an accident of this Python? Today these are accepted:
-  a loop over a set of numbers, `is` on equal constants, and the order in which several objects are
-  freed at the end, which even `python -S` changes. A copy of a set that has lost items can loop in
-  another order, and that option is then blamed on copying.
-- Should sets of strings be refused outright? Today a key that hashing changes only rarely gets
-  through the repeated runs, as in `s.pop(); print('1' in s)` for a large set.
 - Should the misunderstandings reach further? Today none copies a `Counter`, a `defaultdict`, a
   `deque` or a lambda's argument, and a generator's argument is copied when it starts.
   `default_is_fresh` doesn't work out `x=n` again, and `string_changes_in_place` skips
   `words[0].upper()` and the second call in `s.strip().upper()`. A program that mixes these with the
   usual forms gets an option that's only partly misread.
-- Should an option name a misunderstanding whose output only looks like it? Today it does, even if
-  the two are indented differently, which matters in a pattern of stars.
 
 ## Rules that must always hold
 1. Exactly one option is what the program prints, and the key names that option.
@@ -31,6 +23,7 @@
 6. No program or variant keeps the command running forever.
 7. No wrong option is too long, by the limit in README.md. A question that has enough usable answers
    isn't rejected for having a long one too.
+8. No key or option comes from taking a set's items in its own order, within README.md's limit.
 
 ## Other rules
 - A file is decoded as Python would: UTF-8, unless a line such as `# coding: cp949` says otherwise.
@@ -43,6 +36,8 @@
   whole syllables for jamo.
 - An output has to repeat in one more run, or in 24 more if the program may use sets or hashes, or
   uses `eval` or `exec`. Those runs have a larger stack, so it can't depend on the stack's size.
+- Asking for a set's items counts as taking them, even if their order couldn't matter, as in
+  `all(s)`, `Counter(s)` or `sum(x for x in s)`. `{*a, *b}` counts as a union.
 - A step is a statement, an item of a comprehension or a call of a lambda. Since one step can take
   any time or memory, each run also gets 10 seconds and 512 MiB. A MemoryError counts even if the
   program catches it.
@@ -54,7 +49,8 @@
 - Outputs that differ only in indentation, blank lines or the number of spaces look the same. A line
   break in place of a space is a difference, and so is a space in place of none. The order of the
   items in a printed set, or in any braces with no colon, is no difference.
-- An answer that several misunderstandings share is used only when needed, and is explained by each.
+- An answer that several misunderstandings share is used only when needed, and is explained by each,
+  even by one whose own output is indented differently.
 - Among equally telling answers, the order in src/misunderstandings.stet decides.
 - Under `index_from_one`, position 0 is an error, and negative positions are unchanged. A class's
   own methods get their arguments as they're written.

@@ -60,6 +60,25 @@ as the right answer, which may have any length. Characters are Unicode code poin
 counts as one, and white space at the very end is left out. An unusable answer is never offered or
 counted, and adds no cause to another option. A rejection lists it as too long.
 
+A key that turns on `is` between equal constants, or on the order in which `__del__` runs at exit,
+is accepted. It's this Python's key, and another Python may print something else.
+
+## Sets
+A set has no order, so a program is rejected if it takes items from a set or frozenset of two or
+more in the set's own order: by a loop, a comprehension, unpacking, `pop`, `list`, `join`, `zip`,
+`any` or any other function that loops over it. The reason gives the line. A variant that does so
+gives no answer. **Write `sorted(s)` in place of `s`.**
+
+You can still print a set, compare sets, and use `len`, `in`, the other set operations, and
+`sorted`, `sum`, `min` or `max` of a set with no `key`.
+
+These ways round the rule remain, so check for them yourself:
+- Taking a set's text apart, as in `str(s)[1]`, or going by its hashes or its `__reduce__`.
+- `sum` where the order matters, as it does for tuples or in the rounding of floats, and `sorted`,
+  `min` or `max` of items that tie or have no order, such as frozensets.
+- A set that's written in a string for `eval` or `exec`, or that a library makes and keeps, such as
+  a class's `__abstractmethods__`.
+
 ## The misunderstandings
 src/misunderstandings.stet names and explains them all. To add one, list it there, write a rewrite of
 the same name in src/rewrites/, give it a test in src/misunderstandings.tests, and say in
@@ -76,6 +95,8 @@ Of the runs (src/trials.stet):
 - Each of those answers was printed again by a further run.
 - If retyping the program from the paper would change it, the retyped one printed answers that look
   the same. What retyping changes is only tested.
+- If Python says that the program may use sets, each answer needs a run that watched them and got to
+  its end. Which programs may, and what the watch notices, are only tested.
 - Every misunderstanding gives a wrong answer, is listed as giving none, or was seen to make no
   difference.
 
@@ -107,6 +128,9 @@ Of the sheet (src/sheets.stet, src/answers.stet and src/main.stet):
     tested on many ways of coming by one and of handing it on (src/sharing.tests).
   - Every rewrite is run on code that it handles but mustn't disturb, such as constants, sets and a
     class's own methods (src/bystanders.tests).
+  - The watch on sets is tried on many ways of making one and of taking its items, on the library
+    calls that a search finds to show its order, and on the uses that are allowed
+    (src/set_watch.tests).
   - The key is compared with plain Python, on five programs and on drawn ones that leave objects to
     be freed at the end. The limits are tried on runaway programs, and on ones that catch errors.
 - Nothing but a reader checks that an explanation's words fit its rewrite, in either language.

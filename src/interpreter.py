@@ -127,13 +127,13 @@ class Supervisor:
             raise self.stop
         return True
 
-    def refusal(self, name):
-        def refuse(*_args, **_keywords):
-            message = f"calls {name}(), so its output doesn't follow from its text"
-            self.stop = ProgramFault(message, last_line(traceback.extract_stack()))
-            raise self.stop
+    def refuse(self, message):
+        self.stop = self.stop or ProgramFault(message, last_line(traceback.extract_stack()))
+        raise self.stop
 
-        return refuse
+    def refusal(self, name):
+        message = f"calls {name}(), so its output doesn't follow from its text"
+        return lambda *_args, **_keywords: self.refuse(message)
 
 
 def memory_fault(error):
@@ -159,9 +159,8 @@ def fault_from(error):
     return ProgramFault(f"raises {type(error).__name__}{detail}", line)
 
 
-def run(tree, helpers, step_limit):
+def run(tree, helpers, supervisor):
     """Returns what the program prints, or raises ProgramFault or OutOfSteps."""
-    supervisor = Supervisor(step_limit)
     names = vars(builtins) | helpers | {name: supervisor.refusal(name) for name in IMPURE_BUILTINS}
     names |= {STEP: supervisor.step, "exit": exit_program, "quit": exit_program}
     code = compile(ast.fix_missing_locations(CountSteps().visit(tree)), FILE_NAME, "exec")

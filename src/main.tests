@@ -333,6 +333,15 @@ FakePython is Python {
     output = if student is some(mistaken) { @variants[Int(mistaken)] } else { some(@correct) }
     :ok(if output is some(printed) { :printed(printed.text()) } else { :out_of_steps })
   }
+
+  fn run_watching_sets(
+    self,
+    _source: Str,
+    _student: Misunderstanding?,
+    _step_limit: StepLimit,
+  ) -> Python.run_watching_sets {
+    panic("the program has no sets")
+  }
 }
 
 // A line that starts at the left edge, along with the indented lines below it.

@@ -3,6 +3,7 @@ from importlib.util import decode_source
 
 import interpreter
 import rewrites
+import set_watch
 from stet import Ending, Fault, Parsed, Program, Stack
 
 
@@ -22,12 +23,22 @@ def parse(file):
 
 
 def run(source, misunderstanding, step_limit, stack):
+    return ending_of(source, misunderstanding, step_limit, stack, watches_sets=False)
+
+
+def run_watching_sets(source, misunderstanding, step_limit):
+    return ending_of(source, misunderstanding, step_limit, Stack.larger, watches_sets=True)
+
+
+def ending_of(source, misunderstanding, step_limit, stack, watches_sets):
     interpreter.limit_space(has_more_stack=stack == Stack.larger)
+    supervisor = interpreter.Supervisor(step_limit)
     try:
         tree = interpreter.parse(source)
         if misunderstanding is not None:
             tree = rewrites.misread(tree, misunderstanding)
-        output = interpreter.run(tree, rewrites.HELPERS, step_limit)
+        stand_ins = set_watch.start(tree, supervisor) if watches_sets else {}
+        output = interpreter.run(tree, rewrites.HELPERS | stand_ins, supervisor)
     except interpreter.ProgramFault as fault:
         return Ending.faulted(Fault(fault.message, fault.line))
     except SyntaxError as error:

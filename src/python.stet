@@ -29,4 +29,12 @@ pub port Python {
     step_limit: StepLimit,
     stack: Stack,
   ) readonly within time_limit -> Ending
+
+  // Like `run`, but it's a fault to take a set's items in its own order. The program gets stand-ins
+  // for its sets, so what it prints here can't be an answer.
+  run_watching_sets(
+    source: Str,
+    misunderstanding: Misunderstanding?,
+    step_limit: StepLimit,
+  ) readonly within time_limit -> Ending
 }

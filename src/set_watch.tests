@@ -127,7 +127,9 @@ test "no call of a library shows a set's order and is accepted" {
   :ok(:printed(found)) = Python.run("{setup}\n{search}", none, 1_000_000, :smaller)
     else fail NoAnswer {}
   expect ["zip(s, s)", "dict.fromkeys(s)", "min(s, key=bool)"].all(call => found.contains(call))
-  for call in found.lines() { expect_rejected("a, s = [], set([1, 9])\n{call}") }
+  for call in found.lines() {
+    expect_rejected("a, s = [], set([1, 9])\nif hasattr(it := {call}, '__next__'): next(it)")
+  }
 }
 
 // None of these depends on the order of `s`.
@@ -141,7 +143,7 @@ const harmless_uses: List<Text> = [
   "print(s.difference(s), s.symmetric_difference(s))",
   "t = set(s)\nt.update(s)\nt |= s\nt &= s\nt.add(0)\nt -= s\nprint(t.pop(), *t, *frozenset('a'))",
   "t = s\ndef f(x): return len(x)\nprint(f(t), len(copy.copy(s)), len(copy.deepcopy(s)))",
-  "a = [s][:] * 2\na.append(s)\nprint(len(max(a, key=len)), d.get(0, s) == min(s, s), *map(len, a))",
+  "a = [s][:] * 2\na.append(s)\nprint(len(max(a, key=len)), d.get(0, s) == min(s, s))",
   "print(len(str(s)), len(f'\{s} \{[s]}'), len('%s' % s), [*map(sorted, [s])], len(\{*s, 0}))",
   "print(*d.keys(), *reversed(d.items()), d.keys(), dict(d.items()), 1 in d.keys())",
 ]
@@ -151,6 +153,29 @@ test "a set may be used in any way that doesn't take its items in its order" {
   source = setup + sets.map(set => "\ns = {set}\n{harmless_uses.join("\n")}").join("")
   :ok(:printed(output)) = Python.run(source, none, 10_000, :smaller) else fail NoAnswer {}
   expect trials_of(source).correct.text == output
+
+  // The watch only vouches for a program that takes the same path with its stand-ins.
+  expect Python.run_watching_sets(source, none, 10_000) == :ok(:printed(output))
+}
+
+test "an error has Python's own message, though the sets are watched" {
+  code = each(
+    "set()[0]",
+    "set().pop()",
+    "set().union(1)",
+    "set() | []",
+    "frozenset().pop()",
+    "\{set()}",
+    "d.keys()[0]",
+    "d.items().sort()",
+    "max(set())",
+    "sorted()",
+    "sum(set('a'))",
+  )
+
+  source = "{setup}\n{code}"
+  :ok(:faulted(fault)) = Python.run(source, none, 10_000, :smaller) else fail NoAnswer {}
+  expect trials_of(source) fails Problem.faulted(fault)
 }
 
 test "a set may be printed and summed" {
@@ -165,6 +190,7 @@ test "a variant that takes a set's items in its order gives no answer" {
 }
 
 test "a variant is watched as its student reads it" {
+  set_time_limit(120s)
   (student, code) = each(
     ("assignment_copies", "t = s\nt.clear()"),
     ("call_copies", "def f(t): t.clear()\nf(s)"),

@@ -2,7 +2,7 @@
 import tasks
 import ./answers { Answer, Unshowable }
 import ./misunderstandings { Misunderstanding }
-import ./python { Fault, Program, Python, Stack, StepLimit }
+import ./python { Ending, Fault, Program, Python, Stack, StepLimit }
 
 // Why a program or a variant gives no answer.
 pub type Problem =
@@ -92,6 +92,11 @@ spec fn was_confirmed(answer: Answer, misunderstanding: Misunderstanding?) -> Bo
   any confirmed(_, _, asked, _) returned found { asked == misunderstanding and found == answer }
 }
 
+// A run that watched the sets got to its end, so it took no set's items in the set's own order.
+spec fn passed_set_watch(misunderstanding: Misunderstanding?) -> Bool {
+  any Python.run_watching_sets(_, asked, _) returned :ok(:printed(_)) { asked == misunderstanding }
+}
+
 spec fn was_always_printed(output: Str, misunderstanding: Misunderstanding?) -> Bool {
   every Python.run(_, asked, _, _) returned reply {
     asked == misunderstanding and reply is :ok(:printed(text)) and text == output
@@ -102,6 +107,9 @@ spec fn was_always_printed(output: Str, misunderstanding: Misunderstanding?) -> 
 pub fn run(program: Program, step_limit: StepLimit) -> Trials {
   // Every run is of this program, and has the step limit.
   claim before Python.run(source, _, limit, _) { source == program.source and limit == step_limit }
+  claim before Python.run_watching_sets(source, _, limit) {
+    source == program.source and limit == step_limit
+  }
 
   // The right answer comes from the program as it's written.
   claim if succeeds { was_printed(result.correct.text, none) }
@@ -117,6 +125,12 @@ pub fn run(program: Program, step_limit: StepLimit) -> Trials {
     every mistake in result.mistakes { was_confirmed(mistake.answer, mistake.misunderstanding) }
   }
 
+  // If the program may use sets, no answer escapes the watch on their order.
+  claim if succeeds and program.may_use_hashes { passed_set_watch(none) }
+  claim if succeeds and program.may_use_hashes {
+    every mistake in result.mistakes { passed_set_watch(mistake.misunderstanding) }
+  }
+
   // Every misunderstanding is accounted for, unless it was seen to make no difference.
   claim if succeeds {
     every misunderstanding in Misunderstanding.all {
@@ -126,12 +140,14 @@ pub fn run(program: Program, step_limit: StepLimit) -> Trials {
     }
   }
 
+  check_set_order(program, none, step_limit)
   printed = output_of(program, none, step_limit)
   var tried = Trials { correct: confirmed(printed, program, none, step_limit) }
   for misunderstanding in Misunderstanding.all {
     {
       output = output_of(program, misunderstanding, step_limit)
       if output != printed {
+        check_set_order(program, misunderstanding, step_limit)
         answer = confirmed(output, program, misunderstanding, step_limit)
         tried.add_mistake(Mistake { misunderstanding, answer })
       }
@@ -175,6 +191,24 @@ fn prints_like(
 ) -> Bool {
   output = output_of(program, misunderstanding, step_limit) catch _ { return false }
   answer.looks_like(output)
+}
+
+// A set has no order that a student could work out, even if this Python always gives the same one.
+fn check_set_order(program: Program, misunderstanding: Misunderstanding?, step_limit: StepLimit) {
+  claim if succeeds and program.may_use_hashes { passed_set_watch(misunderstanding) }
+
+  if not program.may_use_hashes { return }
+  reply = tasks.isolated(() => {
+    Python.run_watching_sets(program.source, misunderstanding, step_limit)
+  }) catch _ {
+    fail Problem.crashed
+  }
+
+  match reply {
+    :ok(ending) => _ = output_from(ending, step_limit)
+    :timed_out | :canceled => fail Problem.out_of_time
+    :malformed => fail Problem.crashed
+  }
 }
 
 // Each process has its own addresses and string hashes. One more run exposes a printed address, but
@@ -223,10 +257,18 @@ fn output_of(
   }
 
   match reply {
-    :ok(:printed(output)) => output
-    :ok(:faulted(fault)) => fail Problem.faulted(fault)
-    :ok(:out_of_steps) => fail Problem.out_of_steps(step_limit)
+    :ok(ending) => output_from(ending, step_limit)
     :timed_out | :canceled => fail Problem.out_of_time
     :malformed => fail Problem.crashed
+  }
+}
+
+fn output_from(ending: Ending, step_limit: StepLimit) -> Text {
+  claim if succeeds { ending is :printed(output) and output == result }
+
+  match ending {
+    :printed(output) => output
+    :faulted(fault) => fail Problem.faulted(fault)
+    :out_of_steps => fail Problem.out_of_steps(step_limit)
   }
 }

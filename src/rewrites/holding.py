@@ -9,8 +9,10 @@ import itertools
 import sys
 
 from interpreter import FILE_NAME
+from set_watch import WatchedSet
 
-CONTAINERS = (list, tuple, dict, set)
+SETS = (set, WatchedSet)
+CONTAINERS = (list, tuple, dict, *SETS)
 
 # These keep a tuple that they've given out, but only to use its memory again.
 TUPLE_RECYCLERS = {

@@ -3,7 +3,7 @@ import ast
 import copy
 from types import BuiltinMethodType, MethodDescriptorType
 
-from .holding import CONTAINERS, counts_as_held
+from .holding import CONTAINERS, SETS, counts_as_held
 from .registry import call, helper, rewrite
 from .syntax import (
     EXPRESSION_SCOPES, assign, first_of, item, load, own_variables, scope_of, start_with, store,
@@ -20,7 +20,7 @@ def copied(value, keeps_sharing=False, made=None):
     if id(value) in made:  # It's shared, or it contains itself.
         return made[id(value)]
     made[id(value)] = new = copied_set(value) if kind is set else value.copy()
-    if kind is not set:
+    if kind not in SETS:
         for key, part in value.items() if kind is dict else enumerate(value):
             new[key] = copied(part, keeps_sharing, made)
     return new if keeps_sharing else made.pop(id(value))
@@ -28,7 +28,7 @@ def copied(value, keeps_sharing=False, made=None):
 
 @helper
 def with_rows_copied(value):
-    if type(value) not in CONTAINERS:
+    if type(value) not in CONTAINERS or type(value) in SETS:
         return value
     parts = value.values() if type(value) is dict else value
     return copied(value) if any(type(part) in CONTAINERS for part in parts) else value
