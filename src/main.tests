@@ -240,6 +240,50 @@ test "a program that relies on the order of a set is rejected, with the line" wi
   })
 }
 
+test "copying isn't blamed for separating rows" with scenarios {
+  ending = """
+    ① [[1, 0], [0, 0]]
+    ② [[1, 0], [1, 0]]
+
+    Key: ②
+
+    Explanations
+    ① [repeated_rows_separate] Thinks [row] * n makes n separate rows. It repeats the same one.
+    ② Correct. This is what the program prints.
+    """
+
+  expect_sheet("grid = [[0] * 2] * 2\nb = grid\nc = b[:]\nc[0][0] = 1\nprint(c)", 2, ending)
+}
+
+test "an argument's copy still has its repeated rows" with scenarios {
+  source = """
+    def mark(g):
+        g[0][0] = 1
+        print(g)
+    grid = [[0] * 2] * 2
+    mark(grid)
+    print(grid)
+    """
+
+  ending = """
+    ① [[1, 0], [0, 0]]
+      [[1, 0], [0, 0]]
+    ② [[1, 0], [1, 0]]
+      [[0, 0], [0, 0]]
+    ③ [[1, 0], [1, 0]]
+      [[1, 0], [1, 0]]
+
+    Key: ③
+
+    Explanations
+    ① [repeated_rows_separate] Thinks [row] * n makes n separate rows. It repeats the same one.
+    ② [call_copies] Thinks a function gets a copy of a list or dict. It's shared.
+    ③ Correct. This is what the program prints.
+    """
+
+  expect_sheet(source, 3, ending)
+}
+
 const binary = """
   n = 13
   s = ""
