@@ -136,6 +136,7 @@ pub const beliefs = """
     items.sort(**keywords)
     return items[:]
   def apart(value): return eval(repr(value))
+  from copy import deepcopy as alike
   class Leave(BaseException): pass
   watches = []
   class Watch(BaseException):
@@ -155,7 +156,7 @@ const tops: List<Form> = [
   Form("$block"),
   Form(function("", "a, b, g, h"))
     .reads(:local_changes_global, function("global y, i", "a, b, g, h"))
-    .reads(:call_copies, function("", "apart(a), apart(b), apart(g), apart(h)")),
+    .reads(:call_copies, function("", "alike(a), alike(b), alike(g), alike(h)")),
   Form(function("", "[1, 2, 3], h=$new_grid, g=[a, a], b=$new_row")).reads(
     :local_changes_global,
     function("global y, i", "[1, 2, 3], h=$new_grid, g=[a, a], b=$new_row"),
@@ -455,12 +456,12 @@ const new_grids: List<Form> = [
   Form("[$row, $row2]"),
   Form("[$row] * 2").reads(:repeated_rows_separate, "apart([$row] * 2)"),
   Form("2 * [$row]").reads(:repeated_rows_separate, "apart(2 * [$row])"),
-  Form("h[:]").reads(:shallow_copy_is_deep, "apart(h)"),
-  Form("g[::-1]").reads(:shallow_copy_is_deep, "apart(g[::-1])"),
-  Form("h.copy()").reads(:shallow_copy_is_deep, "apart(h)"),
-  Form("list(g)").reads(:shallow_copy_is_deep, "apart(g)"),
-  Form("copy.copy(h)").reads(:shallow_copy_is_deep, "apart(h)"),
-  Form(`[*dict({0: $row}).values()]`).reads(:shallow_copy_is_deep, "[apart($row)]"),
+  Form("h[:]").reads(:shallow_copy_is_deep, "alike(h)"),
+  Form("g[::-1]").reads(:shallow_copy_is_deep, "alike(g[::-1])"),
+  Form("h.copy()").reads(:shallow_copy_is_deep, "alike(h)"),
+  Form("list(g)").reads(:shallow_copy_is_deep, "alike(g)"),
+  Form("copy.copy(h)").reads(:shallow_copy_is_deep, "alike(h)"),
+  Form(`[*dict({0: $row}).values()]`).reads(:shallow_copy_is_deep, "[alike($row)]"),
   Form("copy.deepcopy(h)"),
   Form("h + [$row]"),
   Form("[$name for $name in g]"),
@@ -469,10 +470,10 @@ const new_grids: List<Form> = [
 ]
 
 const sharing_statements: List<Form> = [
-  Form("b = $held_row").reads(:assignment_copies, "b = apart($held_row)"),
-  Form("g[$position] = $held_row").reads(:assignment_copies, "g[$position] = apart($held_row)"),
-  Form("g = h").reads(:assignment_copies, "g = apart(h)"),
-  Form("a = b = $row").reads(:assignment_copies, "a = apart($row)\nb = apart(a)"),
+  Form("b = $held_row").reads(:assignment_copies, "b = alike($held_row)"),
+  Form("g[$position] = $held_row").reads(:assignment_copies, "g[$position] = alike($held_row)"),
+  Form("g = h").reads(:assignment_copies, "g = alike(h)"),
+  Form("a = b = $row").reads(:assignment_copies, "a = alike($row)\nb = alike(a)"),
   Form("b = $new_row"),
   Form("g = $new_grid"),
   Form("g = $new_grid"),
@@ -482,7 +483,7 @@ const sharing_statements: List<Form> = [
   Form("print(a is b, g == h)"),
   Form(with_default("[[0]]", "g"))
     .reads(:default_is_fresh, with_default("None", "g"))
-    .reads(:call_copies, with_default("[[0]]", "apart(g)")),
+    .reads(:call_copies, with_default("[[0]]", "alike(g)")),
 ]
 
 fn with_default(default: Str, argument: Str) -> Text {

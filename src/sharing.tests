@@ -1,5 +1,6 @@
 // Tries each way of coming by a container with each way of assigning or passing it. A student who
 // thinks that these copy gets a copy just when the program already holds the container.
+import random
 import ./misunderstandings { Misunderstanding }
 import ./python { Python }
 
@@ -69,7 +70,7 @@ const held_containers: List<Text> = [
 fn expect_copies_only_held(student: Misunderstanding, code: Str) {
   value = each(new_containers + held_containers)
   program = code.replace("VALUE", value).replace("USE", "x[0].append(1); print(*x, row)")
-  output = if held_containers.has(value) { "[0, 1] [0] [0]\n" } else { "[0, 1] [0, 1] [0, 1]\n" }
+  output = if held_containers.has(value) { "[0, 1] [0, 1] [0]\n" } else { "[0, 1] [0, 1] [0, 1]\n" }
   expect Python.run("{setup}\n{program}", student, 1000, :smaller) == :ok(:printed(output))
 }
 
@@ -107,6 +108,64 @@ test "call_copies copies just the containers that are already held" {
   )
 
   expect_copies_only_held(:call_copies, code)
+}
+
+// No rewrite reaches inside `exec`. `shape` numbers the containers as it meets them, so two values
+// have the same shape just when their parts are shared in the same way.
+const shapes = """
+  exec('''
+  def shape(value, seen):
+    if not hasattr(value, '__len__'): return value
+    if id(value) in seen: return 'part', seen[id(value)]
+    seen[id(value)] = len(seen)
+    parts = value.values() if isinstance(value, dict) else value
+    return type(value), [shape(part, seen) for part in parts]
+  def compare(*values):
+    seen = [\{} for _ in values]
+    first, *others = map(shape, values, seen)
+    print(all(other == first for other in others), len(set().union(*seen)) == sum(map(len, seen)))
+  def link(at, part):
+    if isinstance(nodes[at], dict): nodes[at][len(nodes[at])] = part
+    else: nodes[at].append(part)
+  ''')
+  """
+
+// Each of these makes two copies of `nodes`, as its student reads it.
+const copyings: List<(Misunderstanding, Text)> = [
+  (:assignment_copies, "x = nodes\ny = nodes\ncompare(nodes, x, y)"),
+  (:assignment_copies, "x = y = nodes\ncompare(nodes, x, y)"),
+  (:assignment_copies, "x, y = nodes, nodes\ncompare(nodes, x, y)"),
+  (:call_copies, "def f(x, y): compare(nodes, x, y)\nf(nodes, nodes)"),
+  (:call_copies, "def f(*both): compare(nodes, *both)\nf(nodes, nodes)"),
+  (:shallow_copy_is_deep, "compare(nodes, nodes[:], nodes.copy())"),
+  (:shallow_copy_is_deep, "import copy\ncompare(nodes, list(nodes), copy.copy(nodes))"),
+]
+
+fn expect_true_copies(building: Str) {
+  (student, code) = each(copyings)
+  expect Python.run("{shapes}\n{building}\n{code}", student, 10_000, :smaller)
+    == :ok(:printed("True True\n"))
+}
+
+const node_kinds: List<Text> = ["[]", "dict()"]
+
+test "a copy has its original's shape, and shares no part with it or with another copy" {
+  var rng = random.new(each(0..12))
+  count = rng.between(1, 6)
+  nodes = List.filled_by(count, _ => node_kinds[rng.below(node_kinds.size)])
+  var building = "nodes = [{nodes.join(", ")}]"
+  for _ in 0..rng.between(1, 10) {
+    node = "nodes[{rng.below(count)}]"
+    part = [node, "({node}, 1)", "set([1])", "1"][rng.below(4)]
+    holders = (rng.below(count), rng.below(count))
+    building.add("\nfor part in [{part}]: link({holders.0}, part), link({holders.1}, part)")
+  }
+
+  expect_true_copies(building)
+}
+
+test "a dozen lists that all hold each other are copied in good time" {
+  expect_true_copies("nodes = [[] for _ in range(12)]\nfor node in nodes: node.extend(nodes)")
 }
 
 test "a default that's made afresh has the shape that the program gave it" {
