@@ -1,9 +1,6 @@
 # Notes
 
 ## Open questions
-- Should the copy that `b = a` or `f(a)` makes keep repeated rows together? Today it separates them,
-  so `a = b = [[0] * 2] * 2` can give an option that `assignment_copies` explains along with
-  `repeated_rows_separate`.
 - Should `double_slash_keeps_fraction` make `6 // 2` into `3.0`? Today it does, as `/` would, though
   its explanation only speaks of `7 // 2`.
 - Should the misunderstandings reach further? Today none copies a `Counter`, a `defaultdict`, a
@@ -64,12 +61,15 @@
 - `assignment_copies` and `call_copies` apply only where a container that the program already holds
   gets a further name or place, and there they copy at every depth. One that has just been built is
   left as it is, whatever it contains.
+- A copy under those two or `shallow_copy_is_deep` has its original's shape: parts that were one
+  object are one new object. No two copies share a part. Only `repeated_rows_separate` separates
+  parts, which it does at every depth.
 - In `a = b = value`, every target gets a copy. Unpacking, `*args` and `**keywords` go item by item.
   `*rest` and `b[:] = a` copy nothing, and nor does `a = f(a)` or a swap of variables, unless
   something else still holds the container.
 - Telling whether a container with shared parts is held can take a search of the program's data. If
-  a program hands on many thousands of those, that variant can run out of time. So can copying a
-  dozen containers that all hold each other.
+  a program hands on many thousands of those, that variant can run out of time. So can
+  `repeated_rows_separate`, if `*` repeats a dozen containers that all hold each other.
 - `default_is_fresh` copies a default in each call that leaves it out, but rows that it repeats stay
   one object. If the caller passes that very object, it's an argument like any other.
 - `string_changes_in_place` applies to a plain variable, even one from outside the function, but not

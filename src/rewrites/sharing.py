@@ -10,28 +10,29 @@ from .syntax import (
 )
 
 
-def copied(value, keeps_sharing=False, made=None):
-    """Copies containers at every depth. Unless it's told not to, it separates shared items."""
+def copied(value, separates=False, made=None):
+    """Copies containers at every depth. Shared parts stay shared, unless it's told otherwise."""
     kind, made = type(value), {} if made is None else made
     if kind not in CONTAINERS:
         return value
-    if kind is tuple:
-        return tuple(copied(part, keeps_sharing, made) for part in value)
     if id(value) in made:  # It's shared, or it contains itself.
         return made[id(value)]
+    if kind is tuple:  # If it contains itself, copying its parts has already made it.
+        new = tuple(copied(part, separates, made) for part in value)
+        return new if separates else made.setdefault(id(value), new)
     made[id(value)] = new = copied_set(value) if kind is set else value.copy()
     if kind not in SETS:
         for key, part in value.items() if kind is dict else enumerate(value):
-            new[key] = copied(part, keeps_sharing, made)
-    return new if keeps_sharing else made.pop(id(value))
+            new[key] = copied(part, separates, made)
+    return made.pop(id(value)) if separates else new
 
 
 @helper
-def with_rows_copied(value):
+def with_rows_copied(value, separates=False):
     if type(value) not in CONTAINERS or type(value) in SETS:
         return value
     parts = value.values() if type(value) is dict else value
-    return copied(value) if any(type(part) in CONTAINERS for part in parts) else value
+    return copied(value, separates) if any(type(part) in CONTAINERS for part in parts) else value
 
 
 def copied_set(value):
@@ -185,7 +186,7 @@ def default_is_fresh(node):
 
 @helper
 def copied_if_default(given):
-    return copied(given.value, keeps_sharing=True) if type(given) is Default else given
+    return copied(given.value) if type(given) is Default else given
 
 
 @rewrite
@@ -215,7 +216,12 @@ def copying_deeply(function):
 def repeated_rows_separate(node):
     match node:
         case ast.BinOp(op=ast.Mult()):
-            return call(with_rows_copied, node)
+            return call(with_rows_separate, node)
+
+
+@helper
+def with_rows_separate(value):
+    return with_rows_copied(value, separates=True)
 
 
 @rewrite
