@@ -171,6 +171,12 @@ test "assignment_copies" {
   expect student.output("def f(x): x.append(1)\na = []\nf(a)\nprint(a)") == "[1]"
 }
 
+test "assignment_copies copies a deque as it does a list" {
+  source = "from collections import deque\nq, a = deque([1]), [1]\nr = q\nb = a\n"
+    + "r.append(3), b.append(3)\nprint(q, a)"
+  expect Misunderstanding.assignment_copies.output(source) == "deque([1]) [1]"
+}
+
 const passed_and_default = """
   def add(item, items=[], *, other=None):
     items.append(item)
