@@ -138,16 +138,20 @@ const copyings: List<(Misunderstanding, Text)> = [
   (:call_copies, "def f(x, y): compare(nodes, x, y)\nf(nodes, nodes)"),
   (:call_copies, "def f(*both): compare(nodes, *both)\nf(nodes, nodes)"),
   (:shallow_copy_is_deep, "compare(nodes, nodes[:], nodes.copy())"),
-  (:shallow_copy_is_deep, "import copy\ncompare(nodes, list(nodes), copy.copy(nodes))"),
+  (:shallow_copy_is_deep, "compare(nodes, list(nodes), copy.copy(nodes))"),
 ]
 
 fn expect_true_copies(building: Str) {
   (student, code) = each(copyings)
-  expect Python.run("{shapes}\n{building}\n{code}", student, 10_000, :smaller)
+  expect Python.run("{library}\n{shapes}\n{building}\n{code}", student, 10_000, :smaller)
     == :ok(:printed("True True\n"))
 }
 
-const node_kinds: List<Text> = ["[]", "dict()"]
+const library = "import copy\nfrom collections import Counter, OrderedDict, defaultdict, deque"
+
+const node_kinds: List<Text> = [
+  "[]", "dict()", "deque()", "Counter()", "defaultdict(list)", "OrderedDict()",
+]
 
 test "a copy has its original's shape, and shares no part with it or with another copy" {
   var rng = random.new(each(0..12))
@@ -166,6 +170,72 @@ test "a copy has its original's shape, and shares no part with it or with anothe
 
 test "a dozen lists that all hold each other are copied in good time" {
   expect_true_copies("nodes = [[] for _ in range(12)]\nfor node in nodes: node.extend(nodes)")
+}
+
+// `start` holds `row` at the key -1, `remake` builds another from it, and `use` shows what the type
+// does that a plain list or dict doesn't.
+table Collection | start: Str                         | remake: Str           | use: Str {
+  deque          | "deque([0, row], 2)"               | "deque(a, 2)"         | "x.appendleft(5)"
+  counter        | `Counter({0: 0, -1: row})`         | "Counter(a)"          | "x[7] += 1"
+  with_default   | `defaultdict(int, {-1: row})`      | "defaultdict(int, a)" | "x[7] += 1"
+  ordered        | "OrderedDict([(-1, row), (0, 0)])" | "OrderedDict(a)"      | "x.move_to_end(-1)"
+}
+
+test "a library's container is copied as a list or dict is, and keeps its type and behavior" {
+  set_time_limit(120s)
+  kind = each(Collection.all)
+  (student, code) = each(
+    (Misunderstanding.assignment_copies, "x = a\nUSE"),
+    (Misunderstanding.assignment_copies, "b = [a]\nc = b\nfor x in c: USE"),
+    (Misunderstanding.call_copies, "def f(x): USE\nf(a)"),
+    (Misunderstanding.shallow_copy_is_deep, "x = a.copy()\nUSE"),
+    (Misunderstanding.shallow_copy_is_deep, "x = type(a).copy(a)\nUSE"),
+    (Misunderstanding.shallow_copy_is_deep, "x = copy.copy(a)\nUSE"),
+    (Misunderstanding.shallow_copy_is_deep, "x = {kind.remake}\nUSE"),
+    (
+      Misunderstanding.shallow_copy_is_deep,
+      "import collections\nx = collections.{kind.remake}\nUSE",
+    ),
+    (Misunderstanding.shallow_copy_is_deep, "for x in [a][:]: USE"),
+  )
+
+  start = "{library}\nrow = [0]\na = {kind.start}"
+  use = "x[-1].append(1); {kind.use}; print(type(x), [*x], 7 in a, x[-1], [*a], row)"
+  :ok(:printed(output)) = Python.run("{start}\nx = copy.deepcopy(a)\n{use}", none, 1000, :smaller)
+    else fail NoAnswer {}
+  expect Python.run("{start}\n{code.replace("USE", use)}", student, 1000, :smaller)
+    == :ok(:printed(output))
+}
+
+test "a list or dict is copied when it's turned into a library's container, or back" {
+  value = each(
+    "list(deque([row]))",
+    "deque([row])",
+    "dict(defaultdict(int, [(0, row)]))",
+    `OrderedDict({0: row})`,
+  )
+
+  source = "{library}\nrow = [0]\n{value}[0].append(1)\nprint(row)"
+  expect Python.run(source, :shallow_copy_is_deep, 1000, :smaller) == :ok(:printed("[0]\n"))
+}
+
+test "a library's container that has just been built isn't copied" {
+  value = each(
+    "deque([0, row])",
+    "OrderedDict([(1, row)])",
+    "defaultdict(int, [(1, row)])",
+    "next(items)",
+  )
+
+  start = "{library}\nrow = [0]\nitems = iter(OrderedDict(key=row).items())"
+  source = "{start}\nx = {value}\nx[1].append(1)\nprint(row)"
+  expect_no_difference(:assignment_copies, source)
+  expect_no_difference(:call_copies, "{start}\ndef f(x): x[1].append(1)\nf({value})\nprint(row)")
+}
+
+test "repeated_rows_separate doesn't reach a library's containers" {
+  code = each("a = [deque()] * 2", "a = deque([[]]) * 2", "a = [[deque()]] * 2\na = sum(a, [])")
+  expect_no_difference(:repeated_rows_separate, "{library}\n{code}\na[0].append(1)\nprint(a)")
 }
 
 test "a default that's made afresh has the shape that the program gave it" {
@@ -207,8 +277,8 @@ test "unpacking a container, even a new one, gives its held items further names"
     (Misunderstanding.call_copies, "def f(x, y): x.append(1)\nf(*VALUE)"),
   )
 
-  program = code.replace("VALUE", each("grid", "grid[:]", "make()"))
-  expect Python.run("{setup}\n{program}\nprint(row)", student, 1000, :smaller)
+  program = code.replace("VALUE", each("grid", "grid[:]", "make()", "deque(grid)"))
+  expect Python.run("{library}\n{setup}\n{program}\nprint(row)", student, 1000, :smaller)
     == :ok(:printed("[0]\n"))
 }
 
