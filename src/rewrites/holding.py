@@ -7,17 +7,21 @@ import gc
 import inspect
 import itertools
 import sys
+from collections import Counter, OrderedDict, defaultdict, deque
 
 from interpreter import FILE_NAME
 from set_watch import WatchedSet
 
+LISTS = (list, deque)
+DICTS = (dict, Counter, defaultdict, OrderedDict)
 SETS = (set, WatchedSet)
-CONTAINERS = (list, tuple, dict, *SETS)
+CONTAINERS = (tuple, *LISTS, *DICTS, *SETS)
 
 # These keep a tuple that they've given out, but only to use its memory again.
 TUPLE_RECYCLERS = {
     zip, enumerate, type(iter({}.items())), itertools.zip_longest, itertools.product,
     itertools.permutations, itertools.combinations, itertools.combinations_with_replacement,
+    type(iter(OrderedDict().items())),
 }
 
 

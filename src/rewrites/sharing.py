@@ -1,19 +1,23 @@
 """Misunderstandings of what's copied, what's shared and what's changed in place."""
 import ast
 import copy
-from types import BuiltinMethodType, MethodDescriptorType
+from collections import Counter
+from types import BuiltinMethodType, MethodDescriptorType, MethodType
 
-from .holding import CONTAINERS, SETS, counts_as_held
+from .holding import CONTAINERS, DICTS, LISTS, SETS, counts_as_held
 from .registry import call, helper, rewrite
 from .syntax import (
     EXPRESSION_SCOPES, assign, first_of, item, load, own_variables, scope_of, start_with, store,
 )
 
+# repeated_rows_separate reaches only these.
+SEPARABLE = (list, tuple, dict, *SETS)
+
 
 def copied(value, separates=False, made=None):
     """Copies containers at every depth. Shared parts stay shared, unless it's told otherwise."""
     kind, made = type(value), {} if made is None else made
-    if kind not in CONTAINERS:
+    if kind not in (SEPARABLE if separates else CONTAINERS):
         return value
     if id(value) in made:  # It's shared, or it contains itself.
         return made[id(value)]
@@ -22,17 +26,19 @@ def copied(value, separates=False, made=None):
         return new if separates else made.setdefault(id(value), new)
     made[id(value)] = new = copied_set(value) if kind is set else value.copy()
     if kind not in SETS:
-        for key, part in value.items() if kind is dict else enumerate(value):
-            new[key] = copied(part, separates, made)
+        for key, part in value.items() if kind in DICTS else enumerate(value):
+            if type(part) in CONTAINERS:
+                new[key] = copied(part, separates, made)
     return made.pop(id(value)) if separates else new
 
 
 @helper
 def with_rows_copied(value, separates=False):
-    if type(value) not in CONTAINERS or type(value) in SETS:
+    kinds = SEPARABLE if separates else CONTAINERS
+    if type(value) not in kinds or type(value) in SETS:
         return value
-    parts = value.values() if type(value) is dict else value
-    return copied(value, separates) if any(type(part) in CONTAINERS for part in parts) else value
+    parts = value.values() if type(value) in DICTS else value
+    return copied(value, separates) if any(type(part) in kinds for part in parts) else value
 
 
 def copied_set(value):
@@ -109,7 +115,7 @@ def kept_by(target):
 def copied_if_assigned(box, kept, key=0):
     if kept == WHOLE:
         return copied_if_held(box, key)
-    if type(box[key]) in (list, tuple) and kept:
+    if type(box[key]) in (tuple, *LISTS) and kept:
         items = box[key] = list(box[key])  # This drops a tuple that only carried the items.
         for at, kept_there in kept:
             if -len(items) <= at < len(items):  # If not, unpacking is about to raise its own error.
@@ -194,20 +200,26 @@ def shallow_copy_is_deep(node):
     match node:
         case ast.Subscript(slice=ast.Slice(), ctx=ast.Load()):
             return call(with_rows_copied, node)
-        case ast.Call(ast.Attribute(attr="copy") | ast.Name("copy" | "list" | "dict")):
+        case ast.Call(ast.Attribute(attr=name) | ast.Name(name)) if name in COPIERS:
             node.func = call(copying_deeply, node.func)
+
+
+COPIERS = ["copy", *(kind.__name__ for kind in LISTS + DICTS)]
 
 
 @helper
 def copying_deeply(function):
     def convert(*arguments, **keywords):
         """list(zip(a, b)) and dict(key=row) build a container, and don't copy one."""
-        arguments = [copied(each) if type(each) is function else each for each in arguments]
+        alike = LISTS if function in LISTS else DICTS
+        arguments = [copied(each) if type(each) in alike else each for each in arguments]
         return function(*arguments, **keywords)
 
-    if function is list or function is dict:
+    if type(function) is type and function in LISTS + DICTS:
         return convert
-    if function is copy.copy or isinstance(function, BuiltinMethodType | MethodDescriptorType):
+    is_built_in = isinstance(function, BuiltinMethodType | MethodDescriptorType)
+    unbound = function.__func__ if type(function) is MethodType else function
+    if is_built_in or unbound is copy.copy or unbound is Counter.copy:
         return lambda *arguments, **keywords: with_rows_copied(function(*arguments, **keywords))
     return function
 
