@@ -284,6 +284,42 @@ test "an argument's copy still has its repeated rows" with scenarios {
   expect_sheet(source, 3, ending)
 }
 
+test "a deque, a Counter and a lambda are misread like the usual forms" with scenarios {
+  source = """
+    from collections import Counter, deque
+    def f(x):
+        x.append(3)
+    g = lambda x: x.append(4)
+    q = deque([1, 2])
+    c = Counter('aab')
+    a = [1]
+    r = q
+    d = c
+    b = a
+    r.append(3)
+    d['a'] = 9
+    b.append(2)
+    f(a)
+    g(a)
+    print(len(q), c['a'], a)
+    """
+
+  ending = """
+    ① 3 9 [1, 2, 3, 4]
+    ② 2 2 [1, 3, 4]
+    ③ 3 9 [1, 2]
+
+    Key: ①
+
+    Explanations
+    ① Correct. This is what the program prints.
+    ② [assignment_copies] Thinks b = a copies a list or dict. Both names share one object.
+    ③ [call_copies] Thinks a function gets a copy of a list or dict. It's shared.
+    """
+
+  expect_sheet(source, 3, ending)
+}
+
 const binary = """
   n = 13
   s = ""
