@@ -110,6 +110,43 @@ test "call_copies copies just the containers that are already held" {
   expect_copies_only_held(:call_copies, code)
 }
 
+// Each of these defines `f`, with the parameters and the expression that it's given.
+const functions: List<Text> = [
+  "def f(PARAMETERS): return BODY",
+  "f = lambda PARAMETERS: BODY",
+  "[f] = [each for each in [lambda PARAMETERS: BODY]]",
+  "def outer(): return lambda PARAMETERS: BODY\nf = outer()",
+  "class A: f = staticmethod(lambda PARAMETERS: BODY)\nf = A.f",
+]
+
+fn function_of(form: Str, parameters: Str, body: Str) -> Text {
+  form.replace("PARAMETERS", parameters).replace("BODY", body)
+}
+
+test "a lambda's arguments are copied just as a def's are" {
+  set_time_limit(120s)
+  (parameters, x, call) = each(
+    ("x", "x", "f(VALUE)"),
+    ("x, /, y=0", "x", "[*map(f, map(lambda _: VALUE, [0]))]"),
+    ("*, x=None", "x", "f(x=VALUE)"),
+    ("*rest", "rest[0]", "f(VALUE)"),
+    ("**named", "named['a']", "f(a=VALUE)"),
+    ("x", "(lambda: x)()", "f(VALUE)"),
+  )
+
+  function = function_of(each(functions), parameters, "{x}[0].append(1) or print(*{x}, row)")
+  (value, row) = each(("grid", "[0]"), ("from_closure()", "[0]"), ("make()", "[0, 1]"))
+  source = "{setup}\n{function}\n{call.replace("VALUE", value)}"
+  expect Python.run(source, :call_copies, 1000, :smaller) == :ok(:printed("[0, 1] [0, 1] {row}\n"))
+}
+
+test "call_copies leaves a lambda's default, its steps and its depth as they were" {
+  function = function_of(each(functions), "x=[]", "x.append(1) or x")
+  expect_no_difference(:call_copies, "{function}\nprint(f(), f(), f.__defaults__)")
+  source = "f = lambda n: n and f(n - 1)\nprint(f(900))"
+  expect Python.run(source, :call_copies, 903, :smaller) == :ok(:printed("0\n"))
+}
+
 // No rewrite reaches inside `exec`. `shape` numbers the containers as it meets them, so two values
 // have the same shape just when their parts are shared in the same way.
 const shapes = """
