@@ -56,10 +56,12 @@
 - `left_to_right` leaves a minus sign alone, so `-2 ** 2` is still -4.
 - `shallow_copy_is_deep` applies to a slice, a built-in `copy`, `list` of a list and `dict` of a
   dict. `repeated_rows_separate` applies to `*`, and not to `*=`.
-- The copying misunderstandings apply to lists, tuples, dicts and sets, and not to other objects or
-  to a lambda's parameters. All but `repeated_rows_separate` treat a `deque` as a list, and a
-  `Counter`, `defaultdict` or `OrderedDict` as a dict, so `deque(a)` and `list(q)` are shallow
-  copies too. A copy keeps its type and behavior.
+- The copying misunderstandings apply to lists, tuples, dicts and sets, and not to other objects.
+  All but `repeated_rows_separate` treat a `deque` as a list, and a `Counter`, `defaultdict` or
+  `OrderedDict` as a dict, so `deque(a)` and `list(q)` are shallow copies too. A copy keeps its type
+  and behavior.
+- `call_copies` applies to a lambda as to any function. A generator's arguments are copied when it
+  starts.
 - `assignment_copies` and `call_copies` apply only where a container that the program already holds
   gets a further name or place, and there they copy at every depth. One that has just been built is
   left as it is, whatever it contains.

@@ -75,13 +75,14 @@ test "a function's defaults can be looked at" {
 }
 
 test "a container that's handed on keeps its shape, even if it contains itself" {
-  tie = "def tied(inner, key, wrap):\n  inner.__setitem__(key, wrap(inner))\n  return inner"
   wraps = ["it", "[it]", "(it, 1)", "dict(parent=it)", "[it, it]"]
   values = wraps.flat_map(wrap => {
-    ["[1, 2], -1", "dict(), 'next'"].map(start => "tied({start}, lambda it: {wrap})")
+    ["[1, 2], -1", "dict(), 'next'"].map(start => {
+      "[it for it, key in [({start})] if not it.__setitem__(key, {wrap})].pop()"
+    })
   })
 
-  expect_all_agree([tie] + handed_on(values, "print(x)"))
+  expect_all_agree(handed_on(values, "print(x)"))
 }
 
 test "what a slice or * gives is left as it is, if it has no container inside" {

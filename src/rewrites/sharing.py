@@ -5,7 +5,7 @@ from collections import Counter
 from types import BuiltinMethodType, MethodDescriptorType, MethodType
 
 from .holding import CONTAINERS, DICTS, LISTS, SETS, counts_as_held
-from .registry import call, helper, rewrite
+from .registry import call, helper, reference, rewrite
 from .syntax import (
     EXPRESSION_SCOPES, assign, first_of, item, load, own_variables, scope_of, start_with, store,
 )
@@ -135,17 +135,42 @@ class Default:
         self.value = value
 
 
-def convert_parameters(node, convert):
-    """Makes a function begin by setting each parameter to the expression that `convert` gives."""
+def convert_parameters(node, converter_for):
+    """Makes a function begin by passing each parameter, in a box, through a helper."""
     match node:
-        case ast.FunctionDef(args=signature) | ast.AsyncFunctionDef(args=signature):
+        case ast.FunctionDef() | ast.AsyncFunctionDef() | ast.Lambda():
+            signature = node.args
             signature.defaults = [call(Default, each) for each in signature.defaults]
             signature.kw_defaults = [each and call(Default, each) for each in signature.kw_defaults]
             named = signature.posonlyargs + signature.args + signature.kwonlyargs
             parameters = [each for each in [*named, signature.vararg, signature.kwarg] if each]
-            start_with(node, [assign(each.arg, convert(each)) for each in parameters])
+            converters = {each.arg: converter_for(each) for each in parameters}
+            (start_lambda if isinstance(node, ast.Lambda) else start_def)(node, converters)
         case ast.Attribute(attr="__defaults__" | "__kwdefaults__", ctx=ast.Load()):
             return call(unwrapped, node)
+
+
+def start_def(function, converters):
+    start_with(function, [
+        assign(name, call(converter, boxed(load(name), giving_up=name)))
+        for name, converter in converters.items()
+    ])
+
+
+def start_lambda(function, converters):
+    """A lambda may stand where `:=` isn't allowed, so its parameters are set through closures."""
+    steps = [
+        call(convert_variable, closure_over(name), reference(converter))
+        for name, converter in converters.items()
+    ]
+    function.body = item(ast.Tuple([*steps, function.body], ast.Load()), -1)
+
+
+@helper
+def convert_variable(closure, converter):
+    [cell] = closure.__closure__
+    box, cell.cell_contents = [cell.cell_contents], None
+    cell.cell_contents = converter(box)
 
 
 @helper
@@ -164,10 +189,8 @@ def call_copies(node):
 
 
 def as_passed(parameter):
-    box = boxed(load(parameter.arg), giving_up=parameter.arg)
-    if parameter in (parameter.parent.vararg, parameter.parent.kwarg):
-        return call(each_copied_if_held, box)
-    return call(copied_if_passed, box)
+    gathers = parameter in (parameter.parent.vararg, parameter.parent.kwarg)
+    return each_copied_if_held if gathers else copied_if_passed
 
 
 @helper
@@ -187,11 +210,12 @@ def each_copied_if_held(box):
 
 @rewrite
 def default_is_fresh(node):
-    return convert_parameters(node, lambda parameter: call(copied_if_default, load(parameter.arg)))
+    return convert_parameters(node, lambda _: copied_if_default)
 
 
 @helper
-def copied_if_default(given):
+def copied_if_default(box):
+    [given] = box
     return copied(given.value) if type(given) is Default else given
 
 
