@@ -193,6 +193,11 @@ test "default_is_fresh" {
   expect Misunderstanding.default_is_fresh.output(passed_and_default) == "1 1 1 2 [3, 4]"
 }
 
+test "default_is_fresh works out a default again" {
+  source = "n = 1\ndef f(x=n, box=[]):\n  box.append(x)\n  return box\nf()\nn = 2\nprint(f())"
+  expect Misunderstanding.default_is_fresh.output(source) == "[2]"
+}
+
 test "shallow_copy_is_deep" {
   source = "a = [[1]]\nb = {each("a[:]", "a.copy()", "list(a)")}\nb[0][0] = 2\nprint(a, b)"
   expect Misunderstanding.shallow_copy_is_deep.output(source) == "[[1]] [[2]]"
