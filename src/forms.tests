@@ -484,6 +484,8 @@ const sharing_statements: List<Form> = [
   Form(with_default("[[0]]", "g"))
     .reads(:default_is_fresh, with_default("None", "g"))
     .reads(:call_copies, with_default("[[0]]", "alike(g)")),
+  Form("def $name(v=x): print(v)\nx = $digit\n$name()")
+    .reads(:default_is_fresh, "x = $digit\nprint(x)"),
 ]
 
 fn with_default(default: Str, argument: Str) -> Text {

@@ -364,11 +364,12 @@ test "a default doesn't keep the program's objects alive" {
 }
 
 test "a default is made afresh just when it's left out, and copied just when it's passed" {
-  signature = each("x=a", "x=a, *rest, y=a", "x=a, **named")
-  passed = ["f(a)", "f(x=a)", "f(*[a])", "f(**dict(x=a))", "[*map(f, [a])]", "f(*f.__defaults__)"]
+  signature = each("x=b", "x=b, *rest, y=b", "x=b, **named")
+  passed = ["f(a)", "f(x=a)", "f(*[a])", "f(**dict(x=a))", "[*map(f, [a])]", "f(*defaults)"]
   call = each(passed[..] + ["f()", "f(*[])"])
   student = each(Misunderstanding.call_copies, Misunderstanding.default_is_fresh)
-  source = "a = []\ndef f({signature}): x.append(1)\n{call}\nprint(a)"
+  start = "a = b = []\ndef f({signature}): x.append(1)\ndefaults = f.__defaults__\nb = []"
+  source = "{start}\n{call}\nprint(a)"
   output = if passed.has(call) == (student is :call_copies) { "[]\n" } else { "[1]\n" }
   expect Python.run(source, student, 1000, :smaller) == :ok(:printed(output))
 }
