@@ -74,8 +74,10 @@
 - Telling whether a container with shared parts is held can take a search of the program's data. If
   a program hands on many thousands of those, that variant can run out of time. So can
   `repeated_rows_separate`, if `*` repeats a dozen containers that all hold each other.
-- `default_is_fresh` copies a default in each call that leaves it out, but rows that it repeats stay
-  one object. If the caller passes that very object, it's an argument like any other.
+- `default_is_fresh` works out a default in each call that leaves it out, and not at the definition.
+  Its names mean what they do where the function or lambda is defined, even in a class, with their
+  values at the call. So `x=a` is `a` itself, and `lambda i=i: i` sees the latest `i`. A default
+  with `:=`, `yield` or `await` in it makes that variant give no answer.
 - `string_changes_in_place` applies to a plain variable, even one from outside the function, but not
   in comprehensions and lambdas.
 - `while_stops_at_once` looks at the test after each statement in the loop, including those in inner

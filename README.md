@@ -126,7 +126,8 @@ Of the sheet (src/sheets.stet, src/answers.stet and src/main.stet):
     programs come from the forms in src/forms.tests, with fixed seeds, so they have no other Python.
   - Each also has cases worked out by hand. Which containers an assignment or a call copies is
     tested on many ways of coming by one and of handing it on, and the shape of a copy on drawn
-    webs of containers (src/sharing.tests).
+    webs of containers (src/sharing.tests). A fresh default is tried in each kind of function and
+    of scope (src/defaults.tests).
   - Every rewrite is run on code that it handles but mustn't disturb, such as constants, sets and a
     class's own methods (src/bystanders.tests).
   - The watch on sets is tried on many ways of making one and of taking its items, on the library

@@ -95,7 +95,7 @@ class CountSteps(ast.NodeTransformer):
                 node.body.insert(0, ast.Expr(step))
             case ast.comprehension():
                 node.ifs.insert(0, step)
-            case ast.Lambda():
+            case ast.Lambda() if not getattr(node, "is_uncounted", False):
                 node.body = ast.BoolOp(ast.And(), [step, node.body])
         if isinstance(node, ast.stmt) and not getattr(node, "is_uncounted", False):
             return [ast.copy_location(ast.Expr(step), node), node]

@@ -1,7 +1,7 @@
 """Rewrites a program as a mistaken student would understand it."""
 import ast
 
-from . import operators, positions, sharing, statements  # Importing these registers their rewrites.
+from . import defaults, operators, positions, sharing, statements  # These register their rewrites.
 from . import constants
 from .positions import made_up_text_in
 from .registry import HELPERS, REWRITES

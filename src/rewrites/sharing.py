@@ -5,9 +5,11 @@ from collections import Counter
 from types import BuiltinMethodType, MethodDescriptorType, MethodType
 
 from .holding import CONTAINERS, DICTS, LISTS, SETS, counts_as_held
-from .registry import call, helper, reference, rewrite
+from .parameters import Default, convert_parameters, defaults_as_values
+from .registry import call, helper, rewrite
 from .syntax import (
-    EXPRESSION_SCOPES, assign, first_of, item, load, own_variables, scope_of, start_with, store,
+    EXPRESSION_SCOPES, FUNCTIONS, assign, boxed, closure_of, first_of, item, load, own_variables,
+    scope_of, store,
 )
 
 # repeated_rows_separate reaches only these.
@@ -51,14 +53,6 @@ def copied_set(value):
 
 
 REFILL_TRIES = 10
-
-
-def boxed(value, giving_up=None):
-    """Returns the syntax for [value], which then clears the variable that's named, if one is."""
-    box = ast.List([value], ast.Load())
-    if giving_up is None:
-        return box
-    return first_of(box, ast.NamedExpr(store(giving_up), ast.Constant(None)))
 
 
 @rewrite
@@ -127,65 +121,11 @@ def copied_if_held(box, key):
     return copied(box[key]) if counts_as_held(box, key) else box[key]
 
 
-@helper
-class Default:
-    """Wraps a default, so that a call can tell it from the same object passed as an argument."""
-
-    def __init__(self, value):
-        self.value = value
-
-
-def convert_parameters(node, converter_for):
-    """Makes a function begin by passing each parameter, in a box, through a helper."""
-    match node:
-        case ast.FunctionDef() | ast.AsyncFunctionDef() | ast.Lambda():
-            signature = node.args
-            signature.defaults = [call(Default, each) for each in signature.defaults]
-            signature.kw_defaults = [each and call(Default, each) for each in signature.kw_defaults]
-            named = signature.posonlyargs + signature.args + signature.kwonlyargs
-            parameters = [each for each in [*named, signature.vararg, signature.kwarg] if each]
-            converters = {each.arg: converter_for(each) for each in parameters}
-            (start_lambda if isinstance(node, ast.Lambda) else start_def)(node, converters)
-        case ast.Attribute(attr="__defaults__" | "__kwdefaults__", ctx=ast.Load()):
-            return call(unwrapped, node)
-
-
-def start_def(function, converters):
-    start_with(function, [
-        assign(name, call(converter, boxed(load(name), giving_up=name)))
-        for name, converter in converters.items()
-    ])
-
-
-def start_lambda(function, converters):
-    """A lambda may stand where `:=` isn't allowed, so its parameters are set through closures."""
-    steps = [
-        call(convert_variable, closure_over(name), reference(converter))
-        for name, converter in converters.items()
-    ]
-    function.body = item(ast.Tuple([*steps, function.body], ast.Load()), -1)
-
-
-@helper
-def convert_variable(closure, converter):
-    [cell] = closure.__closure__
-    box, cell.cell_contents = [cell.cell_contents], None
-    cell.cell_contents = converter(box)
-
-
-@helper
-def unwrapped(defaults):
-    def plain(each):
-        return each.value if type(each) is Default else each
-
-    if type(defaults) is dict:
-        return {name: plain(each) for name, each in defaults.items()}
-    return defaults and tuple(map(plain, defaults))
-
-
 @rewrite
 def call_copies(node):
-    return convert_parameters(node, as_passed)
+    if isinstance(node, FUNCTIONS | ast.Lambda):
+        convert_parameters(node, as_passed, lambda default: call(Default, default))
+    return defaults_as_values(node)
 
 
 def as_passed(parameter):
@@ -206,17 +146,6 @@ def each_copied_if_held(box):
         return {name: copied_if_held(keywords, name) for name in keywords}
     arguments = list(box.pop())
     return tuple(copied_if_held(arguments, at) for at in range(len(arguments)))
-
-
-@rewrite
-def default_is_fresh(node):
-    return convert_parameters(node, lambda _: copied_if_default)
-
-
-@helper
-def copied_if_default(box):
-    [given] = box
-    return copied(given.value) if type(given) is Default else given
 
 
 @rewrite
@@ -289,7 +218,8 @@ def string_changes_in_place(node):
             if isinstance(scope, EXPRESSION_SCOPES):  # These restrict `:=`.
                 return None
             if name not in own_variables(scope):  # `:=` would make it a local.
-                return call(editing_outer, closure_over(name), ast.Constant(name), load(name), node)
+                closure = closure_of(load(name))
+                return call(editing_outer, closure, ast.Constant(name), load(name), node)
 
             # This builds (s := with_new_value(s, s.upper()), s := s[1])[0][0].
             pair = ast.NamedExpr(store(name), call(with_new_value, load(name), node))
@@ -299,10 +229,6 @@ def string_changes_in_place(node):
 @helper
 def with_new_value(receiver, result):
     return result, result if isinstance(receiver, str) else receiver
-
-
-def closure_over(name):
-    return ast.Lambda(ast.arguments([], [], None, [], [], None, []), load(name))
 
 
 @helper

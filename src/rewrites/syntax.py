@@ -27,10 +27,22 @@ def item(sequence, index):
     return ast.Subscript(sequence, ast.Constant(index), ast.Load())
 
 
-def uncounted(statement):
+def boxed(value, giving_up=None):
+    """Returns the syntax for [value], which then clears the variable that's named, if one is."""
+    box = ast.List([value], ast.Load())
+    if giving_up is None:
+        return box
+    return first_of(box, ast.NamedExpr(store(giving_up), ast.Constant(None)))
+
+
+def closure_of(expression):
+    return uncounted(ast.Lambda(ast.arguments([], [], None, [], [], None, []), expression))
+
+
+def uncounted(node):
     """Marks a rewrite's own bookkeeping, which mustn't use up the program's steps."""
-    statement.is_uncounted = True
-    return statement
+    node.is_uncounted = True
+    return node
 
 
 def assign(name, value):
