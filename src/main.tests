@@ -320,6 +320,37 @@ test "a deque, a Counter and a lambda are misread like the usual forms" with sce
   expect_sheet(source, 3, ending)
 }
 
+test "a default, a chain of methods and an item are misread all the way" with scenarios {
+  source = """
+    n = 1
+    def f(x=n, box=[]):
+        box.append(x)
+        return box
+    f()
+    n = 2
+    s = ' hi '
+    s.strip().upper()
+    words = ['ab', 'cd']
+    words[-1].upper()
+    print(f(), '[' + s + ']', words)
+    """
+
+  ending = """
+    ① [2] [ hi ] ['ab', 'cd']
+    ② [1, 1] [HI] ['ab', 'CD']
+    ③ [1, 1] [ hi ] ['ab', 'cd']
+
+    Key: ③
+
+    Explanations
+    ① [default_is_fresh] Thinks a default argument is new in each call. It's made once.
+    ② [string_changes_in_place] Thinks a method like s.upper() changes s. It returns a new string.
+    ③ Correct. This is what the program prints.
+    """
+
+  expect_sheet(source, 3, ending)
+}
+
 const binary = """
   n = 13
   s = ""
