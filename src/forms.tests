@@ -404,7 +404,7 @@ const texts: List<Form> = [
   Form("('$digit' + $text)").reads(:digits_are_numbers, "on_digits('$digit', '+', $text)"),
   Form("(t * $digit)").reads(:digits_are_numbers, "on_digits(t, '*', $digit)"),
   Form("s.upper()").reads(:string_changes_in_place, "(s := s.upper())"),
-  Form("s.strip().lower()").reads(:string_changes_in_place, "(s := s.strip()).lower()"),
+  Form("s.strip().lower()").reads(:string_changes_in_place, "(s := s.strip().lower())"),
   Form("t.replace('1', '$digit')")
     .reads(:string_changes_in_place, "(t := t.replace('1', '$digit'))"),
   Form("s.center(7, '.')"),
