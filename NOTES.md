@@ -3,11 +3,6 @@
 ## Open questions
 - Should `double_slash_keeps_fraction` make `6 // 2` into `3.0`? Today it does, as `/` would, though
   its explanation only speaks of `7 // 2`.
-- Should the misunderstandings reach further? Today none copies a `Counter`, a `defaultdict`, a
-  `deque` or a lambda's argument, and a generator's argument is copied when it starts.
-  `default_is_fresh` doesn't work out `x=n` again, and `string_changes_in_place` skips
-  `words[0].upper()` and the second call in `s.strip().upper()`. A program that mixes these with the
-  usual forms gets an option that's only partly misread.
 
 ## Rules that must always hold
 1. Exactly one option is what the program prints, and the key names that option.
@@ -21,6 +16,7 @@
 7. No wrong option is too long, by the limit in README.md. A question that has enough usable answers
    isn't rejected for having a long one too.
 8. No key or option comes from taking a set's items in its own order, within README.md's limit.
+9. A wrong option is what its student would get for the whole program, within the reach given below.
 
 ## Other rules
 - A file is decoded as Python would: UTF-8, unless a line such as `# coding: cp949` says otherwise.
@@ -78,8 +74,11 @@
   Its names mean what they do where the function or lambda is defined, even in a class, with their
   values at the call. So `x=a` is `a` itself, and `lambda i=i: i` sees the latest `i`. A default
   with `:=`, `yield` or `await` in it makes that variant give no answer.
-- `string_changes_in_place` applies to a plain variable, even one from outside the function, but not
-  in comprehensions and lambdas.
+- `string_changes_in_place` applies to a plain variable, even one from outside the function, and to
+  an item of a list or dict, unless its class has its own `__getitem__` or `__setitem__`. It doesn't
+  apply to an attribute, or in comprehensions and lambdas. Its methods are `capitalize`, `lower`,
+  `upper`, `swapcase`, `title`, `replace` and the three strips. Each one in a chain changes the
+  string, until anything else breaks the chain.
 - `while_stops_at_once` looks at the test after each statement in the loop, including those in inner
   loops, but lets a call or a `finally` finish. A test that raises there doesn't stop the loop. It
   doesn't look where that may have effects, as a call, an iterator or a class's own method may.

@@ -80,6 +80,11 @@ These ways round the rule remain, so check for them yourself:
   a class's `__abstractmethods__`.
 
 ## The misunderstandings
+Each has a limited reach, which NOTES.md gives. For instance, none copies an object of your own class,
+and `string_changes_in_place` skips `self.name.upper()` and anything in a comprehension or a lambda.
+**A program that goes beyond that reach can get an option that's only partly misread,** which no
+student would write, so check its options by hand.
+
 src/misunderstandings.stet names and explains them all. To add one, list it there, write a rewrite of
 the same name in src/rewrites/, give it a test in src/misunderstandings.tests, and say in
 src/forms.tests how its student reads the code that it's about.
@@ -127,7 +132,8 @@ Of the sheet (src/sheets.stet, src/answers.stet and src/main.stet):
   - Each also has cases worked out by hand. Which containers an assignment or a call copies is
     tested on many ways of coming by one and of handing it on, and the shape of a copy on drawn
     webs of containers (src/sharing.tests). A fresh default is tried in each kind of function and
-    of scope (src/defaults.tests).
+    of scope (src/defaults.tests), and chains of string methods on each kind of variable and item
+    (src/string_edits.tests).
   - Every rewrite is run on code that it handles but mustn't disturb, such as constants, sets and a
     class's own methods (src/bystanders.tests).
   - The watch on sets is tried on many ways of making one and of taking its items, on the library
