@@ -351,6 +351,50 @@ test "a default, a chain of methods and an item are misread all the way" with sc
   expect_sheet(source, 3, ending)
 }
 
+test "a set that's sorted and summed still makes a question" with scenarios {
+  source = """
+    s = set([30, 10, 20, 10])
+    for x in sorted(s):
+        print(x, end=' ')
+    print(len(s), sum(s) // 2)
+    """
+
+  ending = """
+    ① 10 20 30 3 30
+    ② 10 20 30 3 30.0
+
+    Key: ①
+
+    Explanations
+    ① Correct. This is what the program prints.
+    ② [double_slash_keeps_fraction] Reads // as /, so 7 // 2 is 3.5 and 6 // 2 is 3.0. Both are 3.
+    """
+
+  expect_sheet(source, 2, ending)
+}
+
+test "the explanation of // fits a division with nothing left over" with scenarios {
+  sheet = """
+    다음 프로그램의 실행 결과로 옳은 것은?
+
+        print(6 // 2)
+
+    ① 3
+    ② 3.0
+
+    정답: ①
+
+    해설
+    ① 정답. 프로그램의 실제 실행 결과이다.
+    ② [double_slash_keeps_fraction] //를 /로 보아 7 // 2를 3.5, 6 // 2를 3.0으로 본다. 실제로는 둘 다 3이다.
+    """
+
+  with_tool(() => {
+    expect run_command("- --options 2 --language ko", input: "print(6 // 2)\n")
+      == CommandResult { stdout: "{sheet}\n" }
+  })
+}
+
 const binary = """
   n = 13
   s = ""
