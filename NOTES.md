@@ -1,8 +1,7 @@
 # Notes
 
 ## Open questions
-- Should `double_slash_keeps_fraction` make `6 // 2` into `3.0`? Today it does, as `/` would, though
-  its explanation only speaks of `7 // 2`.
+None.
 
 ## Rules that must always hold
 1. Exactly one option is what the program prints, and the key names that option.

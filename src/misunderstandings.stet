@@ -44,7 +44,7 @@ pub table in_english(misunderstanding: Misunderstanding) -> Str {
   :sorted_in_place             => "Thinks sorted(a) changes a. It returns a new list."
   :string_changes_in_place     => "Thinks a method like s.upper() changes s. It returns a new string."
   :slash_drops_fraction        => "Thinks 7 / 2 is 3. It's 3.5, as / always gives a float."
-  :double_slash_keeps_fraction => "Thinks 7 // 2 is 3.5. It's 3, as // rounds down."
+  :double_slash_keeps_fraction => "Reads // as /, so 7 // 2 is 3.5 and 6 // 2 is 3.0. Both are 3."
   :division_toward_zero        => "Thinks -7 // 2 is -3 and -7 % 2 is -1. They're -4 and 1."
   :percent_is_quotient         => "Thinks % gives the quotient. It gives the remainder."
   :power_is_product            => "Thinks 2 ** 3 is 2 * 3. It's 2 * 2 * 2."
@@ -74,7 +74,7 @@ pub table in_korean(misunderstanding: Misunderstanding) -> Str {
   :sorted_in_place             => "sorted(a)가 a를 바꾼다고 본다. 실제로는 새 리스트를 반환한다."
   :string_changes_in_place     => "s.upper() 등이 s를 바꾼다고 본다. 실제로는 새 문자열을 반환한다."
   :slash_drops_fraction        => "7 / 2를 3으로 본다. 실제로는 /의 결과가 실수이므로 3.5이다."
-  :double_slash_keeps_fraction => "7 // 2를 3.5로 본다. 실제로는 내림하므로 3이다."
+  :double_slash_keeps_fraction => "//를 /로 보아 7 // 2를 3.5, 6 // 2를 3.0으로 본다. 실제로는 둘 다 3이다."
   :division_toward_zero        => "-7 // 2를 -3, -7 % 2를 -1로 본다. 실제로는 각각 -4와 1이다."
   :percent_is_quotient         => "%가 몫을 구한다고 본다. 실제로는 나머지를 구한다."
   :power_is_product            => "2 ** 3을 2 * 3으로 본다. 실제로는 2 * 2 * 2이다."
