@@ -62,7 +62,7 @@ None.
   left as it is, whatever it contains.
 - A copy under those two or `shallow_copy_is_deep` has its original's shape: parts that were one
   object are one new object. No two copies share a part. Only `repeated_rows_separate` separates
-  parts, which it does at every depth.
+  parts, which it does at every depth. If `a` contains itself, `a[:]` contains a copy of `a`.
 - In `a = b = value`, every target gets a copy. Unpacking, `*args` and `**keywords` go item by item.
   `*rest` and `b[:] = a` copy nothing, and nor does `a = f(a)` or a swap of variables, unless
   something else still holds the container.

@@ -77,13 +77,13 @@ These ways round the rule remain, so check for them yourself:
 - `sum` where the order matters, as it does for tuples or in the rounding of floats, and `sorted`,
   `min` or `max` of items that tie or have no order, such as frozensets.
 - A set that's written in a string for `eval` or `exec`, or that a library makes and keeps, such as
-  a class's `__abstractmethods__`.
+  a class's `__abstractmethods__`. Nor is `a & b` watched if both come from `map(dict.keys, ...)`.
 
 ## The misunderstandings
-Each has a limited reach, which NOTES.md gives. For instance, none copies an object of your own class,
-and `string_changes_in_place` skips `self.name.upper()` and anything in a comprehension or a lambda.
-**A program that goes beyond that reach can get an option that's only partly misread,** which no
-student would write, so check its options by hand.
+Each has a limited reach, which NOTES.md gives. For instance, none copies an object of your own
+class, and `string_changes_in_place` skips `self.name.upper()` and anything in a comprehension or a
+lambda. **A program that goes beyond that reach can get an option that's only partly misread,**
+which no student would write, so check its options by hand.
 
 src/misunderstandings.stet names and explains them all. To add one, list it there, write a rewrite of
 the same name in src/rewrites/, give it a test in src/misunderstandings.tests, and say in

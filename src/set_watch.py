@@ -20,10 +20,10 @@ COMPARISONS = ["__eq__", "__ne__", "__lt__", "__le__", "__gt__", "__ge__"]
 supervisor = None
 
 
-def start(tree, runs_supervisor):
+def start(tree, run_supervisor):
     """Edits the tree, and returns the names that its code then needs."""
     global supervisor
-    supervisor = runs_supervisor
+    supervisor = run_supervisor
     WatchSets().visit(tree)
     # A rewrite knows `sorted` by its identity, so it has to see the same one as the program.
     for function in (max, min, sorted, sum):
