@@ -6,16 +6,19 @@ None.
 ## Rules that must always hold
 1. Exactly one option is what the program prints, and the key names that option.
 2. No two options look the same.
-3. Every wrong option is what the program would print under the misunderstanding named for it. It's
-   explained only by misunderstandings that, as they're worded, would lead a student to it.
-4. An answer that points to fewer misunderstandings is never passed over for one that points to
-   more.
+3. Every wrong option is what the program would print under the misunderstanding, or the pair, named
+   for it. It's explained only by ones that, as they're worded, would lead a student to it.
+4. A single misunderstanding's answer is never passed over for a pair's, or for one that more
+   misunderstandings share. Nor is a pair's for one that more pairs share.
 5. If too few distinct answers arise, the question is rejected with the reason. It's never padded.
 6. No program or variant keeps the command running forever.
 7. No wrong option is too long, by the limit in README.md. A question that has enough usable answers
    isn't rejected for having a long one too.
 8. No key or option comes from taking a set's items in its own order, within README.md's limit.
 9. A wrong option is what its student would get for the whole program, within the reach given below.
+   A pair's student holds both misunderstandings of the program as it's written.
+10. `--pairs` never changes a question that's accepted without it.
+11. No pair is offered or named where one misunderstanding explains the answer.
 
 ## Other rules
 - A file is decoded as Python would: UTF-8, unless a line such as `# coding: cp949` says otherwise.
@@ -37,7 +40,7 @@ None.
   error, or printing nothing, is never an option.
 - Nor does a variant give an answer if it prints a miscounted range itself, as `range(0, 4)`, or the
   message for position 0.
-- Each variant has one misunderstanding, applied throughout the program.
+- Each variant has one misunderstanding, or with `--pairs` two, applied throughout the program.
 - Outputs that differ only in indentation, blank lines or the number of spaces look the same. A line
   break in place of a space is a difference, and so is a space in place of none. The order of the
   items in a printed set, or in any braces with no colon, is no difference.
@@ -82,5 +85,27 @@ None.
   loops, but lets a call or a `finally` finish. A test that raises there doesn't stop the loop. It
   doesn't look where that may have effects, as a call, an iterator or a class's own method may.
 - `local_changes_global` leaves parameters, annotated locals and `nonlocal` names alone.
+- `equal_left_out` takes values to be equal if `==` says so.
+- Under `else_always_runs`, the `else` runs after whichever branch was taken, unless that branch
+  leaves by `return`, `break`, `continue` or an error.
+- `for_gives_positions` applies to subclasses too. If a list changes size in the loop, the positions
+  go on for as long as its items would.
+- Under `while_one_more_pass` and `loop_runs_once`, `continue` ends the last pass like any other,
+  and the loop's `else` then runs. `loop_runs_once` takes no second item, makes no second test and
+  leaves comprehensions alone.
+- `base_case_ends_all` applies to methods and lambdas, and to a function that calls itself through
+  others, which end too. Two closures from one `def` are two functions. A call that raises hasn't
+  finished. The calls end as if by `return`, so a `finally` runs and an `except` doesn't. Coroutines
+  are left alone, like generators.
+- Under `next_line_in_loop`, a statement moves into one loop only. A `break` or `continue` that
+  moves then belongs to that loop.
 - No misunderstanding applies inside a type hint.
+- A misunderstanding is paired even if its own output is unusable or only looks like the key, or if
+  it crashes Python.
+- A rejection leaves out the pairs that gave no answer, or whose answer was dropped.
+- A pair's answer that would look different for the retyped program rejects the question, as a
+  single one does.
+- In a pair, `assignment_copies` copies in each turn of `swap_in_sequence`, but not at a `+=` that
+  `plus_equals_replaces` misreads. `while_stops_at_once` looks at the test as its student reads it,
+  before and after a line that `next_line_in_loop` moves in, but not between the turns of a swap.
 - Rejections and other messages are always in English.
