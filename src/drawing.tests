@@ -19,7 +19,7 @@ pub fn Drawer.draw(edit self, kind: Kind, outer: [Kind] = []) -> Code {
     return Code { written: "v{@names_used}", as_read: "v{@names_used}" }
   }
 
-  choices = forms.of(kind)
+  choices = forms.of(kind).filter(choice => choice.is_fit_for(@student))
   is_deep = outer.count(each => each == kind) >= 2
   weights = choices.map(choice => if choice.is_misread_by(@student) { @favor } else { 1.0 })
   form = choices[if is_deep { 0 } else { @rng.weighted(weights) else panic("no {kind.name} fits") }]

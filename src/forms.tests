@@ -6,7 +6,14 @@
 // and NOTES.md, and mustn't borrow anything from the rewrites that they check.
 import ./misunderstandings { Misunderstanding }
 
-pub type Form { pub written: Text, readings: Map<Misunderstanding, Text> = Map() }
+pub type Form {
+  pub written: Text,
+  readings: Map<Misunderstanding, Text> = Map(),
+  parts: List<PartReading> = [],
+  unfit_for: List<Misunderstanding> = [],
+}
+
+type PartReading { student: Misunderstanding, written: Text, reading: Text }
 
 fn Form.new(written: Str) -> Form { Form { written } }
 
@@ -16,10 +23,29 @@ fn Form.reads(take self, student: Misunderstanding, reading: Str) -> Form {
   form
 }
 
-pub fn Form.is_misread_by(self, student: Misunderstanding) -> Bool { @readings.has(student) }
+// The student misreads just this part of the form, wherever it stands.
+fn Form.reads_part(take self, student: Misunderstanding, written: Str, reading: Str) -> Form {
+  Form { ..self, parts: @parts + [PartReading { student, written, reading }] }
+}
+
+// The form isn't drawn for this student, who has no reading of it that could be run.
+fn Form.not_for(take self, student: Misunderstanding) -> Form {
+  Form { ..self, unfit_for: @unfit_for + [student] }
+}
+
+pub fn Form.is_fit_for(self, student: Misunderstanding) -> Bool { not @unfit_for.has(student) }
+
+pub fn Form.is_misread_by(self, student: Misunderstanding) -> Bool {
+  @readings.has(student) or @parts.any(part => part.student == student)
+}
 
 pub fn Form.as_read_by(self, student: Misunderstanding) -> Text {
-  @readings.get(student) else @written
+  var text: Text = @readings.get(student) else @written
+  for part in @parts {
+    if part.student == student { text = text.replace(part.written, part.reading) }
+  }
+
+  text
 }
 
 // `top` is code outside any function, a `step` is a statement inside a loop, and a `name` is a
@@ -252,8 +278,9 @@ const loops: List<Form> = [
   Form("for i in (1, 2, 3):\n  print(i)\n  $steps\nelse:\n  print('else')"),
   Form("for $name in 'ab':\n  for i in (1, 2, 3):\n    $jump\n    $step\n  print($name)"),
   while_loop("$name >= 1"),
-  while_loop("$name >= 1 and abs(n)"),
-  while_loop("$name >= 1 and d[n - 1]"),  // This fails once n is 0.
+  while_loop("$name >= 1 and $name >= 0").reads_part(:and_or_swapped, " and ", " or "),
+  while_loop("$name >= 1 and abs(n)").not_for(:and_or_swapped),    // With `or`, it may never end.
+  while_loop("$name >= 1 and d[n - 1]").not_for(:and_or_swapped),  // This fails once n is 0.
 ]
 
 // The student glances at the tests of all the loops that are running, after anything that they read
@@ -272,6 +299,7 @@ fn while_loop(test: Str) -> Form {
 
   Form("$name = 3\nwhile {test}:\n  $name -= 1\n  $steps\nelse:\n  print('else')")
     .reads(:while_stops_at_once, watched)
+    .reads_part(:equal_left_out, ">=", ">")
 }
 
 const steps: List<Form> = [
@@ -333,15 +361,19 @@ const atoms: List<Form> = [
 ]
 
 const tests: List<Form> = [
-  Form("$atom <= $atom2"),
-  Form("$atom >= $digit"),
+  Form("$atom <= $atom2").reads(:equal_left_out, "$atom < $atom2"),
+  Form("$atom >= $digit").reads(:equal_left_out, "$atom > $digit"),
+  Form("x >= 3").reads(:equal_left_out, "x > 3"),
   Form("$atom != $digit"),
   Form("i != $digit"),
   Form("x > 3").reads(:strict_includes_equal, "x >= 3"),
   Form("$digit < $atom").reads(:strict_includes_equal, "$digit <= $atom"),
   Form("$atom > $digit").reads(:strict_includes_equal, "$atom >= $digit"),
-  Form("$digit < $atom <= $number").reads(:strict_includes_equal, "$digit <= $atom <= $number"),
-  Form("not ($test) or $test2"),
+  Form("$digit < $atom <= $number")
+    .reads(:strict_includes_equal, "$digit <= $atom <= $number")
+    .reads(:equal_left_out, "$digit < $atom < $number"),
+  Form("not ($test) or $test2").reads(:and_or_swapped, "not ($test) and $test2"),
+  Form("($atom and $atom2 or $digit)").reads(:and_or_swapped, "(($atom or $atom2) and $digit)"),
 ]
 
 const simple_statements: List<Form> = [
@@ -503,6 +535,7 @@ const errors: List<Form> = [
   Form("s + 1").reads(:digits_are_numbers, "on_digits(s, '+', 1)"),
   Form("s < 1"),
   Form("None > x"),
+  Form("s <= 1"),
   Form("s ** 2"),
   Form("a[s]"),
   Form("a[0.0]"),

@@ -29,6 +29,8 @@ pub type Misunderstanding =
   | while_stops_at_once
   | swap_in_sequence
   | local_changes_global
+  | equal_left_out
+  | and_or_swapped
 
 // What the student believes, and then what Python does.
 pub table in_english(misunderstanding: Misunderstanding) -> Str {
@@ -59,6 +61,8 @@ pub table in_english(misunderstanding: Misunderstanding) -> Str {
   :while_stops_at_once         => "Thinks while stops once its test is false. It finishes the pass."
   :swap_in_sequence            => "Thinks a, b = b, a assigns in turn. It reads both values first."
   :local_changes_global        => "Thinks x = 1 in a function changes the global x. It sets a local."
+  :equal_left_out              => "Thinks <= and >= are false of equal values. They're true."
+  :and_or_swapped              => "Reads 'and' as 'or', and 'or' as 'and'. Only 'and' needs both."
 }
 
 pub table in_korean(misunderstanding: Misunderstanding) -> Str {
@@ -89,4 +93,6 @@ pub table in_korean(misunderstanding: Misunderstanding) -> Str {
   :while_stops_at_once         => "조건이 거짓이 되는 즉시 while이 멈춘다고 본다. 본문은 마저 실행된다."
   :swap_in_sequence            => "a, b = b, a가 차례로 대입한다고 본다. 오른쪽을 먼저 모두 계산한다."
   :local_changes_global        => "함수 안의 대입이 전역 변수를 바꾼다고 본다. 지역 변수만 바뀐다."
+  :equal_left_out              => "두 값이 같을 때 <=와 >=가 거짓이라고 본다. 실제로는 참이다."
+  :and_or_swapped              => "and를 or로, or를 and로 본다. 실제로는 and만 둘 다 참이어야 한다."
 }

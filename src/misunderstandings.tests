@@ -443,3 +443,17 @@ test "async code is misread as plain code is" {
   student = each(Misunderstanding.all)
   expect student.output(source) == student.output(source.replace("async ", ""))
 }
+
+test "equal_left_out" {
+  student = Misunderstanding.equal_left_out
+  expect student.output("print(1 <= 1.0, 'a' >= 'a', [1] <= [2], 1 >= 2)")
+    == "False False True False"
+  expect student.output("print(1 <= 2 <= 2, 1 < 2 <= 3 == 3, 1 <= 1 in [1])") == "False True False"
+  expect student.output("class A:\n  def __le__(a, b): return 'own'\nprint(A() <= A())") == "own"
+}
+
+test "and_or_swapped" {
+  student = Misunderstanding.and_or_swapped
+  expect student.output("print(1 and 0, 1 or 0, 2 and print('skipped'))") == "1 0 2"
+  expect student.output("print(1 and 2 or 0, 0 or 1 and 2, (lambda: 3)())") == "0 0 3"
+}

@@ -186,16 +186,24 @@ def chain_of(node):
 
 @rewrite
 def strict_includes_equal(node):
-    if not (isinstance(node, ast.Compare) and has_any(node.ops, ast.Lt | ast.Gt)):
+    recompare(node, {ast.Lt: ast.LtE, ast.Gt: ast.GtE}, Lenient)
+
+
+@rewrite
+def equal_left_out(node):
+    recompare(node, {ast.LtE: ast.Lt, ast.GtE: ast.Gt}, Strict)
+
+
+def recompare(node, readings, stand_in):
+    if not (isinstance(node, ast.Compare) and has_any(node.ops, tuple(readings))):
         return
     if has_any(node.ops, ast.Is | ast.IsNot | ast.In | ast.NotIn):  # These need the real operands.
-        node.ops = [INCLUDING_EQUAL.get(type(op), type(op))() for op in node.ops]
+        node.ops = [readings.get(type(op), type(op))() for op in node.ops]
     else:
-        node.left = call(Lenient, node.left)
-        node.comparators = [call(Lenient, operand) for operand in node.comparators]
+        node.left = call(stand_in, node.left)
+        node.comparators = [call(stand_in, operand) for operand in node.comparators]
 
 
-INCLUDING_EQUAL = {ast.Lt: ast.LtE, ast.Gt: ast.GtE}
 SCALARS = (int, float, str)
 
 
@@ -203,8 +211,7 @@ def has_any(operators, kinds):
     return any(isinstance(each, kinds) for each in operators)
 
 
-@helper
-class Lenient:
+class Operand:
     """Stands in for an operand. Using <= for < would fail differently, and may not be defined."""
 
     def __init__(self, value):
@@ -217,10 +224,10 @@ class Lenient:
             return self.value == other.value
 
     def __lt__(self, other):
-        return self.value < other.value or self.is_tied_with(other)
+        return self.value < other.value
 
     def __gt__(self, other):
-        return self.value > other.value or self.is_tied_with(other)
+        return self.value > other.value
 
     def __le__(self, other):
         return self.value <= other.value
@@ -233,6 +240,33 @@ class Lenient:
 
     def __ne__(self, other):
         return self.value != other.value
+
+
+@helper
+class Lenient(Operand):
+    def __lt__(self, other):
+        return self.value < other.value or self.is_tied_with(other)
+
+    def __gt__(self, other):
+        return self.value > other.value or self.is_tied_with(other)
+
+
+@helper
+class Strict(Operand):
+    def __le__(self, other):
+        return self.unless_tied(self.value <= other.value, other)
+
+    def __ge__(self, other):
+        return self.unless_tied(self.value >= other.value, other)
+
+    def unless_tied(self, result, other):
+        return False if result and self.is_tied_with(other) else result
+
+
+@rewrite
+def and_or_swapped(node):
+    if isinstance(node, ast.BoolOp):
+        node.op = ast.Or() if isinstance(node.op, ast.And) else ast.And()
 
 
 @rewrite
