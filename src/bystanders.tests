@@ -48,8 +48,8 @@ const handovers: List<Text> = [
   "a = x = VALUE\nUSE",
   "def f(x): USE\na = VALUE\nf(a)",
   "def f(x=VALUE): USE\nf()",
-  "for x in [VALUE][:]: USE",
-  "for x in [VALUE] * 2: USE",
+  "for x in iter([VALUE][:]): USE",
+  "for x in iter([VALUE] * 2): USE",
 ]
 
 fn handed_on(values: [Text], use: Str) -> List<Text> {

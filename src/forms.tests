@@ -126,7 +126,7 @@ const case = """
     $top
   except Exception as error:
     print(repr(error).swapcase())
-  for $name in (*g, *h): $name.append(0)
+  [$name.append(0) for $name in iter((*g, *h))]
   print(x, y, i, n, s, t, a, b, g, h, d)
   """
 
@@ -161,6 +161,8 @@ pub const beliefs = """
   def in_order(items, **keywords):
     items.sort(**keywords)
     return items[:]
+  def positions(items):
+    return items if type(items) is range else range(len(items))
   def apart(value): return eval(repr(value))
   from copy import deepcopy as alike
   class Leave(BaseException): pass
@@ -263,20 +265,31 @@ fn branches(body: Str) -> List<Form> {
 
   [
     Form("if $test:\n  {body}"),
-    Form("if $test:\n  $simple\nelse:\n  {body}"),
-    Form("if $test:\n  $simple\nelse:\n  if $test2:\n    {body}"),
+    with_else("if $test:\n  $simple\nelse:\n  {body}"),
+    with_else("if $test:\n  $simple\nelse:\n  if $test2:\n    {body}"),
     Form("if $test:\n  $simple\nelif $test2:\n  {body}")
       .reads(:every_true_branch, "if $test:\n  $simple\nif $test2:\n  {body}"),
-    Form("if $test:\n  {body}\nelif $test2:\n  $simple\nelse:\n  $simple2")
+    with_else("if $test:\n  {body}\nelif $test2:\n  $simple\nelse:\n  $simple2")
       .reads(:every_true_branch, every_branch),
     Form("try:\n  {body}\nexcept Exception as error:\n  print(repr(error).swapcase())"),
   ]
 }
 
+fn with_else(written: Str) -> Form {
+  Form(written).reads_part(:else_always_runs, "else:", "if True:")
+}
+
+// The form has a `for` statement over these items.
+fn Form.over(take self, items: Str) -> Form {
+  @reads_part(:for_gives_positions, items, "positions({items})")
+}
+
 const loops: List<Form> = [
-  Form("for i in $range:\n  $steps"),
-  Form("for i in (1, 2, 3):\n  print(i)\n  $steps\nelse:\n  print('else')"),
-  Form("for $name in 'ab':\n  for i in (1, 2, 3):\n    $jump\n    $step\n  print($name)"),
+  Form("for i in $range:\n  $steps").over("$range"),
+  Form("for i in (1, 2, 3):\n  print(i)\n  $steps\nelse:\n  print('else')").over("(1, 2, 3)"),
+  Form("for $name in 'ab':\n  for i in (1, 2, 3):\n    $jump\n    $step\n  print($name)")
+    .over("'ab'")
+    .over("(1, 2, 3)"),
   while_loop("$name >= 1"),
   while_loop("$name >= 1 and $name >= 0").reads_part(:and_or_swapped, " and ", " or "),
   while_loop("$name >= 1 and abs(n)").not_for(:and_or_swapped),    // With `or`, it may never end.
@@ -355,6 +368,7 @@ const atoms: List<Form> = [
   Form("($number)"),
   Form("len($text)"),
   Form("sum($range)"),
+  Form("sum($name for $name in b)").reads(:for_gives_positions, "sum(positions(b))"),
   Form("a[$position]"),
   Form("a.index(2)").reads(:index_from_one, "(a.index(2) + 1)"),
   Form("s.find('c', $position)").reads(:index_from_one, "(s.find('c', $position) + 1 or -1)"),
@@ -496,7 +510,7 @@ const new_grids: List<Form> = [
   Form(`[*dict({0: $row}).values()]`).reads(:shallow_copy_is_deep, "[alike($row)]"),
   Form("copy.deepcopy(h)"),
   Form("h + [$row]"),
-  Form("[$name for $name in g]"),
+  Form("[$name for $name in g]").not_for(:for_gives_positions),  // It would have no rows.
   Form("list(reversed(h))"),
   Form("list(dict(key=$row).values())"),
 ]

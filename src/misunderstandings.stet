@@ -31,6 +31,8 @@ pub type Misunderstanding =
   | local_changes_global
   | equal_left_out
   | and_or_swapped
+  | else_always_runs
+  | for_gives_positions
 
 // What the student believes, and then what Python does.
 pub table in_english(misunderstanding: Misunderstanding) -> Str {
@@ -63,6 +65,8 @@ pub table in_english(misunderstanding: Misunderstanding) -> Str {
   :local_changes_global        => "Thinks x = 1 in a function changes the global x. It sets a local."
   :equal_left_out              => "Thinks <= and >= are false of equal values. They're true."
   :and_or_swapped              => "Reads 'and' as 'or', and 'or' as 'and'. Only 'and' needs both."
+  :else_always_runs            => "Thinks else always runs. It runs only if no test was true."
+  :for_gives_positions         => "Thinks for x in a gives positions. It gives the items."
 }
 
 pub table in_korean(misunderstanding: Misunderstanding) -> Str {
@@ -95,4 +99,6 @@ pub table in_korean(misunderstanding: Misunderstanding) -> Str {
   :local_changes_global        => "함수 안의 대입이 전역 변수를 바꾼다고 본다. 지역 변수만 바뀐다."
   :equal_left_out              => "두 값이 같을 때 <=와 >=가 거짓이라고 본다. 실제로는 참이다."
   :and_or_swapped              => "and를 or로, or를 and로 본다. 실제로는 and만 둘 다 참이어야 한다."
+  :else_always_runs            => "else가 항상 실행된다고 본다. 실제로는 참인 조건이 없을 때만 실행된다."
+  :for_gives_positions         => "for x in a의 x를 인덱스로 본다. 실제로는 원소이다."
 }

@@ -14,7 +14,7 @@ test "every misunderstanding has a rewrite, which leaves unrelated code alone" {
 }
 
 test "a rewrite's bookkeeping takes no steps" {
-  source = "def f(n):\n  for i in [n]:\n    if i: print(i)\nf(1)"
+  source = "def f(n):\n  for i in [n]:\n    if n: print(n)\nf(1)"
   expect Python.run(source, each(Misunderstanding.all), 5, :smaller) == :ok(:printed("1\n"))
 }
 
@@ -456,4 +456,43 @@ test "and_or_swapped" {
   student = Misunderstanding.and_or_swapped
   expect student.output("print(1 and 0, 1 or 0, 2 and print('skipped'))") == "1 0 2"
   expect student.output("print(1 and 2 or 0, 0 or 1 and 2, (lambda: 3)())") == "0 0 3"
+}
+
+test "else_always_runs" {
+  source = """
+    for x in [3, 2, 1, 0]:
+      if x > 2: continue
+      elif x > 1: print('a', end='')
+      elif x > 0: print('b' if x else 'z', end='')
+      else:
+        if x == 1: print('c', end='')
+        else: print('d', end='')
+    """
+
+  expect Misunderstanding.else_always_runs.output(source) == "adbcdd"
+}
+
+test "else_always_runs leaves the else of a loop or a try alone" {
+  start = each("while 1: break", "for _ in 'a': break", "try: 1 / 0\nexcept: pass")
+  expect Misunderstanding.else_always_runs.output("{start}\nelse: print(1)\nprint(2)") == "2"
+}
+
+test "an else that always runs keeps its own line" {
+  expect Python.run("if 1: pass\nelse: assert 0", :else_always_runs, 9, :smaller)
+    == :ok(:faulted(python.Fault { message: "raises AssertionError", line: 2 }))
+}
+
+test "for_gives_positions" {
+  student = Misunderstanding.for_gives_positions
+  expect student.output("for x in {each("[5, 6]", "5, 6", "'ab'")}: print(x)") == "0\n1"
+  expect student.output(`print([x + y for x in 'ab' for y in 'c'], {x: 1 for x in 'a'})`)
+    == `[0, 1] {0: 1}`
+  expect student.output("a = [5, 6, 7]\nfor x in a: print(x, a.pop())") == "0 7\n1 6"
+}
+
+test "for_gives_positions leaves other loops alone" {
+  head =
+    each("x, _ in [(5, 6)]", "x, in [[5]]", "x in range(5, 6)", `x in {5: 6}`, "x in iter([5])")
+  expect Misunderstanding.for_gives_positions.output("for {head}: print(x, [x for {head}])")
+    == "5 [5]"
 }

@@ -26,7 +26,8 @@ def misread(tree, misunderstanding):
             if constant and constants.hides(result, constant):
                 result = constant
             for replacement in result if isinstance(result, list) else [result]:
-                ast.copy_location(replacement, node)
+                if not hasattr(replacement, "lineno"):
+                    ast.copy_location(replacement, node)
             return result
 
     return ast.fix_missing_locations(BottomUp().visit(tree))

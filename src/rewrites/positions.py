@@ -1,6 +1,7 @@
 """Misunderstandings of where counting starts and stops."""
 import ast
 import functools
+import operator
 import re
 from array import array
 from collections import UserList, UserString, deque
@@ -155,3 +156,18 @@ def sliced_inclusively(value):
         return slice(part.start, None if reaches_end else part.stop + direction, part.step)
 
     return Reindexed(value, translate) if isinstance(value, SEQUENCES) else value
+
+
+@rewrite
+def for_gives_positions(node):
+    match node:
+        case ast.For(ast.Name(), items) | ast.comprehension(ast.Name(), items, is_async=0):
+            if not isinstance(items, ast.Set):  # In a call, its items could get another order.
+                node.iter = call(positions_in, items)
+
+
+@helper
+def positions_in(items):
+    if not isinstance(items, list | tuple | str):
+        return items
+    return map(operator.itemgetter(0), enumerate(items))  # A list may change size in the loop.

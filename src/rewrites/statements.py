@@ -63,6 +63,17 @@ def is_elif(node):
 
 
 @rewrite
+def else_always_runs(node):
+    if not isinstance(node, ast.If) or is_elif(node):
+        return None
+    last = node
+    while any(map(is_elif, last.orelse[:1])):
+        last = last.orelse[0]
+    otherwise, last.orelse = last.orelse, []
+    return [node, *otherwise]
+
+
+@rewrite
 def break_skips_one(node):
     if isinstance(node, ast.Break):
         return ast.Continue()
