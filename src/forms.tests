@@ -163,6 +163,9 @@ pub const beliefs = """
     return items[:]
   def positions(items):
     return items if type(items) is range else range(len(items))
+  def one_more(test):
+    while test(): yield
+    yield
   def apart(value): return eval(repr(value))
   from copy import deepcopy as alike
   class Leave(BaseException): pass
@@ -312,6 +315,7 @@ fn while_loop(test: Str) -> Form {
 
   Form("$name = 3\nwhile {test}:\n  $name -= 1\n  $steps\nelse:\n  print('else')")
     .reads(:while_stops_at_once, watched)
+    .reads_part(:while_one_more_pass, "while {test}:", "for $name2 in one_more(lambda: {test}):")
     .reads_part(:equal_left_out, ">=", ">")
 }
 

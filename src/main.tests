@@ -407,9 +407,9 @@ const binary = """
 test "an answer that's too long doesn't count, and a rejection says so" with scenarios {
   too_long = "prints an answer too long to be an option"
   with_tool(() => {
-    digits = run_command("- --options 4", input: binary)
+    digits = run_command("- --options 5", input: binary)
     expect digits.exit_code == 1 and digits.stdout == ""
-    expect digits.stderr.contains("it needs 3 distinct wrong answers, and has 2\n")
+    expect digits.stderr.contains("it needs 4 distinct wrong answers, and has 3\n")
     expect digits.stderr.contains("\n  double_slash_keeps_fraction: {too_long}\n")
 
     crosses = run_command("- --options 2", input: "print('x' * (163 % 2))")
@@ -424,6 +424,25 @@ test "a question with enough usable answers isn't rejected for a long one" with 
     expect outcome.exit_code == 0
     expect not outcome.stdout.contains("double_slash_keeps_fraction")
   })
+}
+
+test "one more pass gives a binary number a leading zero" with scenarios {
+  ending = """
+    ① 3
+    ② 0136
+    ③ 1101
+    ④ 01101
+
+    Key: ③
+
+    Explanations
+    ① [digits_are_numbers] Thinks '1' + '2' is 3 and '2' * 3 is 6. They're '12' and '222'.
+    ② [percent_is_quotient] Thinks % gives the quotient. It gives the remainder.
+    ③ Correct. This is what the program prints.
+    ④ [while_one_more_pass] Thinks while makes one more pass after a false test. It stops.
+    """
+
+  expect_sheet(binary, 4, ending)
 }
 
 test "a wrong answer may be five times as long as the right one" with scenarios {

@@ -33,6 +33,7 @@ pub type Misunderstanding =
   | and_or_swapped
   | else_always_runs
   | for_gives_positions
+  | while_one_more_pass
 
 // What the student believes, and then what Python does.
 pub table in_english(misunderstanding: Misunderstanding) -> Str {
@@ -67,6 +68,7 @@ pub table in_english(misunderstanding: Misunderstanding) -> Str {
   :and_or_swapped              => "Reads 'and' as 'or', and 'or' as 'and'. Only 'and' needs both."
   :else_always_runs            => "Thinks else always runs. It runs only if no test was true."
   :for_gives_positions         => "Thinks for x in a gives positions. It gives the items."
+  :while_one_more_pass         => "Thinks while makes one more pass after a false test. It stops."
 }
 
 pub table in_korean(misunderstanding: Misunderstanding) -> Str {
@@ -101,4 +103,5 @@ pub table in_korean(misunderstanding: Misunderstanding) -> Str {
   :and_or_swapped              => "and를 or로, or를 and로 본다. 실제로는 and만 둘 다 참이어야 한다."
   :else_always_runs            => "else가 항상 실행된다고 본다. 실제로는 참인 조건이 없을 때만 실행된다."
   :for_gives_positions         => "for x in a의 x를 인덱스로 본다. 실제로는 원소이다."
+  :while_one_more_pass         => "조건이 거짓인 뒤에도 while이 한 번 더 반복한다고 본다. 실제로는 멈춘다."
 }

@@ -496,3 +496,17 @@ test "for_gives_positions leaves other loops alone" {
   expect Misunderstanding.for_gives_positions.output("for {head}: print(x, [x for {head}])")
     == "5 [5]"
 }
+
+test "while_one_more_pass" {
+  student = Misunderstanding.while_one_more_pass
+  expect student.output("a = [1, 0, 1]\nwhile a.pop(): print(a)\nprint(a)") == "[1, 0]\n[1]\n[1]"
+  expect student.output("for c in 'ab':\n  while 0: print(c)") == "a\nb"
+  expect student.output("while 0:\n  print(1)\n  continue\nelse: print(2)") == "1\n2"
+  expect student.output("while 0:\n  print(1)\n  break\nelse: print(2)") == "1"
+}
+
+test "while_one_more_pass keeps track of each call's own loop" {
+  source =
+    "def f(n):\n  while n < 2: yield (n := n + 1)\na, b = f(0), f(5)\n" + "print(next(a), *b, *a)"
+  expect Misunderstanding.while_one_more_pass.output(source) == "1 6 2 3"
+}

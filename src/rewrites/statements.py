@@ -21,7 +21,12 @@ FLAGS = {}
 
 
 def set_flag(name, value):
-    return uncounted(ast.Expr(call(write_flag, ast.Constant(name), ast.Constant(value))))
+    return uncounted(ast.Expr(setting_flag(name, value)))
+
+
+def setting_flag(name, value):
+    """Returns an expression that has the flag's new value."""
+    return call(write_flag, ast.Constant(name), ast.Constant(value))
 
 
 def flag(name):
@@ -31,6 +36,7 @@ def flag(name):
 @helper
 def write_flag(name, value):
     FLAGS[id(inspect.currentframe().f_back), name] = value
+    return value
 
 
 @helper
@@ -128,6 +134,21 @@ def jump_unless(test, jump):
     """A test that raises partway through a pass, as a[i] may, isn't false."""
     ignore = ast.ExceptHandler(None, None, [uncounted(ast.Pass())])
     return uncounted(ast.Try([when(negated(test), uncounted(jump))], [ignore], [], []))
+
+
+@rewrite
+def while_one_more_pass(node):
+    if isinstance(node, ast.While):
+        return with_last_pass(node, when_test_is=False)
+
+
+def with_last_pass(loop, when_test_is):
+    """After such a test, the `while` makes one pass, and then ends as if it had run out."""
+    is_last = f"last pass of the loop on line {loop.lineno}"
+    join = ast.And() if when_test_is else ast.Or()
+    test = ast.BoolOp(join, [loop.test, setting_flag(is_last, True)])
+    loop.test = ast.BoolOp(ast.And(), [negated(flag(is_last)), test])
+    return [set_flag(is_last, False), loop]
 
 
 @rewrite
