@@ -101,7 +101,7 @@ pub fn of(kind: Kind) -> List<Form> {
     :row => ["$held_row", "$new_row"].map(Form.new)
     :new_grid => new_grids
     :error => errors
-    :bystander => bystanders.map(Form.new)
+    :bystander => bystanders.map(Form.new) + [with_else(enumeration)]
     :name => []
   }
 }
@@ -410,6 +410,9 @@ const simple_statements: List<Form> = [
     .reads(:percent_is_quotient, "y = quotient(y, $atom)")
     .reads(:division_toward_zero, "y = left_over(y, $atom)"),
   Form("x = $digit\nx **= $digit2").reads(:power_is_product, "x = $digit * $digit2"),
+  Form(
+    "def $name(depth):\n  return depth * $name(depth - 1) - 1 if depth else $digit\nx = $name($digit2)"
+  ).reads(:base_case_ends_all, "x = $digit"),
   Form("x, y = y, $number").reads(:swap_in_sequence, "x = y\ny = $number"),
 ]
 
@@ -573,7 +576,6 @@ const bystanders: List<Text> = [
   "class $name:\n  def upper(self): return 1\n  def pop(self, at): return at\n"
     + "$name2 = $name()\nprint($name2.upper(), $name2.upper(), $name2.pop(0))",
   "class $name:\n  def copy(self): return g\nprint($name().copy() is g)",
-  "import enum\nclass $name(enum.Enum):\n  A = B = 1\n  if x: C = 2\n  else: D = 3\nprint(*$name)",
   "import dataclasses\n@dataclasses.dataclass\nclass $name:\n  'Text.'\n  items: list[int]\n"
     + "print($name([1]), $name.__doc__, $name.__annotations__)",
   "def $name(*, key=0):\n  'Text.'\n  yield key\nprint(*$name(), $name.__doc__)",
@@ -582,3 +584,6 @@ const bystanders: List<Text> = [
   "$name, $name2 = divmod(7, 2)\n$name, *$name2 = 1, $name, $name2\nprint($name, $name2)",
   "$name = [-1, -2]\na[$name.pop()] *= 2\nprint($name)",
 ]
+
+const enumeration =
+  "import enum\nclass $name(enum.Enum):\n  A = B = 1\n  if x: C = 2\n  else: D = 3\nprint(*$name)"

@@ -87,6 +87,8 @@ class CountSteps(ast.NodeTransformer):
 
     def visit(self, node):
         self.generic_visit(node)
+        if getattr(node, "is_uncounted", False):
+            return node
         step = ast.Call(ast.Name(STEP, ast.Load()), [], [])
         match node:
             case ast.Expr(ast.Constant(str())) | ast.ImportFrom(module="__future__"):
@@ -95,9 +97,9 @@ class CountSteps(ast.NodeTransformer):
                 node.body.insert(0, ast.Expr(step))
             case ast.comprehension():
                 node.ifs.insert(0, step)
-            case ast.Lambda() if not getattr(node, "is_uncounted", False):
+            case ast.Lambda():
                 node.body = ast.BoolOp(ast.And(), [step, node.body])
-        if isinstance(node, ast.stmt) and not getattr(node, "is_uncounted", False):
+        if isinstance(node, ast.stmt):
             return [ast.copy_location(ast.Expr(step), node), node]
         return node
 

@@ -34,6 +34,7 @@ pub type Misunderstanding =
   | else_always_runs
   | for_gives_positions
   | while_one_more_pass
+  | base_case_ends_all
 
 // What the student believes, and then what Python does.
 pub table in_english(misunderstanding: Misunderstanding) -> Str {
@@ -69,6 +70,7 @@ pub table in_english(misunderstanding: Misunderstanding) -> Str {
   :else_always_runs            => "Thinks else always runs. It runs only if no test was true."
   :for_gives_positions         => "Thinks for x in a gives positions. It gives the items."
   :while_one_more_pass         => "Thinks while makes one more pass after a false test. It stops."
+  :base_case_ends_all          => "Thinks the base case ends every call. Each caller goes on."
 }
 
 pub table in_korean(misunderstanding: Misunderstanding) -> Str {
@@ -104,4 +106,5 @@ pub table in_korean(misunderstanding: Misunderstanding) -> Str {
   :else_always_runs            => "else가 항상 실행된다고 본다. 실제로는 참인 조건이 없을 때만 실행된다."
   :for_gives_positions         => "for x in a의 x를 인덱스로 본다. 실제로는 원소이다."
   :while_one_more_pass         => "조건이 거짓인 뒤에도 while이 한 번 더 반복한다고 본다. 실제로는 멈춘다."
+  :base_case_ends_all          => "종료 조건이 모든 재귀 호출을 끝낸다고 본다. 호출한 쪽은 계속 실행된다."
 }

@@ -1,7 +1,9 @@
 """Rewrites a program as a mistaken student would understand it."""
 import ast
 
-from . import defaults, operators, positions, sharing, statements  # These register their rewrites.
+# These register their rewrites.
+from . import defaults, operators, positions, recursion, sharing, statements
+
 from . import constants
 from .positions import made_up_text_in
 from .registry import HELPERS, REWRITES

@@ -101,5 +101,9 @@ def loop_around(node):
 
 
 def start_with(function, statements):
-    start = 0 if ast.get_docstring(function) is None else 1
+    start = start_of(function)
     function.body[start:start] = statements
+
+
+def start_of(function):
+    return 0 if ast.get_docstring(function) is None else 1
