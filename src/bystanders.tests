@@ -10,6 +10,9 @@ fn expect_all_agree(lines: [Text], except: [Misunderstanding] = []) {
   expect Python.run(source, student, 100_000, :smaller) == :ok(:printed(output))
 }
 
+// These two rightly change nearly any loop.
+const loop_changers: List<Misunderstanding> = [:loop_runs_once, :next_line_in_loop]
+
 // Each has the same value under every misunderstanding.
 const constants: List<Text> = [
   "'a' + 'b'",
@@ -30,7 +33,7 @@ test "equal constants stay one object" {
 
 test "a set of constants keeps its order" {
   sets = constants[2..].map(constant => "\{10, 20, 30, 40, {constant}}")
-  expect_all_agree(sets.map(set => "print({set})\nfor x in {set}: print(x)"))
+  expect_all_agree(sets.map(set => "print({set})\nfor x in {set}: print(x)"), except: loop_changers)
 }
 
 test "a postponed type hint keeps its text" {
@@ -48,8 +51,8 @@ const handovers: List<Text> = [
   "a = x = VALUE\nUSE",
   "def f(x): USE\na = VALUE\nf(a)",
   "def f(x=VALUE): USE\nf()",
-  "for x in iter([VALUE][:]): USE",
-  "for x in iter([VALUE] * 2): USE",
+  "for x in iter([VALUE][:]): USE\nelse: pass",
+  "match [VALUE] * 2:\n  case x, a: USE\nfor x in iter([a]): USE\nelse: pass",
 ]
 
 fn handed_on(values: [Text], use: Str) -> List<Text> {
@@ -117,10 +120,13 @@ test "no rewrite calls a class's own methods more often" {
     ("@property\n  def left(self)", "a.left"),
   )
 
-  expect_all_agree([
-    "class A:\n  n = 2\n  {method}:\n    self.calls.append(1)\n    return bool(self.n)",
-    "a = A()\na.calls = []\nwhile {test}: a.n -= 1\nprint(a.calls)",
-  ])
+  expect_all_agree(
+    [
+      "class A:\n  n = 2\n  {method}:\n    self.calls.append(1)\n    return bool(self.n)",
+      "a = A()\na.calls = []\nwhile {test}: a.n -= 1\nprint(a.calls)",
+    ],
+    except: loop_changers,
+  )
 }
 
 test "comparing two objects prints no more than it did" {
@@ -140,7 +146,7 @@ test "looking at a loop's test uses up and adds nothing" {
       + "while {test}:\n  key = 'b'\n  print(*counts)\n  break"
   })
 
-  expect_all_agree(["import collections"] + loops, except: [:break_skips_one])
+  expect_all_agree(["import collections"] + loops, except: [:break_skips_one, :next_line_in_loop])
 }
 
 test "a program's own words aren't taken for a rewrite's" {

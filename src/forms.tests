@@ -48,14 +48,15 @@ pub fn Form.as_read_by(self, student: Misunderstanding) -> Text {
   text
 }
 
-// `top` is code outside any function, a `step` is a statement inside a loop, and a `name` is a
-// variable that nothing else uses.
+// `top` is code outside any function, a `step` is a statement inside a loop, an `open_loop` has
+// no `else`, and a `name` is a variable that nothing else uses.
 pub type Kind =
   | case
   | top
   | block
   | statement
   | loop
+  | open_loop
   | steps
   | step
   | jump
@@ -83,7 +84,9 @@ pub fn of(kind: Kind) -> List<Form> {
     :top => tops
     :block => [Form("$statement\n$statement2")]
     :statement => statements + branches("$block")
-    :loop => loops
+    // A form that ends in an open loop can't say what line comes next.
+    :loop => open_loops.map(form => form.not_for(:next_line_in_loop)) + loops_with_else
+    :open_loop => open_loops
     :steps => [Form("$step\n$step2")]
     :step => steps + branches("$steps")
     :jump => jumps
@@ -251,6 +254,9 @@ const statements: List<Form> = [
   Form("$simple"),
   Form("$loop").reads(:break_leaves_all_loops, "try:\n  $loop\nexcept Leave: pass"),
   Form("$loop").reads(:break_leaves_all_loops, "try:\n  $loop\nexcept Leave: pass"),
+  Form("$open_loop\nprint(i, $number)")
+    .reads(:break_leaves_all_loops, "try:\n  $open_loop\nexcept Leave: pass\nprint(i, $number)")
+    .reads(:next_line_in_loop, "$open_loop\n  print(i, $number)"),
 ]
 
 // `body` is the hole for what they contain.
@@ -284,15 +290,20 @@ fn with_else(written: Str) -> Form {
 
 // The form has a `for` statement over these items.
 fn Form.over(take self, items: Str) -> Form {
-  @reads_part(:for_gives_positions, items, "positions({items})")
+  @reads_part(:loop_runs_once, items, "{items}[:1]")
+    .reads_part(:for_gives_positions, items, "positions({items})")
 }
 
-const loops: List<Form> = [
+const open_loops: List<Form> = [
   Form("for i in $range:\n  $steps").over("$range"),
-  Form("for i in (1, 2, 3):\n  print(i)\n  $steps\nelse:\n  print('else')").over("(1, 2, 3)"),
   Form("for $name in 'ab':\n  for i in (1, 2, 3):\n    $jump\n    $step\n  print($name)")
     .over("'ab'")
-    .over("(1, 2, 3)"),
+    .over("(1, 2, 3)")
+    .reads_part(:next_line_in_loop, "print", "  print"),
+]
+
+const loops_with_else: List<Form> = [
+  Form("for i in (1, 2, 3):\n  print(i)\n  $steps\nelse:\n  print('else')").over("(1, 2, 3)"),
   while_loop("$name >= 1"),
   while_loop("$name >= 1 and $name >= 0").reads_part(:and_or_swapped, " and ", " or "),
   while_loop("$name >= 1 and abs(n)").not_for(:and_or_swapped),    // With `or`, it may never end.
@@ -316,6 +327,7 @@ fn while_loop(test: Str) -> Form {
   Form("$name = 3\nwhile {test}:\n  $name -= 1\n  $steps\nelse:\n  print('else')")
     .reads(:while_stops_at_once, watched)
     .reads_part(:while_one_more_pass, "while {test}:", "for $name2 in one_more(lambda: {test}):")
+    .reads_part(:loop_runs_once, "while {test}:", "for $name2 in 'a' * bool({test}):")
     .reads_part(:equal_left_out, ">=", ">")
 }
 

@@ -55,15 +55,18 @@ test "in Korean, only the wording changes" with scenarios {
 
 test "a question with too few distinct answers is rejected with the reason" with scenarios {
   reason = """
-    it needs 4 distinct wrong answers, and has 3
+    it needs 5 distinct wrong answers, and has 4
       range_from_one: prints c
       index_from_one: prints ab ⏎ b
       inclusive_slice: prints bcd ⏎ cd
+      loop_runs_once: prints bc
       inclusive_range: prints what looks like the right answer
       No other misunderstanding changes the output.
     """
 
-  with_tool(() => { expect run_command("letters.py") == rejected(reason) })
+  with_tool(() => {
+    expect run_command("letters.py --options 6") == rejected(reason)
+  })
 }
 
 test "a program with no answer of its own is rejected with the reason" with scenarios {
@@ -407,9 +410,9 @@ const binary = """
 test "an answer that's too long doesn't count, and a rejection says so" with scenarios {
   too_long = "prints an answer too long to be an option"
   with_tool(() => {
-    digits = run_command("- --options 5", input: binary)
+    digits = run_command("- --options 7", input: binary)
     expect digits.exit_code == 1 and digits.stdout == ""
-    expect digits.stderr.contains("it needs 4 distinct wrong answers, and has 3\n")
+    expect digits.stderr.contains("it needs 6 distinct wrong answers, and has 5\n")
     expect digits.stderr.contains("\n  double_slash_keeps_fraction: {too_long}\n")
 
     crosses = run_command("- --options 2", input: "print('x' * (163 % 2))")
@@ -458,6 +461,101 @@ test "a wrong answer may be five times as long as the right one" with scenarios 
     """
 
   expect_sheet("print('x' * (2120 % 21))", 2, ending)
+}
+
+test "a textbook sum gives five options" with scenarios {
+  source = """
+    i = 0
+    s = 0
+    while s <= 10:
+        i += 1
+        s += i
+    print(i, s)
+    """
+
+  ending = """
+    ① 1 1
+    ② 5 15
+    ③ 6 21
+    ④ 1 1
+      2 3
+      3 6
+      4 10
+      5 15
+    ⑤ 4 10
+
+    Key: ②
+
+    Explanations
+    ① [loop_runs_once] Thinks a loop's body runs only once. It repeats.
+    ② Correct. This is what the program prints.
+    ③ [while_one_more_pass] Thinks while makes one more pass after a false test. It stops.
+    ④ [next_line_in_loop] Reads the line after a loop as inside it. It runs afterwards.
+    ⑤ [equal_left_out] Thinks <= and >= are false of equal values. They're true.
+    """
+
+  expect_sheet(source, 5, ending)
+}
+
+test "a textbook branch gives six options" with scenarios {
+  source = """
+    t = 0
+    for s in [70, 85, 40]:
+        if s >= 70 and s != 85:
+            t = t + s
+        else:
+            t = t + 1
+    print(t)
+    """
+
+  ending = """
+    ① 70
+      71
+      72
+    ② 195
+    ③ 3
+    ④ 70
+    ⑤ 72
+    ⑥ 73
+
+    Key: ⑤
+
+    Explanations
+    ① [next_line_in_loop] Reads the line after a loop as inside it. It runs afterwards.
+    ② [and_or_swapped] Reads 'and' as 'or', and 'or' as 'and'. Only 'and' needs both.
+    ③ [equal_left_out] Thinks <= and >= are false of equal values. They're true.
+      [for_gives_positions] Thinks for x in a gives positions. It gives the items.
+    ④ [loop_runs_once] Thinks a loop's body runs only once. It repeats.
+    ⑤ Correct. This is what the program prints.
+    ⑥ [else_always_runs] Thinks else always runs. It runs only if no test was true.
+    """
+
+  expect_sheet(source, 6, ending)
+}
+
+test "a textbook recursion offers its base case" with scenarios {
+  source = """
+    def f(n):
+        if n >= 2:
+            return n + f(n - 1)
+        return 5
+    print(f(4), f(2))
+    """
+
+  ending = """
+    ① 5 5
+    ② 12 5
+    ③ 14 7
+
+    Key: ③
+
+    Explanations
+    ① [base_case_ends_all] Thinks the base case ends every call. Each caller goes on.
+    ② [equal_left_out] Thinks <= and >= are false of equal values. They're true.
+    ③ Correct. This is what the program prints.
+    """
+
+  expect_sheet(source, 3, ending)
 }
 
 // A run prints a number, in one of these ways. Those of one `family` look the same, and those of

@@ -35,6 +35,8 @@ pub type Misunderstanding =
   | for_gives_positions
   | while_one_more_pass
   | base_case_ends_all
+  | loop_runs_once
+  | next_line_in_loop
 
 // What the student believes, and then what Python does.
 pub table in_english(misunderstanding: Misunderstanding) -> Str {
@@ -71,6 +73,8 @@ pub table in_english(misunderstanding: Misunderstanding) -> Str {
   :for_gives_positions         => "Thinks for x in a gives positions. It gives the items."
   :while_one_more_pass         => "Thinks while makes one more pass after a false test. It stops."
   :base_case_ends_all          => "Thinks the base case ends every call. Each caller goes on."
+  :loop_runs_once              => "Thinks a loop's body runs only once. It repeats."
+  :next_line_in_loop           => "Reads the line after a loop as inside it. It runs afterwards."
 }
 
 pub table in_korean(misunderstanding: Misunderstanding) -> Str {
@@ -107,4 +111,6 @@ pub table in_korean(misunderstanding: Misunderstanding) -> Str {
   :for_gives_positions         => "for x in a의 x를 인덱스로 본다. 실제로는 원소이다."
   :while_one_more_pass         => "조건이 거짓인 뒤에도 while이 한 번 더 반복한다고 본다. 실제로는 멈춘다."
   :base_case_ends_all          => "종료 조건이 모든 재귀 호출을 끝낸다고 본다. 호출한 쪽은 계속 실행된다."
+  :loop_runs_once              => "반복문의 본문이 한 번만 실행된다고 본다. 실제로는 반복된다."
+  :next_line_in_loop           => "반복문 다음 줄이 반복문 안에 있다고 본다. 실제로는 끝난 뒤에 실행된다."
 }

@@ -510,3 +510,27 @@ test "while_one_more_pass keeps track of each call's own loop" {
     "def f(n):\n  while n < 2: yield (n := n + 1)\na, b = f(0), f(5)\n" + "print(next(a), *b, *a)"
   expect Misunderstanding.while_one_more_pass.output(source) == "1 6 2 3"
 }
+
+test "loop_runs_once" {
+  student = Misunderstanding.loop_runs_once
+  start = "a = iter('abc')\n{each("for c in a", "while c := next(a)")}:\n  print(c)\n"
+  expect student.output("{start}  continue\nelse: print(*[c for c in a])") == "a\nb c"
+  expect student.output("{start}  break\nelse: print('else')") == "a"
+  expect student.output("for _ in '': print(1)\nwhile 0: print(2)\nelse: print(3)") == "3"
+  expect student.output("def f():\n  while 1: print(1)\nf(), f()") == "1\n1"
+  expect_same_error(student, "\n  for _ in 5: pass")
+}
+
+test "next_line_in_loop" {
+  student = Misunderstanding.next_line_in_loop
+  expect student.output("n = 2\nwhile n: n -= 1\nprint(n); print('end')") == "1\n0\nend"
+  expect student.output("for a in 'ab':\n  for b in 'cd': pass\nprint(a, b)") == "a d\nb d"
+  expect student.output("def f():\n  for c in 'ab': pass\n  return c\nprint(f())") == "a"
+  expect student.output("for a in 'ab':\n  for b in 'cd': print(a, b)\n  break") == "a c\nb c"
+  expect student.output("try: pass\nfinally:\n  for c in 'ab': pass\n  print(c)") == "a\nb"
+}
+
+test "next_line_in_loop moves no block, and nothing past an else" {
+  rest = each("if c: print(c)", "match c:\n  case _: print(c)", "else: pass\nprint(c)")
+  expect Misunderstanding.next_line_in_loop.output("for c in 'ab': pass\n{rest}") == "b"
+}

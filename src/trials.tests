@@ -11,8 +11,10 @@ test "each misunderstanding that changes the output gives a mistake or a dead en
 
 test "a variant that never ends doesn't stop the others" {
   trials = trials_of("while 2 in range(0, 2): pass\nprint('abc'[1])")
-  expect trials.dead_ends
-    == [DeadEnd { misunderstanding: :inclusive_range, problem: :out_of_steps(1000) }]
+  expect trials.dead_ends == [
+    DeadEnd { misunderstanding: :inclusive_range, problem: :out_of_steps(1000) },
+    DeadEnd { misunderstanding: :next_line_in_loop, problem: :unshowable(:blank) },
+  ]
   expect trials.mistakes.map(mistake => mistake.answer.text) == ["a\n"]
 }
 

@@ -1,10 +1,11 @@
 """Misunderstandings of branches, loops, assignments and scope."""
 import ast
 import inspect
+import itertools
 
 from .rechecking import harmless_test
 from .registry import call, helper, rewrite
-from .syntax import FUNCTIONS, SCOPES, loop_around, scope_of, start_with, uncounted
+from .syntax import FUNCTIONS, LOOPS, SCOPES, loop_around, scope_of, start_with, uncounted
 
 
 def when(test, *body):
@@ -142,6 +143,29 @@ def while_one_more_pass(node):
         return with_last_pass(node, when_test_is=False)
 
 
+@rewrite
+def loop_runs_once(node):
+    match node:
+        case ast.While():
+            return with_last_pass(node, when_test_is=True)
+        case ast.For():
+            node.iter = call(first_item, node.iter)
+        case ast.AsyncFor():
+            node.iter = call(first_awaited_item, node.iter)
+
+
+@helper
+def first_item(items):
+    return itertools.islice(items, 1)
+
+
+@helper
+async def first_awaited_item(items):
+    async for item in items:
+        yield item
+        return
+
+
 def with_last_pass(loop, when_test_is):
     """After such a test, the `while` makes one pass, and then ends as if it had run out."""
     is_last = f"last pass of the loop on line {loop.lineno}"
@@ -149,6 +173,21 @@ def with_last_pass(loop, when_test_is):
     test = ast.BoolOp(join, [loop.test, setting_flag(is_last, True)])
     loop.test = ast.BoolOp(ast.And(), [negated(flag(is_last)), test])
     return [set_flag(is_last, False), loop]
+
+
+@rewrite
+def next_line_in_loop(node):
+    for _, block in ast.iter_fields(node):
+        if not isinstance(block, list):
+            continue
+        for loop, following in list(itertools.pairwise(block)):
+            if isinstance(loop, LOOPS) and not loop.orelse and not has_block(following):
+                block.remove(following)
+                loop.body.append(following)
+
+
+def has_block(statement):
+    return hasattr(statement, "body") or isinstance(statement, ast.Match)
 
 
 @rewrite

@@ -7,6 +7,7 @@ import functools
 
 EXPRESSION_SCOPES = ast.Lambda | ast.ListComp | ast.SetComp | ast.DictComp | ast.GeneratorExp
 FUNCTIONS = ast.FunctionDef | ast.AsyncFunctionDef
+LOOPS = ast.For | ast.AsyncFor | ast.While
 SCOPES = ast.Module | FUNCTIONS | ast.ClassDef | EXPRESSION_SCOPES
 
 
@@ -95,7 +96,7 @@ def loop_around(node):
     parent = node.parent
     if isinstance(parent, SCOPES):
         return None
-    if isinstance(parent, ast.For | ast.AsyncFor | ast.While) and node not in parent.orelse:
+    if isinstance(parent, LOOPS) and node not in parent.orelse:
         return parent
     return loop_around(parent)
 
