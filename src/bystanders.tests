@@ -7,7 +7,7 @@ fn expect_all_agree(lines: [Text], except: [Misunderstanding] = []) {
   source = lines.join("\n")
   student = each(Misunderstanding.all.filter(other => not except.has(other)))
   :ok(:printed(output)) = Python.run(source, none, 100_000, :smaller) else fail NoAnswer {}
-  expect Python.run(source, student, 100_000, :smaller) == :ok(:printed(output))
+  expect Python.run(source, :single(student), 100_000, :smaller) == :ok(:printed(output))
 }
 
 // These two rightly change nearly any loop.

@@ -3,7 +3,8 @@
 import ./python { Python }
 
 fn expect_output(source: Str, output: Str) {
-  expect Python.run(source, :default_is_fresh, 1000, :smaller) == :ok(:printed("{output}\n"))
+  expect Python.run(source, :single(:default_is_fresh), 1000, :smaller)
+    == :ok(:printed("{output}\n"))
 }
 
 // `definition` makes an `f` whose `x` has a default, and `reading` gets x from a call's result.
@@ -97,10 +98,10 @@ test "a method's default keeps no other variable of its class alive" {
 
 test "working out a default takes no steps" {
   source = "n = 1\nclass A:\n  def f(x=n): print(x)\nA.f()"
-  expect Python.run(source, :default_is_fresh, 5, :smaller) == :ok(:printed("1\n"))
+  expect Python.run(source, :single(:default_is_fresh), 5, :smaller) == :ok(:printed("1\n"))
 }
 
 test "a default that only makes sense at the definition gives no answer" {
   source = "def g():\n  def f(x=({each("n := 1", "yield")})): pass\nprint(1)"
-  expect Python.run(source, :default_is_fresh, 1000, :smaller) is :ok(:faulted(_))
+  expect Python.run(source, :single(:default_is_fresh), 1000, :smaller) is :ok(:faulted(_))
 }

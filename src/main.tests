@@ -1,7 +1,7 @@
 // These tests run the real main, and the real Python, on a simulated machine. The last one gives
 // drawn outputs in Python's place, and reads the sheet back.
 import server/scenarios { CommandResult, run_command }
-import ./misunderstandings { Misunderstanding }
+import ./misunderstandings { Cause, Misunderstanding }
 import ./python { Python }
 
 const letters = "for i in range(2):\n    print('abcdef'[i + 1:3])\n"
@@ -598,18 +598,23 @@ FakePython is Python {
   fn run(
     self,
     _source: Str,
-    student: Misunderstanding?,
+    student: Cause?,
     _step_limit: StepLimit,
     _stack: python.Stack,
   ) -> Python.run {
-    output = if student is some(mistaken) { @variants[Int(mistaken)] } else { some(@correct) }
+    output = if student is some(:single(mistaken)) {
+      @variants[Int(mistaken)]
+    } else {
+      some(@correct)
+    }
+
     :ok(if output is some(printed) { :printed(printed.text()) } else { :out_of_steps })
   }
 
   fn run_watching_sets(
     self,
     _source: Str,
-    _student: Misunderstanding?,
+    _student: Cause?,
     _step_limit: StepLimit,
   ) -> Python.run_watching_sets {
     panic("the program has no sets")

@@ -38,6 +38,15 @@ pub type Misunderstanding =
   | loop_runs_once
   | next_line_in_loop
 
+// What leads a student to a wrong answer.
+pub type Cause = single(Misunderstanding)
+
+pub fn Cause.names(self) -> Text {
+  match self {
+    :single(only) => only.name
+  }
+}
+
 // What the student believes, and then what Python does.
 pub table in_english(misunderstanding: Misunderstanding) -> Str {
   :inclusive_range             => "Thinks range() includes its stop value. It stops just before it."

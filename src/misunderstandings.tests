@@ -2,7 +2,7 @@
 import ./python { Python }
 
 fn Misunderstanding.output(self, source: Str) -> Text {
-  match Python.run(source, self, 1000, :smaller) {
+  match Python.run(source, :single(self), 1000, :smaller) {
     :ok(:printed(text)) => copy text.trim_end()
     :ok(:faulted(fault)) => fault.message
     else => fail NoAnswer {}
@@ -15,7 +15,8 @@ test "every misunderstanding has a rewrite, which leaves unrelated code alone" {
 
 test "a rewrite's bookkeeping takes no steps" {
   source = "def f(n):\n  for i in [n]:\n    if n: print(n)\nf(1)"
-  expect Python.run(source, each(Misunderstanding.all), 5, :smaller) == :ok(:printed("1\n"))
+  expect Python.run(source, :single(each(Misunderstanding.all)), 5, :smaller)
+    == :ok(:printed("1\n"))
 }
 
 test "a rewrite's bookkeeping can't be seen, and keeps nothing alive" {
@@ -35,7 +36,7 @@ test "a rewrite's bookkeeping can't be seen, and keeps nothing alive" {
     f()
     """
 
-  expect Python.run(source, each(Misunderstanding.all), 1000, :smaller)
+  expect Python.run(source, :single(each(Misunderstanding.all)), 1000, :smaller)
     == :ok(:printed("freed\ns _\n"))
 }
 
@@ -387,7 +388,7 @@ test "swap_in_sequence" {
 }
 
 test "swap_in_sequence takes one step for a swap" {
-  expect Python.run("a, b = 1, 2\nprint(a, b)", :swap_in_sequence, 2, :smaller)
+  expect Python.run("a, b = 1, 2\nprint(a, b)", :single(:swap_in_sequence), 2, :smaller)
     == :ok(:printed("1 2\n"))
 }
 
@@ -478,7 +479,7 @@ test "else_always_runs leaves the else of a loop or a try alone" {
 }
 
 test "an else that always runs keeps its own line" {
-  expect Python.run("if 1: pass\nelse: assert 0", :else_always_runs, 9, :smaller)
+  expect Python.run("if 1: pass\nelse: assert 0", :single(:else_always_runs), 9, :smaller)
     == :ok(:faulted(python.Fault { message: "raises AssertionError", line: 2 }))
 }
 

@@ -4,7 +4,7 @@ from importlib.util import decode_source
 import interpreter
 import rewrites
 import set_watch
-from stet import Ending, Fault, Parsed, Program, Stack
+from stet import Cause, Ending, Fault, Parsed, Program, Stack
 
 
 def parse(file):
@@ -22,21 +22,22 @@ def parse(file):
     return Parsed.valid(Program(source, interpreter.may_use_hashes(tree)))
 
 
-def run(source, misunderstanding, step_limit, stack):
-    return ending_of(source, misunderstanding, step_limit, stack, watches_sets=False)
+def run(source, cause, step_limit, stack):
+    return ending_of(source, cause, step_limit, stack, watches_sets=False)
 
 
-def run_watching_sets(source, misunderstanding, step_limit):
-    return ending_of(source, misunderstanding, step_limit, Stack.larger, watches_sets=True)
+def run_watching_sets(source, cause, step_limit):
+    return ending_of(source, cause, step_limit, Stack.larger, watches_sets=True)
 
 
-def ending_of(source, misunderstanding, step_limit, stack, watches_sets):
+def ending_of(source, cause, step_limit, stack, watches_sets):
     interpreter.limit_space(has_more_stack=stack == Stack.larger)
     supervisor = interpreter.Supervisor(step_limit)
     try:
         tree = interpreter.parse(source)
-        if misunderstanding is not None:
-            tree = rewrites.misread(tree, misunderstanding)
+        match cause:
+            case Cause.single(only):
+                tree = rewrites.misread(tree, only)
         stand_ins = set_watch.start(tree, supervisor) if watches_sets else {}
         output = interpreter.run(tree, rewrites.HELPERS | stand_ins, supervisor)
     except interpreter.ProgramFault as fault:

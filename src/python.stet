@@ -1,6 +1,6 @@
 // Reads and runs the setter's program. python.py answers the port, in a new sandboxed process for
 // each call, so one run can't affect another.
-import ./misunderstandings { Misunderstanding }
+import ./misunderstandings { Cause }
 
 pub type StepLimit = Int where it >= 1, "must be at least 1"
 
@@ -22,19 +22,12 @@ pub const time_limit = 10s
 pub port Python {
   parse(file: [u8]) readonly within time_limit -> Parsed
 
-  // With no misunderstanding, this runs the program as it's written.
-  run(
-    source: Str,
-    misunderstanding: Misunderstanding?,
-    step_limit: StepLimit,
-    stack: Stack,
-  ) readonly within time_limit -> Ending
+  // With no cause, this runs the program as it's written.
+  run(source: Str, cause: Cause?, step_limit: StepLimit, stack: Stack) readonly within time_limit
+    -> Ending
 
   // Like `run`, but it's a fault to take a set's items in its own order. The program gets stand-ins
   // for its sets, so what it prints here can't be an answer.
-  run_watching_sets(
-    source: Str,
-    misunderstanding: Misunderstanding?,
-    step_limit: StepLimit,
-  ) readonly within time_limit -> Ending
+  run_watching_sets(source: Str, cause: Cause?, step_limit: StepLimit) readonly within time_limit
+    -> Ending
 }

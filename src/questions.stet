@@ -1,13 +1,13 @@
 // Chooses a question's options from the answers that the trials gave.
 import random
 import ./answers { Answer }
-import ./misunderstandings { Misunderstanding }
+import ./misunderstandings { Cause }
 import ./trials { Mistake }
 
 pub type OptionCount = Int where it >= 2, "must be at least 2"
 
-// `causes` are the misunderstandings that would lead a student to pick this option.
-pub data Option { answer: Answer, causes: List<Misunderstanding> }
+// `causes` are all that would lead a student to pick this option.
+pub data Option { answer: Answer, causes: List<Cause> }
 
 pub type Question { pub readonly options: List<Option>, pub readonly key: Size }
   claim @key < @options.size
@@ -79,9 +79,9 @@ pub fn Question.new(
 spec fn is_explained(option: Option, mistakes: [Mistake]) -> Bool {
   option.causes == mistakes
       .filter(mistake => mistake.answer.look == option.answer.look)
-      .map(mistake => mistake.misunderstanding)
+      .map(mistake => mistake.cause)
     and any mistake in mistakes {
-      mistake.answer == option.answer and option.causes.has(mistake.misunderstanding)
+      mistake.answer == option.answer and option.causes.has(mistake.cause)
     }
 }
 
@@ -102,8 +102,7 @@ fn wrong_options(correct: Answer, mistakes: [Mistake]) -> List<Option> {
   for mistake in mistakes {
     look = mistake.answer.look
     if look == correct.look or options.any(option => option.answer.look == look) { continue }
-    causes =
-      mistakes.filter(other => other.answer.look == look).map(other => other.misunderstanding)
+    causes = mistakes.filter(other => other.answer.look == look).map(other => other.cause)
     options.push(Option { answer: mistake.answer, causes })
   }
 

@@ -1,9 +1,11 @@
+import ./misunderstandings { Misunderstanding }
+
 // The nth output is given to the nth misunderstanding, going round again if there are more.
 fn mistakes_from(outputs: [Str]) -> List<Mistake> {
   var mistakes = List<Mistake>()
   for at, output in outputs {
     misunderstanding = Misunderstanding.all[at % Misunderstanding.all.size]
-    mistakes.push(Mistake { misunderstanding, answer: Answer(output) })
+    mistakes.push(Mistake { cause: :single(misunderstanding), answer: Answer(output) })
   }
 
   mistakes
@@ -27,8 +29,10 @@ test "a tie goes to the earlier misunderstanding" {
 
 test "a shared answer is used if it's needed, and names all its causes" {
   question = question_from(["2 3", "7", "2  3 "], 2)
-  expect question.options[1 - question.key]
-    == Option { answer: Answer("2 3"), causes: [Misunderstanding.all[0], Misunderstanding.all[2]] }
+  expect question.options[1 - question.key] == Option {
+    answer: Answer("2 3"),
+    causes: [:single(Misunderstanding.all[0]), :single(Misunderstanding.all[2])],
+  }
 }
 
 test "lookalikes of the key or of each other don't count as distinct answers" {

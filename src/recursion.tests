@@ -2,7 +2,8 @@
 import ./python { Python }
 
 fn expect_output(source: Str, output: Str) {
-  expect Python.run(source, :base_case_ends_all, 10_000, :smaller) == :ok(:printed("{output}\n"))
+  expect Python.run(source, :single(:base_case_ends_all), 10_000, :smaller)
+    == :ok(:printed("{output}\n"))
 }
 
 // Each of these makes an `f` whose base case gives 5.
@@ -64,5 +65,5 @@ test "anything else is left as it is" {
 
 test "ending the calls takes no steps" {
   source = "def f(n): return f(n - 1) + 1 if n else 5\nprint(f(2))"
-  expect Python.run(source, :base_case_ends_all, 5, :smaller) == :ok(:printed("5\n"))
+  expect Python.run(source, :single(:base_case_ends_all), 5, :smaller) == :ok(:printed("5\n"))
 }

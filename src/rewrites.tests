@@ -3,7 +3,7 @@
 import codec
 import ./drawing { Code, Drawer }
 import ./forms
-import ./misunderstandings { Misunderstanding }
+import ./misunderstandings { Cause, Misunderstanding }
 import ./python { Python }
 
 // Starting Python takes longer than a case does, so each program has many cases.
@@ -11,7 +11,7 @@ const cases_per_program = 20
 const program_count = 3  // For each misunderstanding. Raise it for a longer search.
 const divider = "next case"
 
-fn outputs_of(cases: [Text], student: Misunderstanding?, prelude: Str = "") -> List<Text> {
+fn outputs_of(cases: [Text], student: Cause?, prelude: Str = "") -> List<Text> {
   source = "{prelude}\n{cases.join("\nprint('{divider}')\n")}"
   match Python.run(source, student, 1_000_000, :smaller) {
     :ok(:printed(output)) => output.split_text("{divider}\n").map(part => copy part)
@@ -33,7 +33,7 @@ fn drawn_cases(student: Misunderstanding, seed: Int, is_misread: Bool) -> List<C
 
 // A failure shows the first case that differs, which can be run alone.
 fn expect_outputs(cases: [Code], student: Misunderstanding, expected: [Text]) {
-  outputs = outputs_of(cases.map(case => case.written), student)
+  outputs = outputs_of(cases.map(case => case.written), :single(student))
   for at, case in cases {
     expect "{case.written}\n# {outputs[at]}" == "{case.written}\n# {expected[at]}"
   }

@@ -184,7 +184,7 @@ test "a set may be printed and summed" {
 
 test "a variant that takes a set's items in its order gives no answer" {
   tried = trials_of("s = set(range(1))\nprint(*s)")
-  expect tried.mistakes.map(mistake => mistake.misunderstanding) == [:range_from_one]
+  expect tried.mistakes.map(mistake => mistake.cause) == [:single(:range_from_one)]
   expect tried.dead_ends
     == [trials.DeadEnd { misunderstanding: :inclusive_range, problem: order_fault(2) }]
 }
@@ -205,5 +205,5 @@ test "a variant is watched as its student reads it" {
 
   // A rewrite's own copying doesn't count as taking the items.
   expect trials_of("s = \{1, 2}\n{code}\nprint(s)").mistakes
-    .any(mistake => { mistake.misunderstanding.name == student })
+    .any(mistake => { mistake.cause.names() == student })
 }

@@ -1,7 +1,7 @@
 // Lays out a question, or the reason that there's none, as plain text.
 import unicode
 import ./answers
-import ./misunderstandings { Misunderstanding }
+import ./misunderstandings { Cause, Misunderstanding }
 import ./questions { Option, Question, TooFewAnswers }
 import ./trials { Trials }
 
@@ -40,10 +40,16 @@ pub fn question_sheet(source: Str, question: Question, language: Language) -> Te
 
 fn explanation(option: Option, language: Language) -> List<Text> {
   if option.causes.is_empty() { return [wording(language, :correct)] }
-  option.causes.map(cause => match language {
-    :en => "[{cause.name}] {misunderstandings.in_english(cause)}"
-    :ko => "[{cause.name}] {misunderstandings.in_korean(cause)}"
+  option.causes.map(cause => match cause {
+    :single(only) => "[{cause.names()}] {belief(only, language)}"
   })
+}
+
+fn belief(misunderstanding: Misunderstanding, language: Language) -> Str {
+  match language {
+    :en => misunderstandings.in_english(misunderstanding)
+    :ko => misunderstandings.in_korean(misunderstanding)
+  }
 }
 
 const circled_numbers: List<Char> = "①②③④⑤⑥⑦⑧⑨⑩⑪⑫⑬⑭⑮⑯⑰⑱⑲⑳".char_list()
@@ -75,13 +81,13 @@ pub fn shortage_report(shortage: TooFewAnswers, tried: Trials) -> Text {
   needed = shortage.needed.with_noun("distinct wrong answer", "distinct wrong answers")
   var lines: List<Text> = ["it needs {needed}, and has {shortage.found.size}"]
   for option in shortage.found {
-    names = option.causes.map(cause => cause.name).join(", ")
+    names = option.causes.map(cause => cause.names()).join(", ")
     lines.push("{names}: prints {preview(option.answer.text)}")
   }
 
   for mistake in tried.mistakes {
     if mistake.answer.look == tried.correct.look {
-      lines.push("{mistake.misunderstanding.name}: prints what looks like the right answer")
+      lines.push("{mistake.cause.names()}: prints what looks like the right answer")
     }
   }
 
@@ -134,10 +140,16 @@ spec fn explanations_part(question: Question, count: Int, language: Language) ->
   explanations_part(question, at, language) + block(numeral(at) + " ", lines)
 }
 
-spec fn reason_for(cause: Misunderstanding, language: Language) -> [u8] {
-  "[".bytes + cause.name + "] " + match language {
-    :en => misunderstandings.in_english(cause).bytes
-    :ko => misunderstandings.in_korean(cause).bytes
+spec fn reason_for(cause: Cause, language: Language) -> [u8] {
+  match cause {
+    :single(only) => "[".bytes + only.name + "] " + words_for(only, language)
+  }
+}
+
+spec fn words_for(misunderstanding: Misunderstanding, language: Language) -> [u8] {
+  match language {
+    :en => misunderstandings.in_english(misunderstanding).bytes
+    :ko => misunderstandings.in_korean(misunderstanding).bytes
   }
 }
 

@@ -1,9 +1,9 @@
 // Tries each chain of methods on a string in each place, under string_changes_in_place.
-import ./misunderstandings { Misunderstanding }
+import ./misunderstandings { Cause }
 import ./python { Python }
 
 fn output_of(source: Str, is_misread: Bool) -> Text {
-  student = if is_misread { some(Misunderstanding.string_changes_in_place) } else { none }
+  student = if is_misread { some(Cause.single(:string_changes_in_place)) } else { none }
   :ok(:printed(output)) = Python.run(source, student, 10_000, :smaller) else fail NoAnswer {}
   output
 }

@@ -1,7 +1,7 @@
 // Finds the answer that a program gives, as it's written and under each misunderstanding.
 import tasks
 import ./answers { Answer, Unshowable }
-import ./misunderstandings { Misunderstanding }
+import ./misunderstandings { Cause, Misunderstanding }
 import ./python { Ending, Fault, Program, Python, Stack, StepLimit }
 
 // Why a program or a variant gives no answer.
@@ -31,7 +31,7 @@ pub fn Problem.phrase(self) -> Text {
   }
 }
 
-pub data Mistake { misunderstanding: Misunderstanding, answer: Answer }
+pub data Mistake { cause: Cause, answer: Answer }
 pub data DeadEnd { misunderstanding: Misunderstanding, problem: Problem }
 
 // A misunderstanding that makes no difference to the output is in neither list.
@@ -69,37 +69,31 @@ pub fn read_program(file: [u8]) -> Program {
   program
 }
 
-// Python printed exactly this in a run with that misunderstanding, or with none.
-pub spec fn was_printed(output: Str, misunderstanding: Misunderstanding?) -> Bool {
-  any Python.run(_, asked, _, _) returned :ok(:printed(text)) {
-    asked == misunderstanding and text == output
-  }
+// Python printed exactly this in a run with that cause, or with none.
+pub spec fn was_printed(output: Str, cause: Cause?) -> Bool {
+  any Python.run(_, asked, _, _) returned :ok(:printed(text)) { asked == cause and text == output }
 }
 
 // Retyping the source changes nothing, or gave a program that printed something like this answer.
-pub spec fn holds_on_paper(
-  source: Str,
-  answer: Answer,
-  misunderstanding: Misunderstanding?,
-) -> Bool {
+pub spec fn holds_on_paper(source: Str, answer: Answer, cause: Cause?) -> Bool {
   answers.retyped(source) == source
     or any Python.run(typed, asked, _, _) returned :ok(:printed(text)) {
-      typed == answers.retyped(source) and asked == misunderstanding and answer.looks_like(text)
+      typed == answers.retyped(source) and asked == cause and answer.looks_like(text)
     }
 }
 
-spec fn was_confirmed(answer: Answer, misunderstanding: Misunderstanding?) -> Bool {
-  any confirmed(_, _, asked, _) returned found { asked == misunderstanding and found == answer }
+spec fn was_confirmed(answer: Answer, cause: Cause?) -> Bool {
+  any confirmed(_, _, asked, _) returned found { asked == cause and found == answer }
 }
 
 // A run that watched the sets got to its end, so it took no set's items in the set's own order.
-spec fn passed_set_watch(misunderstanding: Misunderstanding?) -> Bool {
-  any Python.run_watching_sets(_, asked, _) returned :ok(:printed(_)) { asked == misunderstanding }
+spec fn passed_set_watch(cause: Cause?) -> Bool {
+  any Python.run_watching_sets(_, asked, _) returned :ok(:printed(_)) { asked == cause }
 }
 
-spec fn was_always_printed(output: Str, misunderstanding: Misunderstanding?) -> Bool {
+spec fn was_always_printed(output: Str, cause: Cause?) -> Bool {
   every Python.run(_, asked, _, _) returned reply {
-    asked == misunderstanding and reply is :ok(:printed(text)) and text == output
+    asked == cause and reply is :ok(:printed(text)) and text == output
   }
 }
 
@@ -114,29 +108,29 @@ pub fn run(program: Program, step_limit: StepLimit) -> Trials {
   // The right answer comes from the program as it's written.
   claim if succeeds { was_printed(result.correct.text, none) }
 
-  // Each wrong answer comes from the misunderstanding that it's paired with.
+  // Each wrong answer comes from the cause that's given for it.
   claim if succeeds {
-    every mistake in result.mistakes { was_printed(mistake.answer.text, mistake.misunderstanding) }
+    every mistake in result.mistakes { was_printed(mistake.answer.text, mistake.cause) }
   }
 
   // No answer rests on just one run.
   claim if succeeds { was_confirmed(result.correct, none) }
   claim if succeeds {
-    every mistake in result.mistakes { was_confirmed(mistake.answer, mistake.misunderstanding) }
+    every mistake in result.mistakes { was_confirmed(mistake.answer, mistake.cause) }
   }
 
   // If the program may use sets, no answer escapes the watch on their order.
   claim if succeeds and program.may_use_hashes { passed_set_watch(none) }
   claim if succeeds and program.may_use_hashes {
-    every mistake in result.mistakes { passed_set_watch(mistake.misunderstanding) }
+    every mistake in result.mistakes { passed_set_watch(mistake.cause) }
   }
 
   // Every misunderstanding is accounted for, unless it was seen to make no difference.
   claim if succeeds {
     every misunderstanding in Misunderstanding.all {
-      result.mistakes.any(mistake => mistake.misunderstanding == misunderstanding)
+      result.mistakes.any(mistake => mistake.cause == :single(misunderstanding))
         or result.dead_ends.any(end => end.misunderstanding == misunderstanding)
-        or was_printed(result.correct.text, misunderstanding)
+        or was_printed(result.correct.text, :single(misunderstanding))
     }
   }
 
@@ -144,12 +138,13 @@ pub fn run(program: Program, step_limit: StepLimit) -> Trials {
   printed = output_of(program, none, step_limit)
   var tried = Trials { correct: confirmed(printed, program, none, step_limit) }
   for misunderstanding in Misunderstanding.all {
+    cause = Cause.single(misunderstanding)
     {
-      output = output_of(program, misunderstanding, step_limit)
+      output = output_of(program, cause, step_limit)
       if output != printed {
-        check_set_order(program, misunderstanding, step_limit)
-        answer = confirmed(output, program, misunderstanding, step_limit)
-        tried.add_mistake(Mistake { misunderstanding, answer })
+        check_set_order(program, cause, step_limit)
+        answer = confirmed(output, program, cause, step_limit)
+        tried.add_mistake(Mistake { cause, answer })
       }
     } catch problem {
       tried.dead_ends.push(DeadEnd { misunderstanding, problem })
@@ -166,7 +161,7 @@ pub fn check_on_paper(program: Program, tried: Trials, step_limit: StepLimit) {
   claim if succeeds { holds_on_paper(program.source, tried.correct, none) }
   claim if succeeds {
     every mistake in tried.mistakes {
-      holds_on_paper(program.source, mistake.answer, mistake.misunderstanding)
+      holds_on_paper(program.source, mistake.answer, mistake.cause)
     }
   }
 
@@ -177,29 +172,22 @@ pub fn check_on_paper(program: Program, tried: Trials, step_limit: StepLimit) {
   if typed.source == program.source { return }
   if not prints_like(tried.correct, typed, none, step_limit) { fail Problem.illegible }
   for mistake in tried.mistakes {
-    if not prints_like(mistake.answer, typed, mistake.misunderstanding, step_limit) {
-      fail Problem.illegible
-    }
+    if not prints_like(mistake.answer, typed, mistake.cause, step_limit) { fail Problem.illegible }
   }
 }
 
-fn prints_like(
-  answer: Answer,
-  program: Program,
-  misunderstanding: Misunderstanding?,
-  step_limit: StepLimit,
-) -> Bool {
-  output = output_of(program, misunderstanding, step_limit) catch _ { return false }
+fn prints_like(answer: Answer, program: Program, cause: Cause?, step_limit: StepLimit) -> Bool {
+  output = output_of(program, cause, step_limit) catch _ { return false }
   answer.looks_like(output)
 }
 
 // A set has no order that a student could work out, even if this Python always gives the same one.
-fn check_set_order(program: Program, misunderstanding: Misunderstanding?, step_limit: StepLimit) {
-  claim if succeeds and program.may_use_hashes { passed_set_watch(misunderstanding) }
+fn check_set_order(program: Program, cause: Cause?, step_limit: StepLimit) {
+  claim if succeeds and program.may_use_hashes { passed_set_watch(cause) }
 
   if not program.may_use_hashes { return }
   reply = tasks.isolated(() => {
-    Python.run_watching_sets(program.source, misunderstanding, step_limit)
+    Python.run_watching_sets(program.source, cause, step_limit)
   }) catch _ {
     fail Problem.crashed
   }
@@ -218,23 +206,18 @@ const repeats_with_hashes = 24
 
 // Makes an answer of an output, if further runs print it too. They have more stack, which exposes
 // an output that depends on where a RecursionError comes.
-fn confirmed(
-  output: Str,
-  program: Program,
-  misunderstanding: Misunderstanding?,
-  step_limit: StepLimit,
-) -> Answer {
+fn confirmed(output: Str, program: Program, cause: Cause?, step_limit: StepLimit) -> Answer {
   claim if succeeds { result.text == output }
   claim if succeeds {
     Python.run.calls.size >= if program.may_use_hashes { 24 } else { 1 }
   }
 
-  claim if succeeds { was_always_printed(output, misunderstanding) }
+  claim if succeeds { was_always_printed(output, cause) }
 
   answer = Answer(output) catch reason { fail Problem.unshowable(reason) }
   count = if program.may_use_hashes { repeats_with_hashes } else { repeats }
   for _ in 0..count {
-    if output_of(program, misunderstanding, step_limit, :larger) != output { fail Problem.unsteady }
+    if output_of(program, cause, step_limit, :larger) != output { fail Problem.unsteady }
   }
 
   answer
@@ -242,17 +225,15 @@ fn confirmed(
 
 fn output_of(
   program: Program,
-  misunderstanding: Misunderstanding?,
+  cause: Cause?,
   step_limit: StepLimit,
   stack: Stack = :smaller,
 ) -> Text {
-  claim if succeeds { was_printed(result, misunderstanding) }
-  claim if succeeds { was_always_printed(result, misunderstanding) }
+  claim if succeeds { was_printed(result, cause) }
+  claim if succeeds { was_always_printed(result, cause) }
 
   // If Python's process dies, the call panics.
-  reply = tasks.isolated(() => {
-    Python.run(program.source, misunderstanding, step_limit, stack)
-  }) catch _ {
+  reply = tasks.isolated(() => { Python.run(program.source, cause, step_limit, stack) }) catch _ {
     fail Problem.crashed
   }
 

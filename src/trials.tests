@@ -3,8 +3,7 @@ fn trials_of(source: Str, steps: StepLimit = 1000) -> Trials { run(read_program(
 test "each misunderstanding that changes the output gives a mistake or a dead end" {
   trials = trials_of("print('abc'[0:2])")
   expect trials.correct.text == "ab\n"
-  expect trials.mistakes
-    == [Mistake { misunderstanding: :inclusive_slice, answer: Answer("abc\n") }]
+  expect trials.mistakes == [Mistake { cause: :single(:inclusive_slice), answer: Answer("abc\n") }]
   expect trials.dead_ends.map(end => "{end.misunderstanding.name} {end.problem.phrase()}")
     == ["index_from_one raises IndexError: there's no position 0 (line 1)"]
 }
@@ -93,7 +92,7 @@ test "a wrong answer is unusable just when it's over both limits" {
 
 test "an answer that's too long adds no cause to one that looks like it" {
   trials = trials_of("print(' ' * 80 + 'b' if 1 < 1 else 'b' if 2 ** 3 == 6 else 'a')")
-  expect trials.mistakes.map(mistake => mistake.misunderstanding) == [:power_is_product]
+  expect trials.mistakes.map(mistake => mistake.cause) == [:single(:power_is_product)]
 }
 
 test "a variable with an invisible name can't be put on paper" {
