@@ -38,12 +38,13 @@ pub type Misunderstanding =
   | loop_runs_once
   | next_line_in_loop
 
-// What leads a student to a wrong answer.
-pub type Cause = single(Misunderstanding)
+// What leads a student to a wrong answer. A pair has the one that's listed earlier first.
+pub type Cause = single(Misunderstanding) | pair(Misunderstanding, Misunderstanding)
 
 pub fn Cause.names(self) -> Text {
   match self {
     :single(only) => only.name
+    :pair(earlier, later) => "{earlier.name} + {later.name}"
   }
 }
 

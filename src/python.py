@@ -38,6 +38,8 @@ def ending_of(source, cause, step_limit, stack, watches_sets):
         match cause:
             case Cause.single(only):
                 tree = rewrites.misread(tree, only)
+            case Cause.pair(earlier, later):
+                tree = rewrites.misread(tree, earlier, later)
         stand_ins = set_watch.start(tree, supervisor) if watches_sets else {}
         output = interpreter.run(tree, rewrites.HELPERS | stand_ins, supervisor)
     except interpreter.ProgramFault as fault:

@@ -42,6 +42,8 @@ fn explanation(option: Option, language: Language) -> List<Text> {
   if option.causes.is_empty() { return [wording(language, :correct)] }
   option.causes.map(cause => match cause {
     :single(only) => "[{cause.names()}] {belief(only, language)}"
+    :pair(earlier, later) =>
+      "[{cause.names()}] {belief(earlier, language)} {belief(later, language)}"
   })
 }
 
@@ -143,6 +145,10 @@ spec fn explanations_part(question: Question, count: Int, language: Language) ->
 spec fn reason_for(cause: Cause, language: Language) -> [u8] {
   match cause {
     :single(only) => "[".bytes + only.name + "] " + words_for(only, language)
+    :pair(earlier, later) => {
+      names = "[".bytes + earlier.name + " + " + later.name + "] "
+      names + words_for(earlier, language) + " " + words_for(later, language)
+    }
   }
 }
 

@@ -7,14 +7,45 @@ from . import defaults, operators, positions, recursion, sharing, statements
 from . import constants
 from .positions import made_up_text_in
 from .registry import HELPERS, REWRITES
-from .syntax import is_type_hint, link_parents
+from .syntax import all_written, is_type_hint, is_written, link_parents
 
 __all__ = ["HELPERS", "made_up_text_in", "misread"]
 
+# A pair's rewrites take turns, and the second skips the code that the first made up. These go in
+# this order, before any other. Most are here because a later one takes apart what they look for.
+EARLY_TURNS = [
+    # These three settle what the program's blocks, expressions and names are.
+    statements.next_line_in_loop,
+    operators.left_to_right,
+    statements.local_changes_global,
+    statements.while_stops_at_once,  # It needs the tests and the statements as they're written.
+    statements.swap_in_sequence,  # Before assignment_copies.
+    statements.else_always_runs,  # Before every_true_branch.
+    operators.plus_equals_replaces,  # Before digits_are_numbers.
+    sharing.repeated_rows_separate,  # Before digits_are_numbers.
+    positions.range_from_one,  # Before inclusive_range.
+    positions.for_gives_positions,  # Before index_from_one and loop_runs_once.
+    positions.inclusive_slice,  # Before index_from_one.
+    positions.index_from_one,  # Before those that take apart a[i] //= 2 or a[i].upper().
+    sharing.string_changes_in_place,  # Before default_is_fresh.
+    sharing.call_copies,  # Before default_is_fresh.
+]
 
-def misread(tree, misunderstanding):
-    """Applies one misunderstanding throughout the tree, whose code then needs HELPERS to run."""
-    rewrite = REWRITES[misunderstanding]
+
+def misread(tree, *misunderstandings):
+    """Applies them throughout the tree, whose code then needs HELPERS to run."""
+    transform(all_written(tree), constants.note)
+    for rewrite in sorted((REWRITES[name] for name in misunderstandings), key=turn_of):
+        transform(tree, lambda node: is_written(node) and rewrite(node))
+    transform(tree, constants.restored)
+    return ast.fix_missing_locations(tree)
+
+
+def turn_of(rewrite):
+    return EARLY_TURNS.index(rewrite) if rewrite in EARLY_TURNS else len(EARLY_TURNS)
+
+
+def transform(tree, change):
     link_parents(tree)
 
     class BottomUp(ast.NodeTransformer):
@@ -22,14 +53,13 @@ def misread(tree, misunderstanding):
             # A pattern can't hold a call of a helper, and a type hint may be kept as text.
             if isinstance(node, ast.pattern) or is_type_hint(node):
                 return node
-            constant = constants.folded(node)
             self.generic_visit(node)
-            result = rewrite(node) or node
-            if constant and constants.hides(result, constant):
-                result = constant
+            if not (result := change(node)):
+                return node
+            constants.hand_on(node, result)
             for replacement in result if isinstance(result, list) else [result]:
                 if not hasattr(replacement, "lineno"):
                     ast.copy_location(replacement, node)
             return result
 
-    return ast.fix_missing_locations(BottomUp().visit(tree))
+    BottomUp().visit(tree)

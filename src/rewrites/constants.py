@@ -11,6 +11,22 @@ FOLDABLE = ast.BinOp | ast.Subscript
 PARTS = FOLDABLE | ast.Constant | ast.UnaryOp | ast.Tuple | ast.operator | ast.unaryop | ast.Load
 
 
+def note(node):
+    if constant := folded(node):
+        node.constant = constant
+
+
+def hand_on(node, replacement):
+    if hasattr(node, "constant"):
+        replacement.constant = vars(node).pop("constant")
+
+
+def restored(node):
+    """This has to wait for both rewrites of a pair, since a constant gives neither any work."""
+    if hasattr(node, "constant") and hides(node, node.constant):
+        return node.constant
+
+
 def folded(node):
     """Returns the constant that Python would put in place of an operation, if there is one."""
     if not (isinstance(node, FOLDABLE) and all(isinstance(each, PARTS) for each in ast.walk(node))):

@@ -5,7 +5,7 @@ import operator
 from numbers import Number
 
 from .registry import call, helper, reference, rewrite
-from .syntax import load, mangled
+from .syntax import is_written, load, mangled, written
 
 OPERATOR_NAMES = {
     ast.Add: "add", ast.Mult: "mul", ast.Div: "truediv", ast.FloorDiv: "floordiv", ast.Mod: "mod",
@@ -163,7 +163,7 @@ def left_to_right(node):
         return None
     result, *rest = chain_of(node)
     for op, operand in zip(rest[::2], rest[1::2]):
-        result = ast.BinOp(result, op, operand)
+        result = written(ast.BinOp(result, op, operand))
     return result
 
 
@@ -198,7 +198,10 @@ def recompare(node, readings, stand_in):
     if not (isinstance(node, ast.Compare) and has_any(node.ops, tuple(readings))):
         return
     if has_any(node.ops, ast.Is | ast.IsNot | ast.In | ast.NotIn):  # These need the real operands.
-        node.ops = [readings.get(type(op), type(op))() for op in node.ops]
+        node.ops = [
+            readings[type(op)]() if type(op) in readings and is_written(op) else op
+            for op in node.ops
+        ]
     else:
         node.left = call(stand_in, node.left)
         node.comparators = [call(stand_in, operand) for operand in node.comparators]

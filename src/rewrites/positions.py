@@ -8,7 +8,7 @@ from collections import UserList, UserString, deque
 
 from interpreter import FILE_NAME
 
-from .registry import call, helper, rewrite
+from .registry import call, helper, is_call_of, rewrite
 
 # A sequence that the program defines keeps its items in one of these, so its positions move there.
 SEQUENCES = (
@@ -35,7 +35,8 @@ def made_up_text_in(output):
 @rewrite
 def inclusive_range(node):
     match node:
-        case ast.Call(ast.Name("range")):
+        # A range that's counted from 1 already includes its stop.
+        case ast.Call(ast.Name("range")) if not is_call_of(counted_from_one, node.parent):
             return call(including_stop, node)
 
 
@@ -85,6 +86,8 @@ def index_from_one(node):
             node.func = call(method_from_one, value, ast.Constant(name))
         case ast.Call(ast.Name("enumerate")):
             node.func = call(enumerating_from_one, node.func)
+        case ast.For() | ast.comprehension() if is_call_of(positions_in, node.iter):
+            node.iter.args.append(ast.Constant(1))
 
 
 SEARCHES = ("find", "index", "rfind", "rindex")
@@ -102,7 +105,7 @@ def from_one(index):
 
 @helper
 def indexed_from_one(value):
-    return Reindexed(value, from_one) if isinstance(value, SEQUENCES) else value
+    return Reindexed(value, from_one) if isinstance(value, (SEQUENCES, Reindexed)) else value
 
 
 @helper
@@ -167,7 +170,7 @@ def for_gives_positions(node):
 
 
 @helper
-def positions_in(items):
+def positions_in(items, first=0):
     if not isinstance(items, list | tuple | str):
         return items
-    return map(operator.itemgetter(0), enumerate(items))  # A list may change size in the loop.
+    return map(operator.itemgetter(0), enumerate(items, first))  # The loop may resize a list.

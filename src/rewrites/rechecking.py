@@ -5,7 +5,7 @@ import gc
 from collections import defaultdict
 
 from .registry import call, helper
-from .syntax import module_of
+from .syntax import all_written, module_of
 
 PURE_BUILTINS = {"abs", "len", "max", "min", "sum"}
 
@@ -15,7 +15,6 @@ UNREACHED = {
 }
 
 
-@functools.cache
 def harmless_test(loop):
     """Returns a copy of the test that raises where reading a value might change something.
 
@@ -23,13 +22,9 @@ def harmless_test(loop):
     """
     if not isinstance(loop, ast.While):
         return None
-    functions = [node for node in ast.walk(module_of(loop)) if isinstance(node, ast.FunctionDef)]
-    pure = PURE_BUILTINS - {function.name for function in functions}
-    if any(may_have_effects(node, pure) for node in ast.walk(loop.test)):
+    has_plain_effects, avoids_objects = effects_of_test(loop)
+    if has_plain_effects:
         return None
-    methods = [function for function in functions if may_run_unseen(function.name, loop.test)]
-    unseen = [node for method in methods for node in ast.walk(method)]
-    avoids_objects = any(may_have_effects(node, pure) for node in unseen)
 
     class Guarded(ast.NodeTransformer):
         def visit(self, node):
@@ -37,10 +32,23 @@ def harmless_test(loop):
             if not (isinstance(node, PLACES) and isinstance(node.ctx, ast.Load)):
                 return node
             if isinstance(node, ast.Subscript):
-                node = call(existing_item, node.value, node.slice)
+                node.value = call(without_new_keys, node.value)
             return call(inert, node, ast.Constant(avoids_objects))
 
-    return Guarded().visit(ast.parse(ast.unparse(loop.test), mode="eval").body)
+    return Guarded().visit(all_written(ast.parse(ast.unparse(loop.test), mode="eval").body))
+
+
+@functools.cache
+def effects_of_test(loop):
+    """Says whether the test may have effects, and whether a method that it runs unseen may."""
+    functions = [node for node in ast.walk(module_of(loop)) if isinstance(node, ast.FunctionDef)]
+    pure = PURE_BUILTINS - {function.name for function in functions}
+    methods = [function for function in functions if may_run_unseen(function.name, loop.test)]
+    unseen = [node for method in methods for node in ast.walk(method)]
+    return (
+        any(may_have_effects(node, pure) for node in ast.walk(loop.test)),
+        any(may_have_effects(node, pure) for node in unseen),
+    )
 
 
 PLACES = ast.Name | ast.Attribute | ast.Subscript
@@ -78,7 +86,15 @@ def is_programs_object(value):
 
 
 @helper
-def existing_item(owner, key):
-    if isinstance(owner, defaultdict) and key not in owner:
-        raise KeyError(key)
-    return owner[key]
+def without_new_keys(owner):
+    return ExistingItems(owner) if isinstance(owner, defaultdict) else owner
+
+
+class ExistingItems:
+    def __init__(self, owner):
+        self.owner = owner
+
+    def __getitem__(self, key):
+        if key not in self.owner:
+            raise KeyError(key)
+        return self.owner[key]

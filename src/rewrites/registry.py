@@ -25,6 +25,13 @@ def call(function, *arguments):
     return ast.Call(reference(function), list(arguments), [])
 
 
+def is_call_of(function, node):
+    match node:
+        case ast.Call(ast.Name(name)):
+            return name == hidden_name(function)
+    return False
+
+
 def reference(function):
     return ast.Name(hidden_name(function), ast.Load())
 

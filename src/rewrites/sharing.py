@@ -6,7 +6,7 @@ from types import BuiltinMethodType, MethodDescriptorType, MethodType
 
 from .holding import CONTAINERS, DICTS, LISTS, SETS, counts_as_held
 from .parameters import Default, convert_parameters, defaults_as_values
-from .positions import is_programs_own
+from .positions import Reindexed, is_programs_own
 from .registry import call, helper, rewrite
 from .syntax import (
     EXPRESSION_SCOPES, FUNCTIONS, assign, boxed, closure_of, first_of, item, load, own_variables,
@@ -285,6 +285,8 @@ class EditedItem:
 
 @helper
 def item_to_edit(owner, key):
+    if type(owner) is Reindexed:
+        owner, key = owner.sequence, owner.translate(key)
     value = owner[key]
     if not (isinstance(value, str) and isinstance(owner, list | dict)):
         return value

@@ -5,7 +5,7 @@ import itertools
 
 from .rechecking import harmless_test
 from .registry import call, helper, rewrite
-from .syntax import FUNCTIONS, LOOPS, SCOPES, loop_around, scope_of, start_with, uncounted
+from .syntax import FUNCTIONS, LOOPS, SCOPES, loop_around, scope_of, start_with, uncounted, written
 
 
 def when(test, *body):
@@ -197,7 +197,7 @@ def swap_in_sequence(node):
             targets, values = left.elts, right.elts
             has_star = any(isinstance(part, ast.Starred) for part in targets + values)
             if len(targets) == len(values) and not has_star:
-                steps = [ast.Assign([target], value) for target, value in zip(targets, values)]
+                steps = [written(ast.Assign([each], value)) for each, value in zip(targets, values)]
                 return [*steps[:1], *map(uncounted, steps[1:])]
 
 

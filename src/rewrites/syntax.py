@@ -46,6 +46,22 @@ def uncounted(node):
     return node
 
 
+def written(node):
+    """Marks a node as the program's own, or as standing for one, so that it can be misread."""
+    node.is_written = True
+    return node
+
+
+def all_written(tree):
+    for node in ast.walk(tree):
+        written(node)
+    return tree
+
+
+def is_written(node):
+    return hasattr(node, "is_written")
+
+
 def assign(name, value):
     return uncounted(ast.Assign([store(name)], value))
 
