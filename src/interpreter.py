@@ -32,10 +32,11 @@ IMPURE_BUILTINS = ["input", "open", "breakpoint"]
 class ProgramFault(Exception):
     """The message completes a sentence that begins "the program"."""
 
-    def __init__(self, message, line):
+    def __init__(self, message, line, is_out_of_memory=False):
         one_line = " ".join(message.split())
         self.message = "".join(c if c.isprintable() else ascii(c)[1:-1] for c in one_line)
         self.line = line
+        self.is_out_of_memory = is_out_of_memory
 
 
 class OutOfSteps(Exception):
@@ -158,7 +159,8 @@ def fault_from(error):
     with contextlib.suppress(BaseException):  # The program's own __str__ may do anything.
         detail = f": {error}" if str(error) else ""
     line = last_line(traceback.extract_tb(error.__traceback__))
-    return ProgramFault(f"raises {type(error).__name__}{detail}", line)
+    is_out_of_memory = isinstance(error, MemoryError)
+    return ProgramFault(f"raises {type(error).__name__}{detail}", line, is_out_of_memory)
 
 
 def run(tree, helpers, supervisor):

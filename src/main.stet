@@ -1,4 +1,4 @@
-// wrong-answers [--options N] [--steps N] [--seed N] [--language en|ko] PROGRAM
+// wrong-answers [--options N] [--pairs] [--steps N] [--seed N] [--language en|ko] PROGRAM
 //
 // Exits with 1 if the question is rejected, 2 for a bad command line or a file that can't be read,
 // and 3 if the output was lost.
@@ -9,14 +9,15 @@ import sha256
 import ./python { Python, StepLimit }
 import ./questions { OptionCount, Question }
 import ./sheets
-import ./trials
+import ./trials { Mistake }
 
 // Builds a multiple-choice question on what a Python program prints.
 data Arguments {
   program: cli.FileOrDash,
-  options: OptionCount = 5,         // how many options, counting the right one
-  steps: StepLimit = 100_000,       // how many steps the program and each variant may take
-  seed: Int = 0,                    // another seed puts the options in another order
+  options: OptionCount = 5,  // how many options, counting the right one
+  pairs: Bool,  // fill any empty places from students with two misunderstandings
+  steps: StepLimit = 100_000,  // how many steps the program and each variant may take
+  seed: Int = 0,  // another seed puts the options in another order
   language: sheets.Language = :en,  // the language of the question and its explanations
 }
 
@@ -42,10 +43,30 @@ fn make_sheet(file: [u8], arguments: Arguments) -> Text {
     trials.holds_on_paper(source, question.options[question.key].answer, none)
   }
 
-  // The options are chosen from all that the trials found.
+  claim before trials.run_pairs(program, tried, limit) { trials.run(program, limit) returned tried }
+
+  // The options are chosen from all that the trials found. Pairs have a part just when they were
+  // asked for, and the question would be rejected without them.
   claim before Question.new(correct, mistakes, count, _) {
-    count == arguments.options
-      and any trials.run returned tried { correct == tried.correct and mistakes == tried.mistakes }
+    count == arguments.options and any trials.run returned tried {
+      correct == tried.correct
+        and if arguments.pairs and questions.are_too_few(correct, tried.mistakes, count) {
+          any trials.run_pairs returned paired { mistakes == tried.mistakes + paired }
+        } else {
+          mistakes == tried.mistakes
+        }
+    }
+  }
+
+  // No pair is named for an answer that one misunderstanding explains.
+  claim before sheets.question_sheet(_, question, _) {
+    every trials.run returned tried {
+      every option in question.options {
+        if tried.mistakes.any(single => single.answer.look == option.answer.look) {
+          every cause in option.causes { cause is :single(_) }
+        }
+      }
+    }
   }
 
   // The sheet is of that question, whose options are what the runs printed.
@@ -63,13 +84,22 @@ fn make_sheet(file: [u8], arguments: Arguments) -> Text {
 
   program = trials.read_program(file) catch problem { fail rejection_for(problem) }
   tried = trials.run(program, arguments.steps) catch problem { fail rejection_for(problem) }
-  trials.check_on_paper(program, tried, arguments.steps) catch problem {
+  needs_pairs =
+    arguments.pairs and questions.are_too_few(tried.correct, tried.mistakes, arguments.options)
+  paired: List<Mistake> = if needs_pairs {
+    trials.run_pairs(program, tried, arguments.steps)
+  } else {
+    []
+  }
+
+  mistakes = tried.mistakes + paired
+  trials.check_on_paper(program, tried.correct, mistakes, arguments.steps) catch problem {
     fail rejection_for(problem)
   }
 
   // The source is part of the seed, or every question in a paper would have the same key.
   var rng = random.stream(sha256.sha256(program.source).load_le64(0), arguments.seed)
-  question = Question(tried.correct, tried.mistakes, arguments.options, edit rng) catch shortage {
+  question = Question(tried.correct, mistakes, arguments.options, edit rng) catch shortage {
     fail Rejection { reason: sheets.shortage_report(shortage, tried) }
   }
 

@@ -103,11 +103,11 @@ test "a bad command line or a missing file isn't a rejection" with scenarios {
 }
 
 // `ending` is all of the sheet that comes after the program.
-fn expect_sheet(source: Str, options: Int, ending: Str) {
+fn expect_sheet(source: Str, options: Int, ending: Str, flags: Str = "") {
   listing = source.lines().map(line => "    {line}\n").join("")
   sheet = "What does this program print?\n\n{listing}\n{ending}\n"
   with_tool(() => {
-    expect run_command("- --options {options}", input: "{source}\n")
+    expect run_command("- --options {options} {flags}", input: "{source}\n")
       == CommandResult { stdout: sheet }
   })
 }
@@ -558,6 +558,157 @@ test "a textbook recursion offers its base case" with scenarios {
   expect_sheet(source, 3, ending)
 }
 
+test "a pair fills the place that single misunderstandings leave" with scenarios {
+  source = """
+    a = [1, 2, 3]
+    b = a
+    b.append(4)
+    print(a[1:3], len(a))
+    """
+
+  ending = """
+    ① [2, 3] 4
+    ② [2, 3, 4] 4
+    ③ [1, 2, 3] 4
+    ④ [2, 3] 3
+    ⑤ [1, 2] 4
+
+    Key: ①
+
+    Explanations
+    ① Correct. This is what the program prints.
+    ② [inclusive_slice] Thinks a[i:j] includes a[j]. A slice stops just before it.
+    ③ [index_from_one + inclusive_slice] Thinks a[1] is the first item. Positions start at 0. Thinks a[i:j] includes a[j]. A slice stops just before it.
+    ④ [assignment_copies] Thinks b = a copies a list or dict. Both names share one object.
+    ⑤ [index_from_one] Thinks a[1] is the first item. Positions start at 0.
+    """
+
+  expect_sheet(source, 5, ending, "--pairs")
+}
+
+test "a shared single answer is used before any pair's" with scenarios {
+  source = """
+    total = 0
+    for i in range(3):
+        total += i * 2
+    print(total)
+    """
+
+  ending = """
+    ① 6
+    ② 12
+    ③ 4
+    ④ 2
+    ⑤ 0
+    ⑥ 0
+      2
+      6
+      12
+    ⑦ 0
+      2
+      6
+
+    Key: ①
+
+    Explanations
+    ① Correct. This is what the program prints.
+    ② [inclusive_range] Thinks range() includes its stop value. It stops just before it.
+      [range_from_one] Thinks range(n) counts from 1 to n. It counts from 0 to n - 1.
+    ③ [plus_equals_replaces] Thinks x += y replaces x with y. It adds y to x.
+    ④ [range_from_one + loop_runs_once] Thinks range(n) counts from 1 to n. It counts from 0 to n - 1. Thinks a loop's body runs only once. It repeats.
+    ⑤ [loop_runs_once] Thinks a loop's body runs only once. It repeats.
+    ⑥ [inclusive_range + next_line_in_loop] Thinks range() includes its stop value. It stops just before it. Reads the line after a loop as inside it. It runs afterwards.
+    ⑦ [next_line_in_loop] Reads the line after a loop as inside it. It runs afterwards.
+    """
+
+  expect_sheet(source, 7, ending, "--pairs")
+}
+
+test "a misunderstanding that only gives an error is still paired" with scenarios {
+  source = """
+    a = [4, 7, 9]
+    t = 0
+    for i in range(3):
+        t = t + a[i] * i
+    print(t)
+    """
+
+  ending = """
+    ① 25
+    ② 32
+    ③ 45
+    ④ 0
+      7
+      25
+    ⑤ 0
+
+    Key: ①
+
+    Explanations
+    ① Correct. This is what the program prints.
+    ② [left_to_right] Works out arithmetic from left to right, ignoring precedence.
+    ③ [range_from_one + index_from_one] Thinks range(n) counts from 1 to n. It counts from 0 to n - 1. Thinks a[1] is the first item. Positions start at 0.
+    ④ [next_line_in_loop] Reads the line after a loop as inside it. It runs afterwards.
+    ⑤ [loop_runs_once] Thinks a loop's body runs only once. It repeats.
+    """
+
+  expect_sheet(source, 5, ending, "--pairs")
+}
+
+test "a pair is explained in Korean too" with scenarios {
+  sheet = """
+    다음 프로그램의 실행 결과로 옳은 것은?
+
+        print(7 / 2, 7 // 2)
+
+    ① 3.5 3
+    ② 3.5 3.5
+    ③ 3 3.5
+    ④ 3 3
+
+    정답: ①
+
+    해설
+    ① 정답. 프로그램의 실제 실행 결과이다.
+    ② [double_slash_keeps_fraction] //를 /로 보아 7 // 2를 3.5, 6 // 2를 3.0으로 본다. 실제로는 둘 다 3이다.
+    ③ [slash_drops_fraction + double_slash_keeps_fraction] 7 / 2를 3으로 본다. 실제로는 /의 결과가 실수이므로 3.5이다. //를 /로 보아 7 // 2를 3.5, 6 // 2를 3.0으로 본다. 실제로는 둘 다 3이다.
+    ④ [slash_drops_fraction] 7 / 2를 3으로 본다. 실제로는 /의 결과가 실수이므로 3.5이다.
+    """
+
+  with_tool(() => {
+    expect run_command("- --pairs --options 4 --language ko", input: "print(7 / 2, 7 // 2)\n")
+      == CommandResult { stdout: "{sheet}\n" }
+  })
+}
+
+test "a rejection counts and lists the pairs' answers" with scenarios {
+  reason = """
+    it needs 5 distinct wrong answers, and has 4
+      double_slash_keeps_fraction: prints -3.5 2
+      division_toward_zero: prints -3 -1
+      percent_is_quotient: prints -4 -3
+      double_slash_keeps_fraction + percent_is_quotient: prints -3.5 -3
+      No other misunderstanding changes the output.
+    """
+
+  with_tool(() => {
+    expect run_command("- --pairs --options 6", input: "print(-7 // 2, -7 % 3)\n")
+      == rejected(reason)
+  })
+}
+
+test "a pair's answer can't turn on what's invisible, or spoil an accepted question"
+    with scenarios {
+  source = "a, b = 1 < 1, 2 ** 3 == 6\nprint(a, b, a * b * len('\u{200b}'))"
+  with_tool(() => {
+    accepted = run_command("- --options 3", input: source)
+    expect accepted.exit_code == 0
+      and run_command("- --options 3 --pairs", input: source) == accepted
+    expect run_command("- --options 4 --pairs", input: source)
+      == rejected("the program depends on white space or characters that can't be seen on paper")
+  })
+}
+
 // A run prints a number, in one of these ways. Those of one `family` look the same, and those of
 // none can't be options.
 table Style   | start: Str       | end: Str               | family: Int? {
@@ -588,7 +739,12 @@ fn Output.on_paper(self) -> Text {
 }
 
 // `variants` has an output for each misunderstanding in turn, or none if that run never ends.
-shared type FakePython { correct: Output, variants: List<Output?> }
+shared type FakePython {
+  correct: Output,
+  variants: List<Output?>,
+  pairs: Map<Cause, Output> = Map(),
+  too_slow: Misunderstanding? = none,
+}
 
 FakePython is Python {
   fn parse(self, file: [u8]) -> Python.parse {
@@ -602,10 +758,11 @@ FakePython is Python {
     _step_limit: StepLimit,
     _stack: python.Stack,
   ) -> Python.run {
-    output = if student is some(:single(mistaken)) {
-      @variants[Int(mistaken)]
-    } else {
-      some(@correct)
+    output = match student {
+      none => some(@correct)
+      some(:single(mistaken)) if mistaken == @too_slow => return :timed_out
+      some(:single(mistaken)) => @variants[Int(mistaken)]
+      some(pair) => some(@pairs[pair])
     }
 
     :ok(if output is some(printed) { :printed(printed.text()) } else { :out_of_steps })
@@ -701,6 +858,76 @@ test "a sheet is true to any outputs" (seed: Int, language: sheets.Language) wit
       rejection = run_command("{command} {most + 1}", input: source)
       expect rejection.exit_code == 1 and rejection.stdout == ""
       expect rejection.stderr.contains(", and has {most - 1}\n")
+    })
+  }
+}
+
+// Just a few misunderstandings make a difference. A pair that mustn't be run has no output.
+fn python_with_pairs(edit rng: random.Rng) -> FakePython {
+  correct = Output { number: 2, style: :plain }
+
+  // None of these contradict.
+  var members = Misunderstanding.all[..12].filter(_ => rng.chance(0.6))
+  too_slow = members.pop()
+  var variants = Misunderstanding.all.map(_ => some(correct)), pairs = Map<Cause, Output>()
+  for at, earlier in members {
+    variants[Int(earlier)] = if rng.chance(0.2) { none } else { some(drawn_output(edit rng, 3, 4)) }
+    for later in members[at + 1..] { pairs[:pair(earlier, later)] = drawn_output(edit rng, 2, 6) }
+  }
+
+  FakePython { correct, variants, pairs, too_slow }
+}
+
+fn drawn_output(edit rng: random.Rng, lowest: Int, highest: Int) -> Output {
+  Output { number: rng.between(lowest, highest), style: Style.all[rng.below(Style.all.size)] }
+}
+
+// The names that explain each wrong answer, from the first answer to be used to the last.
+fn FakePython.ranked_names(self) -> List<List<Text>> {
+  singles = Misunderstanding.all.filter_map(only => {
+    @variants[Int(only)].map(output => (copy only.name, output))
+  })
+
+  var seen: List<Output> = [@correct], ranked = List<List<Text>>()
+  for runs in [singles, @pairs.map((pair, output) => (pair.names(), output))] {
+    var groups = List<List<Text>>()
+    for (_, output) in runs {
+      if output.style.family is none or seen.any(other => other.looks_like(output)) { continue }
+      seen.push(output)
+      groups.push(runs.filter(run => run.1.looks_like(output)).map(run => run.0))
+    }
+
+    ranked += groups.sorted_by(group => group.size)
+  }
+
+  ranked
+}
+
+fn names_on(sheet: Str) -> List<List<Text>> {
+  explanations = entries_of(sheet.cut_text("\nExplanations\n").1 else fail NoAnswer {})
+  explanations
+    .filter(entry => entry.text.starts_with("["))
+    .map(entry => entry.text.lines().map(line => copy line[1..].cut(']').0))
+}
+
+test "pairs fill just the empty places, whatever the outputs" (seed: Int) with scenarios {
+  var rng = random.new(seed)
+  fake = python_with_pairs(edit rng)
+  ranked = fake.ranked_names()
+  with Python = fake {
+    with_tool(() => {
+      for count in [2, 5, ranked.size, ranked.size + 1].filter(n => 2 <= n <= ranked.size + 1) {
+        outcome = run_command("- --options {count} --pairs", input: "1")
+        expect names_on(outcome.stdout).sorted() == ranked[..count - 1].sorted()
+        without = run_command("- --options {count}", input: "1")
+        needs_pairs = ranked[count - 2][0].contains(" + ")
+        expect if needs_pairs { without.exit_code == 1 } else { without == outcome }
+      }
+
+      rejection = run_command("- --options {ranked.size + 2} --pairs", input: "1")
+      expect rejection.exit_code == 1 and rejection.stderr.contains(", and has {ranked.size}\n")
+      expect ranked.all(names => rejection.stderr.contains("\n  {names.join(", ")}: prints "))
+      expect rejection.stderr.count(" + ") == ranked.sum(names => names.join("").count(" + "))
     })
   }
 }

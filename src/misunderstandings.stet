@@ -48,6 +48,16 @@ pub fn Cause.names(self) -> Text {
   }
 }
 
+// No student can hold both of these.
+pub table contradict(earlier: Misunderstanding, later: Misunderstanding) -> Bool {
+  :double_slash_keeps_fraction | :division_toward_zero   => true
+  :division_toward_zero        | :percent_is_quotient    => true
+  :break_skips_one             | :break_leaves_all_loops => true
+  :while_stops_at_once         | :while_one_more_pass    => true
+  :while_one_more_pass         | :loop_runs_once         => true
+  _                            | _                       => false
+}
+
 // What the student believes, and then what Python does.
 pub table in_english(misunderstanding: Misunderstanding) -> Str {
   :inclusive_range             => "Thinks range() includes its stop value. It stops just before it."

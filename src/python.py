@@ -43,13 +43,15 @@ def ending_of(source, cause, step_limit, stack, watches_sets):
         stand_ins = set_watch.start(tree, supervisor) if watches_sets else {}
         output = interpreter.run(tree, rewrites.HELPERS | stand_ins, supervisor)
     except interpreter.ProgramFault as fault:
-        return Ending.faulted(Fault(fault.message, fault.line))
+        return Ending.faulted(Fault(fault.message, fault.line, fault.is_out_of_memory))
     except SyntaxError as error:
         return Ending.faulted(syntax_fault(error))
     except interpreter.OutOfSteps:
         return Ending.out_of_steps
     except RecursionError:
         return Ending.faulted(Fault("is nested too deeply to rewrite", None))
+    except MemoryError:  # The program left too little for our own work.
+        return Ending.faulted(Fault("raises MemoryError", None, is_out_of_memory=True))
     if text := rewrites.made_up_text_in(output):
         return Ending.faulted(Fault(f'prints "{text}", which no student would write', None))
     return Ending.printed(output)

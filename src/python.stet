@@ -10,7 +10,7 @@ pub type Stack = smaller | larger
 pub data Program { source: Text, may_use_hashes: Bool }
 
 // Something that's wrong with a program, or that went wrong as it ran.
-pub data Fault { message: Text, line: Int? }
+pub data Fault { message: Text, line: Int?, is_out_of_memory: Bool = false }
 
 pub type Parsed = valid(Program) | invalid(Fault)
 

@@ -84,7 +84,8 @@ test "the program is the main module, where a library looks up its names" {
 test "an exception is reported with its line" {
   expect ending("print(1)\n[][0]")
     == :faulted(Fault { message: "raises IndexError: list index out of range", line: 2 })
-  expect ending("[0] * 10**9") == :faulted(Fault { message: "raises MemoryError", line: 1 })
+  expect ending("[0] * 10**9")
+    == :faulted(Fault { message: "raises MemoryError", line: 1, is_out_of_memory: true })
   expect ending(each("exit(3)", `print('\ud800')`, `raise Exception('\ud800')`)) is :faulted(_)
 }
 

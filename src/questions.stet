@@ -35,6 +35,7 @@ pub fn Question.new(
 
   // A question is rejected just when there are too few distinct answers.
   claim fails == (wrong_options(correct, mistakes).size < count - 1)
+  claim fails == are_too_few(correct, mistakes, count)
   claim if succeeds { result.options.size == count }
 
   // The key is the program's output, and no other option is.
@@ -51,11 +52,10 @@ pub fn Question.new(
     }
   }
 
-  // A wrong answer is left out only for options that have no more causes than it has.
+  // A wrong answer is left out only for options that are at least as telling.
   claim if succeeds {
     every other in wrong_options(correct, mistakes) {
-      result.options.has(other)
-        or every option in result.options { option.causes.size <= other.causes.size }
+      result.options.has(other) or every option in result.options { is_as_telling(option, other) }
     }
   }
 
@@ -73,6 +73,10 @@ pub fn Question.new(
   key = rng.below(count)
   options.insert(key, Option { answer: correct, causes: [] })
   Question { options, key }
+}
+
+pub fn are_too_few(correct: Answer, mistakes: [Mistake], count: OptionCount) -> Bool {
+  wrong_options(correct, mistakes).size < count - 1
 }
 
 // The option is the exact output of one of its causes, and names all that print something like it.
@@ -119,8 +123,17 @@ fn most_telling(options: [Option], count: Size) -> List<Option> {
   }
 
   claim every other in options {
-    result.has(other) or every chosen in result { chosen.causes.size <= other.causes.size }
+    result.has(other) or every chosen in result { is_as_telling(chosen, other) }
   }
 
-  options.sorted_by(option => option.causes.size)[..count]
+  options.sorted_by(option => (option.is_for_pairs(), option.causes.size))[..count]
+}
+
+fn Option.is_for_pairs(self) -> Bool { @causes.any(cause => cause is :pair(_, _)) }
+
+// Any single answer comes before any pair's, however many misunderstandings share it.
+spec fn is_as_telling(option: Option, other: Option) -> Bool {
+  is_single = every cause in option.causes { cause is :single(_) }
+  is_other_single = every cause in other.causes { cause is :single(_) }
+  if is_single == is_other_single { option.causes.size <= other.causes.size } else { is_single }
 }

@@ -99,6 +99,7 @@ test "a program can't get round the rule by catching an error, or at its exit" {
   expect trials_of("print(1)\n{start}") fails Problem.faulted(Fault {
     message: "relies on the order of a set",
     line: some(2),
+    is_out_of_memory: false,
   })
 }
 

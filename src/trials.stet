@@ -1,4 +1,4 @@
-// Finds the answer that a program gives, as it's written and under each misunderstanding.
+// Finds the answer that a program gives, as it's written and under each misunderstanding or pair.
 import tasks
 import ./answers { Answer, Unshowable }
 import ./misunderstandings { Cause, Misunderstanding }
@@ -18,8 +18,8 @@ pub type Problem =
 // Completes a sentence that begins "the program".
 pub fn Problem.phrase(self) -> Text {
   match self {
-    :faulted(Fault { message, line: some(line) }) => "{message} (line {line})"
-    :faulted(Fault { message, line: none }) => message
+    :faulted(Fault { message, line: some(line), .. }) => "{message} (line {line})"
+    :faulted(Fault { message, line: none, .. }) => message
     :out_of_steps(limit) => "doesn't finish within {limit.with_noun("step", "steps")}"
     :out_of_time => "doesn't finish within {python.time_limit}"
     :crashed => "crashes Python"
@@ -41,8 +41,11 @@ pub type Trials {
   pub readonly dead_ends: List<DeadEnd> = [],
 }
   claim every mistake in @mistakes { not mistake.answer.is_too_long_beside(@correct) }
+  claim every mistake in @mistakes { mistake.cause is :single(_) }
 
 fn Trials.add_mistake(edit self, mistake: Mistake) {
+  proved require mistake.cause is :single(_)
+
   // A wrong answer is turned away just when it's too long, and the others are kept either way.
   claim fails == (mistake.answer.length() > 80 and mistake.answer.length() > 5 * @correct.length())
   claim @mistakes == if succeeds { old @mistakes + [mistake] } else { old @mistakes }
@@ -154,13 +157,96 @@ pub fn run(program: Program, step_limit: StepLimit) -> Trials {
   tried
 }
 
+// Finds the answers that take two misunderstandings at once.
+pub fn run_pairs(program: Program, tried: Trials, step_limit: StepLimit) -> List<Mistake> {
+  claim before Python.run(source, _, limit, _) { source == program.source and limit == step_limit }
+  claim before Python.run_watching_sets(source, _, limit) {
+    source == program.source and limit == step_limit
+  }
+
+  // Just the right pairs are tried.
+  claim every pair in tried.pairs() { output_of(cause: some(pair)) called }
+  claim every mistake in result { tried.pairs().has(mistake.cause) }
+
+  // A pair's answer meets the rules that a single one does.
+  claim every mistake in result { was_printed(mistake.answer.text, mistake.cause) }
+  claim every mistake in result { was_confirmed(mistake.answer, mistake.cause) }
+  claim every mistake in result {
+    not program.may_use_hashes or passed_set_watch(mistake.cause)
+  }
+
+  claim every mistake in result { not mistake.answer.is_too_long_beside(tried.correct) }
+
+  // It doesn't look like the right answer, or like a single one.
+  claim every mistake in result {
+    mistake.answer.look != tried.correct.look
+      and every single in tried.mistakes { mistake.answer.look != single.answer.look }
+  }
+
+  var mistakes = List<Mistake>()
+  for cause in tried.pairs() {
+    {
+      output = output_of(program, cause, step_limit)
+      if tried.has_use_for(Answer(output)) {
+        check_set_order(program, cause, step_limit)
+        mistakes.push(Mistake { cause, answer: confirmed(output, program, cause, step_limit) })
+      }
+    } catch _ {}  // There may be hundreds that give no answer, so a rejection doesn't list them.
+  }
+
+  mistakes
+}
+
+// They come in the order of their earlier member, and then of their later one.
+fn Trials.pairs(self) -> List<Cause> {
+  claim every pair in result { pair is :pair(_, _) }
+  claim every earlier: Misunderstanding, later: Misunderstanding {
+    result.has(:pair(earlier, later)) == @can_pair(earlier, later)
+  }
+
+  var pairs = List<Cause>()
+  for earlier in Misunderstanding.all {
+    for later in Misunderstanding.all {
+      if @can_pair(earlier, later) { pairs.push(:pair(earlier, later)) }
+    }
+  }
+
+  pairs
+}
+
+fn Trials.can_pair(self, earlier: Misunderstanding, later: Misunderstanding) -> Bool {
+  Int(earlier) < Int(later)
+    and @is_worth_pairing(earlier)
+    and @is_worth_pairing(later)
+    and not misunderstandings.contradict(earlier, later)
+}
+
+// It made some difference alone, other than by running out of time or memory.
+fn Trials.is_worth_pairing(self, misunderstanding: Misunderstanding) -> Bool {
+  @mistakes.any(mistake => mistake.cause == :single(misunderstanding)) or @dead_ends.any(end => {
+    end.misunderstanding == misunderstanding
+      and end.problem is not :out_of_time | :faulted(Fault { is_out_of_memory: true, .. })
+  })
+}
+
+fn Trials.has_use_for(self, answer: Answer) -> Bool {
+  answer.look != @correct.look
+    and @mistakes.all(mistake => mistake.answer.look != answer.look)
+    and not answer.is_too_long_beside(@correct)
+}
+
 // Paper doesn't show a space at the end of a line, or how a syllable is stored. This fails if an
 // answer depends on something like that.
-pub fn check_on_paper(program: Program, tried: Trials, step_limit: StepLimit) {
+pub fn check_on_paper(
+  program: Program,
+  correct: Answer,
+  mistakes: [Mistake],
+  step_limit: StepLimit,
+) {
   claim before Python.run(_, _, limit, _) { limit == step_limit }
-  claim if succeeds { holds_on_paper(program.source, tried.correct, none) }
+  claim if succeeds { holds_on_paper(program.source, correct, none) }
   claim if succeeds {
-    every mistake in tried.mistakes {
+    every mistake in mistakes {
       holds_on_paper(program.source, mistake.answer, mistake.cause)
     }
   }
@@ -170,8 +256,8 @@ pub fn check_on_paper(program: Program, tried: Trials, step_limit: StepLimit) {
 
   typed = Program { ..program, source: answers.retyped(program.source) }
   if typed.source == program.source { return }
-  if not prints_like(tried.correct, typed, none, step_limit) { fail Problem.illegible }
-  for mistake in tried.mistakes {
+  if not prints_like(correct, typed, none, step_limit) { fail Problem.illegible }
+  for mistake in mistakes {
     if not prints_like(mistake.answer, typed, mistake.cause, step_limit) { fail Problem.illegible }
   }
 }

@@ -97,7 +97,8 @@ test "an answer that's too long adds no cause to one that looks like it" {
 
 test "a variable with an invisible name can't be put on paper" {
   program = read_program("\u{3164} = 1\nprint(\u{3164})")
-  expect check_on_paper(program, run(program, 9), 9) fails :illegible
+  tried = run(program, 9)
+  expect check_on_paper(program, tried.correct, tried.mistakes, 9) fails :illegible
 }
 
 test "no wrong answer has words that a rewrite made up" {
@@ -108,4 +109,56 @@ test "no wrong answer has words that a rewrite made up" {
   )
 
   expect trials_of(source).mistakes == []
+}
+
+fn pair_answers_of(source: Str) -> List<Text> {
+  mistakes = run_pairs(read_program(source), trials_of(source), 1000)
+  mistakes.map(mistake => "{mistake.cause.names()}: {mistake.answer.text.trim_end()}")
+}
+
+// `n` is 1 under power_is_product, 2 under strict_includes_equal, and 3 under both.
+const telling_start = "n = (2 ** 3 == 6) | ((1 < 1) << 1)\n"
+
+test "a misunderstanding is paired whatever difference it makes, unless it runs out of memory" {
+  (alone, is_paired) = each(
+    ("raise Exception", true),
+    ("[0 for _ in iter(int, 1)]", true),
+    ("print(' ')", true),
+    ("print('x' * 99)", true),
+    ("pass", false),
+    ("bytearray(1 << 40)", false),
+    ("[print('x'.ljust(1 << 20)) for _ in bytes(300)]", false),
+  )
+
+  expect pair_answers_of("{telling_start}if n == 1: {alone}\nprint(n >> 1, n == 3)")
+    == if is_paired { ["power_is_product + strict_includes_equal: 1 True"] } else { [] }
+}
+
+test "a pair's answer has to meet the rules, and to be new" {
+  together = each(
+    "print(' 0')",
+    "print('２')",
+    "print('x' * 99)",
+    "print(object())",
+    "print(*set([5, 6]))",
+    "print()",
+    "raise Exception",
+  )
+
+  expect pair_answers_of("{telling_start}if n != 3: print(n)\nif n == 3: {together}") == []
+}
+
+test "only five pairs contradict each other" {
+  dead_ends =
+    Misunderstanding.all.map(misunderstanding => DeadEnd { misunderstanding, problem: :crashed })
+  names = Trials { correct: Answer("1"), dead_ends }.pairs().map(pair => pair.names())
+  left_out: List<Text> = [
+    "break_skips_one + break_leaves_all_loops",
+    "double_slash_keeps_fraction + division_toward_zero",
+    "division_toward_zero + percent_is_quotient",
+    "while_stops_at_once + while_one_more_pass",
+    "while_one_more_pass + loop_runs_once",
+  ]
+
+  expect names.size == 35 * 34 / 2 - 5 and not left_out.any(name => names.has(name))
 }
