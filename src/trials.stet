@@ -199,16 +199,32 @@ pub fn run_pairs(program: Program, tried: Trials, step_limit: StepLimit) -> List
 
 // They come in the order of their earlier member, and then of their later one.
 fn Trials.pairs(self) -> List<Cause> {
-  claim every pair in result { pair is :pair(_, _) }
+  claim every pair in result { pair is :pair(earlier, later) and @can_pair(earlier, later) }
   claim every earlier: Misunderstanding, later: Misunderstanding {
-    result.has(:pair(earlier, later)) == @can_pair(earlier, later)
+    if @can_pair(earlier, later) { result.has(:pair(earlier, later)) }
   }
 
   var pairs = List<Cause>()
-  for earlier in Misunderstanding.all {
-    for later in Misunderstanding.all {
-      if @can_pair(earlier, later) { pairs.push(:pair(earlier, later)) }
+  for at, earlier in Misunderstanding.all {
+    invariant every done: Misunderstanding, later: Misunderstanding {
+      if Int(done) < at and @can_pair(done, later) { pairs.has(:pair(done, later)) }
     }
+
+    pairs += @pairs_from(earlier)
+  }
+
+  pairs
+}
+
+fn Trials.pairs_from(self, earlier: Misunderstanding) -> List<Cause> {
+  claim every pair in result { pair is :pair(first, later) and @can_pair(first, later) }
+  claim every later in Misunderstanding.all {
+    if @can_pair(earlier, later) { result.has(:pair(earlier, later)) }
+  }
+
+  var pairs = List<Cause>()
+  for later in Misunderstanding.all {
+    if @can_pair(earlier, later) { pairs.push(:pair(earlier, later)) }
   }
 
   pairs
