@@ -3,13 +3,13 @@ import random
 import ./forms { Kind }
 import ./misunderstandings { Misunderstanding }
 
-pub data Code { written: Text, as_read: Text }
+pub data Code { written: Text, as_read: Text, misread_by: Set<Misunderstanding> = Set() }
 
-// A form that the student misreads is `favor` times as likely as another.
-pub type Drawer { student: Misunderstanding, favor: F64, rng: random.Rng, names_used: Int = 0 }
+// Each misunderstanding that's `held` makes a form that it misreads `favor` times as likely.
+pub type Drawer { held: List<Misunderstanding>, favor: F64, rng: random.Rng, names_used: Int = 0 }
 
-pub fn Drawer.new(student: Misunderstanding, favor: F64, seed: Int) -> Drawer {
-  Drawer { student, favor, rng: random.stream(seed, Int(student)) }
+pub fn Drawer.new(held: [Misunderstanding], favor: F64, seed: Int) -> Drawer {
+  Drawer { held, favor, rng: random.stream(seed, held.sum(student => Int(student))) }
 }
 
 // `outer` has the kinds of the forms that this code stands inside.
@@ -19,18 +19,22 @@ pub fn Drawer.draw(edit self, kind: Kind, outer: [Kind] = []) -> Code {
     return Code { written: "v{@names_used}", as_read: "v{@names_used}" }
   }
 
-  choices = forms.of(kind).filter(choice => choice.is_fit_for(@student))
+  choices = forms.of(kind).filter(choice => @held.all(student => choice.is_fit_for(student)))
   is_deep = outer.count(each => each == kind) >= 2
-  weights = choices.map(choice => if choice.is_misread_by(@student) { @favor } else { 1.0 })
+  weights =
+    choices.map(choice => @favor.powi(@held.count(student => choice.is_misread_by(student))))
   form = choices[if is_deep { 0 } else { @rng.weighted(weights) else panic("no {kind.name} fits") }]
   var parts = Map<Text, Code>()
-  reading = form.as_read_by(@student)
+  reading = form.as_read_by(@held)
   for piece in "{form.written}\n{reading}".split('$').list()[1..] {
     hole = hole_at(piece)
     if not parts.has(hole) { parts[hole] = @draw(kind_of(hole), outer + [kind]) }
   }
 
+  var misread_by = Set.of(@held.filter(student => form.is_misread_by(student)))
+  for _, part in parts { misread_by.add_all(part.misread_by) }
   Code {
+    misread_by,
     written: filled(form.written, hole => parts[hole].written),
     as_read: filled(reading, hole => parts[hole].as_read),
   }

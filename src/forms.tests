@@ -8,7 +8,7 @@ import ./misunderstandings { Misunderstanding }
 
 pub type Form {
   pub written: Text,
-  readings: Map<Misunderstanding, Text> = Map(),
+  readings: Map<List<Misunderstanding>, Text> = Map(),
   parts: List<PartReading> = [],
   unfit_for: List<Misunderstanding> = [],
 }
@@ -19,7 +19,19 @@ fn Form.new(written: Str) -> Form { Form { written } }
 
 fn Form.reads(take self, student: Misunderstanding, reading: Str) -> Form {
   var form = self
-  form.readings[student] = reading
+  form.readings[[student]] = reading
+  form
+}
+
+// A form needs this wherever both of a pair have a reading of the whole of it.
+fn Form.both_read(
+  take self,
+  earlier: Misunderstanding,
+  later: Misunderstanding,
+  reading: Str,
+) -> Form {
+  var form = self
+  form.readings[[earlier, later]] = reading
   form
 }
 
@@ -36,13 +48,15 @@ fn Form.not_for(take self, student: Misunderstanding) -> Form {
 pub fn Form.is_fit_for(self, student: Misunderstanding) -> Bool { not @unfit_for.has(student) }
 
 pub fn Form.is_misread_by(self, student: Misunderstanding) -> Bool {
-  @readings.has(student) or @parts.any(part => part.student == student)
+  @readings.has([student]) or @parts.any(part => part.student == student)
 }
 
-pub fn Form.as_read_by(self, student: Misunderstanding) -> Text {
-  var text: Text = @readings.get(student) else @written
+pub fn Form.as_read_by(self, held: [Misunderstanding]) -> Text {
+  alone = held.filter_map(student => @readings.get([student]))
+  if alone.size > 1 and not @readings.has(held) { panic("{@written} needs a reading for {held}") }
+  var text: Text = @readings.get(held) else alone.first() else @written
   for part in @parts {
-    if part.student == student { text = text.replace(part.written, part.reading) }
+    if held.has(part.student) { text = text.replace(part.written, part.reading) }
   }
 
   text
@@ -67,6 +81,7 @@ pub type Kind =
   | test
   | range
   | position
+  | first_position
   | slice
   | text
   | held_row
@@ -97,6 +112,7 @@ pub fn of(kind: Kind) -> List<Form> {
     :test => tests
     :range => ranges
     :position => positions
+    :first_position => [Form("0").reads(:index_from_one, "1")]
     :slice => slices
     :text => texts
     :held_row => ["a", "b", "g[$position]", "h[-1]"].map(Form.new)
@@ -164,8 +180,8 @@ pub const beliefs = """
   def in_order(items, **keywords):
     items.sort(**keywords)
     return items[:]
-  def positions(items):
-    return items if type(items) is range else range(len(items))
+  def positions(items, first):
+    return items if type(items) is range else range(first, first + len(items))
   def one_more(test):
     while test(): yield
     yield
@@ -190,7 +206,12 @@ const tops: List<Form> = [
   Form("$block"),
   Form(function("", "a, b, g, h"))
     .reads(:local_changes_global, function("global y, i", "a, b, g, h"))
-    .reads(:call_copies, function("", "alike(a), alike(b), alike(g), alike(h)")),
+    .reads(:call_copies, function("", "alike(a), alike(b), alike(g), alike(h)"))
+    .both_read(
+      :call_copies,
+      :local_changes_global,
+      function("global y, i", "alike(a), alike(b), alike(g), alike(h)"),
+    ),
   Form(function("", "[1, 2, 3], h=$new_grid, g=[a, a], b=$new_row")).reads(
     :local_changes_global,
     function("global y, i", "[1, 2, 3], h=$new_grid, g=[a, a], b=$new_row"),
@@ -256,7 +277,12 @@ const statements: List<Form> = [
   Form("$loop").reads(:break_leaves_all_loops, "try:\n  $loop\nexcept Leave: pass"),
   Form("$open_loop\nprint(i, $number)")
     .reads(:break_leaves_all_loops, "try:\n  $open_loop\nexcept Leave: pass\nprint(i, $number)")
-    .reads(:next_line_in_loop, "$open_loop\n  print(i, $number)"),
+    .reads(:next_line_in_loop, "$open_loop\n  print(i, $number)")
+    .both_read(
+      :break_leaves_all_loops,
+      :next_line_in_loop,
+      "try:\n  $open_loop\n    print(i, $number)\nexcept Leave: pass",
+    ),
 ]
 
 // `body` is the hole for what they contain.
@@ -279,7 +305,8 @@ fn branches(body: Str) -> List<Form> {
     Form("if $test:\n  $simple\nelif $test2:\n  {body}")
       .reads(:every_true_branch, "if $test:\n  $simple\nif $test2:\n  {body}"),
     with_else("if $test:\n  {body}\nelif $test2:\n  $simple\nelse:\n  $simple2")
-      .reads(:every_true_branch, every_branch),
+      .reads(:every_true_branch, every_branch)
+      .reads_part(:else_always_runs, "not ($name or $name2)", "True"),
     Form("try:\n  {body}\nexcept Exception as error:\n  print(repr(error).swapcase())"),
   ]
 }
@@ -291,7 +318,7 @@ fn with_else(written: Str) -> Form {
 // The form has a `for` statement over these items.
 fn Form.over(take self, items: Str) -> Form {
   @reads_part(:loop_runs_once, items, "{items}[:1]")
-    .reads_part(:for_gives_positions, items, "positions({items})")
+    .reads_part(:for_gives_positions, items, "positions({items}, $first_position)")
 }
 
 const open_loops: List<Form> = [
@@ -370,7 +397,8 @@ const numbers: List<Form> = [
     .reads(:left_to_right, "(($atom + $atom2) * $digit - 3) * 2"),
   Form("$atom + 3 * $digit ** 2")
     .reads(:left_to_right, "(($atom + 3) * $digit) ** 2")
-    .reads(:power_is_product, "$atom + 3 * ($digit * 2)"),
+    .reads(:power_is_product, "$atom + 3 * ($digit * 2)")
+    .both_read(:power_is_product, :left_to_right, "(($atom + 3) * $digit) * 2"),
 ]
 
 const atoms: List<Form> = [
@@ -384,7 +412,8 @@ const atoms: List<Form> = [
   Form("($number)"),
   Form("len($text)"),
   Form("sum($range)"),
-  Form("sum($name for $name in b)").reads(:for_gives_positions, "sum(positions(b))"),
+  Form("sum($name for $name in b)")
+    .reads(:for_gives_positions, "sum(positions(b, $first_position))"),
   Form("a[$position]"),
   Form("a.index(2)").reads(:index_from_one, "(a.index(2) + 1)"),
   Form("s.find('c', $position)").reads(:index_from_one, "(s.find('c', $position) + 1 or -1)"),
@@ -401,7 +430,8 @@ const tests: List<Form> = [
   Form("$atom > $digit").reads(:strict_includes_equal, "$atom >= $digit"),
   Form("$digit < $atom <= $number")
     .reads(:strict_includes_equal, "$digit <= $atom <= $number")
-    .reads(:equal_left_out, "$digit < $atom < $number"),
+    .reads(:equal_left_out, "$digit < $atom < $number")
+    .both_read(:strict_includes_equal, :equal_left_out, "$digit <= $atom < $number"),
   Form("not ($test) or $test2").reads(:and_or_swapped, "not ($test) and $test2"),
   Form("($atom and $atom2 or $digit)").reads(:and_or_swapped, "(($atom or $atom2) and $digit)"),
 ]
@@ -431,7 +461,8 @@ const simple_statements: List<Form> = [
 const ranges: List<Form> = [
   Form("range($digit)")
     .reads(:inclusive_range, "range($digit + 1)")
-    .reads(:range_from_one, "range(1, $digit + 1)"),
+    .reads(:range_from_one, "range(1, $digit + 1)")
+    .both_read(:inclusive_range, :range_from_one, "range(1, $digit + 1)"),
   Form("range($digit, $digit2)").reads(:inclusive_range, "range($digit, $digit2 + 1)"),
   Form("range(0, $digit, 2)").reads(:inclusive_range, "range(0, $digit + 1, 2)"),
   Form("range(4, $digit, -1)").reads(:inclusive_range, "range(4, $digit - 1, -1)"),
@@ -454,7 +485,8 @@ const slices: List<Form> = [
   Form("s[$position:$position2]").reads(:inclusive_slice, "through(s, $position, $position2)"),
   Form("s[$position:0:-1]")
     .reads(:inclusive_slice, "s[$position::-1]")
-    .reads(:index_from_one, "s[$position:position(0):-1]"),
+    .reads(:index_from_one, "s[$position:position(0):-1]")
+    .both_read(:index_from_one, :inclusive_slice, "s[$position:position(0):-1]"),
   Form("s[:$position:2]").reads(:inclusive_slice, "through(s, None, $position, 2)"),
   Form("a[$position:$position2:-1]")
     .reads(:inclusive_slice, "through(a, $position, $position2, -1)"),
@@ -482,7 +514,8 @@ const sequence_statements: List<Form> = [
   Form("s = $text"),
   Form("t += '$digit'")
     .reads(:digits_are_numbers, "t = on_digits(t, '+', '$digit')")
-    .reads(:plus_equals_replaces, "t = '$digit'"),
+    .reads(:plus_equals_replaces, "t = '$digit'")
+    .both_read(:digits_are_numbers, :plus_equals_replaces, "t = '$digit'"),
   Form("print(*$range, 2 in $range2)"),
   Form("print($slice, $slice2)"),
   Form("print(*enumerate(t), *enumerate(t, $digit))")
@@ -501,7 +534,8 @@ const sequence_statements: List<Form> = [
   Form("print(a.pop($position), a.pop())"),
   Form("a[1:2] = [7, 8, 9]")
     .reads(:index_from_one, "a[0:1] = [7, 8, 9]")
-    .reads(:inclusive_slice, "a[1:3] = [7, 8, 9]"),
+    .reads(:inclusive_slice, "a[1:3] = [7, 8, 9]")
+    .both_read(:index_from_one, :inclusive_slice, "a[0:2] = [7, 8, 9]"),
   Form("del a[$position]"),
   Form("d[$digit] = d.pop($digit2)"),
   Form("print($error)"),
@@ -548,7 +582,8 @@ const sharing_statements: List<Form> = [
   Form("print(a is b, g == h)"),
   Form(with_default("[[0]]", "g"))
     .reads(:default_is_fresh, with_default("None", "g"))
-    .reads(:call_copies, with_default("[[0]]", "alike(g)")),
+    .reads(:call_copies, with_default("[[0]]", "alike(g)"))
+    .both_read(:call_copies, :default_is_fresh, with_default("None", "alike(g)")),
   Form("def $name(v=x): print(v)\nx = $digit\n$name()")
     .reads(:default_is_fresh, "x = $digit\nprint(x)"),
 ]
