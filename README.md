@@ -1,7 +1,7 @@
 # Wrong Answers With Reasons
 
 Builds a multiple-choice question on what a short Python program prints. It rewrites the program as
-students with each of 27 misunderstandings would read it, runs the variants under a step limit, and
+students with each of 35 misunderstandings would read it, runs the variants under a step limit, and
 picks the wrong answers that best tell those students apart.
 
 ## Running it
@@ -47,6 +47,7 @@ wrong-answers: question rejected: it needs 4 distinct wrong answers, and has 2
 | Option | Default | Meaning |
 |-|-|-|
 | `--options N` | 5 | How many options, counting the right one |
+| `--pairs` | off | Fills any empty places from students who hold two misunderstandings |
 | `--steps N` | 100000 | How many steps the program and each variant may take |
 | `--seed N` | 0 | Shuffles the options. The same program and seed give the same order |
 | `--language en\|ko` | en | English or Korean, for the question and its explanations |
@@ -62,6 +63,33 @@ counted, and adds no cause to another option. A rejection lists it as too long.
 
 A key that turns on `is` between equal constants, or on the order in which `__del__` runs at exit,
 is accepted. It's this Python's key, and another Python may print something else.
+
+## Pairs
+With `--pairs`, if single misunderstandings give too few answers, the remaining places are filled
+from students who hold two at once. It never changes a question that's accepted without it.
+
+```
+③ [index_from_one + inclusive_slice] Thinks a[1] is the first item. Positions start at 0. Thinks a[i:j] includes a[j]. A slice stops just before it.
+```
+
+It pairs every two that each make some difference alone, even an error or running out of steps, but
+not running out of time or memory. These contradict each other, and are the only ones never paired:
+- `break_skips_one` and `break_leaves_all_loops`
+- `division_toward_zero` and either `double_slash_keeps_fraction` or `percent_is_quotient`
+- `while_one_more_pass` and either `while_stops_at_once` or `loop_runs_once`
+
+Both misunderstandings hold of the program as it's written, and neither misreads the other's
+reading. So `break` and `continue` can trade places, and so can `<` and `<=`. Under
+`inclusive_range` with `range_from_one`, `range(3)` is 1, 2, 3. Under `index_from_one`, the
+positions that a `for` gives start at 1.
+
+A pair's answer has to meet the same rules as a single one, and is dropped if it looks like the key
+or like a usable single answer. Every single answer is used first, and then those that the fewest
+pairs share. Ties go by the order of a pair's earlier member, and then of its later one. A rejection
+counts and lists the pairs' answers too.
+
+Each pair is another variant to run. That adds about a second for a short program, and ten or more
+if it may use sets or a dict's `keys` or `items`, since each answer is then run 24 more times.
 
 ## Sets
 A set has no order, so a program is rejected if it takes items from a set or frozenset of two or
@@ -87,7 +115,8 @@ which no student would write, so check its options by hand.
 
 src/misunderstandings.stet names and explains them all. To add one, list it there, write a rewrite of
 the same name in src/rewrites/, give it a test in src/misunderstandings.tests, and say in
-src/forms.tests how its student reads the code that it's about.
+src/forms.tests how its student reads the code that it's about. If its rewrite has to go before
+another in a pair, list it in `EARLY_TURNS` in `src/rewrites/__init__.py`.
 
 ## What's proved
 The proofs cover the Stet code, whatever Python answers. They stop where Python is asked to run a
@@ -96,7 +125,7 @@ program, so they don't show that it applies the misunderstanding or the step lim
 Of the runs (src/trials.stet):
 - Every answer comes from a run of the program in the file, and every run is given the step limit.
 - The right answer is what Python printed for the program as it's written. Each wrong answer is what
-  it printed under the misunderstanding that the answer is paired with.
+  it printed under the misunderstanding, or the pair, that's given as its cause.
 - Each of those answers was printed again by a further run.
 - If retyping the program from the paper would change it, the retyped one printed answers that look
   the same. What retyping changes is only tested.
@@ -104,21 +133,26 @@ Of the runs (src/trials.stet):
   its end. Which programs may, and what the watch notices, are only tested.
 - Every misunderstanding gives a wrong answer, is listed as giving none, or was seen to make no
   difference.
+- Pairs have a part just when `--pairs` is given and single answers are too few. Otherwise the
+  options are chosen from the single answers alone.
+- Then every pair that qualifies is run, and no other gives an answer. Which ones qualify, their
+  order, and that none of their usable answers is lost, are only tested.
 
 Of the options (src/questions.stet and src/trials.stet):
 - Exactly one option is the original's output, and the key is that option.
 - No two options look the same, judging by the very lines that the sheet prints for them.
 - No option is too long, and no answer within the limit is turned away for its length.
-- Every wrong option is exactly the output of a misunderstanding, and names just those
-  misunderstandings whose usable outputs look like it.
-- No wrong answer is passed over for one that more misunderstandings share.
+- Every wrong option is exactly the output of a misunderstanding or a pair, and names just those
+  whose answers were kept and look like it. It names no pair if a single answer looks like it.
+- No single answer is passed over for a pair's, or for one that more misunderstandings share. No
+  pair's is passed over for one that more pairs share.
 - The choice fails just when there are too few distinct, usable wrong answers. Otherwise it has as
   many options as were asked for.
 
 Of the sheet (src/sheets.stet, src/answers.stet and src/main.stet):
 - Each option stands beside a number of its own, and the key gives the right option's number.
 - Each explanation has its option's number. The key's says that it's correct, and any other gives
-  the name and the wording of each of that option's misunderstandings.
+  the names and the wordings of each of that option's misunderstandings or pairs.
 - The program and the outputs lose nothing on paper but white space and byte order marks. Their
   later lines are indented, so none can pose as an option or as the key.
 - If there's a sheet for those runs and options, the command writes it once, and writes no other. It
@@ -132,8 +166,10 @@ Of the sheet (src/sheets.stet, src/answers.stet and src/main.stet):
   - Each also has cases worked out by hand. Which containers an assignment or a call copies is
     tested on many ways of coming by one and of handing it on, and the shape of a copy on drawn
     webs of containers (src/sharing.tests). A fresh default is tried in each kind of function and
-    of scope (src/defaults.tests), and chains of string methods on each kind of variable and item
-    (src/string_edits.tests).
+    of scope (src/defaults.tests), chains of string methods on each kind of variable and item
+    (src/string_edits.tests), and a base case in each kind of recursion (src/recursion.tests).
+  - Each of the 590 pairs is run on four drawn programs that both its members misread. Pairs whose
+    rewrites meet in one piece of code also have cases worked out by hand (src/pairs.tests).
   - Every rewrite is run on code that it handles but mustn't disturb, such as constants, sets and a
     class's own methods (src/bystanders.tests).
   - The watch on sets is tried on many ways of making one and of taking its items, on the library
@@ -148,6 +184,7 @@ Of the sheet (src/sheets.stet, src/answers.stet and src/main.stet):
 - It's tested that a program or a variant is only turned away for a good reason, and how a rejection
   words that. So are counting an answer's characters, keeping its indentation and line breaks, and
   reading the command line and the file.
-- Sheets for drawn outputs are read back as a student and a marker would (src/main.tests).
+- Sheets for drawn outputs are read back as a student and a marker would (src/main.tests). With
+  `--pairs`, the choice of answers is compared with a plain model's.
 - That a program prints the same thing every time is checked on each run, by running it again. That
   can miss an output that only rarely changes.

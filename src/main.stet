@@ -107,7 +107,7 @@ fn make_sheet(file: [u8], arguments: Arguments) -> Text {
 }
 
 // The key is what the program printed as it's written. Each other option is what it printed under a
-// misunderstanding that's named for that option.
+// cause that's named for that option.
 spec fn is_truthful(question: Question) -> Bool {
   every at, option in question.options {
     if at == question.key {

@@ -94,13 +94,13 @@ def sheet_for(source, *arguments):
 
 
 def entries(block):
-    parts = re.split("^([①-⑤]) ", block, flags=re.MULTILINE)
+    parts = re.split("^([①-⑳]) ", block, flags=re.MULTILINE)
     texts = [text.replace("\n  ", "\n") for text in parts[2::2]]
     return dict(zip(parts[1::2], texts))
 
 
-def checked_key(source, count=5):
-    sheet = sheet_for(source, "--options", str(count))
+def checked_key(source, count=5, flags=()):
+    sheet = sheet_for(source, "--options", str(count), *flags)
     question, key, explanations = re.split(r"\nKey: (.)\n", sheet)
     options, reasons = entries(question), entries(explanations)
     printed = output_of([sys.executable, "-X", "utf8", "-"], source)
@@ -114,6 +114,8 @@ def checked_key(source, count=5):
 keys = {checked_key(source) for source in PROGRAMS}
 assert len(keys) > 1, "every question has the same key"
 assert sheet_for(PROGRAMS[0]) == sheet_for(PROGRAMS[0]) != sheet_for(PROGRAMS[0], "--seed", "1")
+
+checked_key(PROGRAMS[-1], count=12, flags=["--pairs"])
 
 for seed in range(20):
     checked_key(program_with_leftovers(random.Random(seed)), count=2)
