@@ -43,6 +43,11 @@ fn make_sheet(file: [u8], arguments: Arguments) -> Text {
     trials.holds_on_paper(source, question.options[question.key].answer, none)
   }
 
+  // The wrong answers are held to that too, whether they're single ones or a pair's.
+  claim before Question.new(correct, mistakes, _, _) {
+    trials.check_on_paper(_, correct, mistakes, _) returned _
+  }
+
   claim before trials.run_pairs(program, tried, limit) { trials.run(program, limit) returned tried }
 
   // The options are chosen from all that the trials found. Pairs have a part just when they were
