@@ -5,6 +5,7 @@ import random
 import re
 import subprocess
 import sys
+from concurrent.futures import ThreadPoolExecutor
 
 PROGRAMS = [
     """\
@@ -115,7 +116,10 @@ keys = {checked_key(source) for source in PROGRAMS}
 assert len(keys) > 1, "every question has the same key"
 assert sheet_for(PROGRAMS[0]) == sheet_for(PROGRAMS[0]) != sheet_for(PROGRAMS[0], "--seed", "1")
 
-checked_key(PROGRAMS[-1], count=12, flags=["--pairs"])
-
-for seed in range(20):
-    checked_key(program_with_leftovers(random.Random(seed)), count=2)
+with ThreadPoolExecutor(3) as pool:
+    checks = [pool.submit(checked_key, PROGRAMS[-1], count=12, flags=["--pairs"])]
+    for seed in range(20):
+        source = program_with_leftovers(random.Random(seed))
+        checks.append(pool.submit(checked_key, source, count=2))
+for check in checks:
+    check.result()
