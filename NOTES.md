@@ -5,7 +5,7 @@ None.
 
 ## Rules that must always hold
 1. Exactly one option is what the program prints, and the key names that option.
-2. No two options look the same.
+2. No two options look the same, as the sheet shows them.
 3. Every wrong option is what the program would print under the misunderstanding, or the pair, named
    for it. It's explained only by ones that, as they're worded, would lead a student to it.
 4. A single misunderstanding's answer is never passed over for a pair's, or for one that more
@@ -19,6 +19,8 @@ None.
    A pair's student holds both misunderstandings of the program as it's written.
 10. `--pairs` never changes a question that's accepted without it.
 11. No pair is offered or named where one misunderstanding explains the answer.
+12. With `--one-line`, no option takes more than one line, and an option loses nothing but white
+    space.
 
 ## Other rules
 - A file is decoded as Python would: UTF-8, unless a line such as `# coding: cp949` says otherwise.
@@ -42,8 +44,14 @@ None.
   message for position 0.
 - Each variant has one misunderstanding, or with `--pairs` two, applied throughout the program.
 - Outputs that differ only in indentation, blank lines or the number of spaces look the same. A line
-  break in place of a space is a difference, and so is a space in place of none. The order of the
-  items in a printed set, or in any braces with no colon, is no difference.
+  break in place of a space is a difference, except with `--one-line`. A space in place of none
+  always is. The order of the items in a printed set, or in any braces with no colon, is no
+  difference.
+- With `--one-line`, answers are compared once their lines are joined. One that then looks like the
+  key is no wrong answer, and those that look like each other are one option with all their causes.
+  So a question that's accepted without it may need pairs, or be rejected.
+- The white space that `--one-line` takes off is Unicode's, so it includes no-break and full-width
+  spaces. Invisible characters stay, even a byte order mark, and a line that has one isn't blank.
 - An answer that several misunderstandings share is used only when needed, and is explained by each,
   even by one whose own output is indented differently.
 - Among equally telling answers, the order in src/misunderstandings.stet decides.
