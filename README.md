@@ -38,9 +38,10 @@ If too few distinct answers arise, it says why, on standard error:
 
 ```
 $ tmp/main examples/fibonacci.py
-wrong-answers: question rejected: it needs 4 distinct wrong answers, and has 2
+wrong-answers: question rejected: it needs 4 distinct wrong answers, and has 3
   inclusive_range: prints 결과: 13
   swap_in_sequence: prints 결과: 32
+  loop_runs_once, next_line_in_loop: prints 결과: 1
   No other misunderstanding changes the output.
 ```
 
