@@ -2,22 +2,42 @@
 import unicode
 import ./set_order
 
+pub type Layout = as_printed | one_line
+
 // A sheet shows just the `lines`, so the look is judged from those.
-pub type Answer { pub readonly text: Text, pub readonly lines: List<Text>, pub readonly look: Text }
-  claim @lines == lines_on_paper(@text)
+pub type Answer {
+  pub readonly text: Text,
+  pub readonly layout: Layout,
+  pub readonly lines: List<Text>,
+  pub readonly look: Text,
+}
+  claim @lines == laid_out(@text, @layout)
   claim @look == look_of(@lines)
 
 // Why an output can't be an option.
 pub type Unshowable = blank | control_characters
 
-pub fn Answer.new(text: Str) -> Answer {
+pub fn Answer.new(text: Str, layout: Layout = :as_printed) -> Answer {
   claim if succeeds { result.text == text }
+  claim if succeeds { result.layout == layout }
 
   if has_control_characters(text) { fail Unshowable.control_characters }
-  lines = lines_on_paper(text)
+  lines = laid_out(text, layout)
   look = look_of(lines)
   if look.is_empty() { fail Unshowable.blank }
-  Answer { text, lines, look }
+  Answer { text, layout, lines, look }
+}
+
+fn laid_out(text: Str, layout: Layout) -> List<Text> {
+  match layout {
+    :as_printed => lines_on_paper(text)
+    :one_line => [on_one_line(text)]
+  }
+}
+
+// This can't use `lines`, which would drop a byte order mark. Only white space may be lost.
+fn on_one_line(text: Str) -> Text {
+  text.split('\n').map(line => unicode.trim(line)).filter(line => not line.is_empty()).join(" ")
 }
 
 // Leaves out the white space at the end of each line, and of the whole text.
@@ -51,7 +71,7 @@ proof fn trimming_keeps_ink(text: Str) {
   prove rest.trim().size == 0
 }
 
-pub fn Answer.looks_like(self, output: Str) -> Bool { @look == look_of(lines_on_paper(output)) }
+pub fn Answer.looks_like(self, output: Str) -> Bool { @look == look_of(laid_out(output, @layout)) }
 
 // Counts code points, leaving out any white space at the very end.
 pub fn Answer.length(self) -> Int {

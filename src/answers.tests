@@ -1,6 +1,8 @@
 import random
 
-fn look_alike(first: Str, second: Str) -> Bool { Answer(first).look == Answer(second).look }
+fn look_alike(first: Str, second: Str, layout: Layout = :as_printed) -> Bool {
+  Answer(first, layout).look == Answer(second, layout).look
+}
 
 test "the amount of white space doesn't tell two outputs apart" {
   spaced = each("1 2", "1 2 \n", "  1   2\n", "1\t2\n", "\n1 2\n\n", "1\u{a0}2", "1\u{3000}2")
@@ -75,6 +77,33 @@ test "a length counts code points, apart from white space at the very end" {
 
 test "on paper, an output keeps its indentation and its inner blank lines" {
   expect Answer("\n  1  2 \n\n\t3\t\n \n").lines == ["", "  1  2", "", "\t3"]
+}
+
+test "on one line, an output's lines are trimmed and joined, and keep their inner spaces" {
+  expect Answer("\n  1  2 \n\n\t3\t4\t\n \n5", :one_line).lines == ["1  2 3\t4 5"]
+  expect Answer("\u{3000}가\u{3000}나\u{a0}\n\u{3000}\n다\n", :one_line).lines
+    == ["가\u{3000}나 다"]
+}
+
+test "on one line, an output keeps its invisible characters" {
+  mark = each("\u{feff}", "\u{200b}", "\u{3164}")
+  expect Answer("{mark}1\n{mark}\n2{mark}\n", :one_line).lines == ["{mark}1 {mark} 2{mark}"]
+}
+
+test "on one line, a line break looks like a space" {
+  expect look_alike("1 2\n", each("1\n2\n", " 1 \n\n\t2", "1\n\u{200b}\n2"), :one_line)
+  expect look_alike(`{1, 2}`, "\{2,\n1}", :one_line)
+  expect not look_alike("1\n2\n", each("12", "2\n1", "1"), :one_line)
+  expect Answer("1\n2", :one_line).looks_like("1 2") and not Answer("1\n2").looks_like("1 2")
+}
+
+test "joining its lines doesn't make an output fit for paper, or any shorter" {
+  expect Answer(each("", "\n\n", "\u{200b}\n\u{3164}"), :one_line) fails :blank
+  expect Answer(
+    "1{each("\r", "\r\n", "\x0b", "\x0c", "\u{85}", "\u{2028}")}2",
+    :one_line,
+  ) fails :control_characters
+  expect Answer("  a \n\n b\n", :one_line).length() == 8
 }
 
 test "retyping changes only what can't be seen" {
