@@ -49,6 +49,7 @@ wrong-answers: question rejected: it needs 4 distinct wrong answers, and has 3
 |-|-|-|
 | `--options N` | 5 | How many options, counting the right one |
 | `--pairs` | off | Fills any empty places from students who hold two misunderstandings |
+| `--one-line` | off | Shows each option on one line, with spaces for its line breaks |
 | `--steps N` | 100000 | How many steps the program and each variant may take |
 | `--seed N` | 0 | Shuffles the options. The same program and seed give the same order |
 | `--language en\|ko` | en | English or Korean, for the question and its explanations |
@@ -91,6 +92,19 @@ counts and lists the pairs' answers too.
 
 Each pair is another variant to run. That adds about a second for a short program, and ten or more
 if it may use sets or a dict's `keys` or `items`, since each answer is then run 24 more times.
+
+## One line for each option
+With `--one-line`, each line of an output loses the white space at both its ends, blank lines are
+left out, and the rest are joined with one space. Spaces within a line stay, and a long line isn't
+wrapped or cut. The question always has a note, so that it gives no hint:
+
+```
+What does this program print? (Line breaks are shown as spaces.)
+```
+
+Answers are compared as they're shown, so two that differ only in where their lines break count as
+one. A question on line breaks, such as one on `end=' '`, may then have too few answers. The limit
+on length still counts what the program prints, and a rejection still shows a line break as ⏎.
 
 ## Sets
 A set has no order, so a program is rejected if it takes items from a set or frozenset of two or

@@ -1,4 +1,5 @@
-// wrong-answers [--options N] [--pairs] [--steps N] [--seed N] [--language en|ko] PROGRAM
+// wrong-answers [--options N] [--pairs] [--one-line] [--steps N] [--seed N] [--language en|ko]
+//   PROGRAM
 //
 // Exits with 1 if the question is rejected, 2 for a bad command line or a file that can't be read,
 // and 3 if the output was lost.
@@ -6,6 +7,7 @@ import cli
 import io
 import random
 import sha256
+import ./answers { Layout }
 import ./python { Python, StepLimit }
 import ./questions { OptionCount, Question }
 import ./sheets
@@ -16,12 +18,17 @@ data Arguments {
   program: cli.FileOrDash,
   options: OptionCount = 5,  // how many options, counting the right one
   pairs: Bool,  // fill any empty places from students with two misunderstandings
+  one_line: Bool,  // show each option on one line, with spaces for its line breaks
   steps: StepLimit = 100_000,  // how many steps the program and each variant may take
   seed: Int = 0,  // another seed puts the options in another order
   language: sheets.Language = :en,  // the language of the question and its explanations
 }
 
 Arguments is cli.Cli { program as "PROGRAM", language as "--language" }
+
+fn Arguments.layout(self) -> Layout {
+  if @one_line { :one_line } else { :as_printed }
+}
 
 type Rejection { reason: Text }
 
@@ -30,16 +37,16 @@ fn make_sheet(file: [u8], arguments: Arguments) -> Text {
   claim before Python.run_watching_sets(_, _, limit) { limit == arguments.steps }
 
   // The program that's shown is the one in the file, and is the one that's run.
-  claim before trials.run(program, limit) {
+  claim before trials.run(program, limit, _) {
     trials.read_program(file) returned program and limit == arguments.steps
   }
 
-  claim before sheets.question_sheet(source, _, _) {
-    any trials.run(program, _) returned _ { source == program.source }
+  claim before sheets.question_sheet(source, _, _, _) {
+    any trials.run(program, _, _) returned _ { source == program.source }
   }
 
   // The key is right for the program that a student reads off the paper, too.
-  claim before sheets.question_sheet(source, question, _) {
+  claim before sheets.question_sheet(source, question, _, _) {
     trials.holds_on_paper(source, question.options[question.key].answer, none)
   }
 
@@ -48,7 +55,9 @@ fn make_sheet(file: [u8], arguments: Arguments) -> Text {
     trials.check_on_paper(_, correct, mistakes, _) returned _
   }
 
-  claim before trials.run_pairs(program, tried, limit) { trials.run(program, limit) returned tried }
+  claim before trials.run_pairs(program, tried, limit) {
+    trials.run(program, limit, _) returned tried
+  }
 
   // The options are chosen from all that the trials found. Pairs have a part just when they were
   // asked for, and the question would be rejected without them.
@@ -64,7 +73,7 @@ fn make_sheet(file: [u8], arguments: Arguments) -> Text {
   }
 
   // No pair is named for an answer that one misunderstanding explains.
-  claim before sheets.question_sheet(_, question, _) {
+  claim before sheets.question_sheet(_, question, _, _) {
     every trials.run returned tried {
       every option in question.options {
         if tried.mistakes.any(single => single.answer.look == option.answer.look) {
@@ -75,7 +84,7 @@ fn make_sheet(file: [u8], arguments: Arguments) -> Text {
   }
 
   // The sheet is of that question, whose options are what the runs printed.
-  claim before sheets.question_sheet(_, question, language) {
+  claim before sheets.question_sheet(_, question, language, _) {
     Question.new returned question and is_truthful(question) and language == arguments.language
   }
 
@@ -88,7 +97,8 @@ fn make_sheet(file: [u8], arguments: Arguments) -> Text {
       or Question.new failed _)
 
   program = trials.read_program(file) catch problem { fail rejection_for(problem) }
-  tried = trials.run(program, arguments.steps) catch problem { fail rejection_for(problem) }
+  layout = arguments.layout()
+  tried = trials.run(program, arguments.steps, layout) catch problem { fail rejection_for(problem) }
   needs_pairs =
     arguments.pairs and questions.are_too_few(tried.correct, tried.mistakes, arguments.options)
   paired: List<Mistake> = if needs_pairs {
@@ -108,7 +118,7 @@ fn make_sheet(file: [u8], arguments: Arguments) -> Text {
     fail Rejection { reason: sheets.shortage_report(shortage, tried) }
   }
 
-  sheets.question_sheet(program.source, question, arguments.language)
+  sheets.question_sheet(program.source, question, arguments.language, layout)
 }
 
 // The key is what the program printed as it's written. Each other option is what it printed under a

@@ -2,7 +2,7 @@
 import ./python { Fault, Python }
 import ./trials { Problem, Trials }
 
-fn trials_of(source: Str) -> Trials { trials.run(trials.read_program(source), 10_000) }
+fn trials_of(source: Str) -> Trials { trials.run(trials.read_program(source), 10_000, :as_printed) }
 
 fn order_fault(line: Int) -> Problem {
   :faulted(Fault { message: "relies on the order of a set", line })

@@ -1,27 +1,29 @@
 // Lays out a question, or the reason that there's none, as plain text.
 import unicode
-import ./answers
+import ./answers { Layout }
 import ./misunderstandings { Cause, Misunderstanding }
 import ./questions { Option, Question, TooFewAnswers }
 import ./trials { Trials }
 
 pub type Language = en | ko
 
-type Phrase = prompt | key | explanations | correct
+type Phrase = prompt | one_line_note | key | explanations | correct
 
 table wording(language: Language, phrase: Phrase) -> Str {
-  :en | :prompt       => "What does this program print?"
-  :en | :key          => "Key"
-  :en | :explanations => "Explanations"
-  :en | :correct      => "Correct. This is what the program prints."
-  :ko | :prompt       => "다음 프로그램의 실행 결과로 옳은 것은?"
-  :ko | :key          => "정답"
-  :ko | :explanations => "해설"
-  :ko | :correct      => "정답. 프로그램의 실제 실행 결과이다."
+  :en | :prompt        => "What does this program print?"
+  :en | :one_line_note => "(Line breaks are shown as spaces.)"
+  :en | :key           => "Key"
+  :en | :explanations  => "Explanations"
+  :en | :correct       => "Correct. This is what the program prints."
+  :ko | :prompt        => "다음 프로그램의 실행 결과로 옳은 것은?"
+  :ko | :one_line_note => "(단, 줄 바꿈은 공백으로 나타낸다.)"
+  :ko | :key           => "정답"
+  :ko | :explanations  => "해설"
+  :ko | :correct       => "정답. 프로그램의 실제 실행 결과이다."
 }
 
-pub fn question_sheet(source: Str, question: Question, language: Language) -> Text {
-  claim result == sheet_for(answers.lines_on_paper(source), question, language)
+pub fn question_sheet(source: Str, question: Question, language: Language, layout: Layout) -> Text {
+  claim result == sheet_for(answers.lines_on_paper(source), question, language, layout)
 
   listing = labeled("    ", answers.lines_on_paper(source))
   var options = "", explanations = ""
@@ -33,9 +35,16 @@ pub fn question_sheet(source: Str, question: Question, language: Language) -> Te
     explanations.add(labeled("{label(at)} ", explanation(option, language)))
   }
 
-  "{wording(language, :prompt)}\n\n{listing}\n{options}"
+  "{heading(language, layout)}\n\n{listing}\n{options}"
     + "\n{wording(language, :key)}: {label(question.key)}\n"
     + "\n{wording(language, :explanations)}\n{explanations}"
+}
+
+fn heading(language: Language, layout: Layout) -> Text {
+  match layout {
+    :as_printed => wording(language, :prompt)
+    :one_line => "{wording(language, :prompt)} {wording(language, :one_line_note)}"
+  }
 }
 
 fn explanation(option: Option, language: Language) -> List<Text> {
@@ -108,9 +117,16 @@ fn preview(output: Str) -> Text {
 }
 
 // What a sheet has to be, byte for byte.
-pub spec fn sheet_for(listing: [Text], question: Question, language: Language) -> [u8] {
+pub spec fn sheet_for(
+  listing: [Text],
+  question: Question,
+  language: Language,
+  layout: Layout,
+) -> [u8] {
   count = question.options.size
+  note = if layout == :one_line { " ".bytes + wording(language, :one_line_note) } else { [] }
   wording(language, :prompt).bytes
+    + note
     + "\n\n"
     + block("    ", listing)
     + "\n"

@@ -1,6 +1,6 @@
 // Finds the answer that a program gives, as it's written and under each misunderstanding or pair.
 import tasks
-import ./answers { Answer, Unshowable }
+import ./answers { Answer, Layout, Unshowable }
 import ./misunderstandings { Cause, Misunderstanding }
 import ./python { Ending, Fault, Program, Python, Stack, StepLimit }
 
@@ -86,7 +86,7 @@ pub spec fn holds_on_paper(source: Str, answer: Answer, cause: Cause?) -> Bool {
 }
 
 spec fn was_confirmed(answer: Answer, cause: Cause?) -> Bool {
-  any confirmed(_, _, asked, _) returned found { asked == cause and found == answer }
+  any confirmed(_, _, _, asked, _) returned found { asked == cause and found == answer }
 }
 
 // A run that watched the sets got to its end, so it took no set's items in the set's own order.
@@ -101,7 +101,7 @@ spec fn was_always_printed(output: Str, cause: Cause?) -> Bool {
 }
 
 // Fails if the program as it's written gives no answer.
-pub fn run(program: Program, step_limit: StepLimit) -> Trials {
+pub fn run(program: Program, step_limit: StepLimit, layout: Layout) -> Trials {
   // Every run is of this program, and has the step limit.
   claim before Python.run(source, _, limit, _) { source == program.source and limit == step_limit }
   claim before Python.run_watching_sets(source, _, limit) {
@@ -139,14 +139,14 @@ pub fn run(program: Program, step_limit: StepLimit) -> Trials {
 
   check_set_order(program, none, step_limit)
   printed = output_of(program, none, step_limit)
-  var tried = Trials { correct: confirmed(printed, program, none, step_limit) }
+  var tried = Trials { correct: confirmed(printed, layout, program, none, step_limit) }
   for misunderstanding in Misunderstanding.all {
     cause = Cause.single(misunderstanding)
     {
       output = output_of(program, cause, step_limit)
       if output != printed {
         check_set_order(program, cause, step_limit)
-        answer = confirmed(output, program, cause, step_limit)
+        answer = confirmed(output, layout, program, cause, step_limit)
         tried.add_mistake(Mistake { cause, answer })
       }
     } catch problem {
@@ -183,13 +183,15 @@ pub fn run_pairs(program: Program, tried: Trials, step_limit: StepLimit) -> List
       and every single in tried.mistakes { mistake.answer.look != single.answer.look }
   }
 
+  layout = tried.correct.layout
   var mistakes = List<Mistake>()
   for cause in tried.pairs() {
     {
       output = output_of(program, cause, step_limit)
-      if tried.has_use_for(Answer(output)) {
+      if tried.has_use_for(Answer(output, layout)) {
         check_set_order(program, cause, step_limit)
-        mistakes.push(Mistake { cause, answer: confirmed(output, program, cause, step_limit) })
+        answer = confirmed(output, layout, program, cause, step_limit)
+        mistakes.push(Mistake { cause, answer })
       }
     } catch _ {}  // There may be hundreds that give no answer, so a rejection doesn't list them.
   }
@@ -308,7 +310,13 @@ const repeats_with_hashes = 24
 
 // Makes an answer of an output, if further runs print it too. They have more stack, which exposes
 // an output that depends on where a RecursionError comes.
-fn confirmed(output: Str, program: Program, cause: Cause?, step_limit: StepLimit) -> Answer {
+fn confirmed(
+  output: Str,
+  layout: Layout,
+  program: Program,
+  cause: Cause?,
+  step_limit: StepLimit,
+) -> Answer {
   claim if succeeds { result.text == output }
   claim if succeeds {
     Python.run.calls.size >= if program.may_use_hashes { 24 } else { 1 }
@@ -316,7 +324,7 @@ fn confirmed(output: Str, program: Program, cause: Cause?, step_limit: StepLimit
 
   claim if succeeds { was_always_printed(output, cause) }
 
-  answer = Answer(output) catch reason { fail Problem.unshowable(reason) }
+  answer = Answer(output, layout) catch reason { fail Problem.unshowable(reason) }
   count = if program.may_use_hashes { repeats_with_hashes } else { repeats }
   for _ in 0..count {
     if output_of(program, cause, step_limit, :larger) != output { fail Problem.unsteady }

@@ -1,4 +1,6 @@
-fn trials_of(source: Str, steps: StepLimit = 1000) -> Trials { run(read_program(source), steps) }
+fn trials_of(source: Str, steps: StepLimit = 1000) -> Trials {
+  run(read_program(source), steps, :as_printed)
+}
 
 test "each misunderstanding that changes the output gives a mistake or a dead end" {
   trials = trials_of("print('abc'[0:2])")
@@ -97,7 +99,7 @@ test "an answer that's too long adds no cause to one that looks like it" {
 
 test "a variable with an invisible name can't be put on paper" {
   program = read_program("\u{3164} = 1\nprint(\u{3164})")
-  tried = run(program, 9)
+  tried = run(program, 9, :as_printed)
   expect check_on_paper(program, tried.correct, tried.mistakes, 9) fails :illegible
 }
 
