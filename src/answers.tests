@@ -47,7 +47,14 @@ test "two sets look the same just when they have the same items" (seed: Int) {
   item = each("N", "'N'", "'N, a: \}'", `"N'"`, "(N, 1)", "(1, (N, 2))", "frozenset(\{N, 7})")
   place = each("SET", "it's SET (1, 2", "[SET, SET]", "\{'a': SET, 'b': 1}", "1\nSET\n2")
   texts = [first, second].map(numbers => place.replace("SET", set_text(numbers[..3], item)))
-  expect look_alike(texts[0], texts[1]) == (first[3] == second[3])
+  expect look_alike(texts[0], texts[1], each(Layout.all)) == (first[3] == second[3])
+}
+
+test "on one line, a brace or a quote from another line doesn't hide a set" {
+  before = each("", `{`, `['{']`, `{ it's`, `{"`, `{a:`)
+  after = each("", `}`, `['}']`, `it's }`, `"}`)
+  texts = [[8, 0], [0, 8], [0, 9]].map(numbers => "{before}\n{set_text(numbers, "N")}\n{after}")
+  expect look_alike(texts[0], texts[1], :one_line) and not look_alike(texts[0], texts[2], :one_line)
 }
 
 test "order does count outside a set" {

@@ -19,6 +19,22 @@ pub fn with_sets_sorted(line: Str) -> Text {
   done + rest
 }
 
+// For a line that's joined from several, where a stray brace or quote from one mustn't hide a set
+// from another. So each pair of braces is first read on its own.
+pub fn with_joined_sets_sorted(line: Str) -> Text {
+  var done = "", starts = Deque<Int>()
+  for char in line.chars {
+    if char == '{' { starts.push_back(done.size) }
+    if starts.size > max_nesting { _ = starts.pop_front() }
+    done.push_char(char)
+    if char == '}' and starts.pop_back() is some(start) {
+      done.replace_range(start, done.size, with_sets_sorted(done[start..]))
+    }
+  }
+
+  with_sets_sorted(done)
+}
+
 // Reads from an opening brace to the one that closes it, and also returns how many bytes that is.
 fn sorted_group(text: Str) -> (Text, Int)? {
   var group = Group { opener: '{' }, outer = List<Group>(), at = 1
@@ -74,4 +90,5 @@ type Piece = Int where 0 <= it < 11
 test "sorting sets only moves characters" (pieces: List<Piece>) {
   line = pieces.map(at => [`{`, `}`, "(", ")", ", ", ":", "'", `"`, `\`, "가", "1"][at]).join("")
   expect with_sets_sorted(line).char_list().sorted() == line.char_list().sorted()
+  expect with_joined_sets_sorted(line).char_list().sorted() == line.char_list().sorted()
 }
