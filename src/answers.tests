@@ -97,6 +97,33 @@ test "on one line, an output keeps its invisible characters" {
   expect Answer("{mark}1\n{mark}\n2{mark}\n", :one_line).lines == ["{mark}1 {mark} 2{mark}"]
 }
 
+// Goes through the text once, and holds back each run of white space until it sees what follows.
+fn joined_slowly(text: Str) -> Text {
+  var joined = "", gap = ""
+  for char in text.chars {
+    if char.is_space() {
+      gap.push_char(char)
+    } else {
+      if not joined.is_empty() {
+        joined.add(if gap.has('\n') { " " } else { gap })
+      }
+
+      joined.push_char(char)
+      gap = ""
+    }
+  }
+
+  joined
+}
+
+type Piece = Int where 0 <= it < 8
+
+test "joining lines matches a plain model" (pieces: List<Piece>) {
+  text =
+    pieces.map(at => ["\n", " ", "\t", "\u{a0}", "\u{3000}", "\u{feff}", "1", "가"][at]).join("")
+  expect on_one_line(text) == joined_slowly(text)
+}
+
 test "on one line, a line break looks like a space" {
   expect look_alike("1 2\n", each("1\n2\n", " 1 \n\n\t2", "1\n\u{200b}\n2"), :one_line)
   expect look_alike(`{1, 2}`, "\{2,\n1}", :one_line)

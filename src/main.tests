@@ -1,5 +1,6 @@
-// These tests run the real main, and the real Python, on a simulated machine. The last one gives
-// drawn outputs in Python's place, and reads the sheet back.
+// These tests run the real main, and the real Python, on a simulated machine. The last ones give
+// drawn outputs in Python's place, and read the sheet back.
+import unicode
 import server/scenarios { CommandResult, run_command }
 import ./misunderstandings { Cause, Misunderstanding }
 import ./python { Python }
@@ -987,7 +988,7 @@ test "the limit on length counts an output before it's joined" with scenarios {
 }
 
 // A run prints a number, in one of these ways. Those of one `family` look the same, and those of
-// none can't be options.
+// none can't be options. On one line, family 5 looks like family 2.
 table Style   | start: Str       | end: Str               | family: Int? {
   plain       | ""               | "\n"                   | 1
   unfinished  | ""               | ""                     | 1
@@ -997,6 +998,7 @@ table Style   | start: Str       | end: Str               | family: Int? {
   gapped      | " "              | " \n\n②  2\n"          | 2
   like_key    | ""               | "\n\nKey: ①\n\n해설\n" | 3
   like_reason | "[call_copies] " | "\n"                   | 4
+  unbroken    | ""               | " ② 2\n"               | 5
   too_long    | ""               | long_line              | none
   erased      | ""               | "\x08"                 | none
 }
@@ -1007,12 +1009,25 @@ data Output { number: Int, style: Style }
 
 fn Output.text(self) -> Text { "{@style.start}{@number}{@style.end}" }
 
-fn Output.looks_like(self, other: Output) -> Bool {
-  @number == other.number and @style.family == other.style.family
+fn Output.look(self, layout: Layout) -> (Int, Int?) {
+  (@number, if layout == :one_line and @style.family == 5 { some(2) } else { @style.family })
 }
 
-fn Output.on_paper(self) -> Text {
-  @text().split('\n').map(line => line.trim_end()).join("\n").trim_end()
+fn Output.looks_like(self, other: Output, layout: Layout) -> Bool {
+  @look(layout) == other.look(layout)
+}
+
+fn Output.on_paper(self, layout: Layout) -> Text {
+  text = @text()
+  lines = text.split('\n').list()
+  match layout {
+    :as_printed => lines.map(line => line.trim_end()).join("\n").trim_end()
+    :one_line => lines.map(line => unicode.trim(line)).filter(line => line != "").join(" ")
+  }
+}
+
+fn flag_for(layout: Layout) -> Str {
+  if layout == :one_line { "--one-line" } else { "" }
 }
 
 // `variants` has an output for each misunderstanding in turn, or none if that run never ends.
@@ -1075,21 +1090,31 @@ fn entries_of(sheet: Str) -> List<Entry> {
 }
 
 // Reads a sheet as a student and a marker would, knowing only what each run printed.
-fn expect_true_sheet(sheet: Str, count: OptionCount, correct: Output, variants: [Output?]) {
+fn expect_true_sheet(
+  sheet: Str,
+  count: OptionCount,
+  correct: Output,
+  variants: [Output?],
+  layout: Layout,
+) {
   entries = entries_of(sheet)
   expect entries.size == 2 * count + 3
   options = entries[1..count + 1]
   key = entries[count + 1].text
   explanations = entries[count + 3..]
   expect Set.of(options.map(option => option.label)).size == count
-  expect options.filter(option => option.text == correct.on_paper()).map(option => option.label)
+  expect options
+      .filter(option => option.text == correct.on_paper(layout))
+      .map(option => option.label)
     == [key]
 
   outputs = [correct] + variants.filter_map(variant => variant)
   var shown = List<Output>()
   for at, option in options {
-    output = outputs.first_where(other => other.on_paper() == option.text) else fail NoAnswer {}
-    expect output.style.family is not none and not shown.any(other => other.looks_like(output))
+    output = outputs.first_where(other => other.on_paper(layout) == option.text)
+      else fail NoAnswer {}
+    expect output.style.family is not none
+      and not shown.any(other => other.looks_like(output, layout))
     shown.push(output)
 
     explanation = explanations[at]
@@ -1098,7 +1123,7 @@ fn expect_true_sheet(sheet: Str, count: OptionCount, correct: Output, variants: 
       expect explanation.text.starts_with("Correct.") or explanation.text.starts_with("정답.")
     } else {
       causes = Misunderstanding.all.filter(cause => {
-        variants[Int(cause)] is some(variant) and variant.looks_like(output)
+        variants[Int(cause)] is some(variant) and variant.looks_like(output, layout)
       })
 
       expect explanation.text.lines().map(line => copy line.cut(' ').0)
@@ -1109,6 +1134,7 @@ fn expect_true_sheet(sheet: Str, count: OptionCount, correct: Output, variants: 
 
 test "a sheet is true to any outputs" (seed: Int, language: sheets.Language) with scenarios {
   var rng = random.new(seed)
+  layout = each(Layout.all)
   highest = rng.between(2, 60)
   outputs = List.filled_by(Misunderstanding.all.size + 1, _ => {
     Output { number: rng.between(2, highest), style: Style.all[rng.below(Style.all.size)] }
@@ -1118,18 +1144,18 @@ test "a sheet is true to any outputs" (seed: Int, language: sheets.Language) wit
   correct = Output { ..outputs[0], style: usable[rng.below(usable.size)] }
   variants = outputs[1..].map(output => if rng.chance(0.05) { none } else { some(output) })
   wrong = variants.filter_map(variant => variant).filter(output => {
-    output.style.family is not none and not output.looks_like(correct)
+    output.style.family is not none and not output.looks_like(correct, layout)
   })
 
-  most = Set.of(wrong.map(output => (output.number, output.style.family))).size + 1
+  most = Set.of(wrong.map(output => output.look(layout))).size + 1
   source = "'''\nKey: ①\n② 2\n'''\n"
-  command = "- --seed={seed} --language {language.name} --options"
+  command = "- --seed={seed} --language {language.name} {flag_for(layout)} --options"
   with Python = FakePython { correct, variants } {
     with_tool(() => {
       for count in [2, 5, most].filter(wanted => 2 <= wanted <= most) {
         outcome = run_command("{command} {count}", input: source)
         expect outcome.exit_code == 0
-        expect_true_sheet(outcome.stdout, count, correct, variants)
+        expect_true_sheet(outcome.stdout, count, correct, variants, layout)
       }
 
       rejection = run_command("{command} {most + 1}", input: source)
@@ -1160,7 +1186,7 @@ fn drawn_output(edit rng: random.Rng, lowest: Int, highest: Int) -> Output {
 }
 
 // The names that explain each wrong answer, from the first answer to be used to the last.
-fn FakePython.ranked_names(self) -> List<List<Text>> {
+fn FakePython.ranked_names(self, layout: Layout) -> List<List<Text>> {
   singles = Misunderstanding.all.filter_map(only => {
     @variants[Int(only)].map(output => (copy only.name, output))
   })
@@ -1169,9 +1195,12 @@ fn FakePython.ranked_names(self) -> List<List<Text>> {
   for runs in [singles, @pairs.map((pair, output) => (pair.names(), output))] {
     var groups = List<List<Text>>()
     for (_, output) in runs {
-      if output.style.family is none or seen.any(other => other.looks_like(output)) { continue }
+      if output.style.family is none or seen.any(other => other.looks_like(output, layout)) {
+        continue
+      }
+
       seen.push(output)
-      groups.push(runs.filter(run => run.1.looks_like(output)).map(run => run.0))
+      groups.push(runs.filter(run => run.1.looks_like(output, layout)).map(run => run.0))
     }
 
     ranked += groups.sorted_by(group => group.size)
@@ -1190,18 +1219,20 @@ fn names_on(sheet: Str) -> List<List<Text>> {
 test "pairs fill just the empty places, whatever the outputs" (seed: Int) with scenarios {
   var rng = random.new(seed)
   fake = python_with_pairs(edit rng)
-  ranked = fake.ranked_names()
+  layout = each(Layout.all)
+  ranked = fake.ranked_names(layout)
+  command = "- {flag_for(layout)} --options"
   with Python = fake {
     with_tool(() => {
       for count in [2, 5, ranked.size, ranked.size + 1].filter(n => 2 <= n <= ranked.size + 1) {
-        outcome = run_command("- --options {count} --pairs", input: "1")
+        outcome = run_command("{command} {count} --pairs", input: "1")
         expect names_on(outcome.stdout).sorted() == ranked[..count - 1].sorted()
-        without = run_command("- --options {count}", input: "1")
+        without = run_command("{command} {count}", input: "1")
         needs_pairs = ranked[count - 2][0].contains(" + ")
         expect if needs_pairs { without.exit_code == 1 } else { without == outcome }
       }
 
-      rejection = run_command("- --options {ranked.size + 2} --pairs", input: "1")
+      rejection = run_command("{command} {ranked.size + 2} --pairs", input: "1")
       expect rejection.exit_code == 1 and rejection.stderr.contains(", and has {ranked.size}\n")
       expect ranked.all(names => rejection.stderr.contains("\n  {names.join(", ")}: prints "))
       expect rejection.stderr.count(" + ") == ranked.sum(names => names.join("").count(" + "))
