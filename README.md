@@ -170,6 +170,9 @@ Of the sheet (src/sheets.stet, src/answers.stet and src/main.stet):
   the names and the wordings of each of that option's misunderstandings or pairs.
 - The program and the outputs lose nothing on paper but white space and byte order marks. Their
   later lines are indented, so none can pose as an option or as the key.
+- With `--one-line`, the question has its note, and every option takes one line and loses nothing
+  but white space. Without it, there's no note and no option is joined. Which spaces a joined option
+  has is only tested.
 - If there's a sheet for those runs and options, the command writes it once, and writes no other. It
   exits with 0 if that worked, with 3 if it didn't, and with 1 if the question is rejected.
 
@@ -199,7 +202,8 @@ Of the sheet (src/sheets.stet, src/answers.stet and src/main.stet):
 - It's tested that a program or a variant is only turned away for a good reason, and how a rejection
   words that. So are counting an answer's characters, keeping its indentation and line breaks, and
   reading the command line and the file.
-- Sheets for drawn outputs are read back as a student and a marker would (src/main.tests). With
-  `--pairs`, the choice of answers is compared with a plain model's.
+- Sheets for drawn outputs are read back as a student and a marker would (src/main.tests), with and
+  without `--one-line`. With `--pairs`, the choice of answers is compared with a plain model's. So
+  is the joining of lines (src/answers.tests).
 - That a program prints the same thing every time is checked on each run, by running it again. That
   can miss an output that only rarely changes.

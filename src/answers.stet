@@ -14,6 +14,11 @@ pub type Answer {
   claim @lines == laid_out(@text, @layout)
   claim @look == look_of(@lines, @layout)
 
+  // A joined answer takes one line, and loses nothing but white space.
+  claim if @layout == :one_line {
+    @lines is [line] and not line.has('\n') and without_spaces(line) == without_spaces(@text)
+  }
+
 // Why an output can't be an option.
 pub type Unshowable = blank | control_characters
 
@@ -35,9 +40,40 @@ fn laid_out(text: Str, layout: Layout) -> List<Text> {
   }
 }
 
-// This can't use `lines`, which would drop a byte order mark. Only white space may be lost.
+// Drops the white space at both ends, and makes one space of any run of it that has a line break.
 fn on_one_line(text: Str) -> Text {
-  text.split('\n').map(line => unicode.trim(line)).filter(line => not line.is_empty()).join(" ")
+  claim not result.has('\n')
+  claim without_spaces(result) == without_spaces(text)
+
+  var line = "", spaces = ""
+  for char in text.chars {
+    invariant not line.has('\n')
+    invariant without_spaces(line) + without_spaces(_rest) == without_spaces(text)
+    invariant without_spaces(spaces) == []
+
+    if char.is_space() {
+      spaces.push_char(char)
+    } else {
+      proof utf8_chars_join(line, spaces)
+      proof utf8_chars_join(line, " ")
+      if not line.is_empty() {
+        line.add(if spaces.has('\n') { " " } else { spaces })
+      }
+
+      line.push_char(char)
+      spaces.clear()
+    }
+  }
+
+  line
+}
+
+spec fn without_spaces(text: [u8]) -> [Int] { utf8_chars(text).filter(code => not is_white(code)) }
+
+// Unicode's White_Space.
+spec fn is_white(code: Int) -> Bool {
+  code is 9..=13 | 32 | 0x85 | 0xa0 | 0x1680 | 0x2000..=0x200a
+    or code is 0x2028 | 0x2029 | 0x202f | 0x205f | 0x3000
 }
 
 // Leaves out the white space at the end of each line, and of the whole text.

@@ -97,23 +97,8 @@ test "on one line, an output keeps its invisible characters" {
   expect Answer("{mark}1\n{mark}\n2{mark}\n", :one_line).lines == ["{mark}1 {mark} 2{mark}"]
 }
 
-// Goes through the text once, and holds back each run of white space until it sees what follows.
 fn joined_slowly(text: Str) -> Text {
-  var joined = "", gap = ""
-  for char in text.chars {
-    if char.is_space() {
-      gap.push_char(char)
-    } else {
-      if not joined.is_empty() {
-        joined.add(if gap.has('\n') { " " } else { gap })
-      }
-
-      joined.push_char(char)
-      gap = ""
-    }
-  }
-
-  joined
+  text.split('\n').map(line => unicode.trim(line)).filter(line => not line.is_empty()).join(" ")
 }
 
 type Piece = Int where 0 <= it < 8

@@ -88,6 +88,12 @@ fn make_sheet(file: [u8], arguments: Arguments) -> Text {
     Question.new returned question and is_truthful(question) and language == arguments.language
   }
 
+  // Just with --one-line, the question has its note and every option is joined.
+  claim before sheets.question_sheet(_, question, _, shown) {
+    (shown == :one_line) == arguments.one_line
+      and every option in question.options { option.answer.layout == shown }
+  }
+
   claim if succeeds { sheets.question_sheet returned result }
 
   claim fails
@@ -108,6 +114,11 @@ fn make_sheet(file: [u8], arguments: Arguments) -> Text {
   }
 
   mistakes = tried.mistakes + paired
+  prove every mistake in mistakes {
+    mistake.cause is :single(_)
+      or every single in tried.mistakes { mistake.answer.look != single.answer.look }
+  }
+
   trials.check_on_paper(program, tried.correct, mistakes, arguments.steps) catch problem {
     fail rejection_for(problem)
   }
@@ -116,6 +127,14 @@ fn make_sheet(file: [u8], arguments: Arguments) -> Text {
   var rng = random.stream(sha256.sha256(program.source).load_le64(0), arguments.seed)
   question = Question(tried.correct, mistakes, arguments.options, edit rng) catch shortage {
     fail Rejection { reason: sheets.shortage_report(shortage, tried) }
+  }
+
+  prove every option in question.options {
+    every cause in option.causes {
+      any mistake in mistakes {
+        mistake.cause == cause and mistake.answer.look == option.answer.look
+      }
+    }
   }
 
   sheets.question_sheet(program.source, question, arguments.language, layout)

@@ -32,11 +32,15 @@ pub fn Question.new(
   edit rng: random.Rng,
 ) -> Question {
   proved require every mistake in mistakes { not mistake.answer.is_too_long_beside(correct) }
+  proved require every mistake in mistakes { mistake.answer.layout == correct.layout }
 
   // A question is rejected just when there are too few distinct answers.
   claim fails == (wrong_options(correct, mistakes).size < count - 1)
   claim fails == are_too_few(correct, mistakes, count)
   claim if succeeds { result.options.size == count }
+  claim if succeeds {
+    every option in result.options { option.answer.layout == correct.layout }
+  }
 
   // The key is the program's output, and no other option is.
   claim if succeeds {

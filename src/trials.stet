@@ -42,9 +42,11 @@ pub type Trials {
 }
   claim every mistake in @mistakes { not mistake.answer.is_too_long_beside(@correct) }
   claim every mistake in @mistakes { mistake.cause is :single(_) }
+  claim every mistake in @mistakes { mistake.answer.layout == @correct.layout }
 
 fn Trials.add_mistake(edit self, mistake: Mistake) {
   proved require mistake.cause is :single(_)
+  proved require mistake.answer.layout == @correct.layout
 
   // A wrong answer is turned away just when it's too long, and the others are kept either way.
   claim fails == (mistake.answer.length() > 80 and mistake.answer.length() > 5 * @correct.length())
@@ -110,6 +112,7 @@ pub fn run(program: Program, step_limit: StepLimit, layout: Layout) -> Trials {
 
   // The right answer comes from the program as it's written.
   claim if succeeds { was_printed(result.correct.text, none) }
+  claim if succeeds { result.correct.layout == layout }
 
   // Each wrong answer comes from the cause that's given for it.
   claim if succeeds {
@@ -176,6 +179,7 @@ pub fn run_pairs(program: Program, tried: Trials, step_limit: StepLimit) -> List
   }
 
   claim every mistake in result { not mistake.answer.is_too_long_beside(tried.correct) }
+  claim every mistake in result { mistake.answer.layout == tried.correct.layout }
 
   // It doesn't look like the right answer, or like a single one.
   claim every mistake in result {
@@ -318,6 +322,7 @@ fn confirmed(
   step_limit: StepLimit,
 ) -> Answer {
   claim if succeeds { result.text == output }
+  claim if succeeds { result.layout == layout }
   claim if succeeds {
     Python.run.calls.size >= if program.may_use_hashes { 24 } else { 1 }
   }
