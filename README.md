@@ -137,44 +137,50 @@ another in a pair, list it in `EARLY_TURNS` in `src/rewrites/__init__.py`.
 The proofs cover the Stet code, whatever Python answers. They stop where Python is asked to run a
 program, so they don't show that it applies the misunderstanding or the step limit rightly.
 
+Nor do they show that every usable answer is kept. It's only tested that a program or an answer is
+turned away just for a good reason, such as an error or being over the limit on length.
+
 Of the runs (src/trials.stet):
 - Every answer comes from a run of the program in the file, and every run is given the step limit.
 - The right answer is what Python printed for the program as it's written. Each wrong answer is what
   it printed under the misunderstanding, or the pair, that's given as its cause.
 - Each of those answers was printed again by a further run.
-- If retyping the program from the paper would change it, the retyped one printed answers that look
-  the same. What retyping changes is only tested.
-- If Python says that the program may use sets, each answer needs a run that watched them and got to
-  its end. Which programs may, and what the watch notices, are only tested.
-- Every misunderstanding gives a wrong answer, is listed as giving none, or was seen to make no
-  difference.
-- Pairs have a part just when `--pairs` is given and single answers are too few. Otherwise the
-  options are chosen from the single answers alone.
-- Then every pair that qualifies is run, and no other gives an answer. Which ones qualify, their
-  order, and that none of their usable answers is lost, are only tested.
+- If the program has something that paper hides, such as a space at the end of a line, it's also run
+  as a reader would retype it, and its answers look the same. What retyping changes is only tested.
+- If the program may use sets, each answer has passed a run that watches for any use of their order.
+  Which programs may, and what the watch notices, are only tested.
+- No misunderstanding is overlooked: each gives an answer, is recorded as giving none, or was seen
+  to make no difference.
+- Pairs are used just when `--pairs` is given and single misunderstandings give too few answers.
+- Then every pair that qualifies is run, and no other gives an answer. Which ones qualify, and their
+  order, are only tested.
 
-Of the options (src/questions.stet and src/trials.stet):
-- Exactly one option is the original's output, and the key is that option.
-- No two options look the same, judging by the very lines that the sheet prints for them.
-- No option is too long, and no answer within the limit is turned away for its length.
-- Every wrong option is exactly the output of a misunderstanding or a pair, and names just those
-  whose answers were kept and look like it. It names no pair if a single answer looks like it.
-- No single answer is passed over for a pair's, or for one that more misunderstandings share. No
-  pair's is passed over for one that more pairs share.
-- The choice fails just when there are too few distinct, usable wrong answers. Otherwise it has as
-  many options as were asked for.
+Of the options, which are chosen from the answers that were kept (src/questions.stet):
+- Exactly one option is the program's own output, and the key is that option.
+- No two options look the same as the sheet shows them. What "look the same" means is only tested.
+- No wrong option is over the limit on length.
+- Every wrong option is exactly the output of a misunderstanding or a pair that it names. It names
+  all those whose answers look like it, and no others. It names no pair if one misunderstanding
+  explains it.
+- A single misunderstanding's answer is never passed over for a pair's, or for one that more
+  misunderstandings share. No pair's is passed over for one that more pairs share.
+- There are as many options as were asked for, unless too few distinct wrong answers were kept. Then
+  the question is rejected.
 
 Of the sheet (src/sheets.stet, src/answers.stet and src/main.stet):
 - Each option stands beside a number of its own, and the key gives the right option's number.
 - Each explanation has its option's number. The key's says that it's correct, and any other gives
   the names and the wordings of each of that option's misunderstandings or pairs.
-- The program and the outputs lose nothing on paper but white space and byte order marks. Their
-  later lines are indented, so none can pose as an option or as the key.
+- The program loses nothing on paper but white space and byte order marks. That it keeps its
+  indentation and line breaks is only tested.
+- The program, and each line of an option after the first, are indented, so none can pose as an
+  option or as the key.
 - With `--one-line`, the question has its note, and every option takes one line and loses nothing
-  but white space. Without it, there's no note and no option is joined. Which spaces a joined option
-  has is only tested.
-- If there's a sheet for those runs and options, the command writes it once, and writes no other. It
-  exits with 0 if that worked, with 3 if it didn't, and with 1 if the question is rejected.
+  but white space. Which spaces it keeps is only tested.
+- Without `--one-line`, there's no note. That each option then shows its whole output, line by line,
+  is only tested.
+- The command writes one whole sheet, or none if the question is rejected. It exits with 0 if the
+  sheet was written, with 3 if writing it failed, and with 1 for a rejection.
 
 ## What's only tested, or checked as it runs
 - All the Python is only tested.
@@ -199,9 +205,8 @@ Of the sheet (src/sheets.stet, src/answers.stet and src/main.stet):
 - What "look the same" means (src/answers.stet) is tested. It ignores the amount of white space,
   invisible characters, Unicode forms, the order in a set and a short list of lookalikes such as O
   and 0. Private and unassigned characters count as one. It knows nothing of your font.
-- It's tested that a program or a variant is only turned away for a good reason, and how a rejection
-  words that. So are counting an answer's characters, keeping its indentation and line breaks, and
-  reading the command line and the file.
+- The wording of a rejection is tested. So are counting an answer's characters, and reading the
+  command line and the file.
 - Sheets for drawn outputs are read back as a student and a marker would (src/main.tests), with and
   without `--one-line`. With `--pairs`, the choice of answers is compared with a plain model's. So
   is the joining of lines (src/answers.tests).
