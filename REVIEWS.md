@@ -85,3 +85,83 @@ Each of these can hurt a setter, though it may be meant. README.md or NOTES.md n
 - **A loop that a variant makes endless can be slow.** Short `while` loops that call `max` on a
   growing list took 6 to 12 seconds, and one took 22 with `--pairs`, where README.md says that pairs
   add about a second. `--steps 1000` brought that down to 2.
+
+## 2027-01-08, at bebbab6
+A second review of the same code, so the bugs above still stand. I ran about 100 more programs
+through the built command, beside plain Python: `id` and `is`, several statements on a line,
+generators, `__del__`, decorators, `match`, closures, sorts and searches, blocking queues, deep
+recursion, and library calls that stand in for an operator or an index. I also tried Python's
+environment variables, the C locale, files named like Python's modules in the working folder, a link
+to the command, a missing main.foreign, three commands at once, and killing one mid-run. Those last
+seven gave no trouble.
+
+### Bugs, worst first
+Run each with `--options 2`, unless it says otherwise.
+
+**5. With `id`, the key can be wrong, and Python's own answer is offered as a mistake.**
+
+    n = 1000
+    n += 1
+    before = id(n)
+    n += 1
+    n += 1
+    print(id(n) == before)
+
+`python3 q.py` printed `True` in 20 runs of 20. The sheet's key is `False`, and `True` is the wrong
+option, blamed on `plus_equals_replaces`. It exits with 0 and gives no warning. The answer turns on
+whether Python reuses a freed address, so the question should be rejected, or at the least have this
+Python's key, as README.md promises for `is`. Asking whether `+=` keeps an `id` is a common way to
+teach what's mutable.
+
+Where the key is right, a wrong option can still be an accident of the same kind:
+
+    a = [1]
+    before = id(a)
+    a = a + [2]
+    a = a + [3]
+    print(id(a) == before)
+
+The key is `False`, and `True` is explained by "Thinks b = a copies a list or dict." Believing in
+more copies can't lead a student to think that it's the same list, so this breaks NOTES.md's rule 3.
+
+**6. `next_line_in_loop` moves only part of the line.** With `--options 5`:
+
+    s = 0; n = 0
+    for i in range(1, 4):
+        s += i
+    n += 1; s *= 2
+    print(s, n)
+
+It offers `12 3`, explained by "Reads the line after a loop as inside it." That student would answer
+`22 3`, which Python prints once the line is indented, and which isn't offered. `12 3` takes
+`n += 1` into the loop and leaves `s *= 2` outside. A line such as `if s > 0: print(s)` isn't taken
+in at all, even while the line after another loop is. NOTES.md gives neither limit.
+
+**7. `inclusive_range` shows its miscounted stop.**
+
+    r = range(1, 5)
+    print(r.start, r.stop, len(r))
+
+It offers `1 6 5`. A student who thinks that the stop is included still reads it as 5, and would
+answer `1 5 5`. With `print(r[1:], len(r))` it offers `range(2, 6) 5`, though NOTES.md says that a
+variant gives no answer if it prints a miscounted range. Such programs should be rare.
+
+### For the owner to decide
+- **An option can be explained by a student who'd print another character.** With `--options 4`,
+  `for c in 'hello'[:2]: last = c` and then `print(last)` has the option `l`. It names
+  `for_gives_positions`, which prints `1`. README.md allows this, but a marker would be puzzled.
+- **`and_or_swapped` keeps the original grouping.** For `y = 2024`, the leap-year test
+  `y % 4 == 0 and y % 100 != 0 or y % 400 == 0` gives `False`. A setter who checks that by swapping
+  the two words gets `True`. The tests mean it, but neither README.md nor NOTES.md says so.
+- **More limits of reach aren't written down,** and each gives a partly misread option.
+  - `for_gives_positions` skips `reversed(a)` and a `deque`. Printing the items of `[5, 7]`, and then
+    of `reversed([5, 7])`, gives `0 1 7 5`.
+  - `index_from_one` skips `itemgetter(1)` and `'{0[1]}'.format(a)`. For `p = ('kim', 70, 'A')`,
+    `print(p[1], itemgetter(1)(p))` gives `kim 70`.
+  - `call_copies` skips a library's functions, such as `heapq.heappush(h, 3)`.
+  - `swap_in_sequence` skips the inner swap of `(a, b), c = (b, a), a`.
+  - Nothing applies inside `eval`, so `print(eval('7 // 2'), 7 // 2)` gives `3 3.5`.
+- **Recursion just short of Python's limit is blamed on the program.** A recursive sum to 988 or 998
+  runs in plain Python, but is rejected because "the program raises RecursionError". 980 is accepted.
+- **A `queue.Queue` costs 10 seconds for each variant that waits on it.** A breadth-first search of
+  five nodes took 23 seconds with `--pairs`, nearly all of it idle, where most programs take 3.
