@@ -247,6 +247,33 @@ test "a program that relies on the order of a set is rejected, with the line" wi
   })
 }
 
+test "a program that calls id is rejected, with the line" with scenarios {
+  source = each(
+    "n = 1000\nn += 1\nbefore = id(n)\nn += 1\nn += 1\nprint(id(n) == before)\n",
+    "a = []\nb = a\nprint(id(a) == id(b))\n",
+  )
+
+  reason = "the program calls id(), so its output doesn't follow from its text (line 3)"
+  with_tool(() => {
+    expect run_command("- --options 2", input: source) == rejected(reason)
+  })
+}
+
+test "a variable named id still makes a question" with scenarios {
+  ending = """
+    ① [7] False
+    ② [7, 8] True
+
+    Key: ②
+
+    Explanations
+    ① [assignment_copies] Thinks b = a copies a list or dict. Both names share one object.
+    ② Correct. This is what the program prints.
+    """
+
+  expect_sheet("id = [7]\nb = id\nb.append(8)\nprint(id, b is id)", 2, ending)
+}
+
 test "copying isn't blamed for separating rows" with scenarios {
   ending = """
     ① [[1, 0], [0, 0]]
