@@ -31,6 +31,63 @@ test "a program can't depend on the outside world" {
   expect ending("import math\ninput = 9\nprint(math.isqrt(input))") == :printed("3\n")
 }
 
+// This prints each built-in function whose result tells two equal lists apart. It takes them from
+// Python's own module, where none is refused.
+const address_search = """
+  a, b = [1], [1]
+  for name, function in vars(len.__self__).items():
+    if type(function) is not type(len) or name in ('breakpoint', 'input', 'print'): continue
+    try: results = function(a), function(b)
+    except Exception: continue
+    if results[0] != results[1] and not hasattr(results[0], '__next__'): print(name)
+  """
+
+// Each calls NAME on its second line.
+const ways_to_call: List<Text> = [
+  "a = []\nNAME(a)",
+  "f = NAME\nf([])",
+  "def f(a):\n  return NAME(a)\nf([])",
+  "a = [[], []]\n[*map(NAME, a)]",
+  "import heapq\nheapq.nsmallest(2, [[], [], []], key=NAME)",
+  "a = []\neval('NAME(a)')",
+  "try:\n  NAME([])\nexcept BaseException: pass",
+  "class A:\n  def __del__(self): NAME(self)\na = A()",
+]
+
+test "no built-in function that tells two equal lists apart can be called, in any way" {
+  :printed(found) = ending(address_search) else fail NoAnswer {}
+  expect not found.is_empty()
+  for name in found.lines() {
+    message = "calls {name}(), so its output doesn't follow from its text"
+    for way in ways_to_call {
+      expect ending(way.replace("NAME", name)) == :faulted(Fault { message, line: 2 })
+    }
+  }
+}
+
+const refused_names: List<Text> = ["id", "input", "open", "breakpoint"]
+
+test "a program may give a refused function's name to something of its own" {
+  source = each(
+    "NAME = 7\nprint(NAME)",
+    "def NAME(n): return n\nprint(NAME(7))",
+    "def f(NAME): return NAME(7)\nprint(f(abs))",
+    "class A:\n  def NAME(self): return 7\nprint(A().NAME())",
+    "import dataclasses\n@dataclasses.dataclass\nclass A: NAME: int\nprint(repr(A(7))[-2])",
+  )
+
+  expect ending(source.replace("NAME", each(refused_names))) == :printed("7\n")
+}
+
+test "a refused function that isn't called looks like Python's own" {
+  source = """
+    def seen(f): return repr(f), f.__name__, f.__qualname__, f.__module__, f.__doc__, type(f), dir(f)
+    print(seen(NAME) == seen(len.__self__.NAME))
+    """
+
+  expect ending(source.replace("NAME", each(refused_names))) == :printed("True\n")
+}
+
 test "a program whose output could turn on a hash is marked" {
   source = each(`{'a', 'b'}`, "set('ab')", "a.keys() & b", "hash('a') % 2", "id(a) < id(b)")
   expect parsed(source) is :valid(Program { may_use_hashes: true, .. })

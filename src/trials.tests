@@ -27,6 +27,13 @@ test "a program with no single output has no answer" {
   })
 }
 
+test "a variant that calls id gives no answer" {
+  trials = trials_of("print(id(1) == id(1) if 1 < 1 else 0)")
+  expect trials.mistakes == []
+  expect trials.dead_ends.map(end => "{end.misunderstanding.name} {end.problem.phrase()}")
+    == ["strict_includes_equal calls id(), so its output doesn't follow from its text (line 1)"]
+}
+
 test "a program that catches our own limits has no answer" {
   counting = "def f(n):\n  try: return f(n + 1)\n  except RecursionError: return n\nprint(f(1))"
   expect trials_of(counting, 10_000) fails :unsteady
