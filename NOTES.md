@@ -26,8 +26,9 @@ None.
 - A file is decoded as Python would: UTF-8, unless a line such as `# coding: cp949` says otherwise.
 - The program is rejected if it raises an exception, exits with an error, prints nothing visible,
   or prints or contains control characters other than tabs and line ends. Standard error is ignored.
-- It's also rejected if it calls `input`, `open` or `breakpoint`, or imports a module that isn't in
-  `PURE_MODULES` in src/interpreter.py. That rules out `sys`, `time` and `random`, even with a seed.
+- It's also rejected if it calls `input`, `open`, `breakpoint` or `id`, or imports a module that
+  isn't in `PURE_MODULES` in src/interpreter.py. That rules out `sys`, `time` and `random`, even
+  with a seed. It may mention those four without calling them, or use their names for its own things.
 - It's rejected if any answer would look different for the program as a reader would retype it: with
   no spaces at the ends of lines, no invisible characters, plain spaces for tabs and other gaps, and
   whole syllables for jamo.

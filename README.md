@@ -5,8 +5,8 @@ students with each of 35 misunderstandings would read it, runs the variants unde
 picks the wrong answers that best tell those students apart.
 
 ## Running it
-Build it with `stet build`, which needs Python 3.11 or later and a C compiler. That writes tmp/main,
-and the folder tmp/main.foreign, which has to stay beside it.
+Build it with `stet build`, which needs CPython 3.11 or later, with ctypes, and a C compiler. That
+writes tmp/main, and the folder tmp/main.foreign, which has to stay beside it.
 
 ```
 $ tmp/main examples/scores.py
@@ -62,6 +62,10 @@ A wrong answer is unusable if it's longer than 80 characters and also more than 
 as the right answer, which may have any length. Characters are Unicode code points. A line break
 counts as one, and white space at the very end is left out. An unusable answer is never offered or
 counted, and adds no cause to another option. A rejection lists it as too long.
+
+A program's text can't settle what `id` gives, so a program that calls it is rejected, even for
+`id(a) == id(b)`, and a variant that calls it gives no answer. **Write `a is b` instead.** Other
+ways of seeing an address, such as comparing two objects' `hash` or `repr`, aren't caught.
 
 A key that turns on `is` between equal constants, or on the order in which `__del__` runs at exit,
 is accepted. It's this Python's key, and another Python may print something else.

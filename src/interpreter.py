@@ -14,6 +14,8 @@ import traceback
 import types
 import warnings
 
+from disguises import disguised
+
 FILE_NAME = "<program>"
 MAX_MEMORY_BYTES = 512 << 20
 EXTRA_FRAMES = 101  # It's more than we use ourselves, and prime, so that depth % 10 changes too.
@@ -26,7 +28,7 @@ PURE_MODULES = set("""
     __future__ abc array bisect cmath collections copy dataclasses decimal enum fractions functools
     heapq itertools json math operator queue re statistics string textwrap typing
 """.split())
-IMPURE_BUILTINS = ["input", "open", "breakpoint"]
+IMPURE_BUILTINS = ["input", "open", "breakpoint", "id"]
 
 
 class ProgramFault(Exception):
@@ -74,7 +76,7 @@ def imported_modules(node):
 def may_use_hashes(tree):
     for node in ast.walk(tree):
         match node:
-            case ast.Set() | ast.SetComp() | ast.Name(id="set" | "frozenset" | "hash" | "id"):
+            case ast.Set() | ast.SetComp() | ast.Name(id="set" | "frozenset" | "hash"):
                 return True
             case ast.Name(id="eval" | "exec") | ast.Attribute(attr="__hash__"):
                 return True
@@ -163,9 +165,18 @@ def fault_from(error):
     return ProgramFault(f"raises {type(error).__name__}{detail}", line, is_out_of_memory)
 
 
+def refusals(tree, supervisor):
+    """A program that may name one of these can look at it, so long as it doesn't call it."""
+    named = {node.id for node in ast.walk(tree) if isinstance(node, ast.Name)}
+    for name in IMPURE_BUILTINS:
+        refusal = supervisor.refusal(name)
+        may_be_seen = named & {name, "eval", "exec", "__builtins__"}
+        yield name, disguised(refusal, getattr(builtins, name)) if may_be_seen else refusal
+
+
 def run(tree, helpers, supervisor):
     """Returns what the program prints, or raises ProgramFault or OutOfSteps."""
-    names = vars(builtins) | helpers | {name: supervisor.refusal(name) for name in IMPURE_BUILTINS}
+    names = vars(builtins) | helpers | dict(refusals(tree, supervisor))
     names |= {STEP: supervisor.step, "exit": exit_program, "quit": exit_program}
     code = compile(ast.fix_missing_locations(CountSteps().visit(tree)), FILE_NAME, "exec")
 

@@ -89,7 +89,7 @@ test "a refused function that isn't called looks like Python's own" {
 }
 
 test "a program whose output could turn on a hash is marked" {
-  source = each(`{'a', 'b'}`, "set('ab')", "a.keys() & b", "hash('a') % 2", "id(a) < id(b)")
+  source = each(`{'a', 'b'}`, "set('ab')", "a.keys() & b", "hash('a') % 2")
   expect parsed(source) is :valid(Program { may_use_hashes: true, .. })
 }
 

@@ -149,9 +149,11 @@ test "call_copies leaves a lambda's default, its steps and its depth as they wer
 }
 
 // No rewrite reaches inside `exec`. `shape` numbers the containers as it meets them, so two values
-// have the same shape just when their parts are shared in the same way.
+// have the same shape just when their parts are shared in the same way. The program's `id` is
+// refused, so this takes Python's own.
 const shapes = """
   exec('''
+  from builtins import id
   def shape(value, seen):
     if not hasattr(value, '__len__'): return value
     if id(value) in seen: return 'part', seen[id(value)]
