@@ -235,6 +235,25 @@ test "the same set in another order isn't a wrong answer" with scenarios {
   })
 }
 
+test "nor is it beside a stray brace, or inside a string" with scenarios {
+  set_time_limit(120s)
+  start =
+    "s = \{1, 2, 3, 4, 5, 6, 7, 8, 9, 16}\nfor i in [1, 2, 3, 4, 5, 6]:\n    s.remove(i)\nt = s"
+  (arguments, shown) = each((`'{', t`, `{ SET`), (`{'left': str(t)}`, `{'left': 'SET'}`))
+  ending = """
+    ① {shown.replace("SET", `{2, 3, 4, 5, 6, 7, 8, 9, 16}`)}
+    ② {shown.replace("SET", `{7, 8, 9, 16}`)}
+
+    Key: ②
+
+    Explanations
+    ① [loop_runs_once] Thinks a loop's body runs only once. It repeats.
+    ② Correct. This is what the program prints.
+    """
+
+  expect_sheet("{start}\nprint({arguments})", 2, ending)
+}
+
 test "a program that relies on the order of a set is rejected, with the line" with scenarios {
   source = each(
     "a = [30, 10, 20, 10]\nb = list(set(a))\nprint(b[1])\n",
