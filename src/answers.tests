@@ -57,6 +57,44 @@ test "on one line, a brace or a quote from another line doesn't hide a set" {
   expect look_alike(texts[0], texts[1], :one_line) and not look_alike(texts[0], texts[2], :one_line)
 }
 
+const clutter: List<Text> = [
+  `{`,
+  `}`,
+  "(",
+  ")",
+  "[",
+  "]",
+  "<",
+  ">",
+  "'",
+  `"`,
+  `\`,
+  ":",
+  ", ",
+  " ",
+  "a",
+  "\n",
+  `{'k': `,
+]
+
+fn drawn_clutter(edit rng: random.Rng) -> Text {
+  List.filled_by(rng.below(7), _ => clutter[rng.below(clutter.size)]).join("")
+}
+
+test "whatever stands around them, a set's order is no difference and a dict's is one" {
+  item = each("N", "'N'", "'N, a: \}'", `"N'"`, "(N, 1)", "frozenset(\{N, 7})", "<Day.A: N>")
+  layout = each(Layout.all)
+  var rng = random.new(0)
+  for _ in 0..2000 {
+    place = "{drawn_clutter(edit rng)}@{drawn_clutter(edit rng)}"
+    sets = [[8, 0], [0, 8], [0, 9]].map(numbers => place.replace("@", set_text(numbers, item)))
+    dicts = [[8, 0], [0, 8]].map(keys => place.replace("@", set_text(keys, "{item}: 1")))
+    expect Answer(sets[0], layout).look == Answer(sets[1], layout).look
+    expect Answer(sets[0], layout).look != Answer(sets[2], layout).look
+    expect Answer(dicts[0], layout).look != Answer(dicts[1], layout).look
+  }
+}
+
 test "order does count outside a set" {
   expect not look_alike("[1, 2]", "[2, 1]")
   expect not look_alike(`{1: 0, 2: 0}`, `{2: 0, 1: 0}`)
