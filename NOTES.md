@@ -5,7 +5,8 @@ None.
 
 ## Rules that must always hold
 1. Exactly one option is what the program prints, and the key names that option.
-2. No two options look the same, as the sheet shows them.
+2. No two options look the same, as the sheet shows them. So none is the key with a set in another
+   order.
 3. Every wrong option is what the program would print under the misunderstanding, or the pair, named
    for it. It's explained only by ones that, as they're worded, would lead a student to it.
 4. A single misunderstanding's answer is never passed over for a pair's, or for one that more
@@ -46,8 +47,10 @@ None.
 - Each variant has one misunderstanding, or with `--pairs` two, applied throughout the program.
 - Outputs that differ only in indentation, blank lines or the number of spaces look the same. A line
   break in place of a space is a difference, except with `--one-line`. A space in place of none
-  always is. The order of the items in a printed set, or in any braces with no colon, is no
-  difference.
+  always is.
+- The order of the items in a printed set, or in any braces with no colon, is no difference, even
+  inside a string or beside a stray bracket or quote. The order of a dict's entries is one. A colon
+  doesn't make a dict if it's in an item's own quotes or brackets, as in `<Day.MON: 1>`.
 - With `--one-line`, answers are compared once their lines are joined. One that then looks like the
   key is no wrong answer, and those that look like each other are one option with all their causes.
   So a question that's accepted without it may need pairs, or be rejected.

@@ -208,7 +208,10 @@ Of the sheet (src/sheets.stet, src/answers.stet and src/main.stet):
 - Nothing but a reader checks that an explanation's words fit its rewrite, in either language.
 - What "look the same" means (src/answers.stet) is tested. It ignores the amount of white space,
   invisible characters, Unicode forms, the order in a set and a short list of lookalikes such as O
-  and 0. Private and unassigned characters count as one. It knows nothing of your font.
+  and 0. Private and unassigned characters count as one. It knows nothing of your font. Sets and
+  dicts are tried among drawn brackets, quotes and colons. It has only the text to go by, so it takes
+  a set of objects that print as `kim: 70` for a dict, and can miss a set with strings such as `'}'`
+  in it, if a stray brace and a stray quote both come before it.
 - The wording of a rejection is tested. So are counting an answer's characters, and reading the
   command line and the file.
 - Sheets for drawn outputs are read back as a student and a marker would (src/main.tests), with and

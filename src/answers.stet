@@ -12,7 +12,7 @@ pub type Answer {
   pub readonly look: Text,
 }
   claim @lines == laid_out(@text, @layout)
-  claim @look == look_of(@lines, @layout)
+  claim @look == look_of(@lines)
 
   // A joined answer takes one line, and loses nothing but white space.
   claim if @layout == :one_line {
@@ -28,7 +28,7 @@ pub fn Answer.new(text: Str, layout: Layout = :as_printed) -> Answer {
 
   if has_control_characters(text) { fail Unshowable.control_characters }
   lines = laid_out(text, layout)
-  look = look_of(lines, layout)
+  look = look_of(lines)
   if look.is_empty() { fail Unshowable.blank }
   Answer { text, layout, lines, look }
 }
@@ -107,9 +107,7 @@ proof fn trimming_keeps_ink(text: Str) {
   prove rest.trim().size == 0
 }
 
-pub fn Answer.looks_like(self, output: Str) -> Bool {
-  @look == look_of(laid_out(output, @layout), @layout)
-}
+pub fn Answer.looks_like(self, output: Str) -> Bool { @look == look_of(laid_out(output, @layout)) }
 
 // Counts code points, leaving out any white space at the very end.
 pub fn Answer.length(self) -> Int {
@@ -133,19 +131,14 @@ pub fn has_control_characters(text: Str) -> Bool {
 // Keeps only what a reader can be sure of seeing: the words, and how they're divided into lines.
 // A set's order doesn't count. It errs toward calling two outputs the same, since that only costs
 // an option.
-fn look_of(lines: [Text], layout: Layout) -> Text {
+fn look_of(lines: [Text]) -> Text {
   var shapes = ""
   for char in unicode.nfkd(lines.join("\n")).chars {
     if shape_of(char) is some(shape) { shapes.push_char(shape) }
   }
 
   spaced = shapes.lines().map(line => unicode.words(line).join(" "))
-  sorted = spaced.filter(line => not line.is_empty()).map(line => match layout {
-    :as_printed => set_order.with_sets_sorted(line)
-    :one_line => set_order.with_joined_sets_sorted(line)
-  })
-
-  sorted.join("\n")
+  spaced.filter(line => not line.is_empty()).map(set_order.with_sets_sorted).join("\n")
 }
 
 // Returns what a reader would type in from the paper.

@@ -1,85 +1,80 @@
 // Takes the order out of printed sets, since {1, 2} and {2, 1} are the same answer.
 
-// A bracket that's still open. The last of its items is the one being read.
-type Group { opener: Char, items: List<Text> = [""], has_colon: Bool = false }
+// A bracket that's still open, and where each of its items starts in the sorted line.
+type Group { may_be_set: Bool, starts: List<Size>, open_angles: Size = 0 }
 
 // Each level is copied into the next, so this bounds the work.
 const max_nesting = 100
 
-// Sorts the items of each set in a line. From a brace that's never closed, the line is left as it
-// is.
+// Sorts the items of each set in a line, even one that's in a string. A set is sorted as it closes,
+// so a bracket that's never closed can't hide it.
 pub fn with_sets_sorted(line: Str) -> Text {
-  var done = "", rest = line
-  while rest.find('{') is some(start) and sorted_group(rest[start..]) is some((group, size)) {
-    done.add(rest[..start])
-    done.add(group)
-    rest = rest[start + size..]
-  }
-
-  done + rest
-}
-
-// For a line that's joined from several, where a stray brace or quote from one mustn't hide a set
-// from another. So each pair of braces is first read on its own.
-pub fn with_joined_sets_sorted(line: Str) -> Text {
-  var done = "", starts = Deque<Int>()
-  for char in line.chars {
-    if char == '{' { starts.push_back(done.size) }
-    if starts.size > max_nesting { _ = starts.pop_front() }
-    done.push_char(char)
-    if char == '}' and starts.pop_back() is some(start) {
-      done.replace_range(start, done.size, with_sets_sorted(done[start..]))
+  var done = "", groups = Deque<Group>(), rest = line
+  while not rest.is_empty() {
+    is_outside = groups.is_empty() and rest[0] != '{'
+    token = if is_outside { rest[..rest.find_or_end('{')] } else { first_token(rest) }
+    rest = rest[token.size..]
+    if is_outside {
+      done.add(token)
+    } else if token is "\{" | "(" | "[" {
+      done.add(token)
+      groups.push_back(Group { may_be_set: token == "\{", starts: [done.size] })
+      if groups.size > max_nesting { _ = groups.pop_front() }
+    } else if token is "}" | ")" | "]" {
+      if groups.pop_back() is some(group) and group.may_be_set { group.sort_items(edit done) }
+      done.add(token)
+    } else {
+      groups[groups.size - 1].add(token, edit done)
     }
   }
 
-  with_sets_sorted(done)
+  done
 }
 
-// Reads from an opening brace to the one that closes it, and also returns how many bytes that is.
-fn sorted_group(text: Str) -> (Text, Int)? {
-  var group = Group { opener: '{' }, outer = List<Group>(), at = 1
-  while at < text.size and outer.size <= max_nesting {
-    token = first_token(text[at..])
-    at += token.size
-    match token {
-      "\{" | "(" | "[" => outer.push(replace(edit group, Group { opener: Char(token[0]) }))
-      "}" | ")" | "]" => {
-        closed = "{group.text()}{token}"
-        group = outer.pop() else return (closed, at)
-        group.add(closed)
-      }
-      ", " => group.items.push("")
-      else => {
-        if token == ":" { group.has_colon = true }
-        group.add(token)
-      }
-    }
+fn Group.add(edit self, token: Str, edit done: Text) {
+  if token.size > 1 and token[0] is '\'' | '"' {
+    done.add(token[..1])
+    done.add(with_sets_sorted(token[1..token.size - 1]))
+    done.add(token[..1])
+    return
   }
 
-  none
+  done.add(token)
+  match token {
+    ", " => @starts.push(done.size)
+    "<" => @open_angles += 1
+    ">" if @open_angles > 0 => @open_angles -= 1
+    // A colon marks a dict, unless it's in an item such as <Day.MON: 1>.
+    ":" if @open_angles == 0 => @may_be_set = false
+    else => {}
+  }
 }
 
-// That's a quoted string, the comma and space between items, or one character.
+// The group's last item runs to the end of `done`.
+fn Group.sort_items(self, edit done: Text) {
+  items = List.filled_by(@starts.size, at => {
+    end = if @starts.get(at + 1) is some(next) { next - ", ".size } else { done.size }
+    copy done[@starts[at]..end]
+  })
+
+  done.replace_range(@starts[0], done.size, items.sorted().join(", "))
+}
+
+// That's a quoted string, an escape, the comma and space between items, or one character.
 fn first_token(text: Str) -> Str {
-  if text.starts_with(", ") { return text[..2] }
+  if text.bytes is [',', ' ', ..] | ['\\', '\\' | '\'' | '"', ..] { return text[..2] }
   if text[0] is '\'' | '"' {
     var at = 1
     while at < text.size and text[at] != text[0] {
       at += if text[at] == '\\' { 2 } else { 1 }
     }
 
-    return text[..min(at + 1, text.size)]
+    // Unless it ends as a string in a container does, it's a stray quote, as in "it's".
+    if text.get(at + 1) is some(',' | ':' | ')' | ']' | '}' | '>') { return text[..at + 1] }
   }
 
   (_, size) = text.bytes.decode_char(0) else panic("the text isn't empty")
   text[..size]
-}
-
-fn Group.add(edit self, text: Str) { @items[@items.size - 1].add(text) }
-
-fn Group.text(self) -> Text {
-  items = if @opener == '{' and not @has_colon { @items.sorted() } else { @items }
-  "{@opener}{items.join(", ")}"
 }
 
 expect with_sets_sorted(`{2, 1} {'k': {'b', 'a\''}, 0: 1} {4, 3`)
@@ -90,5 +85,4 @@ type Piece = Int where 0 <= it < 11
 test "sorting sets only moves characters" (pieces: List<Piece>) {
   line = pieces.map(at => [`{`, `}`, "(", ")", ", ", ":", "'", `"`, `\`, "가", "1"][at]).join("")
   expect with_sets_sorted(line).char_list().sorted() == line.char_list().sorted()
-  expect with_joined_sets_sorted(line).char_list().sorted() == line.char_list().sorted()
 }
