@@ -457,6 +457,37 @@ const binary = """
   print(s)
   """
 
+test "what's worked out from digits compares as a number" with scenarios {
+  ending = """
+    ① 33 text
+    ② 6 number
+
+    Key: ①
+
+    Explanations
+    ① Correct. This is what the program prints.
+    ② [digits_are_numbers] Thinks '1' + '2' is 3 and '2' * 3 is 6. They're '12' and '222'.
+    """
+
+  source = "b = '3' * 2\nif b == 6:\n    print(b, 'number')\nelse:\n    print(b, 'text')"
+  expect_sheet(source, 2, ending)
+}
+
+test "what's worked out from digits is an int that can be joined to text" with scenarios {
+  ending = """
+    ① 합: 3 [3] True <class 'int'>
+    ② 합: 12 ['12'] False <class 'str'>
+
+    Key: ②
+
+    Explanations
+    ① [digits_are_numbers] Thinks '1' + '2' is 3 and '2' * 3 is 6. They're '12' and '222'.
+    ② Correct. This is what the program prints.
+    """
+
+  expect_sheet("c = '1' + '2'\nprint('합: ' + c, [c], c == 3, type(c))", 2, ending)
+}
+
 test "an answer that's too long doesn't count, and a rejection says so" with scenarios {
   too_long = "prints an answer too long to be an option"
   with_tool(() => {
