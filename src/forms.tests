@@ -176,7 +176,7 @@ pub const beliefs = """
     return ''.join(kept) if type(items) is str else kept
   def on_digits(a, sign, b):
     are_digits = all(str(each).strip('0123456789') == '' != each for each in (a, b))
-    return str(eval(f'int(a) \{sign} int(b)')) if are_digits else eval(f'a \{sign} b')
+    return eval(f'int(a) \{sign} int(b)') if are_digits else eval(f'a \{sign} b')
   def in_order(items, **keywords):
     items.sort(**keywords)
     return items[:]

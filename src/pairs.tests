@@ -59,6 +59,15 @@ test "neither misreads the other's reading" {
   expect output(:continue_ends_loop, :break_leaves_all_loops, nested) == "a\nb"
 }
 
+test "a number that's worked out from digits is one to the other misunderstanding too" {
+  start = "c = '1' + '2'\n"
+  expect output(:index_from_one, :digits_are_numbers, "{start}print('abcd'[c])") == "c"
+  expect output(:digits_are_numbers, :strict_includes_equal, "{start}print(c < 3)") == "True"
+  expect output(:digits_are_numbers, :left_to_right, "{start}print(c + '1' * 2 + '점')") == "8점"
+  expect output(:double_slash_keeps_fraction, :digits_are_numbers, "print('3' * (3 // 2) + '점')")
+    == "4.5점"
+}
+
 test "each turn of a swap copies" {
   source = "a = [1]\nb, _ = a, a.append(2)\nprint(a, b)"
   expect output(:assignment_copies, :swap_in_sequence, source) == "[1, 2] [1]"
