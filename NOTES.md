@@ -63,6 +63,9 @@ None.
   own methods get their arguments as they're written.
 - The misunderstandings of `/`, `//`, `%` and `**` apply to numbers, and not to a class's own
   operators. An operation that fails for the student too has Python's own message.
+- Under `digits_are_numbers`, what `+` or `*` works out from digits is an `int` from then on, so
+  `len` or a slice of it is an error. But `+` still joins it to text that isn't digits, and so too
+  any `int` or `float` that `+` and `*` make of it. Any other number plus such text is an error.
 - `left_to_right` leaves a minus sign alone, so `-2 ** 2` is still -4.
 - `shallow_copy_is_deep` applies to a slice, a built-in `copy`, `list` of a list and `dict` of a
   dict. `repeated_rows_separate` applies to `*`, and not to `*=`.

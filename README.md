@@ -195,7 +195,9 @@ Of the sheet (src/sheets.stet, src/answers.stet and src/main.stet):
     tested on many ways of coming by one and of handing it on, and the shape of a copy on drawn
     webs of containers (src/sharing.tests). A fresh default is tried in each kind of function and
     of scope (src/defaults.tests), chains of string methods on each kind of variable and item
-    (src/string_edits.tests), and a base case in each kind of recursion (src/recursion.tests).
+    (src/string_edits.tests), and a base case in each kind of recursion (src/recursion.tests). A
+    number that's worked out from digits is compared with Python's own in many uses
+    (src/digits.tests).
   - Each of the 590 pairs is run on four drawn programs that both its members misread. Pairs whose
     rewrites meet in one piece of code also have cases worked out by hand (src/pairs.tests).
   - Every rewrite is run on code that it handles but mustn't disturb, such as constants, sets and a

@@ -2,7 +2,7 @@
 import ast
 
 # These register their rewrites.
-from . import defaults, operators, positions, recursion, sharing, statements
+from . import defaults, digits, operators, positions, recursion, sharing, statements
 
 from . import constants
 from .positions import made_up_text_in

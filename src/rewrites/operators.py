@@ -132,32 +132,6 @@ def product(left, right):
 
 
 @rewrite
-def digits_are_numbers(node):
-    return reinterpret(node, ast.Add, numeric_sum) or reinterpret(node, ast.Mult, numeric_product)
-
-
-def as_number(value):
-    return int(value) if isinstance(value, str) and value.isdecimal() else value
-
-
-@helper
-def numeric_sum(left, right):
-    return on_digits(operator.add, left, right)
-
-
-@helper
-def numeric_product(left, right):
-    return on_digits(operator.mul, left, right)
-
-
-def on_digits(operation, *operands):
-    numbers = [as_number(operand) for operand in operands]
-    if are_numbers(*operands) or not are_numbers(*numbers):
-        return NotImplemented
-    return str(operation(*numbers))  # The rest of the program still expects a string.
-
-
-@rewrite
 def left_to_right(node):
     if not isinstance(node, ast.BinOp) or continues_chain(node, node.parent):
         return None
