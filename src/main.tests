@@ -578,6 +578,28 @@ test "a textbook sum gives five options" with scenarios {
   expect_sheet(source, 5, ending)
 }
 
+test "the whole of the line after a loop is read as inside it" with scenarios {
+  ending = """
+    ① 22 3
+    ② 20 1
+    ③ 12 1
+    ④ 2 1
+    ⑤ 6 1
+
+    Key: ③
+
+    Explanations
+    ① [next_line_in_loop] Reads the line after a loop as inside it. It runs afterwards.
+    ② [inclusive_range] Thinks range() includes its stop value. It stops just before it.
+    ③ Correct. This is what the program prints.
+    ④ [loop_runs_once] Thinks a loop's body runs only once. It repeats.
+    ⑤ [plus_equals_replaces] Thinks x += y replaces x with y. It adds y to x.
+    """
+
+  source = "s = 0; n = 0\nfor i in range(1, 4):\n    s += i\nn += 1; s *= 2\nprint(s, n)"
+  expect_sheet(source, 5, ending)
+}
+
 test "a textbook branch gives six options" with scenarios {
   source = """
     t = 0

@@ -524,7 +524,7 @@ test "loop_runs_once" {
 
 test "next_line_in_loop" {
   student = Misunderstanding.next_line_in_loop
-  expect student.output("n = 2\nwhile n: n -= 1\nprint(n); print('end')") == "1\n0\nend"
+  expect student.output("n = 2\nwhile n: n -= 1\nprint(n); print('end')") == "1\nend\n0\nend"
   expect student.output("for a in 'ab':\n  for b in 'cd': pass\nprint(a, b)") == "a d\nb d"
   expect student.output("def f():\n  for c in 'ab': pass\n  return c\nprint(f())") == "a"
   expect student.output("for a in 'ab':\n  for b in 'cd': print(a, b)\n  break") == "a c\nb c"
