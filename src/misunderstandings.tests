@@ -531,7 +531,37 @@ test "next_line_in_loop" {
   expect student.output("try: pass\nfinally:\n  for c in 'ab': pass\n  print(c)") == "a\nb"
 }
 
+// Python takes each of these as one line.
+const whole_lines: List<Text> = [
+  "print(1)",
+  "print(1);",
+  "print(1); print(2)",
+  "print('가나'); (print(2)) ; print(3);  # A comment \\",
+  "print(1,\n2); print('''3\n;'''); print(4)",
+  "print(1); \\\nprint(2) \\\n  ; print(3)",
+]
+
+test "next_line_in_loop prints what Python does once the line is indented" {
+  place = each(
+    "for c in 'ab':\n  print(0)\nLINE\nprint(8); print(9)",
+    "a = [1, 2]\nwhile a:\n  print(a.pop())\n\n# A comment\nLINE\nprint(9)",
+    "def f():\n  for c in 'ab':\n    print(0)\n  LINE\n  print(9)\nf()",
+    "for c in 'ab':\n  for d in 'cd':\n    print(0)\n  LINE",
+  )
+
+  line = each(whole_lines)
+  :ok(:printed(indented)) = Python.run(place.replace("LINE", "  {line}"), none, 1000, :smaller)
+    else fail NoAnswer {}
+  expect Misunderstanding.next_line_in_loop.output(place.replace("LINE", line))
+    == indented.trim_end()
+}
+
 test "next_line_in_loop moves no block, and nothing past an else" {
-  rest = each("if c: print(c)", "match c:\n  case _: print(c)", "else: pass\nprint(c)")
+  rest = each(
+    "if c: print(c)",
+    "if c: pass; print(c)",
+    "match c:\n  case _: print(c)",
+    "else: pass\nprint(c)",
+  )
   expect Misunderstanding.next_line_in_loop.output("for c in 'ab': pass\n{rest}") == "b"
 }
