@@ -112,8 +112,9 @@ None.
   others, which end too. Two closures from one `def` are two functions. A call that raises hasn't
   finished. The calls end as if by `return`, so a `finally` runs and an `except` doesn't. Coroutines
   are left alone, like generators.
-- Under `next_line_in_loop`, a statement moves into one loop only. A `break` or `continue` that
-  moves then belongs to that loop.
+- Under `next_line_in_loop`, all the statements that semicolons join on the line move in together,
+  and into one loop only. A `break` or `continue` that moves then belongs to that loop. A line that
+  opens a block, such as `if s > 0: print(s)`, stays where it is.
 - No misunderstanding applies inside a type hint.
 - A misunderstanding is paired even if its own output is unusable or only looks like the key, or if
   it crashes Python.

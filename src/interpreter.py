@@ -55,6 +55,7 @@ def parse(source):
     warnings.simplefilter("ignore")
     compile(source, FILE_NAME, "exec")  # Only this finds a misplaced `break` or `return`.
     tree = ast.parse(source, FILE_NAME)
+    tree.source = source
     for node in ast.walk(tree):
         for module in imported_modules(node):
             if module.partition(".")[0] not in PURE_MODULES:

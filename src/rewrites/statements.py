@@ -2,10 +2,13 @@
 import ast
 import inspect
 import itertools
+import re
 
 from .rechecking import harmless_test
 from .registry import call, helper, rewrite
-from .syntax import FUNCTIONS, LOOPS, SCOPES, loop_around, scope_of, start_with, uncounted, written
+from .syntax import (
+    FUNCTIONS, LOOPS, SCOPES, loop_around, module_of, scope_of, start_with, uncounted, written,
+)
 
 
 def when(test, *body):
@@ -180,10 +183,32 @@ def next_line_in_loop(node):
     for _, block in ast.iter_fields(node):
         if not isinstance(block, list):
             continue
-        for loop, following in list(itertools.pairwise(block)):
-            if isinstance(loop, LOOPS) and not loop.orelse and not has_block(following):
-                block.remove(following)
-                loop.body.append(following)
+        for after, loop in enumerate(block, 1):
+            if isinstance(loop, LOOPS) and not loop.orelse:
+                line = first_plain_line(block[after:])
+                del block[after : after + len(line)]
+                loop.body += line
+
+
+def first_plain_line(statements):
+    """Returns those on the first line, unless it opens a block."""
+    if not statements or has_block(statements[0]):
+        return []
+    line = statements[:1]
+    for statement in statements[1:]:
+        if not are_joined(line[-1], statement):
+            break
+        line.append(statement)
+    return line
+
+
+def are_joined(first, second):
+    """The tree has no semicolons, and a backslash may carry a line on after one."""
+    gap = ast.Pass(
+        lineno=first.end_lineno, col_offset=first.end_col_offset,
+        end_lineno=second.lineno, end_col_offset=second.col_offset,
+    )
+    return re.fullmatch(r"([; \t\f]|\\\n)*", ast.get_source_segment(module_of(first).source, gap))
 
 
 def has_block(statement):
