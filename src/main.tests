@@ -266,6 +266,41 @@ test "a program that relies on the order of a set is rejected, with the line" wi
   })
 }
 
+test "a loop over a dict's items may use the names of min and max" with scenarios {
+  source = """
+    d = \{'kim': [70, 81]}
+    for name, scores in d.items():
+        for f in (min, max):
+            print(name, f.__name__, f(scores))
+    """
+
+  ending = """
+    ① kim min 70
+      kim max 81
+    ② kim min 70
+
+    Key: ①
+
+    Explanations
+    ① Correct. This is what the program prints.
+    ② [loop_runs_once] Thinks a loop's body runs only once. It repeats.
+    """
+
+  expect_sheet(source, 2, ending)
+}
+
+test "looking at max doesn't hide that a program relies on the order of a set" with scenarios {
+  code = each(
+    "try:\n    print(max.__name__, list(s), 7 // 2)\nexcept Exception:\n    print('error')\n",
+    "if type(max) == type(len):\n    print(list(s), 7 // 2)\nelse:\n    print('other')\n",
+  )
+
+  with_tool(() => {
+    expect run_command("- --options 2", input: "s = \{30, 10, 20}\n{code}")
+      == rejected("the program relies on the order of a set (line 3)")
+  })
+}
+
 test "a program that calls id is rejected, with the line" with scenarios {
   source = each(
     "n = 1000\nn += 1\nbefore = id(n)\nn += 1\nn += 1\nprint(id(n) == before)\n",
