@@ -276,7 +276,10 @@ const statements: List<Form> = [
   Form("$loop").reads(:break_leaves_all_loops, "try:\n  $loop\nexcept Leave: pass"),
   Form("$loop").reads(:break_leaves_all_loops, "try:\n  $loop\nexcept Leave: pass"),
   Form("$open_loop\nprint(i, $number); print(n)")
-    .reads(:break_leaves_all_loops, "try:\n  $open_loop\nexcept Leave: pass\nprint(i, $number); print(n)")
+    .reads(
+      :break_leaves_all_loops,
+      "try:\n  $open_loop\nexcept Leave: pass\nprint(i, $number); print(n)",
+    )
     .reads(:next_line_in_loop, "$open_loop\n  print(i, $number); print(n)")
     .both_read(
       :break_leaves_all_loops,

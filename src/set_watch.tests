@@ -179,6 +179,72 @@ test "an error has Python's own message, though the sets are watched" {
   expect trials_of(source) fails Problem.faulted(fault)
 }
 
+// The watch only vouches for a program that takes the same path with its stand-ins.
+fn expect_same_when_watched(source: Str) {
+  :ok(:printed(output)) = Python.run(source, none, 10_000, :smaller) else fail NoAnswer {}
+  expect Python.run_watching_sets(source, none, 10_000) == :ok(:printed(output))
+}
+
+fn looking_at(things: Str, looks: [Text]) -> Text {
+  tries = looks.map(look => "  try: print({look})\n  except Exception as error: print(repr(error))")
+  "{setup}\nfrom collections import abc\nfor x in {things}:\n{tries.join("\n")}"
+}
+
+const names: List<Text> = ["x.__name__, x.__qualname__", "x.__doc__", "callable(x)"]
+
+const kinds: List<Text> = [
+  "type(x), x.__class__ is type(x), type(x) is type(len), isinstance(x, type(len))",
+  "[(isinstance(x, k), issubclass(type(x), k)) for k in (abc.Hashable, abc.Set, abc.ItemsView)]",
+  "[name for name in dir(x) if name[0] != '_']",
+  "len(\{x: 1})",
+  "copy.copy(x) == x == copy.deepcopy(x)",
+  "setattr(x, 'name', 1)",
+  "x + 1",
+]
+
+test "every built-in function looks the same to a program whose sets are watched" {
+  functions = "[f for f in vars(len.__self__).values() if type(f) is type(len) or f in (max, sum)]"
+  more: List<Text> = ["x, x.__module__, x.__text_signature__, dir(x)", "x is eval(x.__name__)"]
+  expect_same_when_watched(looking_at(functions, names + kinds + more))
+}
+
+test "so do sets and a dict's views, and the names of their types and methods" {
+  owner = each("d", "collections.OrderedDict(d)", "collections.UserDict(d)")
+  values = "[set(d), frozenset(d), {owner}.keys(), {owner}.items()]"
+  methods = "[getattr(v, n) for v in {values} for n in dir(v) if n[0] != '_' and n != 'mapping']"
+  expect_same_when_watched(looking_at(values, kinds))
+  expect_same_when_watched(looking_at("[*map(type, {values})]", names))
+  expect_same_when_watched(looking_at(methods, names))
+}
+
+test "a program whose sets are watched can recurse as deeply, through any function" {
+  call = each("max(CALLS)", "min(CALLS)", "sum(CALLS)", "sorted(CALLS)[0]", "len(set(CALLS))")
+  calls = each("f(m) for m in [n - 1]", "map(f, [n - 1])")
+  expect_same_when_watched("def f(n): return n and {call.replace("CALLS", calls)}\nprint(f(300))")
+}
+
+test "a postponed type hint keeps its text, though the sets are watched" {
+  expect_same_when_watched(
+    "from __future__ import annotations\ndef f(a: range(3)) -> \{1}: pass\nprint(f.__annotations__)"
+  )
+}
+
+test "a program is only said to raise what it does raise" {
+  start = "s = \{1, 2}\nassert set.__bases__ == (object,)\n"
+  expect trials_of("{start}1 / 0") fails Problem.faulted(Fault {
+    message: "raises ZeroDivisionError: division by zero",
+    ..,
+  })
+
+  // The watch stops short of the last line, so it can't vouch for it.
+  _ = trials_of("{start}print(*s)") catch problem {
+    expect problem.phrase() == "can't be checked for relying on the order of a set"
+    return
+  }
+
+  panic("this was accepted")
+}
+
 test "a set may be printed and summed" {
   expect trials_of("s = set([3, 1, 2])\nprint(s, sum(s))").correct.text == "\{1, 2, 3} 6\n"
 }

@@ -96,6 +96,18 @@ spec fn passed_set_watch(cause: Cause?) -> Bool {
   any Python.run_watching_sets(_, asked, _) returned :ok(:printed(_)) { asked == cause }
 }
 
+// A run with no stand-ins for its sets ended with this fault.
+spec fn was_raised(fault: Fault, cause: Cause?) -> Bool {
+  any Python.run(_, asked, _, _) returned :ok(:faulted(found)) { asked == cause and found == fault }
+}
+
+// The watch on sets is believed about their order, and about no other fault.
+spec fn is_fair(problem: Problem, cause: Cause?) -> Bool {
+  if problem is :faulted(fault) { fault.message == order_message or was_raised(fault, cause) }
+}
+
+const order_message = "relies on the order of a set"
+
 spec fn was_always_printed(output: Str, cause: Cause?) -> Bool {
   every Python.run(_, asked, _, _) returned reply {
     asked == cause and reply is :ok(:printed(text)) and text == output
@@ -129,6 +141,12 @@ pub fn run(program: Program, step_limit: StepLimit, layout: Layout) -> Trials {
   claim if succeeds and program.may_use_hashes { passed_set_watch(none) }
   claim if succeeds and program.may_use_hashes {
     every mistake in result.mistakes { passed_set_watch(mistake.cause) }
+  }
+
+  // Neither the program nor a variant is blamed for an error that it doesn't raise.
+  claim if fails Problem(problem) { is_fair(problem, none) }
+  claim if succeeds {
+    every end in result.dead_ends { is_fair(end.problem, :single(end.misunderstanding)) }
   }
 
   // Every misunderstanding is accounted for, unless it was seen to make no difference.
@@ -292,6 +310,7 @@ fn prints_like(answer: Answer, program: Program, cause: Cause?, step_limit: Step
 // A set has no order that a student could work out, even if this Python always gives the same one.
 fn check_set_order(program: Program, cause: Cause?, step_limit: StepLimit) {
   claim if succeeds and program.may_use_hashes { passed_set_watch(cause) }
+  claim if fails Problem(problem) { is_fair(problem, cause) }
 
   if not program.may_use_hashes { return }
   reply = tasks.isolated(() => {
@@ -328,6 +347,7 @@ fn confirmed(
   }
 
   claim if succeeds { was_always_printed(output, cause) }
+  claim if fails Problem(problem) { is_fair(problem, cause) }
 
   answer = Answer(output, layout) catch reason { fail Problem.unshowable(reason) }
   count = if program.may_use_hashes { repeats_with_hashes } else { repeats }
@@ -346,6 +366,7 @@ fn output_of(
 ) -> Text {
   claim if succeeds { was_printed(result, cause) }
   claim if succeeds { was_always_printed(result, cause) }
+  claim if fails Problem(problem) { is_fair(problem, cause) }
 
   // If Python's process dies, the call panics.
   reply = tasks.isolated(() => { Python.run(program.source, cause, step_limit, stack) }) catch _ {
@@ -361,6 +382,7 @@ fn output_of(
 
 fn output_from(ending: Ending, step_limit: StepLimit) -> Text {
   claim if succeeds { ending is :printed(output) and output == result }
+  claim if fails Problem.faulted(fault) { ending == :faulted(fault) }
 
   match ending {
     :printed(output) => output
