@@ -22,6 +22,7 @@ None.
 11. No pair is offered or named where one misunderstanding explains the answer.
 12. With `--one-line`, no option takes more than one line, and an option loses nothing but white
     space.
+13. Having a set or `d.items()` never gets a program rejected for an error that it doesn't raise.
 
 ## Other rules
 - A file is decoded as Python would: UTF-8, unless a line such as `# coding: cp949` says otherwise.
@@ -37,6 +38,9 @@ None.
   uses `eval` or `exec`. Those runs have a larger stack, so it can't depend on the stack's size.
 - Asking for a set's items counts as taking them, even if their order couldn't matter, as in
   `all(s)`, `Counter(s)` or `sum(x for x in s)`. `{*a, *b}` counts as a union.
+- A program that runs, but fails when it's given the stand-ins that watch for a set's order, is
+  rejected because it "can't be checked for relying on the order of a set". That takes something
+  like `assert set.__bases__ == (object,)`.
 - A step is a statement, an item of a comprehension or a call of a lambda. Since one step can take
   any time or memory, each run also gets 10 seconds and 512 MiB. A MemoryError counts even if the
   program catches it.

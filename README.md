@@ -125,6 +125,8 @@ These ways round the rule remain, so check for them yourself:
   `min` or `max` of items that tie or have no order, such as frozensets.
 - A set that's written in a string for `eval` or `exec`, or that a library makes and keeps, such as
   a class's `__abstractmethods__`. Nor is `a & b` watched if both come from `map(dict.keys, ...)`.
+- Code that only runs after a look into the workings of a set or a dict's view, such as
+  `set.__bases__`, `type(s.union)` or `frozenset(f) is f`. The check uses stand-ins, which differ there.
 
 ## The misunderstandings
 Each has a limited reach, which NOTES.md gives. For instance, none copies an object of your own
@@ -153,6 +155,8 @@ Of the runs (src/trials.stet):
   as a reader would retype it, and its answers look the same. What retyping changes is only tested.
 - If the program may use sets, each answer has passed a run that watches for any use of their order.
   Which programs may, and what the watch notices, are only tested.
+- An error that's blamed on the program, or on one misunderstanding's variant, comes from a run
+  without that watch. The only fault that's taken from the watch is relying on a set's order.
 - No misunderstanding is overlooked: each gives an answer, is recorded as giving none, or was seen
   to make no difference.
 - Pairs are used just when `--pairs` is given and single misunderstandings give too few answers.
@@ -204,7 +208,8 @@ Of the sheet (src/sheets.stet, src/answers.stet and src/main.stet):
     class's own methods (src/bystanders.tests).
   - The watch on sets is tried on many ways of making one and of taking its items, on the library
     calls that a search finds to show its order, and on the uses that are allowed
-    (src/set_watch.tests).
+    (src/set_watch.tests). Built-in functions, sets and a dict's views are looked at in many ways,
+    and have to look the same with the watch as without.
   - The key is compared with plain Python, on five programs and on drawn ones that leave objects to
     be freed at the end. The limits are tried on runaway programs, and on ones that catch errors.
 - Nothing but a reader checks that an explanation's words fit its rewrite, in either language.

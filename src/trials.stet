@@ -11,6 +11,7 @@ pub type Problem =
   | out_of_time
   | crashed
   | unsteady
+  | unwatchable
   | illegible
   | unshowable(Unshowable)
   | too_long
@@ -24,6 +25,7 @@ pub fn Problem.phrase(self) -> Text {
     :out_of_time => "doesn't finish within {python.time_limit}"
     :crashed => "crashes Python"
     :unsteady => "doesn't print the same thing every time"
+    :unwatchable => "can't be checked for relying on the order of a set"
     :illegible => "depends on white space or characters that can't be seen on paper"
     :unshowable(:blank) => "prints nothing visible"
     :unshowable(:control_characters) => "prints control characters"
@@ -320,6 +322,11 @@ fn check_set_order(program: Program, cause: Cause?, step_limit: StepLimit) {
   }
 
   match reply {
+    :ok(:faulted(fault)) if fault.message != order_message => {
+      // The watch's stand-ins may be to blame, so only a run without them can say what's wrong.
+      _ = output_of(program, cause, step_limit)
+      fail Problem.unwatchable
+    }
     :ok(ending) => _ = output_from(ending, step_limit)
     :timed_out | :canceled => fail Problem.out_of_time
     :malformed => fail Problem.crashed
