@@ -1,12 +1,13 @@
 # Notes
 
 ## Open questions
-None.
+- A set of objects that print as `kim: 70` reads just like a dict. It's taken for one, so its order
+  counts as a difference. Should a program that prints such a set be rejected instead?
 
 ## Rules that must always hold
 1. Exactly one option is what the program prints, and the key names that option.
 2. No two options look the same, as the sheet shows them. So none is the key with a set in another
-   order.
+   order, within README.md's limit.
 3. Every wrong option is what the program would print under the misunderstanding, or the pair, named
    for it. It's explained only by ones that, as they're worded, would lead a student to it.
 4. A single misunderstanding's answer is never passed over for a pair's, or for one that more
@@ -30,7 +31,7 @@ None.
   or prints or contains control characters other than tabs and line ends. Standard error is ignored.
 - It's also rejected if it calls `input`, `open`, `breakpoint` or `id`, or imports a module that
   isn't in `PURE_MODULES` in src/interpreter.py. That rules out `sys`, `time` and `random`, even
-  with a seed. It may mention those four without calling them, or use their names for its own things.
+  with a seed. It may mention those four without calling them, or use their names itself.
 - It's rejected if any answer would look different for the program as a reader would retype it: with
   no spaces at the ends of lines, no invisible characters, plain spaces for tabs and other gaps, and
   whole syllables for jamo.

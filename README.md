@@ -125,8 +125,8 @@ These ways round the rule remain, so check for them yourself:
   `min` or `max` of items that tie or have no order, such as frozensets.
 - A set that's written in a string for `eval` or `exec`, or that a library makes and keeps, such as
   a class's `__abstractmethods__`. Nor is `a & b` watched if both come from `map(dict.keys, ...)`.
-- Code that only runs after a look into the workings of a set or a dict's view, such as
-  `set.__bases__`, `type(s.union)` or `frozenset(f) is f`. The check uses stand-ins, which differ there.
+- Choosing what to run by the inner workings of a set or a dict's view, such as `set.__bases__`,
+  `type(s.union)` or `frozenset(f) is f`. The check uses stand-ins, which differ there.
 
 ## The misunderstandings
 Each has a limited reach, which NOTES.md gives. For instance, none copies an object of your own
@@ -155,8 +155,9 @@ Of the runs (src/trials.stet):
   as a reader would retype it, and its answers look the same. What retyping changes is only tested.
 - If the program may use sets, each answer has passed a run that watches for any use of their order.
   Which programs may, and what the watch notices, are only tested.
-- An error that's blamed on the program, or on one misunderstanding's variant, comes from a run
-  without that watch. The only fault that's taken from the watch is relying on a set's order.
+- If the program, or one misunderstanding's variant, is said to raise an error, it raised it in a
+  run without that watch. The watch can still turn it away for a set's order, for the limits on
+  steps and time, for a crash, or as one that can't be checked.
 - No misunderstanding is overlooked: each gives an answer, is recorded as giving none, or was seen
   to make no difference.
 - Pairs are used just when `--pairs` is given and single misunderstandings give too few answers.
@@ -216,9 +217,9 @@ Of the sheet (src/sheets.stet, src/answers.stet and src/main.stet):
 - What "look the same" means (src/answers.stet) is tested. It ignores the amount of white space,
   invisible characters, Unicode forms, the order in a set and a short list of lookalikes such as O
   and 0. Private and unassigned characters count as one. It knows nothing of your font. Sets and
-  dicts are tried among drawn brackets, quotes and colons. It has only the text to go by, so it takes
-  a set of objects that print as `kim: 70` for a dict, and can miss a set with strings such as `'}'`
-  in it, if a stray brace and a stray quote both come before it.
+  dicts are tried among drawn brackets, quotes and colons. It has only the text to go by, so it
+  takes a set of objects that print as `kim: 70` for a dict, and can miss a set with strings such as
+  `'}'` in it, if a stray brace and a stray quote both come before it.
 - The wording of a rejection is tested. So are counting an answer's characters, and reading the
   command line and the file.
 - Sheets for drawn outputs are read back as a student and a marker would (src/main.tests), with and

@@ -81,7 +81,8 @@ test "a program may give a refused function's name to something of its own" {
 
 test "a refused function that isn't called looks like Python's own" {
   source = """
-    def seen(f): return repr(f), f.__name__, f.__qualname__, f.__module__, f.__doc__, type(f), dir(f)
+    def seen(f):
+      return repr(f), f.__name__, f.__qualname__, f.__module__, f.__doc__, type(f), dir(f)
     print(seen(NAME) == seen(len.__self__.NAME))
     """
 
