@@ -78,24 +78,13 @@ from students who hold two at once. It never changes a question that's accepted 
 ③ [index_from_one + inclusive_slice] Thinks a[1] is the first item. Positions start at 0. Thinks a[i:j] includes a[j]. A slice stops just before it.
 ```
 
-It pairs every two that each make some difference alone, even an error or running out of steps, but
-not running out of time or memory. These contradict each other, and are the only ones never paired:
-- `break_skips_one` and `break_leaves_all_loops`
-- `division_toward_zero` and either `double_slash_keeps_fraction` or `percent_is_quotient`
-- `while_one_more_pass` and either `while_stops_at_once` or `loop_runs_once`
-
-Both misunderstandings hold of the program as it's written, and neither misreads the other's
-reading. So `break` and `continue` can trade places, and so can `<` and `<=`. Under
-`inclusive_range` with `range_from_one`, `range(3)` is 1, 2, 3. Under `index_from_one`, the
-positions that a `for` gives start at 1.
-
-A pair's answer has to meet the same rules as a single one, and is dropped if it looks like the key
-or like a usable single answer. Every single answer is used first, and then those that the fewest
-pairs share. Ties go by the order of a pair's earlier member, and then of its later one. A rejection
-counts and lists the pairs' answers too.
+NOTES.md says which misunderstandings are paired, and how a student holds two.
 
 Each pair is another variant to run. That adds about a second for a short program, and ten or more
 if it may use sets or a dict's `keys` or `items`, since each answer is then run 24 more times.
+
+A variant that loops over a growing list, or waits on a `queue.Queue`, can take the whole 10 seconds
+that a run is allowed, and pairs multiply that. A lower `--steps` helps with the first.
 
 ## One line for each option
 With `--one-line`, each line of an output loses the white space at both its ends, blank lines are
@@ -117,7 +106,8 @@ more in the set's own order: by a loop, a comprehension, unpacking, `pop`, `list
 gives no answer. **Write `sorted(s)` in place of `s`.**
 
 You can still print a set, compare sets, and use `len`, `in`, the other set operations, and
-`sorted`, `sum`, `min` or `max` of a set with no `key`.
+`sorted`, `sum`, `min` or `max` of a set with no `key`. But a program that prints a set of two or
+more strings is rejected, since their order changes between runs.
 
 These ways round the rule remain, so check for them yourself:
 - Taking a set's text apart, as in `str(s)[1]`, or going by its hashes or its `__reduce__`.
@@ -129,10 +119,8 @@ These ways round the rule remain, so check for them yourself:
   `type(s.union)` or `frozenset(f) is f`. The check uses stand-ins, which differ there.
 
 ## The misunderstandings
-Each has a limited reach, which NOTES.md gives. For instance, none copies an object of your own
-class, and `string_changes_in_place` skips `self.name.upper()` and anything in a comprehension or a
-lambda. **A program that goes beyond that reach can get an option that's only partly misread,**
-which no student would write, so check its options by hand.
+Each has a limited reach, which NOTES.md gives. **A program that goes beyond that reach can get an
+option that's only partly misread,** which no student would write, so check its options by hand.
 
 src/misunderstandings.stet names and explains them all. To add one, list it there, write a rewrite of
 the same name in src/rewrites/, give it a test in src/misunderstandings.tests, and say in
