@@ -1,13 +1,11 @@
 // Code that all the students read rightly, though a rewrite has to handle it. If one of them prints
 // something else, that option would be published with a false explanation.
 import ./misunderstandings { Misunderstanding }
-import ./python { Python }
+import ./running { expect_no_difference }
 
 fn expect_all_agree(lines: [Text], except: [Misunderstanding] = []) {
-  source = lines.join("\n")
   student = each(Misunderstanding.all.filter(other => not except.has(other)))
-  :ok(:printed(output)) = Python.run(source, none, 100_000, :smaller) else fail NoAnswer {}
-  expect Python.run(source, :single(student), 100_000, :smaller) == :ok(:printed(output))
+  expect_no_difference(student, lines.join("\n"))
 }
 
 // These two rightly change nearly any loop.

@@ -1,11 +1,9 @@
 // Under default_is_fresh, leaving an argument out is like passing its default's expression, as it
 // reads where the function is defined. These tests try each kind of function in each kind of place.
-import ./python { Python }
+import ./misunderstandings { Misunderstanding }
+import ./running { ending_of, expect_no_difference, misread }
 
-fn expect_output(source: Str, output: Str) {
-  expect Python.run(source, :single(:default_is_fresh), 1000, :smaller)
-    == :ok(:printed("{output}\n"))
-}
+const student = Misunderstanding.default_is_fresh
 
 // `definition` makes an `f` whose `x` has a default, and `reading` gets x from a call's result.
 // A function's own `n` isn't the one that its default means.
@@ -48,7 +46,7 @@ test "a default's names mean what they do at the definition, with their values a
   cases = defaults.map(default => function.definition.replace("DEFAULT", default))
   place = each(places)
   source = cases.map(case => "{place.replace("DEFINE", case)}\nprint({function.reading})")
-  expect_output("{setup}\n{source.join("\n")}", "2\n2\n2\n2")
+  expect misread(student, "{setup}\n{source.join("\n")}") == "2\n2\n2\n2\n"
 }
 
 test "a default is worked out once in each call that leaves it out, and at no other time" {
@@ -56,22 +54,21 @@ test "a default is worked out once in each call that leaves it out, and at no ot
   start = "{setup}\n{function.definition.replace("DEFAULT", "print('made')")}\nprint('defined')"
   passing = if function is :by_position { "f(1)" } else { "f(x=1)" }
   calls = ["f()", passing, "f()"].map(call => "got = {call}\nprint({function.reading})")
-  expect_output("{start}\n{calls.join("\n")}", "defined\nmade\nNone\n1\nmade\nNone")
+  expect misread(student, "{start}\n{calls.join("\n")}") == "defined\nmade\nNone\n1\nmade\nNone\n"
 }
 
 test "a call with the wrong arguments has Python's own message" {
   start = each(Function.all).definition.replace("DEFAULT", "[]")
   source = "{start}\ntry: f(1, 2, 3, y=4)\nexcept TypeError as e: print(e)\nprint(f.__defaults__)"
-  :ok(:printed(output)) = Python.run(source, none, 1000, :smaller) else fail NoAnswer {}
-  expect_output(source, output.trim_end())
+  expect_no_difference(student, source)
 }
 
 test "a default is the very object that its name has" {
-  expect_output("a = []\ndef f(x=a): x.append(1)\nf(), f()\nprint(a)", "[1, 1]")
+  expect misread(student, "a = []\ndef f(x=a): x.append(1)\nf(), f()\nprint(a)") == "[1, 1]\n"
 }
 
 test "lambdas that are made in a loop all see its last value" {
-  expect_output("print([f() for f in [lambda i=i: i for i in (1, 2)]])", "[2, 2]")
+  expect misread(student, "print([f() for f in [lambda i=i: i for i in (1, 2)]])") == "[2, 2]\n"
 }
 
 test "a class's variable has the value that was written, whatever a library makes of it" {
@@ -82,26 +79,27 @@ test "a class's variable has the value that was written, whatever a library make
     ("class A:\n  __n = 1", "__n"),
   )
 
-  expect_output("{setup}\n{start}\n  def f(x={name}): return x\nprint(A.f())", "1")
+  expect misread(student, "{setup}\n{start}\n  def f(x={name}): return x\nprint(A.f())") == "1\n"
 }
 
 test "code inside a method's default can't see the class's variables" {
   default = each("lambda: n", "lambda: [n for _ in 'a'][0]")
-  expect_output("n = 1\nclass A:\n  n = 9\n  def f(x={default}): return x\nprint(A.f()())", "1")
+  source = "n = 1\nclass A:\n  n = 9\n  def f(x={default}): return x\nprint(A.f()())"
+  expect misread(student, source) == "1\n"
 }
 
 test "a method's default keeps no other variable of its class alive" {
   mortal = "class M:\n  def __del__(self): print('freed')"
   source = "{mortal}\nclass A:\n  m, n = M(), 1\n  def f(x=n): pass\nA.m = None\nprint('end')"
-  expect_output(source, "freed\nend")
+  expect misread(student, source) == "freed\nend\n"
 }
 
 test "working out a default takes no steps" {
   source = "n = 1\nclass A:\n  def f(x=n): print(x)\nA.f()"
-  expect Python.run(source, :single(:default_is_fresh), 5, :smaller) == :ok(:printed("1\n"))
+  expect misread(student, source, steps: 5) == "1\n"
 }
 
 test "a default that only makes sense at the definition gives no answer" {
   source = "def g():\n  def f(x=({each("n := 1", "yield")})): pass\nprint(1)"
-  expect Python.run(source, :single(:default_is_fresh), 1000, :smaller) is :ok(:faulted(_))
+  expect ending_of(source, :single(student)) is :faulted(_)
 }

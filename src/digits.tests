@@ -1,17 +1,12 @@
 // Tries each way of working a number out from digits with each use of it. Apart from being joined
 // to text, it has to do just what Python's own number does.
-import ./misunderstandings { Cause }
-import ./python { Python }
+import ./running { misread, output_of }
 
 // Each line is tried on its own, and an error is printed in place of its value.
-fn output(start: Str, uses: [Text], cause: Cause?) -> Text {
+fn trying(start: Str, uses: [Text]) -> Text {
   tries = uses.map(use => "try: print(repr(({use})))\nexcept Exception as e: print(repr(e))")
-  source = "import copy, json\nsix = 6\n{start}\n{tries.join("\n")}"
-  :ok(:printed(text)) = Python.run(source, cause, 10_000, :smaller) else fail NoAnswer {}
-  text
+  "import copy, json\nsix = 6\n{start}\n{tries.join("\n")}"
 }
-
-fn misread(start: Str, uses: [Text]) -> Text { output(start, uses, :single(:digits_are_numbers)) }
 
 // The student takes `c` to be 6 after each of these.
 const workings: List<Text> = [
@@ -55,7 +50,8 @@ const number_uses: List<Text> = [
 ]
 
 test "a number that's worked out from digits does just what Python's own does" {
-  expect misread(each(workings), number_uses) == output("c = 6", number_uses, none)
+  expect misread(:digits_are_numbers, trying(each(workings), number_uses))
+    == output_of(trying("c = 6", number_uses))
 }
 
 test "it can be joined to other text, and so can what + and * make of it" {
@@ -64,8 +60,9 @@ test "it can be joined to other text, and so can what + and * make of it" {
   start = "n = NUMBER\ns = 'a'\ns += n\nn += 'b'"
   uses = joins.map(join => join.replace("N", number)) + ["s, n"]
   as_text = joins.map(join => join.replace("N", "str({number})")) + ["s, n"]
-  expected = output("c = 6\n{start.replace("NUMBER", "str({number})")}", as_text, none)
+  expected = output_of(trying("c = 6\n{start.replace("NUMBER", "str({number})")}", as_text))
   for working in workings {
-    expect misread("{working}\n{start.replace("NUMBER", number)}", uses) == expected
+    source = trying("{working}\n{start.replace("NUMBER", number)}", uses)
+    expect misread(:digits_are_numbers, source) == expected
   }
 }

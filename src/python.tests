@@ -1,9 +1,5 @@
 // These tests call the real Python, in its sandbox.
-
-fn ending(source: Str, step_limit: StepLimit = 1000) -> Ending {
-  :ok(answer) = Python.run(source, none, step_limit, :smaller) else fail NoAnswer {}
-  answer
-}
+import ./running { ending_of, fault_of, output_of }
 
 fn parsed(file: [u8]) -> Parsed {
   :ok(answer) = Python.parse(file) else fail NoAnswer {}
@@ -27,8 +23,8 @@ test "a program can't depend on the outside world" {
   expect parsed(
     each("import random", "from time import time", "import math, os.path", "__import__('time')")
   ) is :invalid(_)
-  expect ending("try:\n  input()\nexcept:\n  print(1)") is :faulted(Fault { line: some(2), .. })
-  expect ending("import math\ninput = 9\nprint(math.isqrt(input))") == :printed("3\n")
+  expect ending_of("try:\n  input()\nexcept:\n  print(1)") is :faulted(Fault { line: some(2), .. })
+  expect ending_of("import math\ninput = 9\nprint(math.isqrt(input))") == :printed("3\n")
 }
 
 // This prints each built-in function whose result tells two equal lists apart. It takes them from
@@ -55,12 +51,12 @@ const ways_to_call: List<Text> = [
 ]
 
 test "no built-in function that tells two equal lists apart can be called, in any way" {
-  :printed(found) = ending(address_search) else fail NoAnswer {}
+  found = output_of(address_search)
   expect not found.is_empty()
   for name in found.lines() {
     message = "calls {name}(), so its output doesn't follow from its text"
     for way in ways_to_call {
-      expect ending(way.replace("NAME", name)) == :faulted(Fault { message, line: 2 })
+      expect ending_of(way.replace("NAME", name)) == :faulted(Fault { message, line: 2 })
     }
   }
 }
@@ -76,7 +72,7 @@ test "a program may give a refused function's name to something of its own" {
     "import dataclasses\n@dataclasses.dataclass\nclass A: NAME: int\nprint(repr(A(7))[-2])",
   )
 
-  expect ending(source.replace("NAME", each(refused_names))) == :printed("7\n")
+  expect ending_of(source.replace("NAME", each(refused_names))) == :printed("7\n")
 }
 
 test "a refused function that isn't called looks like Python's own" {
@@ -86,7 +82,7 @@ test "a refused function that isn't called looks like Python's own" {
     print(seen(NAME) == seen(len.__self__.NAME))
     """
 
-  expect ending(source.replace("NAME", each(refused_names))) == :printed("True\n")
+  expect ending_of(source.replace("NAME", each(refused_names))) == :printed("True\n")
 }
 
 test "a program whose output could turn on a hash is marked" {
@@ -111,7 +107,7 @@ test "counting steps doesn't change what a program prints" {
     "from dataclasses import dataclass\n@dataclass\nclass A:\n  x: str\nprint(A('가').x)",
   )
 
-  expect ending(source) == :printed("가\n")
+  expect ending_of(source) == :printed("가\n")
 }
 
 test "an object is freed at the end, even if a type hint names its class" {
@@ -122,7 +118,7 @@ test "an object is freed at the end, even if a type hint names its class" {
     head: Optional[Node] = Node()
     """
 
-  expect ending(source) == :printed("freed\n")
+  expect ending_of(source) == :printed("freed\n")
 }
 
 test "the program is the main module, where a library looks up its names" {
@@ -136,34 +132,33 @@ test "the program is the main module, where a library looks up its names" {
     print(A(1))
     """
 
-  expect ending(source) == :printed("A(x=1)\n")
+  expect ending_of(source) == :printed("A(x=1)\n")
 }
 
 test "an exception is reported with its line" {
-  expect ending("print(1)\n[][0]")
+  expect ending_of("print(1)\n[][0]")
     == :faulted(Fault { message: "raises IndexError: list index out of range", line: 2 })
-  expect ending("[0] * 10**9")
+  expect ending_of("[0] * 10**9")
     == :faulted(Fault { message: "raises MemoryError", line: 1, is_out_of_memory: true })
-  expect ending(each("exit(3)", `print('\ud800')`, `raise Exception('\ud800')`)) is :faulted(_)
+  expect ending_of(each("exit(3)", `print('\ud800')`, `raise Exception('\ud800')`)) is :faulted(_)
 }
 
 test "an exception's message can't garble the reason for a rejection" {
-  expect ending(`raise Exception('\x1b[8m가')`)
+  expect ending_of(`raise Exception('\x1b[8m가')`)
     == :faulted(Fault { message: `raises Exception: \x1b[8m가`, line: 1 })
-  expect ending("class E(Exception):\n  def __str__(self): return 1\nraise E")
+  expect ending_of("class E(Exception):\n  def __str__(self): return 1\nraise E")
     == :faulted(Fault { message: "raises E", line: 3 })
 }
 
 test "no character in a fault is unsafe to print" {
-  :faulted(fault) = ending("raise Exception(''.join(map(chr, range(0x10000))))")
-    else fail NoAnswer {}
+  fault = fault_of("raise Exception(''.join(map(chr, range(0x10000))))")
   expect not fault.message.chars.any(char => char.is_unsafe_to_print())
 }
 
 test "the step limit is exact" {
   source = "for i in range(3):\n  print(i)"
-  expect ending(source, 4) == :printed("0\n1\n2\n")
-  expect ending(source, 3) == :out_of_steps
+  expect ending_of(source, steps: 4) == :printed("0\n1\n2\n")
+  expect ending_of(source, steps: 3) == :out_of_steps
 }
 
 test "every kind of loop runs out of steps" {
@@ -175,5 +170,5 @@ test "every kind of loop runs out of steps" {
     "list(iter(lambda: 0, 1))",
   )
 
-  expect ending(source) == :out_of_steps
+  expect ending_of(source, steps: 1000) == :out_of_steps
 }

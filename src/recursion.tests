@@ -1,10 +1,8 @@
 // Tries each way for a function to call itself, under base_case_ends_all.
-import ./python { Python }
+import ./misunderstandings { Misunderstanding }
+import ./running { expect_no_difference, misread }
 
-fn expect_output(source: Str, output: Str) {
-  expect Python.run(source, :single(:base_case_ends_all), 10_000, :smaller)
-    == :ok(:printed("{output}\n"))
-}
+const student = Misunderstanding.base_case_ends_all
 
 // Each of these makes an `f` whose base case gives 5.
 const recursive_functions: List<Text> = [
@@ -20,15 +18,15 @@ const recursive_functions: List<Text> = [
 ]
 
 test "the base case gives the outermost call its value, each time" {
-  expect_output("{each(recursive_functions)}\nprint(f(3), f(0), f(2) + 1)", "5 5 6")
+  expect misread(student, "{each(recursive_functions)}\nprint(f(3), f(0), f(2) + 1)") == "5 5 6\n"
 }
 
 test "a recursion may go as deep as it did" {
-  expect_output("{each(recursive_functions[..3])}\nprint(f(900))", "5")
+  expect misread(student, "{each(recursive_functions[..3])}\nprint(f(900))") == "5\n"
 }
 
 test "a call that falls off its end has finished" {
-  expect_output("def f(n):\n  if n: f(n - 1)\n  print(n)\nprint(f(2))", "0\nNone")
+  expect misread(student, "def f(n):\n  if n: f(n - 1)\n  print(n)\nprint(f(2))") == "0\nNone\n"
 }
 
 test "the calls end as if by return, whatever stands around them" {
@@ -41,10 +39,8 @@ test "the calls end as if by return, whatever stands around them" {
   )
 
   manager = "class A:\n  def __enter__(a): pass\n  def __exit__(a, kind, *_): return [print(kind)]"
-  expect_output(
-    "{manager}\ndef f(n):\n  if not n: return 5\n  {code}\n  return 9\nprint(f(1))",
-    output,
-  )
+  source = "{manager}\ndef f(n):\n  if not n: return 5\n  {code}\n  return 9\nprint(f(1))"
+  expect misread(student, source) == "{output}\n"
 }
 
 test "anything else is left as it is" {
@@ -59,11 +55,10 @@ test "anything else is left as it is" {
     "def f(): f()\ng = lambda: g()\nfor h in f, g, f:\n  try: h()\n  except RecursionError: print(1)",
   )
 
-  :ok(:printed(output)) = Python.run(source, none, 10_000, :smaller) else fail NoAnswer {}
-  expect_output(source, output.trim_end())
+  expect_no_difference(student, source)
 }
 
 test "ending the calls takes no steps" {
   source = "def f(n): return f(n - 1) + 1 if n else 5\nprint(f(2))"
-  expect Python.run(source, :single(:base_case_ends_all), 5, :smaller) == :ok(:printed("5\n"))
+  expect misread(student, source, steps: 5) == "5\n"
 }

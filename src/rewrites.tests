@@ -4,7 +4,7 @@ import codec
 import ./drawing { Code, Drawer }
 import ./forms
 import ./misunderstandings { Cause, Misunderstanding }
-import ./python { Python }
+import ./running { output_of }
 
 // Starting Python takes longer than a case does, so each program has many cases.
 const cases_per_program = 20
@@ -14,11 +14,8 @@ const divider = "next case"
 
 fn outputs_of(cases: [Text], student: Cause?, prelude: Str = "") -> List<Text> {
   source = "{prelude}\n{cases.join("\nprint('{divider}')\n")}"
-  match Python.run(source, student, 1_000_000, :smaller) {
-    :ok(:printed(output)) => output.split_text("{divider}\n").map(part => copy part)
-    :ok(:faulted(fault)) => panic("{fault.message} in\n{source}")
-    else => fail NoAnswer {}
-  }
+  output = output_of(source, student)
+  output.split_text("{divider}\n").map(part => copy part)
 }
 
 fn drawn_cases(

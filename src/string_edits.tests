@@ -1,12 +1,8 @@
 // Tries each chain of methods on a string in each place, under string_changes_in_place.
-import ./misunderstandings { Cause }
-import ./python { Python }
+import ./misunderstandings { Misunderstanding }
+import ./running { expect_no_difference, misread, output_of }
 
-fn output_of(source: Str, is_misread: Bool) -> Text {
-  student = if is_misread { some(Cause.single(:string_changes_in_place)) } else { none }
-  :ok(:printed(output)) = Python.run(source, student, 10_000, :smaller) else fail NoAnswer {}
-  output
-}
+const student = Misunderstanding.string_changes_in_place
 
 // The first part of each changes the string, and the rest only works on the result.
 const chains: List<(Text, Text)> = [
@@ -44,19 +40,18 @@ test "each method in an unbroken chain changes a variable or an item" {
     code.replace("USE", "{place} = {place}{edits}; print([{place}{rest}], [{place}])")
   })
 
-  expect output_of(written.join("\n"), is_misread: true)
-    == output_of(as_read.join("\n"), is_misread: false)
+  expect misread(student, written.join("\n")) == output_of(as_read.join("\n"))
 }
 
 test "each method has changed the string before the next one's arguments are worked out" {
   (start, place) = each(("s = ' a '", "s"), ("a = [' a ']", "a[0]"))
   source = "{start}\ndef f(): {place}.strip().replace({place}, 'b').upper()\nf()\nprint({place})"
-  expect output_of(source, is_misread: true) == "B\n"
+  expect misread(student, source) == "B\n"
 }
 
 test "an item's owner and key are worked out once" {
   source = "a, b = ['x', ' y'], [0, 1]\n(print('owner') or a)[b.pop()].strip().upper()\nprint(a, b)"
-  expect output_of(source, is_misread: true) == "owner\n['x', 'Y'] [0]\n"
+  expect misread(student, source) == "owner\n['x', 'Y'] [0]\n"
 }
 
 test "anything else is left as it is" {
@@ -73,5 +68,5 @@ test "anything else is left as it is" {
     "a = ['a']\ntry: a[0].upper(1)\nexcept TypeError as error: print(error)",
   )
 
-  expect output_of(source, is_misread: true) == output_of(source, is_misread: false)
+  expect_no_difference(student, source)
 }
