@@ -1,8 +1,7 @@
 // Tries each way of coming by a set with each way of taking its items. No answer may come of that.
 import ./python { Fault, Python }
-import ./trials { Problem, Trials }
-
-fn trials_of(source: Str) -> Trials { trials.run(trials.read_program(source), 10_000, :as_printed) }
+import ./running { ample_steps, fault_of, output_of }
+import ./trials { Problem, trials_of }
 
 fn order_fault(line: Int) -> Problem {
   :faulted(Fault { message: "relies on the order of a set", line })
@@ -24,6 +23,11 @@ fn expect_rejected(code: Str) {
   }
 
   panic("this was accepted:\n{code}")
+}
+
+// The watch only vouches for a program that takes the same path with its stand-ins.
+fn expect_same_when_watched(source: Str) {
+  expect Python.run_watching_sets(source, none, ample_steps) == :ok(:printed(output_of(source)))
 }
 
 // Each of these has two items.
@@ -125,8 +129,7 @@ const search = """
 
 test "no call of a library shows a set's order and is accepted" {
   set_time_limit(120s)
-  :ok(:printed(found)) = Python.run("{setup}\n{search}", none, 1_000_000, :smaller)
-    else fail NoAnswer {}
+  found = output_of("{setup}\n{search}")
   expect ["zip(s, s)", "dict.fromkeys(s)", "min(s, key=bool)"].all(call => found.contains(call))
   for call in found.lines() {
     expect_rejected("a, s = [], set([1, 9])\nif hasattr(it := {call}, '__next__'): next(it)")
@@ -152,11 +155,8 @@ const harmless_uses: List<Text> = [
 test "a set may be used in any way that doesn't take its items in its order" {
   set_time_limit(120s)
   source = setup + sets.map(set => "\ns = {set}\n{harmless_uses.join("\n")}").join("")
-  :ok(:printed(output)) = Python.run(source, none, 10_000, :smaller) else fail NoAnswer {}
-  expect trials_of(source).correct.text == output
-
-  // The watch only vouches for a program that takes the same path with its stand-ins.
-  expect Python.run_watching_sets(source, none, 10_000) == :ok(:printed(output))
+  expect trials_of(source).correct.text == output_of(source)
+  expect_same_when_watched(source)
 }
 
 test "an error has Python's own message, though the sets are watched" {
@@ -175,14 +175,8 @@ test "an error has Python's own message, though the sets are watched" {
   )
 
   source = "{setup}\n{code}"
-  :ok(:faulted(fault)) = Python.run(source, none, 10_000, :smaller) else fail NoAnswer {}
+  fault = fault_of(source)
   expect trials_of(source) fails Problem.faulted(fault)
-}
-
-// The watch only vouches for a program that takes the same path with its stand-ins.
-fn expect_same_when_watched(source: Str) {
-  :ok(:printed(output)) = Python.run(source, none, 10_000, :smaller) else fail NoAnswer {}
-  expect Python.run_watching_sets(source, none, 10_000) == :ok(:printed(output))
 }
 
 fn looking_at(things: Str, looks: [Text]) -> Text {

@@ -2,7 +2,7 @@
 // thinks that these copy gets a copy just when the program already holds the container.
 import random
 import ./misunderstandings { Misunderstanding }
-import ./python { Python }
+import ./running { expect_no_difference, misread, output_of }
 
 const setup = """
   import functools, itertools
@@ -71,7 +71,7 @@ fn expect_copies_only_held(student: Misunderstanding, code: Str) {
   value = each(new_containers + held_containers)
   program = code.replace("VALUE", value).replace("USE", "x[0].append(1); print(*x, row)")
   output = if held_containers.has(value) { "[0, 1] [0, 1] [0]\n" } else { "[0, 1] [0, 1] [0, 1]\n" }
-  expect Python.run("{setup}\n{program}", :single(student), 1000, :smaller) == :ok(:printed(output))
+  expect misread(student, "{setup}\n{program}") == output
 }
 
 test "assignment_copies copies just the containers that are already held" {
@@ -137,15 +137,14 @@ test "a lambda's arguments are copied just as a def's are" {
   function = function_of(each(functions), parameters, "{x}[0].append(1) or print(*{x}, row)")
   (value, row) = each(("grid", "[0]"), ("from_closure()", "[0]"), ("make()", "[0, 1]"))
   source = "{setup}\n{function}\n{call.replace("VALUE", value)}"
-  expect Python.run(source, :single(:call_copies), 1000, :smaller)
-    == :ok(:printed("[0, 1] [0, 1] {row}\n"))
+  expect misread(:call_copies, source) == "[0, 1] [0, 1] {row}\n"
 }
 
 test "call_copies leaves a lambda's default, its steps and its depth as they were" {
   function = function_of(each(functions), "x=[]", "x.append(1) or x")
   expect_no_difference(:call_copies, "{function}\nprint(f(), f(), f.__defaults__)")
   source = "f = lambda n: n and f(n - 1)\nprint(f(900))"
-  expect Python.run(source, :single(:call_copies), 903, :smaller) == :ok(:printed("0\n"))
+  expect misread(:call_copies, source, steps: 903) == "0\n"
 }
 
 // No rewrite reaches inside `exec`. `shape` numbers the containers as it meets them, so two values
@@ -183,8 +182,7 @@ const copyings: List<(Misunderstanding, Text)> = [
 
 fn expect_true_copies(building: Str) {
   (student, code) = each(copyings)
-  expect Python.run("{library}\n{shapes}\n{building}\n{code}", :single(student), 10_000, :smaller)
-    == :ok(:printed("True True\n"))
+  expect misread(student, "{library}\n{shapes}\n{building}\n{code}") == "True True\n"
 }
 
 const library = "import copy\nfrom collections import Counter, OrderedDict, defaultdict, deque"
@@ -241,10 +239,8 @@ test "a library's container is copied as a list or dict is, and keeps its type a
 
   start = "{library}\nrow = [0]\na = {kind.start}"
   use = "x[-1].append(1); {kind.use}; print(type(x), [*x], 7 in a, x[-1], [*a], row)"
-  :ok(:printed(output)) = Python.run("{start}\nx = copy.deepcopy(a)\n{use}", none, 1000, :smaller)
-    else fail NoAnswer {}
-  expect Python.run("{start}\n{code.replace("USE", use)}", :single(student), 1000, :smaller)
-    == :ok(:printed(output))
+  output = output_of("{start}\nx = copy.deepcopy(a)\n{use}")
+  expect misread(student, "{start}\n{code.replace("USE", use)}") == output
 }
 
 test "a list or dict is copied when it's turned into a library's container, or back" {
@@ -256,8 +252,7 @@ test "a list or dict is copied when it's turned into a library's container, or b
   )
 
   source = "{library}\nrow = [0]\n{value}[0].append(1)\nprint(row)"
-  expect Python.run(source, :single(:shallow_copy_is_deep), 1000, :smaller)
-    == :ok(:printed("[0]\n"))
+  expect misread(:shallow_copy_is_deep, source) == "[0]\n"
 }
 
 test "a library's container that has just been built isn't copied" {
@@ -282,19 +277,12 @@ test "repeated_rows_separate doesn't reach a library's containers" {
 test "a default that's made afresh has the shape that the program gave it" {
   default = each("[[0]] * 2", "[[0], [0]]", "([0],) * 2", "dict.fromkeys([0, 1], [0])")
   function = "def f(x={default}):\n  x[0].append(1)\n  print(x)\n"
-  :ok(:printed(first_call)) = Python.run("{function}f()", none, 1000, :smaller)
-    else fail NoAnswer {}
-  expect Python.run("{function}f()\nf()", :single(:default_is_fresh), 1000, :smaller)
-    == :ok(:printed(first_call.repeat(2)))
+  first_call = output_of("{function}f()")
+  expect misread(:default_is_fresh, "{function}f()\nf()") == first_call.repeat(2)
 }
 
 test "a set that a default repeats stays one set" {
   expect_no_difference(:default_is_fresh, "def f(x=[set()] * 2): print(x[0].add(1), x)\nf()")
-}
-
-fn expect_no_difference(student: Misunderstanding, source: Str) {
-  :ok(:printed(output)) = Python.run(source, none, 1000, :smaller) else fail NoAnswer {}
-  expect Python.run(source, :single(student), 1000, :smaller) == :ok(:printed(output))
 }
 
 test "an assignment that gives no container a further name copies nothing" {
@@ -319,8 +307,7 @@ test "unpacking a container, even a new one, gives its held items further names"
   )
 
   program = code.replace("VALUE", each("grid", "grid[:]", "make()", "deque(grid)"))
-  expect Python.run("{library}\n{setup}\n{program}\nprint(row)", :single(student), 1000, :smaller)
-    == :ok(:printed("[0]\n"))
+  expect misread(student, "{library}\n{setup}\n{program}\nprint(row)") == "[0]\n"
 }
 
 test "two names that are given one new container each have their own" {
@@ -331,12 +318,8 @@ test "two names that are given one new container each have their own" {
     "Shelf.a, y = [make()] * 2\nfor x in [Shelf.a]: pass",
   )
 
-  expect Python.run(
-    "{setup}\n{code}\nx.pop()\nprint(x, y)",
-    :single(:assignment_copies),
-    1000,
-    :smaller,
-  ) == :ok(:printed("[[0]] [[0], [0]]\n"))
+  source = "{setup}\n{code}\nx.pop()\nprint(x, y)"
+  expect misread(:assignment_copies, source) == "[[0]] [[0], [0]]\n"
 }
 
 test "finding out what's held doesn't disturb a program" {
@@ -363,7 +346,7 @@ test "one parameter's default is an ordinary argument to another" {
 test "a list that the caller passes is an argument, even if it's also the default" {
   source = "a = []\ndef f(x=a): x.append(1)\nf(a)\nprint(a)"
   expect_no_difference(:default_is_fresh, source)
-  expect Python.run(source, :single(:call_copies), 1000, :smaller) == :ok(:printed("[]\n"))
+  expect misread(:call_copies, source) == "[]\n"
 }
 
 test "a default doesn't keep the program's objects alive" {
@@ -379,7 +362,7 @@ test "a default is made afresh just when it's left out, and copied just when it'
   start = "a = b = []\ndef f({signature}): x.append(1)\ndefaults = f.__defaults__\nb = []"
   source = "{start}\n{call}\nprint(a)"
   output = if passed.has(call) == (student is :call_copies) { "[]\n" } else { "[1]\n" }
-  expect Python.run(source, :single(student), 1000, :smaller) == :ok(:printed(output))
+  expect misread(student, source) == output
 }
 
 test "a list that contains itself can be copied" {

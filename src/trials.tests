@@ -1,4 +1,7 @@
-fn trials_of(source: Str, steps: StepLimit = 1000) -> Trials {
+// Some variants never end, and use all of these. They're enough to recurse until the stack is full.
+const trial_steps = 10_000
+
+pub fn trials_of(source: Str, steps: StepLimit = trial_steps) -> Trials {
   run(read_program(source), steps, :as_printed)
 }
 
@@ -11,7 +14,7 @@ test "each misunderstanding that changes the output gives a mistake or a dead en
 }
 
 test "a variant that never ends doesn't stop the others" {
-  trials = trials_of("while 2 in range(0, 2): pass\nprint('abc'[1])")
+  trials = trials_of("while 2 in range(0, 2): pass\nprint('abc'[1])", steps: 1000)
   expect trials.dead_ends == [
     DeadEnd { misunderstanding: :inclusive_range, problem: :out_of_steps(1000) },
     DeadEnd { misunderstanding: :next_line_in_loop, problem: :unshowable(:blank) },
@@ -36,7 +39,7 @@ test "a variant that calls id gives no answer" {
 
 test "a program that catches our own limits has no answer" {
   counting = "def f(n):\n  try: return f(n + 1)\n  except RecursionError: return n\nprint(f(1))"
-  expect trials_of(counting, 10_000) fails :unsteady
+  expect trials_of(counting) fails :unsteady
   expect trials_of("try: print(len([0] * 10 ** 8))\nexcept: print('error')") fails :faulted(_)
 }
 
@@ -52,7 +55,7 @@ const catchers: List<Text> = [
 test "no way of catching an error lets the depth of the stack into an answer" {
   catcher = each(catchers).replace("RISKY", "f()")
   source = "n = 0\ndef f():\n  global n\n  n += 1\n  f()\n{catcher}"
-  expect trials_of("{source}\nprint({each("n", "n % 2", "n > 995")})", 10_000) fails :unsteady
+  expect trials_of("{source}\nprint({each("n", "n % 2", "n > 995")})") fails :unsteady
 }
 
 test "no way of catching an error gets past the memory limit" {
@@ -63,7 +66,7 @@ test "no way of catching an error gets past the memory limit" {
 
 test "a program may catch a recursion that never ends" {
   source = "def f(): f()\ntry: f()\nexcept RecursionError: print('too deep')"
-  expect trials_of(source, 10_000).correct.text == "too deep\n"
+  expect trials_of(source).correct.text == "too deep\n"
 }
 
 test "a set is fine if its order doesn't show" {
@@ -106,8 +109,8 @@ test "an answer that's too long adds no cause to one that looks like it" {
 
 test "a variable with an invisible name can't be put on paper" {
   program = read_program("\u{3164} = 1\nprint(\u{3164})")
-  tried = run(program, 9, :as_printed)
-  expect check_on_paper(program, tried.correct, tried.mistakes, 9) fails :illegible
+  tried = trials_of(program.source)
+  expect check_on_paper(program, tried.correct, tried.mistakes, trial_steps) fails :illegible
 }
 
 test "no wrong answer has words that a rewrite made up" {
@@ -120,8 +123,8 @@ test "no wrong answer has words that a rewrite made up" {
   expect trials_of(source).mistakes == []
 }
 
-fn pair_answers_of(source: Str) -> List<Text> {
-  mistakes = run_pairs(read_program(source), trials_of(source), 1000)
+fn pair_answers_of(source: Str, steps: StepLimit = trial_steps) -> List<Text> {
+  mistakes = run_pairs(read_program(source), trials_of(source, steps), steps)
   mistakes.map(mistake => "{mistake.cause.names()}: {mistake.answer.text.trim_end()}")
 }
 
@@ -139,7 +142,7 @@ test "a misunderstanding is paired whatever difference it makes, unless it runs 
     ("[print('x'.ljust(1 << 20)) for _ in bytes(300)]", false),
   )
 
-  expect pair_answers_of("{telling_start}if n == 1: {alone}\nprint(n >> 1, n == 3)")
+  expect pair_answers_of("{telling_start}if n == 1: {alone}\nprint(n >> 1, n == 3)", steps: 1000)
     == if is_paired { ["power_is_product + strict_includes_equal: 1 True"] } else { [] }
 }
 
