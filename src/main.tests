@@ -15,6 +15,19 @@ fn rejected(reason: Str) -> CommandResult {
   CommandResult { exit_code: 1, stderr: "wrong-answers: question rejected: {reason}\n" }
 }
 
+const english_heading = "What does this program print?"
+const korean_heading = "다음 프로그램의 실행 결과로 옳은 것은?"
+const one_line_heading = "What does this program print? (Line breaks are shown as spaces.)"
+
+// `ending` is all of the sheet that comes after the program.
+fn expect_sheet(source: Str, flags: Str, ending: Str, heading: Str = english_heading) {
+  listing = source.lines().map(line => "    {line}\n").join("")
+  sheet = "{heading}\n\n{listing}\n{ending}\n"
+  with_tool(() => {
+    expect run_command("- {flags}", input: "{source}\n") == CommandResult { stdout: sheet }
+  })
+}
+
 test "it prints the question, the key and an explanation for each option" with scenarios {
   sheet = """
     What does this program print?
@@ -48,7 +61,7 @@ test "in Korean, only the wording changes" with scenarios {
   with_tool(() => {
     english = run_command("letters.py --options 4").stdout
     korean = run_command("letters.py --options 4 --language ko").stdout
-    expect korean.starts_with("다음 프로그램의 실행 결과로 옳은 것은?\n")
+    expect korean.starts_with("{korean_heading}\n")
     expect korean.lines()[1..13] == english.lines()[1..13]
     expect korean.contains("\n정답: ②\n\n해설\n① [index_from_one] a[1]을 첫 번째 원소로 본다.")
   })
@@ -103,19 +116,6 @@ test "a bad command line or a missing file isn't a rejection" with scenarios {
   })
 }
 
-// `ending` is all of the sheet that comes after the program.
-fn expect_sheet(source: Str, options: Int, ending: Str, flags: Str = "") {
-  expect_whole_sheet("--options {options} {flags}", "What does this program print?", source, ending)
-}
-
-fn expect_whole_sheet(flags: Str, heading: Str, source: Str, ending: Str) {
-  listing = source.lines().map(line => "    {line}\n").join("")
-  sheet = "{heading}\n\n{listing}\n{ending}\n"
-  with_tool(() => {
-    expect run_command("- {flags}", input: "{source}\n") == CommandResult { stdout: sheet }
-  })
-}
-
 test "assigning a slice isn't blamed on assignment_copies" with scenarios {
   ending = """
     ① [[1, 2, 5], [3, 4]]
@@ -128,7 +128,7 @@ test "assigning a slice isn't blamed on assignment_copies" with scenarios {
     ② [shallow_copy_is_deep] Thinks a[:] or a.copy() copies inner lists too. They're shared.
     """
 
-  expect_sheet("a = [[1, 2], [3, 4]]\nb = a[:]\nb[0].append(5)\nprint(a)", 2, ending)
+  expect_sheet("a = [[1, 2], [3, 4]]\nb = a[:]\nb[0].append(5)\nprint(a)", "--options 2", ending)
 }
 
 test "passing a slice isn't blamed on call_copies" with scenarios {
@@ -143,7 +143,8 @@ test "passing a slice isn't blamed on call_copies" with scenarios {
     ② Correct. This is what the program prints.
     """
 
-  expect_sheet("def f(g):\n    g[0][0] = 1\na = [[0], [0]]\nf(a[:])\nprint(a)", 2, ending)
+  source = "def f(g):\n    g[0][0] = 1\na = [[0], [0]]\nf(a[:])\nprint(a)"
+  expect_sheet(source, "--options 2", ending)
 }
 
 test "a question on repeated rows offers the answer with separate rows" with scenarios {
@@ -171,7 +172,7 @@ test "a question on repeated rows offers the answer with separate rows" with sce
     ⑤ Correct. This is what the program prints.
     """
 
-  expect_sheet(source, 5, ending)
+  expect_sheet(source, "--options 5", ending)
 }
 
 test "a new list that a function returns isn't blamed on assignment_copies" with scenarios {
@@ -195,7 +196,7 @@ test "a new list that a function returns isn't blamed on assignment_copies" with
     ② [repeated_rows_separate] Thinks [row] * n makes n separate rows. It repeats the same one.
     """
 
-  expect_sheet(source, 2, ending)
+  expect_sheet(source, "--options 2", ending)
 }
 
 test "a returned list that's still held is blamed on assignment_copies" with scenarios {
@@ -221,7 +222,7 @@ test "a returned list that's still held is blamed on assignment_copies" with sce
     ③ [assignment_copies] Thinks b = a copies a list or dict. Both names share one object.
     """
 
-  expect_sheet(source, 3, ending)
+  expect_sheet(source, "--options 3", ending)
 }
 
 test "the same set in another order isn't a wrong answer" with scenarios {
@@ -251,7 +252,7 @@ test "nor is it beside a stray brace, or inside a string" with scenarios {
     ② Correct. This is what the program prints.
     """
 
-  expect_sheet("{start}\nprint({arguments})", 2, ending)
+  expect_sheet("{start}\nprint({arguments})", "--options 2", ending)
 }
 
 test "a program that relies on the order of a set is rejected, with the line" with scenarios {
@@ -286,7 +287,7 @@ test "a loop over a dict's items may use the names of min and max" with scenario
     ② [loop_runs_once] Thinks a loop's body runs only once. It repeats.
     """
 
-  expect_sheet(source, 2, ending)
+  expect_sheet(source, "--options 2", ending)
 }
 
 test "looking at max doesn't hide that a program relies on the order of a set" with scenarios {
@@ -325,7 +326,7 @@ test "a variable named id still makes a question" with scenarios {
     ② Correct. This is what the program prints.
     """
 
-  expect_sheet("id = [7]\nb = id\nb.append(8)\nprint(id, b is id)", 2, ending)
+  expect_sheet("id = [7]\nb = id\nb.append(8)\nprint(id, b is id)", "--options 2", ending)
 }
 
 test "copying isn't blamed for separating rows" with scenarios {
@@ -340,7 +341,8 @@ test "copying isn't blamed for separating rows" with scenarios {
     ② Correct. This is what the program prints.
     """
 
-  expect_sheet("grid = [[0] * 2] * 2\nb = grid\nc = b[:]\nc[0][0] = 1\nprint(c)", 2, ending)
+  source = "grid = [[0] * 2] * 2\nb = grid\nc = b[:]\nc[0][0] = 1\nprint(c)"
+  expect_sheet(source, "--options 2", ending)
 }
 
 test "an argument's copy still has its repeated rows" with scenarios {
@@ -369,7 +371,7 @@ test "an argument's copy still has its repeated rows" with scenarios {
     ③ Correct. This is what the program prints.
     """
 
-  expect_sheet(source, 3, ending)
+  expect_sheet(source, "--options 3", ending)
 }
 
 test "a deque, a Counter and a lambda are misread like the usual forms" with scenarios {
@@ -405,7 +407,7 @@ test "a deque, a Counter and a lambda are misread like the usual forms" with sce
     ③ [call_copies] Thinks a function gets a copy of a list or dict. It's shared.
     """
 
-  expect_sheet(source, 3, ending)
+  expect_sheet(source, "--options 3", ending)
 }
 
 test "a default, a chain of methods and an item are misread all the way" with scenarios {
@@ -436,7 +438,7 @@ test "a default, a chain of methods and an item are misread all the way" with sc
     ③ Correct. This is what the program prints.
     """
 
-  expect_sheet(source, 3, ending)
+  expect_sheet(source, "--options 3", ending)
 }
 
 test "a set that's sorted and summed still makes a question" with scenarios {
@@ -458,15 +460,11 @@ test "a set that's sorted and summed still makes a question" with scenarios {
     ② [double_slash_keeps_fraction] Reads // as /, so 7 // 2 is 3.5 and 6 // 2 is 3.0. Both are 3.
     """
 
-  expect_sheet(source, 2, ending)
+  expect_sheet(source, "--options 2", ending)
 }
 
 test "the explanation of // fits a division with nothing left over" with scenarios {
-  sheet = """
-    다음 프로그램의 실행 결과로 옳은 것은?
-
-        print(6 // 2)
-
+  ending = """
     ① 3
     ② 3.0
 
@@ -477,10 +475,7 @@ test "the explanation of // fits a division with nothing left over" with scenari
     ② [double_slash_keeps_fraction] //를 /로 보아 7 // 2를 3.5, 6 // 2를 3.0으로 본다. 실제로는 둘 다 3이다.
     """
 
-  with_tool(() => {
-    expect run_command("- --options 2 --language ko", input: "print(6 // 2)\n")
-      == CommandResult { stdout: "{sheet}\n" }
-  })
+  expect_sheet("print(6 // 2)", "--options 2 --language ko", ending, korean_heading)
 }
 
 const binary = """
@@ -505,7 +500,7 @@ test "what's worked out from digits compares as a number" with scenarios {
     """
 
   source = "b = '3' * 2\nif b == 6:\n    print(b, 'number')\nelse:\n    print(b, 'text')"
-  expect_sheet(source, 2, ending)
+  expect_sheet(source, "--options 2", ending)
 }
 
 test "what's worked out from digits is an int that can be joined to text" with scenarios {
@@ -520,7 +515,7 @@ test "what's worked out from digits is an int that can be joined to text" with s
     ② Correct. This is what the program prints.
     """
 
-  expect_sheet("c = '1' + '2'\nprint('합: ' + c, [c], c == 3, type(c))", 2, ending)
+  expect_sheet("c = '1' + '2'\nprint('합: ' + c, [c], c == 3, type(c))", "--options 2", ending)
 }
 
 test "an answer that's too long doesn't count, and a rejection says so" with scenarios {
@@ -561,7 +556,7 @@ test "one more pass gives a binary number a leading zero" with scenarios {
     ④ [while_one_more_pass] Thinks while makes one more pass after a false test. It stops.
     """
 
-  expect_sheet(binary, 4, ending)
+  expect_sheet(binary, "--options 4", ending)
 }
 
 test "a wrong answer may be five times as long as the right one" with scenarios {
@@ -576,7 +571,7 @@ test "a wrong answer may be five times as long as the right one" with scenarios 
     ② [percent_is_quotient] Thinks % gives the quotient. It gives the remainder.
     """
 
-  expect_sheet("print('x' * (2120 % 21))", 2, ending)
+  expect_sheet("print('x' * (2120 % 21))", "--options 2", ending)
 }
 
 test "a textbook sum gives five options" with scenarios {
@@ -610,7 +605,7 @@ test "a textbook sum gives five options" with scenarios {
     ⑤ [equal_left_out] Thinks <= and >= are false of equal values. They're true.
     """
 
-  expect_sheet(source, 5, ending)
+  expect_sheet(source, "--options 5", ending)
 }
 
 test "the whole of the line after a loop is read as inside it" with scenarios {
@@ -632,7 +627,7 @@ test "the whole of the line after a loop is read as inside it" with scenarios {
     """
 
   source = "s = 0; n = 0\nfor i in range(1, 4):\n    s += i\nn += 1; s *= 2\nprint(s, n)"
-  expect_sheet(source, 5, ending)
+  expect_sheet(source, "--options 5", ending)
 }
 
 test "a textbook branch gives six options" with scenarios {
@@ -668,7 +663,7 @@ test "a textbook branch gives six options" with scenarios {
     ⑥ [else_always_runs] Thinks else always runs. It runs only if no test was true.
     """
 
-  expect_sheet(source, 6, ending)
+  expect_sheet(source, "--options 6", ending)
 }
 
 test "a textbook recursion offers its base case" with scenarios {
@@ -693,7 +688,7 @@ test "a textbook recursion offers its base case" with scenarios {
     ③ Correct. This is what the program prints.
     """
 
-  expect_sheet(source, 3, ending)
+  expect_sheet(source, "--options 3", ending)
 }
 
 test "a pair fills the place that single misunderstandings leave" with scenarios {
@@ -721,7 +716,7 @@ test "a pair fills the place that single misunderstandings leave" with scenarios
     ⑤ [index_from_one] Thinks a[1] is the first item. Positions start at 0.
     """
 
-  expect_sheet(source, 5, ending, "--pairs")
+  expect_sheet(source, "--options 5 --pairs", ending)
 }
 
 test "a shared single answer is used before any pair's" with scenarios {
@@ -759,7 +754,7 @@ test "a shared single answer is used before any pair's" with scenarios {
     ⑦ [next_line_in_loop] Reads the line after a loop as inside it. It runs afterwards.
     """
 
-  expect_sheet(source, 7, ending, "--pairs")
+  expect_sheet(source, "--options 7 --pairs", ending)
 }
 
 test "a misunderstanding that only gives an error is still paired" with scenarios {
@@ -790,15 +785,11 @@ test "a misunderstanding that only gives an error is still paired" with scenario
     ⑤ [loop_runs_once] Thinks a loop's body runs only once. It repeats.
     """
 
-  expect_sheet(source, 5, ending, "--pairs")
+  expect_sheet(source, "--options 5 --pairs", ending)
 }
 
 test "a pair is explained in Korean too" with scenarios {
-  sheet = """
-    다음 프로그램의 실행 결과로 옳은 것은?
-
-        print(7 / 2, 7 // 2)
-
+  ending = """
     ① 3.5 3
     ② 3.5 3.5
     ③ 3 3.5
@@ -813,10 +804,7 @@ test "a pair is explained in Korean too" with scenarios {
     ④ [slash_drops_fraction] 7 / 2를 3으로 본다. 실제로는 /의 결과가 실수이므로 3.5이다.
     """
 
-  with_tool(() => {
-    expect run_command("- --pairs --options 4 --language ko", input: "print(7 / 2, 7 // 2)\n")
-      == CommandResult { stdout: "{sheet}\n" }
-  })
+  expect_sheet("print(7 / 2, 7 // 2)", "--pairs --options 4 --language ko", ending, korean_heading)
 }
 
 test "a rejection counts and lists the pairs' answers" with scenarios {
@@ -847,12 +835,6 @@ test "a pair's answer can't turn on what's invisible, or spoil an accepted quest
   })
 }
 
-fn expect_one_line_sheet(source: Str, ending: Str, flags: Str = "", heading: Str = noted_prompt) {
-  expect_whole_sheet("--one-line {flags}", heading, source, ending)
-}
-
-const noted_prompt = "What does this program print? (Line breaks are shown as spaces.)"
-
 test "with --one-line, a loop's lines are joined into one option" with scenarios {
   source = """
     i = 0
@@ -880,7 +862,7 @@ test "with --one-line, a loop's lines are joined into one option" with scenarios
     ⑤ [equal_left_out] Thinks <= and >= are false of equal values. They're true.
     """
 
-  expect_one_line_sheet(source, ending)
+  expect_sheet(source, "--one-line", ending, one_line_heading)
 }
 
 test "with --one-line, the right option is trimmed and joined too" with scenarios {
@@ -906,7 +888,7 @@ test "with --one-line, the right option is trimmed and joined too" with scenario
     ⑤ [left_to_right] Works out arithmetic from left to right, ignoring precedence.
     """
 
-  expect_one_line_sheet(source, ending)
+  expect_sheet(source, "--one-line", ending, one_line_heading)
 }
 
 test "with --one-line, a pair's option is on one line, and two causes still take two lines"
@@ -936,7 +918,7 @@ test "with --one-line, a pair's option is on one line, and two causes still take
     ⑤ [percent_is_quotient] Thinks % gives the quotient. It gives the remainder.
     """
 
-  expect_one_line_sheet(source, ending, "--pairs")
+  expect_sheet(source, "--one-line --pairs", ending, one_line_heading)
 }
 
 test "with --one-line, the note is in Korean too" with scenarios {
@@ -968,7 +950,7 @@ test "with --one-line, the note is in Korean too" with scenarios {
     """
 
   heading = "다음 프로그램의 실행 결과로 옳은 것은? (단, 줄 바꿈은 공백으로 나타낸다.)"
-  expect_one_line_sheet(source, ending, "--language ko --seed 3", heading)
+  expect_sheet(source, "--one-line --language ko --seed 3", ending, heading)
 }
 
 test "with --one-line, the note is there even if no option had a line break" with scenarios {
@@ -995,7 +977,7 @@ test "with --one-line, the note is there even if no option had a line break" wit
     ⑤ [percent_is_quotient] Thinks % gives the quotient. It gives the remainder.
     """
 
-  expect_one_line_sheet(source, ending)
+  expect_sheet(source, "--one-line", ending, one_line_heading)
 }
 
 test "with --one-line, blank lines are left out, and spaces within a line stay" with scenarios {
@@ -1018,7 +1000,7 @@ test "with --one-line, blank lines are left out, and spaces within a line stay" 
     ③ Correct. This is what the program prints.
     """
 
-  expect_one_line_sheet(source, ending, "--options 3")
+  expect_sheet(source, "--one-line --options 3", ending, one_line_heading)
 }
 
 test "with --one-line, an option of twenty lines takes one" with scenarios {
@@ -1048,7 +1030,7 @@ test "with --one-line, an option of twenty lines takes one" with scenarios {
     ⑤ Correct. This is what the program prints.
     """
 
-  expect_one_line_sheet(source, ending)
+  expect_sheet(source, "--one-line", ending, one_line_heading)
 }
 
 test "with --one-line, a rejection still shows line breaks" with scenarios {
@@ -1105,7 +1087,7 @@ test "answers that are the same once they're joined share an option, and a pair 
       [strict_includes_equal] Thinks < and > are true of equal values. Only <= and >= are.
     """
 
-  expect_one_line_sheet(source, ending, "--options 3 --pairs")
+  expect_sheet(source, "--one-line --options 3 --pairs", ending, one_line_heading)
 }
 
 test "the limit on length counts an output before it's joined" with scenarios {
