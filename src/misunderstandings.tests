@@ -1,4 +1,6 @@
 // These tests run each rewrite in the real Python. The outputs were worked out by hand.
+// What holds of all the rewrites comes first, and then each one's own tests, in the order of
+// misunderstandings.stet.
 import ./python { Fault }
 import ./running { fault_of, misread, output_of }
 
@@ -83,6 +85,26 @@ test "a variant gives no answer if it shows what its rewrite made up" {
   source = "{start} print({each("x", "[x]", `f'<{x}>'`)})"
   expect fault_of(source, :single(student)).message
     == "prints \"{text}\", which no student would write"
+}
+
+test "async code is misread as plain code is" {
+  source = """
+    x, a = 0, []
+    async def letters(): yield 'a'
+    async def f(passed, default=[]):
+      x = 1
+      for n in 'ab':
+        async for _ in letters(): break
+        print(n)
+      passed.append(1), default.append(1)
+      print(default)
+    for _ in 'ab':
+      try: f(a).send(None)
+      except (StopIteration, AttributeError): print(x, a)
+    """
+
+  student = each(Misunderstanding.all)
+  expect misread(student, source) == misread(student, source.replace("async ", ""))
 }
 
 test "inclusive_range" {
@@ -184,15 +206,6 @@ test "call_copies" {
   expect misread(:call_copies, passed_and_default) == "1 2 1 1 []\n"
 }
 
-test "default_is_fresh" {
-  expect misread(:default_is_fresh, passed_and_default) == "1 1 1 2 [3, 4]\n"
-}
-
-test "default_is_fresh works out a default again" {
-  source = "n = 1\ndef f(x=n, box=[]):\n  box.append(x)\n  return box\nf()\nn = 2\nprint(f())"
-  expect misread(:default_is_fresh, source) == "[2]\n"
-}
-
 test "shallow_copy_is_deep" {
   source = "a = [[1]]\nb = {each("a[:]", "a.copy()", "list(a)")}\nb[0][0] = 2\nprint(a, b)"
   expect misread(:shallow_copy_is_deep, source) == "[[1]] [[2]]\n"
@@ -213,6 +226,15 @@ test "shallow_copy_is_deep isn't blamed where nothing is copied" {
 test "repeated_rows_separate" {
   source = "a = [[0] * 2] * 2\na[0][0] = 2 * 3\nprint(a)"
   expect misread(:repeated_rows_separate, source) == "[[6, 0], [0, 0]]\n"
+}
+
+test "default_is_fresh" {
+  expect misread(:default_is_fresh, passed_and_default) == "1 1 1 2 [3, 4]\n"
+}
+
+test "default_is_fresh works out a default again" {
+  source = "n = 1\ndef f(x=n, box=[]):\n  box.append(x)\n  return box\nf()\nn = 2\nprint(f())"
+  expect misread(:default_is_fresh, source) == "[2]\n"
 }
 
 test "sorted_in_place" {
@@ -386,6 +408,17 @@ test "swap_in_sequence takes one step for a swap" {
   expect misread(:swap_in_sequence, "a, b = 1, 2\nprint(a, b)", steps: 2) == "1 2\n"
 }
 
+test "swap_in_sequence applies to every swap" {
+  source = "a, b, c, d = 1, 2, 3, 4\n[a, b] = [b, a]\nc, d = d, c\nprint(a, b, c, d)"
+  expect misread(:swap_in_sequence, source) == "2 2 4 4\n"
+}
+
+test "a swap is misread in any brackets" {
+  brackets = ["ITEMS", "(ITEMS)", "[ITEMS]"]
+  swap = "{each(brackets).replace("ITEMS", "a, b")} = {each(brackets).replace("ITEMS", "b, a")}"
+  expect misread(:swap_in_sequence, "a = 1\nb = 2\n{swap}\nprint(a, b)") == "2 2\n"
+}
+
 test "local_changes_global" {
   source = """
     x = y = z = 0
@@ -402,40 +435,9 @@ test "local_changes_global" {
   expect misread(:local_changes_global, source) == "1 0 0\n"
 }
 
-test "swap_in_sequence applies to every swap" {
-  source = "a, b, c, d = 1, 2, 3, 4\n[a, b] = [b, a]\nc, d = d, c\nprint(a, b, c, d)"
-  expect misread(:swap_in_sequence, source) == "2 2 4 4\n"
-}
-
-test "a swap is misread in any brackets" {
-  brackets = ["ITEMS", "(ITEMS)", "[ITEMS]"]
-  swap = "{each(brackets).replace("ITEMS", "a, b")} = {each(brackets).replace("ITEMS", "b, a")}"
-  expect misread(:swap_in_sequence, "a = 1\nb = 2\n{swap}\nprint(a, b)") == "2 2\n"
-}
-
 test "a global is changed wherever it was first assigned" {
   start = each("x = 0", "for x in [0]: pass", "def start():\n  global x\n  x = 0\nstart()")
   expect misread(:local_changes_global, "{start}\ndef f(): x = 1\nf()\nprint(x)") == "1\n"
-}
-
-test "async code is misread as plain code is" {
-  source = """
-    x, a = 0, []
-    async def letters(): yield 'a'
-    async def f(passed, default=[]):
-      x = 1
-      for n in 'ab':
-        async for _ in letters(): break
-        print(n)
-      passed.append(1), default.append(1)
-      print(default)
-    for _ in 'ab':
-      try: f(a).send(None)
-      except (StopIteration, AttributeError): print(x, a)
-    """
-
-  student = each(Misunderstanding.all)
-  expect misread(student, source) == misread(student, source.replace("async ", ""))
 }
 
 test "equal_left_out" {
