@@ -83,6 +83,8 @@ test "a program with no answer of its own is rejected with the reason" with scen
   with_tool(() => {
     expect run_command("letters.py --steps 2")
       == rejected("the program doesn't finish within 2 steps")
+    expect run_command("- --steps 3", input: "for i in range(3):\n    print(i)\n")
+      == rejected("the program doesn't finish within 3 steps")
     expect run_command("-", input: "print(")
       == rejected("the program isn't valid Python: '(' was never closed (line 1)")
     expect run_command("-", input: "1 / 0")
@@ -136,5 +138,12 @@ test "a bad command line or a missing file isn't a rejection" with scenarios {
     for line in ["", "missing.py", "letters.py --options 1", "letters.py --steps 0"] {
       expect run_command(line).exit_code == 2
     }
+  })
+}
+
+test "a question needs at least two options" with scenarios {
+  with_tool(() => {
+    outcome = run_command("- --options 1", input: "print(7 // 2)\n")
+    expect outcome.exit_code == 2 and outcome.stdout == "" and outcome.stderr.contains("at least 2")
   })
 }

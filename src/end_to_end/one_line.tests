@@ -34,6 +34,32 @@ test "with --one-line, a loop's lines are joined into one option" with scenarios
   expect_sheet(source, "--one-line", ending, one_line_heading)
 }
 
+test "with --one-line, a while that ends early or late is told by its last numbers" with scenarios {
+  source = """
+    n = -7
+    while n != -1 and n != 0:
+        n = n // 2
+        print(n)
+    """
+
+  ending = """
+    ① -4 -2
+    ② -4 -2 -1 -1
+    ③ -3 -1
+    ④ -4 -2 -1
+
+    Key: ④
+
+    Explanations
+    ① [while_stops_at_once] Thinks while stops once its test is false. It finishes the pass.
+    ② [while_one_more_pass] Thinks while makes one more pass after a false test. It stops.
+    ③ [division_toward_zero] Thinks -7 // 2 is -3 and -7 % 2 is -1. They're -4 and 1.
+    ④ Correct. This is what the program prints.
+    """
+
+  expect_sheet(source, "--options 4 --one-line", ending, one_line_heading)
+}
+
 test "with --one-line, the right option is trimmed and joined too" with scenarios {
   source = """
     for i in range(3):

@@ -99,6 +99,31 @@ test "a misunderstanding that only gives an error is still paired" with scenario
   expect_sheet(source, "--options 5 --pairs", ending)
 }
 
+test "a pair may edit the string at a position that it miscounts" with scenarios {
+  source = """
+    words = ['ab', 'cd', 'ef']
+    words[1].upper()
+    print(words[1], words)
+    """
+
+  ending = """
+    ① AB ['AB', 'cd', 'ef']
+    ② ab ['ab', 'cd', 'ef']
+    ③ cd ['ab', 'cd', 'ef']
+    ④ CD ['ab', 'CD', 'ef']
+
+    Key: ③
+
+    Explanations
+    ① [index_from_one + string_changes_in_place] Thinks a[1] is the first item. Positions start at 0. Thinks a method like s.upper() changes s. It returns a new string.
+    ② [index_from_one] Thinks a[1] is the first item. Positions start at 0.
+    ③ Correct. This is what the program prints.
+    ④ [string_changes_in_place] Thinks a method like s.upper() changes s. It returns a new string.
+    """
+
+  expect_sheet(source, "--pairs --options 4", ending)
+}
+
 test "a pair is explained in Korean too" with scenarios {
   ending = """
     ① 3.5 3

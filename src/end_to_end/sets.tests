@@ -26,6 +26,14 @@ test "looking at max doesn't hide that a program relies on the order of a set" w
   })
 }
 
+test "a program that fails only with the watch's stand-ins can't be checked" with scenarios {
+  source = "s = \{1, 2}\nassert set.__bases__ == (object,)\nprint(len(s) // 2)\n"
+  with_tool(() => {
+    expect run_command("- --options 2", input: source)
+      == rejected("the program can't be checked for relying on the order of a set")
+  })
+}
+
 test "a set that's sorted and summed still makes a question" with scenarios {
   source = """
     s = set([30, 10, 20, 10])

@@ -1,6 +1,6 @@
 // Whole questions on loops, branches and functions, as a textbook would set them.
 import server/scenarios
-import /src/main { expect_sheet }
+import /src/main { expect_sheet, korean_heading }
 
 test "a textbook sum gives five options" with scenarios {
   source = """
@@ -58,6 +58,42 @@ test "the whole of the line after a loop is read as inside it" with scenarios {
   expect_sheet(source, "--options 5", ending)
 }
 
+test "a break and a continue in an inner loop give six options" with scenarios {
+  source = """
+    t = 0
+    for i in (1, 2):
+        for j in (1, 2, 3, 4, 5):
+            if j == 2:
+                continue
+            if j == 4:
+                break
+            t = t + j
+    print(t)
+    """
+
+  ending = """
+    ① 1
+    ② 18
+    ③ 8
+    ④ 4
+      8
+    ⑤ 4
+    ⑥ 2
+
+    Key: ③
+
+    Explanations
+    ① [loop_runs_once] Thinks a loop's body runs only once. It repeats.
+    ② [break_skips_one] Thinks break skips one pass of the loop. It ends the loop.
+    ③ Correct. This is what the program prints.
+    ④ [next_line_in_loop] Reads the line after a loop as inside it. It runs afterwards.
+    ⑤ [break_leaves_all_loops] Thinks break ends every loop around it. It ends the innermost.
+    ⑥ [continue_ends_loop] Thinks continue ends the loop. It goes on to the next pass.
+    """
+
+  expect_sheet(source, "--options 6", ending)
+}
+
 test "a textbook branch gives six options" with scenarios {
   source = """
     t = 0
@@ -92,6 +128,35 @@ test "a textbook branch gives six options" with scenarios {
     """
 
   expect_sheet(source, "--options 6", ending)
+}
+
+test "a chain of elifs is explained in Korean" with scenarios {
+  source = """
+    score = 80
+    grade = 'F'
+    if score > 80:
+        grade = 'A'
+    elif score > 70:
+        grade = 'B'
+    elif score > 60:
+        grade = 'C'
+    print(grade)
+    """
+
+  ending = """
+    ① C
+    ② B
+    ③ A
+
+    정답: ②
+
+    해설
+    ① [every_true_branch] 참인 elif가 모두 실행된다고 본다. 처음 참인 분기만 실행된다.
+    ② 정답. 프로그램의 실제 실행 결과이다.
+    ③ [strict_includes_equal] 두 값이 같을 때에도 <와 >가 참이라고 본다. 실제로는 거짓이다.
+    """
+
+  expect_sheet(source, "--options 3 --language ko", ending, korean_heading)
 }
 
 test "a textbook recursion offers its base case" with scenarios {
@@ -144,6 +209,32 @@ test "a default, a chain of methods and an item are misread all the way" with sc
     Explanations
     ① [default_is_fresh] Thinks a default argument is new in each call. It's made once.
     ② [string_changes_in_place] Thinks a method like s.upper() changes s. It returns a new string.
+    ③ Correct. This is what the program prints.
+    """
+
+  expect_sheet(source, "--options 3", ending)
+}
+
+test "a function may be thought to sort its argument, or to change a global" with scenarios {
+  source = """
+    count = 0
+    def rank(a):
+        count = len(a)
+        return sorted(a)
+    scores = [3, 1, 2]
+    print(rank(scores), scores, count)
+    """
+
+  ending = """
+    ① [1, 2, 3] [1, 2, 3] 0
+    ② [1, 2, 3] [3, 1, 2] 3
+    ③ [1, 2, 3] [3, 1, 2] 0
+
+    Key: ③
+
+    Explanations
+    ① [sorted_in_place] Thinks sorted(a) changes a. It returns a new list.
+    ② [local_changes_global] Thinks x = 1 in a function changes the global x. It sets a local.
     ③ Correct. This is what the program prints.
     """
 
