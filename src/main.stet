@@ -34,7 +34,6 @@ type Rejection { reason: Text }
 
 fn make_sheet(file: [u8], arguments: Arguments) -> Text {
   claim before Python.run(_, _, limit, _) { limit == arguments.steps }
-  claim before Python.run_watching_sets(_, _, limit) { limit == arguments.steps }
 
   // The program that's shown is the one in the file, and is the one that's run.
   claim before trials.run(program, limit, _) {

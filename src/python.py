@@ -4,7 +4,7 @@ from importlib.util import decode_source
 import interpreter
 import rewrites
 import set_watch
-from stet import Cause, Ending, Fault, Parsed, Program, Stack
+from stet import Cause, Ending, Fault, Manner, Parsed, Program
 
 
 def parse(file):
@@ -22,26 +22,10 @@ def parse(file):
     return Parsed.valid(Program(source, interpreter.may_use_hashes(tree)))
 
 
-def run(source, cause, step_limit, stack):
-    return ending_of(source, cause, step_limit, stack, watches_sets=False)
-
-
-def run_watching_sets(source, cause, step_limit):
-    return ending_of(source, cause, step_limit, Stack.larger, watches_sets=True)
-
-
-def ending_of(source, cause, step_limit, stack, watches_sets):
-    interpreter.limit_space(has_more_stack=stack == Stack.larger)
-    supervisor = interpreter.Supervisor(step_limit)
+def run(source, cause, step_limit, manner):
+    interpreter.limit_space(has_more_stack=manner != Manner.plain)
     try:
-        tree = interpreter.parse(source)
-        match cause:
-            case Cause.single(only):
-                tree = rewrites.misread(tree, only)
-            case Cause.pair(earlier, later):
-                tree = rewrites.misread(tree, earlier, later)
-        stand_ins = set_watch.start(tree, supervisor) if watches_sets else {}
-        output = interpreter.run(tree, rewrites.HELPERS | stand_ins, supervisor)
+        output = output_of(source, cause, step_limit, watches_sets=manner == Manner.watching_sets)
     except interpreter.ProgramFault as fault:
         return Ending.faulted(Fault(fault.message, fault.line, fault.is_out_of_memory))
     except SyntaxError as error:
@@ -55,6 +39,18 @@ def ending_of(source, cause, step_limit, stack, watches_sets):
     if text := rewrites.made_up_text_in(output):
         return Ending.faulted(Fault(f'prints "{text}", which no student would write', None))
     return Ending.printed(output)
+
+
+def output_of(source, cause, step_limit, watches_sets):
+    supervisor = interpreter.Supervisor(step_limit)
+    tree = interpreter.parse(source)
+    match cause:
+        case Cause.single(only):
+            tree = rewrites.misread(tree, only)
+        case Cause.pair(earlier, later):
+            tree = rewrites.misread(tree, earlier, later)
+    stand_ins = set_watch.start(tree, supervisor) if watches_sets else {}
+    return interpreter.run(tree, rewrites.HELPERS | stand_ins, supervisor)
 
 
 def syntax_fault(error):

@@ -4,8 +4,13 @@ import ./misunderstandings { Cause }
 
 pub type StepLimit = Int where it >= 1, "must be at least 1"
 
-// How deeply calls can nest, beside plain Python. Our own calls keep it from being just the same.
-pub type Stack = smaller | larger
+// A plain run lets calls nest a little less deeply than Python alone does, because of our own
+// calls. The other two let them nest a little more deeply.
+pub type Manner =
+  | plain
+  | larger_stack
+  // The program gets stand-ins for its sets, so what it prints or raises may not be its own.
+  | watching_sets
 
 pub data Program { source: Text, may_use_hashes: Bool }
 
@@ -23,11 +28,6 @@ pub port Python {
   parse(file: [u8]) readonly within time_limit -> Parsed
 
   // With no cause, this runs the program as it's written.
-  run(source: Str, cause: Cause?, step_limit: StepLimit, stack: Stack) readonly within time_limit
-    -> Ending
-
-  // Like `run`, but it's a fault to take a set's items in its own order. The program gets stand-ins
-  // for its sets, so what it prints here can't be an answer.
-  run_watching_sets(source: Str, cause: Cause?, step_limit: StepLimit) readonly within time_limit
+  run(source: Str, cause: Cause?, step_limit: StepLimit, manner: Manner) readonly within time_limit
     -> Ending
 }

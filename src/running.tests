@@ -7,7 +7,7 @@ pub const ample_steps = 1_000_000
 
 // With no cause, the program is run as it's written.
 pub fn ending_of(source: Str, cause: Cause? = none, steps: StepLimit = ample_steps) -> Ending {
-  :ok(ending) = Python.run(source, cause, steps, :smaller) else panic("no reply for\n{source}")
+  :ok(ending) = Python.run(source, cause, steps, :plain) else panic("no reply for\n{source}")
   ending
 }
 

@@ -27,7 +27,7 @@ fn expect_rejected(code: Str) {
 
 // The watch only vouches for a program that takes the same path with its stand-ins.
 fn expect_same_when_watched(source: Str) {
-  expect Python.run_watching_sets(source, none, ample_steps) == :ok(:printed(output_of(source)))
+  expect Python.run(source, none, ample_steps, :watching_sets) == :ok(:printed(output_of(source)))
 }
 
 // Each of these has two items.

@@ -2,7 +2,7 @@
 import tasks
 import ./answers { Answer, Layout, Unshowable }
 import ./misunderstandings { Cause, Misunderstanding }
-import ./python { Ending, Fault, Program, Python, Stack, StepLimit }
+import ./python { Fault, Manner, Program, Python, StepLimit }
 
 // Why a program or a variant gives no answer.
 pub type Problem =
@@ -76,16 +76,21 @@ pub fn read_program(file: [u8]) -> Program {
   program
 }
 
-// Python printed exactly this in a run with that cause, or with none.
+// Python printed exactly this in an unwatched run with that cause, or with none.
 pub spec fn was_printed(output: Str, cause: Cause?) -> Bool {
-  any Python.run(_, asked, _, _) returned :ok(:printed(text)) { asked == cause and text == output }
+  any Python.run(_, asked, _, manner) returned :ok(:printed(text)) {
+    manner != :watching_sets and asked == cause and text == output
+  }
 }
 
 // Retyping the source changes nothing, or gave a program that printed something like this answer.
 pub spec fn holds_on_paper(source: Str, answer: Answer, cause: Cause?) -> Bool {
   answers.retyped(source) == source
-    or any Python.run(typed, asked, _, _) returned :ok(:printed(text)) {
-      typed == answers.retyped(source) and asked == cause and answer.looks_like(text)
+    or any Python.run(typed, asked, _, manner) returned :ok(:printed(text)) {
+      manner != :watching_sets
+        and typed == answers.retyped(source)
+        and asked == cause
+        and answer.looks_like(text)
     }
 }
 
@@ -95,12 +100,16 @@ spec fn was_confirmed(answer: Answer, cause: Cause?) -> Bool {
 
 // A run that watched the sets got to its end, so it took no set's items in the set's own order.
 spec fn passed_set_watch(cause: Cause?) -> Bool {
-  any Python.run_watching_sets(_, asked, _) returned :ok(:printed(_)) { asked == cause }
+  any Python.run(_, asked, _, manner) returned :ok(:printed(_)) {
+    manner == :watching_sets and asked == cause
+  }
 }
 
 // A run with no stand-ins for its sets ended with this fault.
 spec fn was_raised(fault: Fault, cause: Cause?) -> Bool {
-  any Python.run(_, asked, _, _) returned :ok(:faulted(found)) { asked == cause and found == fault }
+  any Python.run(_, asked, _, manner) returned :ok(:faulted(found)) {
+    manner != :watching_sets and asked == cause and found == fault
+  }
 }
 
 // The watch on sets is believed about their order, and about no other fault.
@@ -111,8 +120,8 @@ spec fn is_fair(problem: Problem, cause: Cause?) -> Bool {
 const order_message = "relies on the order of a set"
 
 spec fn was_always_printed(output: Str, cause: Cause?) -> Bool {
-  every Python.run(_, asked, _, _) returned reply {
-    asked == cause and reply is :ok(:printed(text)) and text == output
+  every Python.run(_, asked, _, manner) returned reply {
+    manner != :watching_sets and asked == cause and reply is :ok(:printed(text)) and text == output
   }
 }
 
@@ -120,9 +129,6 @@ spec fn was_always_printed(output: Str, cause: Cause?) -> Bool {
 pub fn run(program: Program, step_limit: StepLimit, layout: Layout) -> Trials {
   // Every run is of this program, and has the step limit.
   claim before Python.run(source, _, limit, _) { source == program.source and limit == step_limit }
-  claim before Python.run_watching_sets(source, _, limit) {
-    source == program.source and limit == step_limit
-  }
 
   // The right answer comes from the program as it's written.
   claim if succeeds { was_printed(result.correct.text, none) }
@@ -183,12 +189,9 @@ pub fn run(program: Program, step_limit: StepLimit, layout: Layout) -> Trials {
 // Finds the answers that take two misunderstandings at once.
 pub fn run_pairs(program: Program, tried: Trials, step_limit: StepLimit) -> List<Mistake> {
   claim before Python.run(source, _, limit, _) { source == program.source and limit == step_limit }
-  claim before Python.run_watching_sets(source, _, limit) {
-    source == program.source and limit == step_limit
-  }
 
   // Just the right pairs are tried.
-  claim every pair in tried.pairs() { output_of(cause: some(pair)) called }
+  claim every pair in tried.pairs() { output_of(cause: some(pair), manner: Manner.plain) called }
   claim every mistake in result { tried.pairs().has(mistake.cause) }
 
   // A pair's answer meets the rules that a single one does.
@@ -315,21 +318,14 @@ fn check_set_order(program: Program, cause: Cause?, step_limit: StepLimit) {
   claim if fails Problem(problem) { is_fair(problem, cause) }
 
   if not program.may_use_hashes { return }
-  reply = tasks.isolated(() => {
-    Python.run_watching_sets(program.source, cause, step_limit)
-  }) catch _ {
-    fail Problem.crashed
-  }
-
-  match reply {
-    :ok(:faulted(fault)) if fault.message != order_message => {
+  _ = output_of(program, cause, step_limit, :watching_sets) catch problem {
+    if problem is :faulted(fault) and fault.message != order_message {
       // The watch's stand-ins may be to blame, so only a run without them can say what's wrong.
       _ = output_of(program, cause, step_limit)
       fail Problem.unwatchable
     }
-    :ok(ending) => _ = output_from(ending, step_limit)
-    :timed_out | :canceled => fail Problem.out_of_time
-    :malformed => fail Problem.crashed
+
+    fail problem
   }
 }
 
@@ -359,7 +355,7 @@ fn confirmed(
   answer = Answer(output, layout) catch reason { fail Problem.unshowable(reason) }
   count = if program.may_use_hashes { repeats_with_hashes } else { repeats }
   for _ in 0..count {
-    if output_of(program, cause, step_limit, :larger) != output { fail Problem.unsteady }
+    if output_of(program, cause, step_limit, :larger_stack) != output { fail Problem.unsteady }
   }
 
   answer
@@ -369,31 +365,23 @@ fn output_of(
   program: Program,
   cause: Cause?,
   step_limit: StepLimit,
-  stack: Stack = :smaller,
+  manner: Manner = :plain,
 ) -> Text {
-  claim if succeeds { was_printed(result, cause) }
-  claim if succeeds { was_always_printed(result, cause) }
-  claim if fails Problem(problem) { is_fair(problem, cause) }
+  claim if succeeds and manner == :watching_sets { passed_set_watch(cause) }
+  claim if succeeds and manner != :watching_sets { was_printed(result, cause) }
+  claim if succeeds and manner != :watching_sets { was_always_printed(result, cause) }
+  claim if fails Problem(problem) { manner == :watching_sets or is_fair(problem, cause) }
 
   // If Python's process dies, the call panics.
-  reply = tasks.isolated(() => { Python.run(program.source, cause, step_limit, stack) }) catch _ {
+  reply = tasks.isolated(() => { Python.run(program.source, cause, step_limit, manner) }) catch _ {
     fail Problem.crashed
   }
 
   match reply {
-    :ok(ending) => output_from(ending, step_limit)
+    :ok(:printed(output)) => output
+    :ok(:faulted(fault)) => fail Problem.faulted(fault)
+    :ok(:out_of_steps) => fail Problem.out_of_steps(step_limit)
     :timed_out | :canceled => fail Problem.out_of_time
     :malformed => fail Problem.crashed
-  }
-}
-
-fn output_from(ending: Ending, step_limit: StepLimit) -> Text {
-  claim if succeeds { ending is :printed(output) and output == result }
-  claim if fails Problem.faulted(fault) { ending == :faulted(fault) }
-
-  match ending {
-    :printed(output) => output
-    :faulted(fault) => fail Problem.faulted(fault)
-    :out_of_steps => fail Problem.out_of_steps(step_limit)
   }
 }

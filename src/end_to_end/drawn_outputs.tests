@@ -70,8 +70,9 @@ FakePython is Python {
     _source: Str,
     student: Cause?,
     _step_limit: StepLimit,
-    _stack: python.Stack,
+    manner: python.Manner,
   ) -> Python.run {
+    if manner is :watching_sets { panic("the program has no sets") }
     output = match student {
       none => some(@correct)
       some(:single(mistaken)) if mistaken == @too_slow => return :timed_out
@@ -80,15 +81,6 @@ FakePython is Python {
     }
 
     :ok(if output is some(printed) { :printed(printed.text()) } else { :out_of_steps })
-  }
-
-  fn run_watching_sets(
-    self,
-    _source: Str,
-    _student: Cause?,
-    _step_limit: StepLimit,
-  ) -> Python.run_watching_sets {
-    panic("the program has no sets")
   }
 }
 
