@@ -6,6 +6,7 @@ setter's mistakes. It's the sandbox that holds a hostile program.
 import ast
 import builtins
 import contextlib
+import functools
 import gc
 import io
 import resource
@@ -133,13 +134,14 @@ class Supervisor:
             raise self.stop
         return True
 
-    def refuse(self, message):
-        self.stop = self.stop or ProgramFault(message, last_line(traceback.extract_stack()))
+    def refuse(self, error_at):
+        """Stops the program with the error that `error_at` gives for the line that it's on."""
+        self.stop = self.stop or error_at(last_line(traceback.extract_stack()))
         raise self.stop
 
     def refusal(self, name):
         message = f"calls {name}(), so its output doesn't follow from its text"
-        return lambda *_args, **_keywords: self.refuse(message)
+        return lambda *_args, **_keywords: self.refuse(functools.partial(ProgramFault, message))
 
 
 def memory_fault(error):
@@ -176,7 +178,7 @@ def refusals(tree, supervisor):
 
 
 def run(tree, helpers, supervisor):
-    """Returns what the program prints, or raises ProgramFault or OutOfSteps."""
+    """Returns what the program prints, or raises ProgramFault or the supervisor's stop."""
     names = vars(builtins) | helpers | dict(refusals(tree, supervisor))
     names |= {STEP: supervisor.step, "exit": exit_program, "quit": exit_program}
     code = compile(ast.fix_missing_locations(CountSteps().visit(tree)), FILE_NAME, "exec")

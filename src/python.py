@@ -32,6 +32,8 @@ def run(source, cause, step_limit, manner):
         return Ending.faulted(syntax_fault(error))
     except interpreter.OutOfSteps:
         return Ending.out_of_steps
+    except set_watch.TookSetOrder as taking:
+        return Ending.took_set_order(taking.line)
     except RecursionError:
         return Ending.faulted(Fault("is nested too deeply to rewrite", None))
     except MemoryError:  # The program left too little for our own work.

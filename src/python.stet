@@ -19,7 +19,11 @@ pub data Fault { message: Text, line: Int?, is_out_of_memory: Bool = false }
 
 pub type Parsed = valid(Program) | invalid(Fault)
 
-pub type Ending = printed(Text) | faulted(Fault) | out_of_steps
+pub type Ending =
+  | printed(Text)
+  | faulted(Fault)
+  | out_of_steps
+  | took_set_order(line: Int?)  // Only a run that's watching sets can tell.
 
 // The step limit can't interrupt one long step, such as 9 ** 9 ** 9, so there's a time limit too.
 pub const time_limit = 10s

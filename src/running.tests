@@ -16,6 +16,7 @@ pub fn output_of(source: Str, cause: Cause? = none, steps: StepLimit = ample_ste
     :printed(output) => output
     :faulted(fault) => panic("this {fault.message}:\n{source}")
     :out_of_steps => panic("this runs out of steps:\n{source}")
+    :took_set_order(_) => panic("a plain run doesn't watch sets")
   }
 }
 

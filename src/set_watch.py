@@ -27,6 +27,11 @@ VIEW_METHODS = ["isdisjoint", "__dir__", "__iter__", "__len__", "__reduce_ex__",
 supervisor = None
 
 
+class TookSetOrder(Exception):
+    def __init__(self, line):
+        self.line = line
+
+
 def start(tree, run_supervisor):
     """Edits the tree, and returns the names that its code then needs."""
     global supervisor
@@ -131,7 +136,7 @@ class Watched:
 
 def refuse_if_ordered(items):
     if len(items) > 1:
-        supervisor.refuse("relies on the order of a set")
+        supervisor.refuse(TookSetOrder)
 
 
 class WatchedSet(Watched, set):

@@ -3,10 +3,6 @@ import ./python { Fault, Python }
 import ./running { ample_steps, fault_of, output_of }
 import ./trials { Problem, trials_of }
 
-fn order_fault(line: Int) -> Problem {
-  :faulted(Fault { message: "relies on the order of a set", line })
-}
-
 const setup = """
   import array, bisect, collections, copy, functools, heapq, itertools, json, math, operator
   import statistics
@@ -18,7 +14,7 @@ const setup = """
 fn expect_rejected(code: Str) {
   source = "{setup}\n{code}"
   _ = trials_of("{source}\nprint(1)") catch problem {
-    expect problem == order_fault(source.lines().size)
+    expect problem == :relies_on_set_order(source.lines().size)
     return
   }
 
@@ -100,11 +96,7 @@ test "a program can't get round the rule by catching an error, or at its exit" {
     "[][list(\{1, 2})[0]]",
   )
 
-  expect trials_of("print(1)\n{start}") fails Problem.faulted(Fault {
-    message: "relies on the order of a set",
-    line: some(2),
-    is_out_of_memory: false,
-  })
+  expect trials_of("print(1)\n{start}") fails Problem.relies_on_set_order(some(2))
 }
 
 // 1 and 9 want the same place in a set, so they come out in the order that they went in. This
@@ -247,7 +239,7 @@ test "a variant that takes a set's items in its order gives no answer" {
   tried = trials_of("s = set(range(1))\nprint(*s)")
   expect tried.mistakes.map(mistake => mistake.cause) == [:single(:range_from_one)]
   expect tried.dead_ends
-    == [trials.DeadEnd { misunderstanding: :inclusive_range, problem: order_fault(2) }]
+    == [trials.DeadEnd { misunderstanding: :inclusive_range, problem: :relies_on_set_order(2) }]
 }
 
 test "a variant is watched as its student reads it" {
@@ -262,7 +254,7 @@ test "a variant is watched as its student reads it" {
 
   tried = trials_of("s = \{1, 2}\n{code}\nprint([*s])")
   ends = tried.dead_ends.filter(end => end.misunderstanding.name == student)
-  expect ends.map(end => end.problem) == [order_fault(code.lines().size + 2)]
+  expect ends.map(end => end.problem) == [:relies_on_set_order(code.lines().size + 2)]
 
   // A rewrite's own copying doesn't count as taking the items.
   expect trials_of("s = \{1, 2}\n{code}\nprint(s)").mistakes

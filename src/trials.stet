@@ -11,6 +11,7 @@ pub type Problem =
   | out_of_time
   | crashed
   | unsteady
+  | relies_on_set_order(line: Int?)
   | unwatchable
   | illegible
   | unshowable(Unshowable)
@@ -19,18 +20,22 @@ pub type Problem =
 // Completes a sentence that begins "the program".
 pub fn Problem.phrase(self) -> Text {
   match self {
-    :faulted(Fault { message, line: some(line), .. }) => "{message} (line {line})"
-    :faulted(Fault { message, line: none, .. }) => message
+    :faulted(fault) => with_line(fault.message, fault.line)
     :out_of_steps(limit) => "doesn't finish within {limit.with_noun("step", "steps")}"
     :out_of_time => "doesn't finish within {python.time_limit}"
     :crashed => "crashes Python"
     :unsteady => "doesn't print the same thing every time"
+    :relies_on_set_order(line) => with_line("relies on the order of a set", line)
     :unwatchable => "can't be checked for relying on the order of a set"
     :illegible => "depends on white space or characters that can't be seen on paper"
     :unshowable(:blank) => "prints nothing visible"
     :unshowable(:control_characters) => "prints control characters"
     :too_long => "prints an answer too long to be an option"
   }
+}
+
+fn with_line(phrase: Str, line: Int?) -> Text {
+  if line is some(number) { "{phrase} (line {number})" } else { phrase }
 }
 
 pub data Mistake { cause: Cause, answer: Answer }
@@ -112,12 +117,10 @@ spec fn was_raised(fault: Fault, cause: Cause?) -> Bool {
   }
 }
 
-// The watch on sets is believed about their order, and about no other fault.
+// The watch on sets is never believed about a fault.
 spec fn is_fair(problem: Problem, cause: Cause?) -> Bool {
-  if problem is :faulted(fault) { fault.message == order_message or was_raised(fault, cause) }
+  if problem is :faulted(fault) { was_raised(fault, cause) }
 }
-
-const order_message = "relies on the order of a set"
 
 spec fn was_always_printed(output: Str, cause: Cause?) -> Bool {
   every Python.run(_, asked, _, manner) returned reply {
@@ -318,14 +321,10 @@ fn check_set_order(program: Program, cause: Cause?, step_limit: StepLimit) {
   claim if fails Problem(problem) { is_fair(problem, cause) }
 
   if not program.may_use_hashes { return }
-  _ = output_of(program, cause, step_limit, :watching_sets) catch problem {
-    if problem is :faulted(fault) and fault.message != order_message {
-      // The watch's stand-ins may be to blame, so only a run without them can say what's wrong.
-      _ = output_of(program, cause, step_limit)
-      fail Problem.unwatchable
-    }
-
-    fail problem
+  _ = output_of(program, cause, step_limit, :watching_sets) catch :faulted(_) {
+    // The watch's stand-ins may be to blame, so only a run without them can say what's wrong.
+    _ = output_of(program, cause, step_limit)
+    fail Problem.unwatchable
   }
 }
 
@@ -381,6 +380,7 @@ fn output_of(
     :ok(:printed(output)) => output
     :ok(:faulted(fault)) => fail Problem.faulted(fault)
     :ok(:out_of_steps) => fail Problem.out_of_steps(step_limit)
+    :ok(:took_set_order(line)) => fail Problem.relies_on_set_order(line)
     :timed_out | :canceled => fail Problem.out_of_time
     :malformed => fail Problem.crashed
   }

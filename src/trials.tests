@@ -24,10 +24,7 @@ test "a variant that never ends doesn't stop the others" {
 
 test "a program with no single output has no answer" {
   expect trials_of(each(`print({'가', '나', '다'})`, "print(hash('a'))")) fails :unsteady
-  expect trials_of("print(*set('abc'))") fails :faulted(Fault {
-    message: "relies on the order of a set",
-    ..,
-  })
+  expect trials_of("print(*set('abc'))") fails :relies_on_set_order(_)
 }
 
 test "a variant that calls id gives no answer" {
