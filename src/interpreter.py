@@ -75,12 +75,15 @@ def imported_modules(node):
     return []
 
 
-def may_use_hashes(tree):
+def needs_watch_and_repeats(tree):
+    """Says whether the program might come by a set or a hash, though it may well not."""
     for node in ast.walk(tree):
         match node:
             case ast.Set() | ast.SetComp() | ast.Name(id="set" | "frozenset" | "hash"):
                 return True
-            case ast.Name(id="eval" | "exec") | ast.Attribute(attr="__hash__"):
+            case ast.Attribute(attr="__hash__"):
+                return True
+            case ast.Name(id="eval" | "exec"):  # The string may have anything in it.
                 return True
             case ast.Attribute(attr="keys" | "items"):  # As in a.keys() & b.keys().
                 return True

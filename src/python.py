@@ -19,7 +19,7 @@ def parse(file):
         return Parsed.invalid(Fault("is nested too deeply for Python", None))
     except interpreter.ProgramFault as fault:
         return Parsed.invalid(Fault(fault.message, fault.line))
-    return Parsed.valid(Program(source, interpreter.may_use_hashes(tree)))
+    return Parsed.valid(Program(source, interpreter.needs_watch_and_repeats(tree)))
 
 
 def run(source, cause, step_limit, manner):

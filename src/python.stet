@@ -12,7 +12,14 @@ pub type Manner =
   // The program gets stand-ins for its sets, so what it prints or raises may not be its own.
   | watching_sets
 
-pub data Program { source: Text, may_use_hashes: Bool }
+pub data Program {
+  source: Text,
+
+  // Its output may turn on a hash or on a set's order. So each of its answers has to pass a run
+  // that's watching sets, and to repeat many times. It's a cautious guess from the syntax, which is
+  // true of any program with `d.items()` or `eval`, too.
+  needs_watch_and_repeats: Bool,
+}
 
 // Something that's wrong with a program, or that went wrong as it ran.
 pub data Fault { message: Text, line: Int?, is_out_of_memory: Bool = false }

@@ -7,9 +7,10 @@ fn parsed(file: [u8]) -> Parsed {
 }
 
 test "a file is decoded as Python would decode it" {
-  expect parsed("\u{feff}a = 1\r\n") == :valid(Program { source: "a = 1\n", may_use_hashes: false })
+  expect parsed("\u{feff}a = 1\r\n")
+    == :valid(Program { source: "a = 1\n", needs_watch_and_repeats: false })
   expect parsed(concat(["# coding: cp949\n'", [0xb0, 0xa1], "'"]))
-    == :valid(Program { source: "# coding: cp949\n'가'", may_use_hashes: false })
+    == :valid(Program { source: "# coding: cp949\n'가'", needs_watch_and_repeats: false })
   expect parsed(concat(["\n\n'", [0xb0, 0xa1], "'"])) is :invalid(_)
   expect parsed(each("a\0", "# coding: runes", "# coding: hex")) is :invalid(_)
 }
@@ -87,12 +88,12 @@ test "a refused function that isn't called looks like Python's own" {
 
 test "a program whose output could turn on a hash is marked" {
   source = each(`{'a', 'b'}`, "set('ab')", "a.keys() & b", "hash('a') % 2")
-  expect parsed(source) is :valid(Program { may_use_hashes: true, .. })
+  expect parsed(source) is :valid(Program { needs_watch_and_repeats: true, .. })
 }
 
 test "so is one that reaches a hash in a way that its syntax doesn't show" {
   source = each(`eval("{'a', 'b'}")`, `exec("print({'a', 'b'})")`, "'a'.__hash__() % 2")
-  expect parsed(source) is :valid(Program { may_use_hashes: true, .. })
+  expect parsed(source) is :valid(Program { needs_watch_and_repeats: true, .. })
 }
 
 test "counting steps doesn't change what a program prints" {

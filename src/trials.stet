@@ -149,8 +149,8 @@ pub fn run(program: Program, step_limit: StepLimit, layout: Layout) -> Trials {
   }
 
   // If the program may use sets, no answer escapes the watch on their order.
-  claim if succeeds and program.may_use_hashes { passed_set_watch(none) }
-  claim if succeeds and program.may_use_hashes {
+  claim if succeeds and program.needs_watch_and_repeats { passed_set_watch(none) }
+  claim if succeeds and program.needs_watch_and_repeats {
     every mistake in result.mistakes { passed_set_watch(mistake.cause) }
   }
 
@@ -201,7 +201,7 @@ pub fn run_pairs(program: Program, tried: Trials, step_limit: StepLimit) -> List
   claim every mistake in result { was_printed(mistake.answer.text, mistake.cause) }
   claim every mistake in result { was_confirmed(mistake.answer, mistake.cause) }
   claim every mistake in result {
-    not program.may_use_hashes or passed_set_watch(mistake.cause)
+    not program.needs_watch_and_repeats or passed_set_watch(mistake.cause)
   }
 
   claim every mistake in result { not mistake.answer.is_too_long_beside(tried.correct) }
@@ -317,10 +317,10 @@ fn prints_like(answer: Answer, program: Program, cause: Cause?, step_limit: Step
 
 // A set has no order that a student could work out, even if this Python always gives the same one.
 fn check_set_order(program: Program, cause: Cause?, step_limit: StepLimit) {
-  claim if succeeds and program.may_use_hashes { passed_set_watch(cause) }
+  claim if succeeds and program.needs_watch_and_repeats { passed_set_watch(cause) }
   claim if fails Problem(problem) { is_fair(problem, cause) }
 
-  if not program.may_use_hashes { return }
+  if not program.needs_watch_and_repeats { return }
   _ = output_of(program, cause, step_limit, :watching_sets) catch :faulted(_) {
     // The watch's stand-ins may be to blame, so only a run without them can say what's wrong.
     _ = output_of(program, cause, step_limit)
@@ -330,8 +330,8 @@ fn check_set_order(program: Program, cause: Cause?, step_limit: StepLimit) {
 
 // Each process has its own addresses and string hashes. One more run exposes a printed address, but
 // a set of two strings comes out in the same order half the time.
-const repeats = 1
-const repeats_with_hashes = 24
+const usual_repeats = 1
+const many_repeats = 24
 
 // Makes an answer of an output, if further runs print it too. They have more stack, which exposes
 // an output that depends on where a RecursionError comes.
@@ -345,14 +345,14 @@ fn confirmed(
   claim if succeeds { result.text == output }
   claim if succeeds { result.layout == layout }
   claim if succeeds {
-    Python.run.calls.size >= if program.may_use_hashes { 24 } else { 1 }
+    Python.run.calls.size >= if program.needs_watch_and_repeats { 24 } else { 1 }
   }
 
   claim if succeeds { was_always_printed(output, cause) }
   claim if fails Problem(problem) { is_fair(problem, cause) }
 
   answer = Answer(output, layout) catch reason { fail Problem.unshowable(reason) }
-  count = if program.may_use_hashes { repeats_with_hashes } else { repeats }
+  count = if program.needs_watch_and_repeats { many_repeats } else { usual_repeats }
   for _ in 0..count {
     if output_of(program, cause, step_limit, :larger_stack) != output { fail Problem.unsteady }
   }

@@ -62,7 +62,7 @@ shared type FakePython {
 
 FakePython is Python {
   fn parse(self, file: [u8]) -> Python.parse {
-    :ok(:valid(python.Program { source: file.utf8_lossy(), may_use_hashes: false }))
+    :ok(:valid(python.Program { source: file.utf8_lossy(), needs_watch_and_repeats: false }))
   }
 
   fn run(
