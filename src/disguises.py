@@ -1,7 +1,11 @@
-"""Lets a function of ours take a built-in's place, without the program being able to tell."""
+"""Lets a function or a class of ours take a built-in's place, so that the program can't tell."""
+import sys
 import types
 
 TAKES_ANY_ARGUMENTS = 0x3  # METH_VARARGS | METH_KEYWORDS
+
+# What forwarding a call adds to the stack, at most. A program may recurse through max.
+FORWARDING_FRAMES = 4
 
 
 def disguised(function, built_in):
@@ -32,3 +36,41 @@ def disguised(function, built_in):
     make.argtypes = [ctypes.POINTER(Definition), ctypes.py_object, ctypes.py_object]
     make.restype = ctypes.py_object
     return make(module.definition, module, built_in.__module__)
+
+
+def forwarding_to(built_in, arguments_for):
+    """Returns a stand-in that calls the built-in, with whatever `arguments_for` gives it."""
+
+    def forward(*arguments, **keywords):
+        arguments = arguments_for(built_in, arguments, keywords)
+        sys.setrecursionlimit(sys.getrecursionlimit() + FORWARDING_FRAMES)
+        try:
+            return built_in(*arguments, **keywords)
+        finally:
+            sys.setrecursionlimit(sys.getrecursionlimit() - FORWARDING_FRAMES)
+
+    return disguised(forward, built_in)
+
+
+def named_as(real_type):
+    """Makes a decorator that gives a class and its methods the real names and documentation."""
+
+    def rename(stand_in):
+        stand_in.__name__ = stand_in.__qualname__ = real_type.__name__
+        stand_in.__module__, stand_in.__doc__ = real_type.__module__, real_type.__doc__
+        for name in dir(real_type):
+            if isinstance(method := getattr(stand_in, name, None), types.FunctionType):
+                setattr(stand_in, name, named_copy(method, real_type, name))
+        return stand_in
+
+    return rename
+
+
+def named_copy(method, real_type, name):
+    """Several stand-ins may share the method."""
+    real_method = getattr(real_type, name)
+    own = types.FunctionType(method.__code__, method.__globals__, closure=method.__closure__)
+    own.__name__, own.__doc__ = name, real_method.__doc__
+    is_built_in = not isinstance(real_method, types.FunctionType)
+    own.__qualname__ = f"{real_type.__name__}.{name}" if is_built_in else real_method.__qualname__
+    return own

@@ -5,16 +5,15 @@ notice. They may print in another order than real ones, so this takes a run of i
 isn't used. A library's own sets are real ones, and it may do as it likes with them.
 
 That run only vouches for a program that takes the same path, so stand-ins must pass for real.
+disguises.py sees to their names and their use of the stack.
 """
 import ast
 import builtins
 import collections.abc
 import functools
 import reprlib
-import sys
-import types
 
-from disguises import disguised
+from disguises import forwarding_to, named_as
 
 # This isn't an identifier, so none of the program's own names can hide it.
 WATCHED = "<watched>"
@@ -24,6 +23,11 @@ METHODS = ["copy", "difference", "intersection", "symmetric_difference", "union"
 COMPARISONS = ["__eq__", "__ne__", "__lt__", "__le__", "__gt__", "__ge__"]
 VIEW_METHODS = ["isdisjoint", "__dir__", "__iter__", "__len__", "__reduce_ex__", "__repr__"]
 
+DICTS = [{}, collections.OrderedDict(), collections.UserDict()]
+VIEWS = [type(view) for each in DICTS for view in (each.keys(), each.items())]
+
+# `start` fills these in.
+STAND_INS = {}  # By the real type.
 supervisor = None
 
 
@@ -36,11 +40,12 @@ def start(tree, run_supervisor):
     """Edits the tree, and returns the names that its code then needs."""
     global supervisor
     supervisor = run_supervisor
+    STAND_INS.update({set: WatchedSet, frozenset: WatchedFrozenset})
+    STAND_INS.update({view: view_stand_in(view) for view in VIEWS})
     WatchSets(postponed_hints(tree)).visit(tree)
     # A rewrite knows `sorted` by its identity, so it has to see the same one as the program.
     for function in (max, min, sorted, sum):
-        stand_in = functools.partial(call_without_order, function)
-        setattr(builtins, function.__name__, disguised(stand_in, function))
+        setattr(builtins, function.__name__, forwarding_to(function, with_items_unwatched))
     return {WATCHED: watched, "set": WatchedSet, "frozenset": WatchedFrozenset}
 
 
@@ -78,40 +83,37 @@ def real(value):
     return value._real_type(value) if isinstance(value, Watched) else value
 
 
-def call_without_order(function, /, *arguments, **keywords):
-    """With a key, ties would be left in the set's order."""
+def with_items_unwatched(function, arguments, keywords):
+    """max, min, sorted and sum don't show a set's order, unless a key leaves ties in it."""
     takes_items = len(arguments) == 1 or arguments and function.__name__ == "sum"
     if takes_items and keywords.get("key") is None:
-        arguments = real(arguments[0]), *arguments[1:]
-    sys.setrecursionlimit(sys.getrecursionlimit() + STAND_IN_FRAMES)
-    try:
-        return function(*arguments, **keywords)
-    finally:
-        sys.setrecursionlimit(sys.getrecursionlimit() - STAND_IN_FRAMES)
+        return real(arguments[0]), *arguments[1:]
+    return arguments
 
 
-# What a call through a stand-in adds to the stack, at most. A program may recurse through max.
-STAND_IN_FRAMES = 4
+def refuse_if_ordered(items):
+    if len(items) > 1:
+        supervisor.refuse(TookSetOrder)
 
 
-def named_as(real_type, stand_in):
-    """Gives a type and its methods the names and the documentation of the real ones."""
-    stand_in.__name__ = stand_in.__qualname__ = real_type.__name__
-    stand_in.__module__, stand_in.__doc__ = real_type.__module__, real_type.__doc__
-    for name in dir(real_type):
-        if isinstance(method := getattr(stand_in, name, None), types.FunctionType):
-            setattr(stand_in, name, named_copy(method, real_type, name))
-    return stand_in
+def with_methods(names, method_for):
+    """Makes a decorator that gives a class a method of each name."""
+
+    def add_methods(stand_in):
+        for name in names:
+            setattr(stand_in, name, method_for(name))
+        return stand_in
+
+    return add_methods
 
 
-def named_copy(method, real_type, name):
-    """Several stand-ins may share the method."""
-    real_method = getattr(real_type, name)
-    own = types.FunctionType(method.__code__, method.__globals__, closure=method.__closure__)
-    own.__name__, own.__doc__ = name, real_method.__doc__
-    is_built_in = not isinstance(real_method, types.FunctionType)
-    own.__qualname__ = f"{real_type.__name__}.{name}" if is_built_in else real_method.__qualname__
-    return own
+def set_operation(real_type, name):
+    operation = getattr(real_type, name)
+    return lambda *operands: watched(operation(*operands))
+
+
+def view_operation(name):
+    return lambda self, *others: watched(getattr(self._view, name)(*map(real, others)))
 
 
 class Watched:
@@ -134,11 +136,8 @@ class Watched:
         return not self & other if isinstance(other, Watched) else super().isdisjoint(other)
 
 
-def refuse_if_ordered(items):
-    if len(items) > 1:
-        supervisor.refuse(TookSetOrder)
-
-
+@named_as(set)
+@with_methods(OPERATORS + METHODS, functools.partial(set_operation, set))
 class WatchedSet(Watched, set):
     __slots__ = ()
     _real_type = set
@@ -148,22 +147,14 @@ class WatchedSet(Watched, set):
         return super().pop()
 
 
+@named_as(frozenset)
+@with_methods(OPERATORS + METHODS, functools.partial(set_operation, frozenset))
 class WatchedFrozenset(Watched, frozenset):
     __slots__ = ()
     _real_type = frozenset
 
 
-def set_operation(real_type, name):
-    operation = getattr(real_type, name)
-    return lambda *operands: watched(operation(*operands))
-
-
-for kind in (WatchedSet, WatchedFrozenset):
-    for name in OPERATORS + METHODS:
-        setattr(kind, name, set_operation(kind._real_type, name))
-    named_as(kind._real_type, kind)
-
-
+@with_methods(OPERATORS + COMPARISONS + VIEW_METHODS, view_operation)
 class WatchedView:
     """A dict's keys or items have an order, but the set that d.keys() & s makes doesn't."""
 
@@ -183,22 +174,8 @@ class WatchedView:
         return reversed(self._view)
 
 
-def view_operation(name):
-    return lambda self, *others: watched(getattr(self._view, name)(*map(real, others)))
-
-
-for name in OPERATORS + COMPARISONS + VIEW_METHODS:
-    setattr(WatchedView, name, view_operation(name))
-
-
 def view_stand_in(view):
     kinds = collections.abc.KeysView, collections.abc.ItemsView
     [kind] = [each for each in kinds if issubclass(view, each)]
-    return kind.register(named_as(view, type("", (WatchedView,), {"__slots__": ()})))
-
-
-DICTS = [{}, collections.OrderedDict(), collections.UserDict()]
-VIEWS = [type(view) for each in DICTS for view in (each.keys(), each.items())]
-STAND_INS = {set: WatchedSet, frozenset: WatchedFrozenset} | {
-    view: view_stand_in(view) for view in VIEWS
-}
+    stand_in = type("", (WatchedView,), {"__slots__": ()})
+    return kind.register(named_as(view)(stand_in))
