@@ -6,8 +6,10 @@ by a subclass that passes for the real type.
 import ast
 import operator
 
-from .operators import are_numbers, has_any, reinterpret
 from .registry import call, helper, rewrite
+from .reinterpreting import reinterpret
+from .syntax import has_any
+from .values import are_numbers
 
 
 @rewrite

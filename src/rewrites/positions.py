@@ -6,9 +6,8 @@ import re
 from array import array
 from collections import UserList, UserString, deque
 
-from interpreter import FILE_NAME
-
 from .registry import call, helper, is_call_of, rewrite
+from .values import Reindexed, is_programs_own
 
 # A sequence that the program defines keeps its items in one of these, so its positions move there.
 SEQUENCES = (
@@ -60,23 +59,6 @@ def counted_from_one(numbers):
     return made_up(range(1, numbers.stop + 1)) if isinstance(numbers, range) else numbers
 
 
-class Reindexed:
-    """Stands in for a sequence in a subscript, and translates the index."""
-
-    def __init__(self, sequence, translate):
-        self.sequence = sequence
-        self.translate = translate
-
-    def __getitem__(self, index):
-        return self.sequence[self.translate(index)]
-
-    def __setitem__(self, index, value):
-        self.sequence[self.translate(index)] = value
-
-    def __delitem__(self, index):
-        del self.sequence[self.translate(index)]
-
-
 @rewrite
 def index_from_one(node):
     match node:
@@ -125,10 +107,6 @@ def method_from_one(value, name):
         return method(*map(from_one, arguments[:1]), *arguments[1:], **keywords)
 
     return search if name in SEARCHES else edit
-
-
-def is_programs_own(method):
-    return hasattr(method, "__code__") and method.__code__.co_filename == FILE_NAME
 
 
 @helper

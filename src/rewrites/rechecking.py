@@ -6,6 +6,7 @@ from collections import defaultdict
 
 from .registry import call, helper
 from .syntax import all_written, module_of
+from .values import is_programs_object
 
 PURE_BUILTINS = {"abs", "len", "max", "min", "sum"}
 
@@ -79,10 +80,6 @@ def inert(value, avoids_objects):
     if avoids_objects and any(map(is_programs_object, [value, *gc.get_referents(value)])):
         raise TypeError("reading it may run a method that has effects")
     return value
-
-
-def is_programs_object(value):
-    return type(value).__module__ == "__main__"
 
 
 @helper

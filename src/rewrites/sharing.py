@@ -6,12 +6,12 @@ from types import BuiltinMethodType, MethodDescriptorType, MethodType
 
 from .holding import CONTAINERS, DICTS, LISTS, SETS, counts_as_held
 from .parameters import Default, convert_parameters, defaults_as_values
-from .positions import Reindexed, is_programs_own
 from .registry import call, helper, rewrite
 from .syntax import (
     EXPRESSION_SCOPES, FUNCTIONS, assign, boxed, closure_of, first_of, item, load, own_variables,
     scope_of, store,
 )
+from .values import Reindexed, is_programs_own
 
 # repeated_rows_separate reaches only these.
 SEPARABLE = (list, tuple, dict, *SETS)

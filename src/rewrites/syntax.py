@@ -72,6 +72,10 @@ def link_parents(tree):
             child.parent = parent
 
 
+def has_any(operators, kinds):
+    return any(isinstance(each, kinds) for each in operators)
+
+
 def is_type_hint(node):
     parent = getattr(node, "parent", None)
     return node in (getattr(parent, "annotation", None), getattr(parent, "returns", None))
