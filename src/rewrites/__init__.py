@@ -2,7 +2,7 @@
 import ast
 
 # These register their rewrites.
-from . import defaults, digits, operators, positions, recursion, sharing, statements
+from . import defaults, digits, in_place, operators, positions, recursion, sharing, statements
 
 from . import constants
 from .positions import made_up_text_in
@@ -27,7 +27,7 @@ EARLY_TURNS = [
     positions.for_gives_positions,  # Before index_from_one and loop_runs_once.
     positions.inclusive_slice,  # Before index_from_one.
     positions.index_from_one,  # Before those that take apart a[i] //= 2 or a[i].upper().
-    sharing.string_changes_in_place,  # Before default_is_fresh.
+    in_place.string_changes_in_place,  # Before default_is_fresh.
     sharing.call_copies,  # Before default_is_fresh.
 ]
 

@@ -1,4 +1,4 @@
-"""Misunderstandings of what's copied, what's shared and what's changed in place."""
+"""Misunderstandings of what's copied and what's shared."""
 import ast
 import copy
 from collections import Counter
@@ -7,41 +7,32 @@ from types import BuiltinMethodType, MethodDescriptorType, MethodType
 from .holding import CONTAINERS, DICTS, LISTS, SETS, counts_as_held
 from .parameters import Default, convert_parameters, defaults_as_values
 from .registry import call, helper, rewrite
-from .syntax import (
-    EXPRESSION_SCOPES, FUNCTIONS, assign, boxed, closure_of, first_of, item, load, own_variables,
-    scope_of, store,
-)
-from .values import Reindexed, is_programs_own
-
-# repeated_rows_separate reaches only these.
-SEPARABLE = (list, tuple, dict, *SETS)
+from .syntax import FUNCTIONS, assign, boxed, load, scope_of
 
 
-def copied(value, separates=False, made=None):
-    """Copies containers at every depth. Shared parts stay shared, unless it's told otherwise."""
+def copied(value, made=None):
+    """Copies containers at every depth. Parts that were one object are one new object."""
     kind, made = type(value), {} if made is None else made
-    if kind not in (SEPARABLE if separates else CONTAINERS):
+    if kind not in CONTAINERS:
         return value
     if id(value) in made:  # It's shared, or it contains itself.
         return made[id(value)]
     if kind is tuple:  # If it contains itself, copying its parts has already made it.
-        new = tuple(copied(part, separates, made) for part in value)
-        return new if separates else made.setdefault(id(value), new)
+        return made.setdefault(id(value), tuple(copied(part, made) for part in value))
     made[id(value)] = new = copied_set(value) if kind is set else value.copy()
     if kind not in SETS:
         for key, part in value.items() if kind in DICTS else enumerate(value):
             if type(part) in CONTAINERS:
-                new[key] = copied(part, separates, made)
-    return made.pop(id(value)) if separates else new
+                new[key] = copied(part, made)
+    return new
 
 
-@helper
-def with_rows_copied(value, separates=False):
-    kinds = SEPARABLE if separates else CONTAINERS
+def has_rows(value, kinds):
+    """Says whether it's one of these kinds of container, and has another inside it."""
     if type(value) not in kinds or type(value) in SETS:
-        return value
+        return False
     parts = value.values() if type(value) in DICTS else value
-    return copied(value, separates) if any(type(part) in kinds for part in parts) else value
+    return any(type(part) in kinds for part in parts)
 
 
 def copied_set(value):
@@ -162,6 +153,11 @@ COPIERS = ["copy", *(kind.__name__ for kind in LISTS + DICTS)]
 
 
 @helper
+def with_rows_copied(value):
+    return copied(value) if has_rows(value, CONTAINERS) else value
+
+
+@helper
 def copying_deeply(function):
     def convert(*arguments, **keywords):
         """list(zip(a, b)) and dict(key=row) build a container, and don't copy one."""
@@ -185,115 +181,27 @@ def repeated_rows_separate(node):
             return call(with_rows_separate, node)
 
 
+# repeated_rows_separate reaches only these.
+SEPARABLE = (list, tuple, dict, *SETS)
+
+
 @helper
 def with_rows_separate(value):
-    return with_rows_copied(value, separates=True)
+    return separated(value, {}) if has_rows(value, SEPARABLE) else value
 
 
-@rewrite
-def sorted_in_place(node):
-    match node:
-        case ast.Call(ast.Name("sorted")):
-            node.func = call(sorting_in_place, node.func)
-
-
-@helper
-def sorting_in_place(function):
-    def sort(*arguments, **keywords):
-        result = sorted(*arguments, **keywords)
-        if isinstance(items := arguments[0], list):
-            items[:] = result
-        return result
-
-    return sort if function is sorted else function
-
-
-STRING_EDITS = "capitalize lower lstrip replace rstrip strip swapcase title upper".split()
-
-
-@rewrite
-def string_changes_in_place(node):
-    """Rewrites a whole chain, such as s.strip().upper(), when it comes to the last call."""
-    if not is_string_edit(node) or is_continued(node):
-        return None
-    if isinstance(scope := scope_of(node), EXPRESSION_SCOPES):  # These restrict `:=`.
-        return None
-    methods = [node.func]
-    while is_string_edit(methods[-1].value):
-        methods.append(methods[-1].value.func)
-    match methods[-1].value:
-        case ast.Name(name):
-            for method in methods[:-1]:
-                method.value = editing_variable(name, method.value, scope)
-            return editing_variable(name, node, scope)
-        case ast.Subscript(owner, key):
-            methods[-1].value = call(item_to_edit, owner, key)
-            return call(edited_value, node)
-
-
-def is_string_edit(node):
-    match node:
-        case ast.Call(ast.Attribute(attr=method)):
-            return method in STRING_EDITS
-    return False
-
-
-def is_continued(edit):
-    following = getattr(edit.parent, "parent", None)
-    return is_string_edit(following) and following.func is edit.parent
-
-
-def editing_variable(name, edit, scope):
-    if name not in own_variables(scope):  # `:=` would make it a local.
-        return call(editing_outer, closure_of(load(name)), ast.Constant(name), load(name), edit)
-
-    # This builds (s := with_new_value(s, s.upper()), s := s[1])[0][0].
-    pair = ast.NamedExpr(store(name), call(with_new_value, load(name), edit))
-    return item(first_of(pair, ast.NamedExpr(store(name), item(load(name), 1))), 0)
-
-
-@helper
-def with_new_value(receiver, result):
-    return result, result if isinstance(receiver, str) else receiver
-
-
-@helper
-def editing_outer(closure, name, receiver, result):
-    if isinstance(receiver, str):
-        if closure.__closure__:
-            closure.__closure__[0].cell_contents = result
-        else:
-            closure.__globals__[name] = result
-    return result
-
-
-class EditedItem:
-    """Stands in for a string in a list or dict, through a chain of methods."""
-
-    def __init__(self, owner, key, value):
-        self.owner, self.key, self.value = owner, key, value
-
-    def __getattr__(self, name):
-        def edit(*arguments, **keywords):
-            # A string's bound methods word their errors differently.
-            self.value = getattr(type(self.value), name)(self.value, *arguments, **keywords)
-            self.owner[self.key] = self.value
-            return self
-
-        return edit
-
-
-@helper
-def item_to_edit(owner, key):
-    if type(owner) is Reindexed:
-        owner, key = owner.sequence, owner.translate(key)
-    value = owner[key]
-    if not (isinstance(value, str) and isinstance(owner, list | dict)):
+def separated(value, unfinished):
+    """Copies containers at every depth, and makes a new one for each place that held a part."""
+    if (kind := type(value)) not in SEPARABLE:
         return value
-    has_own_methods = is_programs_own(owner.__getitem__) or is_programs_own(owner.__setitem__)
-    return value if has_own_methods else EditedItem(owner, key, value)
-
-
-@helper
-def edited_value(result):
-    return result.value if type(result) is EditedItem else result
+    if id(value) in unfinished:  # It contains itself.
+        return unfinished[id(value)]
+    if kind is tuple:
+        return tuple(separated(part, unfinished) for part in value)
+    if kind in SETS:
+        return copied_set(value) if kind is set else value.copy()
+    unfinished[id(value)] = new = value.copy()
+    for key, part in value.items() if kind is dict else enumerate(value):
+        if type(part) in SEPARABLE:
+            new[key] = separated(part, unfinished)
+    return unfinished.pop(id(value))
