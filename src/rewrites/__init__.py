@@ -2,7 +2,10 @@
 import ast
 
 # These register their rewrites.
-from . import defaults, digits, in_place, operators, positions, recursion, sharing, statements
+from . import (
+    assignments, branches, defaults, digits, in_place, loops, operators, positions, recursion,
+    sharing,
+)
 
 from . import constants
 from .positions import made_up_text_in
@@ -15,12 +18,12 @@ __all__ = ["HELPERS", "made_up_text_in", "misread"]
 # this order, before any other. Most are here because a later one takes apart what they look for.
 EARLY_TURNS = [
     # These three settle what the program's blocks, expressions and names are.
-    statements.next_line_in_loop,
+    loops.next_line_in_loop,
     operators.left_to_right,
-    statements.local_changes_global,
-    statements.while_stops_at_once,  # It needs the tests and the statements as they're written.
-    statements.swap_in_sequence,  # Before assignment_copies.
-    statements.else_always_runs,  # Before every_true_branch.
+    assignments.local_changes_global,
+    loops.while_stops_at_once,  # It needs the tests and the statements as they're written.
+    assignments.swap_in_sequence,  # Before assignment_copies.
+    branches.else_always_runs,  # Before every_true_branch.
     operators.plus_equals_replaces,  # Before digits_are_numbers.
     sharing.repeated_rows_separate,  # Before digits_are_numbers.
     positions.range_from_one,  # Before inclusive_range.

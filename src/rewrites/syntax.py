@@ -66,6 +66,14 @@ def assign(name, value):
     return uncounted(ast.Assign([store(name)], value))
 
 
+def when(test, *body):
+    return uncounted(ast.If(test, list(body), []))
+
+
+def negated(test):
+    return ast.UnaryOp(ast.Not(), test)
+
+
 def link_parents(tree):
     for parent in ast.walk(tree):
         for child in ast.iter_child_nodes(parent):

@@ -1,86 +1,12 @@
-"""Misunderstandings of branches, loops, assignments and scope."""
+"""Misunderstandings of when a loop ends, and of what's inside it."""
 import ast
-import inspect
 import itertools
 import re
 
+from .flags import flag, set_flag, setting_flag
 from .rechecking import harmless_test
 from .registry import call, helper, rewrite
-from .syntax import (
-    FUNCTIONS, LOOPS, SCOPES, loop_around, module_of, scope_of, start_with, uncounted, written,
-)
-
-
-def when(test, *body):
-    return uncounted(ast.If(test, list(body), []))
-
-
-def negated(test):
-    return ast.UnaryOp(ast.Not(), test)
-
-
-# A flag belongs to one call, as a local would, but locals() and an Enum can't see it. It's always
-# set before it's read, so it doesn't matter that a later call may get the same id.
-FLAGS = {}
-
-
-def set_flag(name, value):
-    return uncounted(ast.Expr(setting_flag(name, value)))
-
-
-def setting_flag(name, value):
-    """Returns an expression that has the flag's new value."""
-    return call(write_flag, ast.Constant(name), ast.Constant(value))
-
-
-def flag(name):
-    return call(read_flag, ast.Constant(name))
-
-
-@helper
-def write_flag(name, value):
-    FLAGS[id(inspect.currentframe().f_back), name] = value
-    return value
-
-
-@helper
-def read_flag(name):
-    return FLAGS[id(inspect.currentframe().f_back), name]
-
-
-@rewrite
-def every_true_branch(node):
-    if not isinstance(node, ast.If) or is_elif(node) or not any(map(is_elif, node.orelse[:1])):
-        return None
-    matched = f"matched on line {node.lineno}"
-    statements = [set_flag(matched, False)]
-    while True:
-        statements.append(when(node.test, set_flag(matched, True), *node.body))
-        if not node.orelse:
-            return statements
-        if not is_elif(node.orelse[0]):
-            return [*statements, when(negated(flag(matched)), *node.orelse)]
-        node = node.orelse[0]
-
-
-def is_elif(node):
-    """An `if` inside an `else` has the same tree as an `elif`, but it's indented."""
-    return (
-        isinstance(node, ast.If)
-        and isinstance(node.parent, ast.If)
-        and node.col_offset == node.parent.col_offset
-    )
-
-
-@rewrite
-def else_always_runs(node):
-    if not isinstance(node, ast.If) or is_elif(node):
-        return None
-    last = node
-    while any(map(is_elif, last.orelse[:1])):
-        last = last.orelse[0]
-    otherwise, last.orelse = last.orelse, []
-    return [node, *otherwise]
+from .syntax import LOOPS, SCOPES, loop_around, module_of, negated, uncounted, when
 
 
 @rewrite
@@ -213,47 +139,3 @@ def are_joined(first, second):
 
 def has_block(statement):
     return hasattr(statement, "body") or isinstance(statement, ast.Match)
-
-
-@rewrite
-def swap_in_sequence(node):
-    match node:
-        case ast.Assign([ast.Tuple() | ast.List() as left], ast.Tuple() | ast.List() as right):
-            targets, values = left.elts, right.elts
-            has_star = any(isinstance(part, ast.Starred) for part in targets + values)
-            if len(targets) == len(values) and not has_star:
-                steps = [written(ast.Assign([each], value)) for each, value in zip(targets, values)]
-                return [*steps[:1], *map(uncounted, steps[1:])]
-
-
-@rewrite
-def local_changes_global(node):
-    if not isinstance(node, ast.Module):
-        return
-    declarations = [each.names for each in ast.walk(node) if isinstance(each, ast.Global)]
-    global_names = assigned_names(node).union(*declarations)
-    functions = [each for each in ast.walk(node) if isinstance(each, FUNCTIONS)]
-    for function in functions:
-        if names := (assigned_names(function) & global_names) - declared_names(function):
-            start_with(function, [uncounted(ast.Global(sorted(names)))])
-
-
-def assigned_names(scope):
-    return {
-        node.id
-        for node in ast.walk(scope)
-        if isinstance(node, ast.Name) and isinstance(node.ctx, ast.Store)
-        if scope_of(node) is scope
-    }
-
-
-def declared_names(function):
-    """Returns the names that a function plainly marks as not being global."""
-    names = set()
-    for node in ast.walk(function):
-        match node:
-            case ast.arg(name) | ast.AnnAssign(ast.Name(name)) if scope_of(node) is function:
-                names.add(name)
-            case ast.Nonlocal(listed):
-                names.update(listed)
-    return names
