@@ -16,6 +16,7 @@ import types
 import warnings
 
 from disguises import disguised
+from node_facts import is_uncounted
 
 FILE_NAME = "<program>"
 MAX_MEMORY_BYTES = 512 << 20
@@ -56,7 +57,6 @@ def parse(source):
     warnings.simplefilter("ignore")
     compile(source, FILE_NAME, "exec")  # Only this finds a misplaced `break` or `return`.
     tree = ast.parse(source, FILE_NAME)
-    tree.source = source
     for node in ast.walk(tree):
         for module in imported_modules(node):
             if module.partition(".")[0] not in PURE_MODULES:
@@ -95,7 +95,7 @@ class CountSteps(ast.NodeTransformer):
 
     def visit(self, node):
         self.generic_visit(node)
-        if getattr(node, "is_uncounted", False):
+        if is_uncounted(node):
             return node
         step = ast.Call(ast.Name(STEP, ast.Load()), [], [])
         match node:

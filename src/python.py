@@ -48,9 +48,9 @@ def output_of(source, cause, step_limit, watches_sets):
     tree = interpreter.parse(source)
     match cause:
         case Cause.single(only):
-            tree = rewrites.misread(tree, only)
+            tree = rewrites.misread(tree, source, only)
         case Cause.pair(earlier, later):
-            tree = rewrites.misread(tree, earlier, later)
+            tree = rewrites.misread(tree, source, earlier, later)
     stand_ins = set_watch.start(tree, supervisor) if watches_sets else {}
     return interpreter.run(tree, rewrites.HELPERS | stand_ins, supervisor)
 

@@ -1,5 +1,11 @@
-"""Rewrites a program as a mistaken student would understand it."""
+"""Rewrites a program as a mistaken student would understand it.
+
+The files that are imported just below have the rewrites, and the others have tools for them. Read
+node_facts.py before you add a rewrite, since it says what to mark on the nodes that you build.
+"""
 import ast
+
+from node_facts import all_written, hand_on_constant, is_written, link_parents, set_source
 
 # These register their rewrites.
 from . import (
@@ -10,7 +16,7 @@ from . import (
 from . import constants
 from .positions import made_up_text_in
 from .registry import HELPERS, REWRITES
-from .syntax import all_written, is_type_hint, is_written, link_parents
+from .syntax import is_type_hint
 
 __all__ = ["HELPERS", "made_up_text_in", "misread"]
 
@@ -35,8 +41,9 @@ EARLY_TURNS = [
 ]
 
 
-def misread(tree, *misunderstandings):
+def misread(tree, source, *misunderstandings):
     """Applies them throughout the tree, whose code then needs HELPERS to run."""
+    set_source(tree, source)
     transform(all_written(tree), constants.note)
     for rewrite in sorted((REWRITES[name] for name in misunderstandings), key=turn_of):
         transform(tree, lambda node: is_written(node) and rewrite(node))
@@ -59,7 +66,7 @@ def transform(tree, change):
             self.generic_visit(node)
             if not (result := change(node)):
                 return node
-            constants.hand_on(node, result)
+            hand_on_constant(node, result)
             for replacement in result if isinstance(result, list) else [result]:
                 if not hasattr(replacement, "lineno"):
                     ast.copy_location(replacement, node)

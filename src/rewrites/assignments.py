@@ -1,8 +1,10 @@
 """Misunderstandings of what an assignment sets, and when."""
 import ast
 
+from node_facts import uncounted, written
+
 from .registry import rewrite
-from .syntax import FUNCTIONS, own_variables, scope_of, start_with, uncounted, written
+from .syntax import FUNCTIONS, own_variables, scope_of, start_with
 
 
 @rewrite

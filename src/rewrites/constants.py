@@ -5,6 +5,8 @@
 import ast
 import dis
 
+from node_facts import constant_of, set_constant
+
 from .registry import HELPERS
 
 FOLDABLE = ast.BinOp | ast.Subscript
@@ -13,18 +15,13 @@ PARTS = FOLDABLE | ast.Constant | ast.UnaryOp | ast.Tuple | ast.operator | ast.u
 
 def note(node):
     if constant := folded(node):
-        node.constant = constant
-
-
-def hand_on(node, replacement):
-    if hasattr(node, "constant"):
-        replacement.constant = vars(node).pop("constant")
+        set_constant(node, constant)
 
 
 def restored(node):
     """This has to wait for both rewrites of a pair, since a constant gives neither any work."""
-    if hasattr(node, "constant") and hides(node, node.constant):
-        return node.constant
+    if (constant := constant_of(node)) and hides(node, constant):
+        return constant
 
 
 def folded(node):

@@ -8,6 +8,7 @@ import inspect
 from collections import defaultdict
 
 from interpreter import ProgramFault
+from node_facts import class_variable_of, set_class_variable
 
 from .parameters import Default, convert_parameters, defaults_as_values
 from .registry import call, helper, reference, rewrite
@@ -19,7 +20,7 @@ def default_is_fresh(node):
     match node:
         case ast.Name(name, ast.Load()) if is_read_by_methods_default(node):
             reading = ast.Call(load(reader_name(name)), [], [])
-            reading.class_variable = name
+            set_class_variable(reading, name)
             return reading
         case ast.ClassDef():
             node.decorator_list.insert(0, call(finishing_class, place_of(node)))
@@ -41,7 +42,7 @@ def deferred(default, function):
         raise ProgramFault("has a default that can't be worked out in a call", default.lineno)
     closure, scope = closure_of(default), scope_of(function)
     if isinstance(scope, ast.ClassDef):
-        for name in {node.class_variable for node in nodes if hasattr(node, "class_variable")}:
+        for name in set(filter(None, map(class_variable_of, nodes))):
             real_name, outer = ast.Constant(mangled(name, scope)), closure_of(load(name))
             closure.args.args.append(ast.arg(reader_name(name)))
             closure.args.defaults.append(call(class_reader, place_of(scope), real_name, outer))

@@ -2,8 +2,9 @@
 import ast
 import inspect
 
+from node_facts import uncounted
+
 from .registry import call, helper
-from .syntax import uncounted
 
 # A flag belongs to one call, as a local would, but locals() and an Enum can't see it. It's always
 # set before it's read, so it doesn't matter that a later call may get the same id.

@@ -3,10 +3,12 @@ import ast
 import itertools
 import re
 
+from node_facts import source_of, uncounted
+
 from .flags import flag, set_flag, setting_flag
 from .rechecking import harmless_test
 from .registry import call, helper, rewrite
-from .syntax import LOOPS, SCOPES, loop_around, module_of, negated, uncounted, when
+from .syntax import LOOPS, SCOPES, loop_around, module_of, negated, when
 
 
 @rewrite
@@ -134,7 +136,8 @@ def are_joined(first, second):
         lineno=first.end_lineno, col_offset=first.end_col_offset,
         end_lineno=second.lineno, end_col_offset=second.col_offset,
     )
-    return re.fullmatch(r"([; \t\f]|\\\n)*", ast.get_source_segment(module_of(first).source, gap))
+    between = ast.get_source_segment(source_of(module_of(first)), gap)
+    return re.fullmatch(r"([; \t\f]|\\\n)*", between)
 
 
 def has_block(statement):

@@ -2,9 +2,11 @@
 import ast
 import contextlib
 
+from node_facts import is_written, written
+
 from .registry import call, helper, rewrite
 from .reinterpreting import reinterpret
-from .syntax import has_any, is_written, written
+from .syntax import has_any
 from .values import are_numbers
 
 

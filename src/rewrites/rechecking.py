@@ -4,8 +4,10 @@ import functools
 import gc
 from collections import defaultdict
 
+from node_facts import all_written
+
 from .registry import call, helper
-from .syntax import all_written, module_of
+from .syntax import module_of
 from .values import is_programs_object
 
 PURE_BUILTINS = {"abs", "len", "max", "min", "sum"}

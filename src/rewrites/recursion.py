@@ -8,8 +8,10 @@ import functools
 import inspect
 import sys
 
+from node_facts import uncounted
+
 from .registry import call, helper, reference, rewrite
-from .syntax import scope_of, start_of, uncounted
+from .syntax import scope_of, start_of
 
 
 @rewrite

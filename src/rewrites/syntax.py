@@ -5,6 +5,8 @@ A rewrite adds no variable, since that would show in locals() and could keep an 
 import ast
 import functools
 
+from node_facts import uncounted
+
 EXPRESSION_SCOPES = ast.Lambda | ast.ListComp | ast.SetComp | ast.DictComp | ast.GeneratorExp
 FUNCTIONS = ast.FunctionDef | ast.AsyncFunctionDef
 LOOPS = ast.For | ast.AsyncFor | ast.While
@@ -40,28 +42,6 @@ def closure_of(expression):
     return uncounted(ast.Lambda(ast.arguments([], [], None, [], [], None, []), expression))
 
 
-def uncounted(node):
-    """Marks a rewrite's own bookkeeping, which mustn't use up the program's steps."""
-    node.is_uncounted = True
-    return node
-
-
-def written(node):
-    """Marks a node as the program's own, or as standing for one, so that it can be misread."""
-    node.is_written = True
-    return node
-
-
-def all_written(tree):
-    for node in ast.walk(tree):
-        written(node)
-    return tree
-
-
-def is_written(node):
-    return hasattr(node, "is_written")
-
-
 def assign(name, value):
     return uncounted(ast.Assign([store(name)], value))
 
@@ -72,12 +52,6 @@ def when(test, *body):
 
 def negated(test):
     return ast.UnaryOp(ast.Not(), test)
-
-
-def link_parents(tree):
-    for parent in ast.walk(tree):
-        for child in ast.iter_child_nodes(parent):
-            child.parent = parent
 
 
 def has_any(operators, kinds):
