@@ -1,12 +1,15 @@
 # Wrong Answers With Reasons
 
-Builds a multiple-choice question on what a short Python program prints. It rewrites the program as
-students with each of 35 misunderstandings would read it, runs the variants under a step limit, and
-picks the wrong answers that best tell those students apart.
+This command is for exam setters who need believable wrong answers to the question "What does this
+program print?" You give it a short Python program. It rewrites the program as students with each of
+35 misunderstandings would read it, and runs those variants under a step limit. It then picks the
+wrong answers that best tell those students apart, and prints the question, the key and an
+explanation for each option.
 
 ## Running it
 Build it with `stet build`, which needs CPython 3.11 or later, with ctypes, and a C compiler. That
-writes tmp/main, and the folder tmp/main.foreign, which has to stay beside it.
+writes tmp/main, and the folder tmp/main.foreign, which has to stay beside it. Then give it a
+program:
 
 ```
 $ tmp/main examples/scores.py
@@ -47,12 +50,12 @@ wrong-answers: question rejected: it needs 4 distinct wrong answers, and has 3
 
 | Option | Default | Meaning |
 |-|-|-|
-| `--options N` | 5 | How many options, counting the right one |
-| `--pairs` | off | Fills any empty places from students who hold two misunderstandings |
-| `--one-line` | off | Shows each option on one line, with spaces for its line breaks |
-| `--steps N` | 100000 | How many steps the program and each variant may take |
-| `--seed N` | 0 | Shuffles the options. The same program and seed give the same order |
-| `--language en\|ko` | en | English or Korean, for the question and its explanations |
+| `--options N` | 5 | It sets how many options there are, counting the right one. |
+| `--pairs` | off | It fills any empty places from students who hold two misunderstandings. |
+| `--one-line` | off | It shows each option on one line, with spaces for its line breaks. |
+| `--steps N` | 100000 | It sets how many steps the program and each variant may take. |
+| `--seed N` | 0 | It shuffles the options. The same program and seed give the same order. |
+| `--language en\|ko` | en | It puts the question and its explanations in English or Korean. |
 
 Give `-` as the program to read standard input. The exit code is 1 for a rejected question, 2 for a
 bad command line or a file that can't be read, and 3 if the output was lost. NOTES.md says which
@@ -66,6 +69,14 @@ counted, and adds no cause to another option. A rejection lists it as too long.
 A program's text can't settle what `id` gives, so a program that calls it is rejected, even for
 `id(a) == id(b)`, and a variant that calls it gives no answer. **Write `a is b` instead.** Other
 ways of seeing an address, such as comparing two objects' `hash` or `repr`, aren't caught.
+
+## What to check by hand
+Each misunderstanding has a limited reach, which NOTES.md gives. **A program that goes beyond that
+reach can get an option that's only partly misread,** which no student would write.
+
+No two options look the same, but the command knows nothing of your font. It ignores the amount of
+white space, invisible characters, Unicode forms, the order in a set and a short list of lookalikes
+such as O and 0. Private and unassigned characters count as one.
 
 A key that turns on `is` between equal constants, or on the order in which `__del__` runs at exit,
 is accepted. It's this Python's key, and another Python may print something else.
@@ -118,14 +129,9 @@ These ways round the rule remain, so check for them yourself:
 - Choosing what to run by the inner workings of a set or a dict's view, such as `set.__bases__`,
   `type(s.union)` or `frozenset(f) is f`. The check uses stand-ins, which differ there.
 
-## The misunderstandings
-Each has a limited reach, which NOTES.md gives. **A program that goes beyond that reach can get an
-option that's only partly misread,** which no student would write, so check its options by hand.
-
-src/misunderstandings.stet names and explains them all. To add one, list it there, write a rewrite of
-the same name in src/rewrites/, give it a test in src/misunderstandings.tests, and say in
-src/forms.tests how its student reads the code that it's about. If its rewrite has to go before
-another in a pair, list it in `EARLY_TURNS` in `src/rewrites/__init__.py`.
+A printed set is known only by its text, so another order of it can sometimes count as a different
+answer. A set of objects that print as `kim: 70` is taken for a dict. A set with strings such as
+`'}'` in it can be missed, if a stray brace and a stray quote both come before it.
 
 ## What's proved
 The proofs cover the Stet code, whatever Python answers. They stop where Python is asked to run a
@@ -134,7 +140,7 @@ program, so they don't show that it applies the misunderstanding or the step lim
 Nor do they show that every usable answer is kept. It's only tested that a program or an answer is
 turned away just for a good reason, such as an error or being over the limit on length.
 
-Of the runs (src/trials.stet):
+These are proved of the runs (src/trials.stet):
 - Every answer comes from a run of the program in the file, and every run is given the step limit.
 - The right answer is what Python printed for the program as it's written. Each wrong answer is what
   it printed under the misunderstanding, or the pair, that's given as its cause.
@@ -152,7 +158,8 @@ Of the runs (src/trials.stet):
 - Then every pair that qualifies is run, and no other gives an answer. Which ones qualify, and their
   order, are only tested.
 
-Of the options, which are chosen from the answers that were kept (src/questions.stet):
+These are proved of the options, which are chosen from the answers that were kept
+(src/questions.stet):
 - Exactly one option is the program's own output, and the key is that option.
 - No two options look the same as the sheet shows them. What "look the same" means is only tested.
 - No wrong option is over the limit on length.
@@ -164,7 +171,7 @@ Of the options, which are chosen from the answers that were kept (src/questions.
 - There are as many options as were asked for, unless too few distinct wrong answers were kept. Then
   the question is rejected.
 
-Of the sheet (src/sheets.stet, src/answers.stet and src/main.stet):
+These are proved of the sheet (src/sheets.stet, src/answers.stet and src/main.stet):
 - Each option stands beside a number of its own, and the key gives the right option's number.
 - Each explanation has its option's number. The key's says that it's correct, and any other gives
   the names and the wordings of each of that option's misunderstandings or pairs.
@@ -180,38 +187,25 @@ Of the sheet (src/sheets.stet, src/answers.stet and src/main.stet):
   sheet was written, with 3 if writing it failed, and with 1 for a rejection.
 
 ## What's only tested, or checked as it runs
-- All the Python is only tested.
-  - Each rewrite is run on drawn programs (src/rewrites.tests). It has to print what plain Python
-    prints for the student's own reading, and to leave alone a program without its construct. The
-    programs come from the forms in src/forms.tests, with fixed seeds, so they have no other Python.
-  - Each also has cases worked out by hand. Which containers an assignment or a call copies is
-    tested on many ways of coming by one and of handing it on, and the shape of a copy on drawn
-    webs of containers (src/sharing.tests). A fresh default is tried in each kind of function and
-    of scope (src/defaults.tests), chains of string methods on each kind of variable and item
-    (src/string_edits.tests), and a base case in each kind of recursion (src/recursion.tests). A
-    number that's worked out from digits is compared with Python's own in many uses
-    (src/digits.tests).
-  - Each of the 590 pairs is run on four drawn programs that both its members misread. Pairs whose
-    rewrites meet in one piece of code also have cases worked out by hand (src/pairs.tests).
-  - Every rewrite is run on code that it handles but mustn't disturb, such as constants, sets and a
-    class's own methods (src/bystanders.tests).
-  - The watch on sets is tried on many ways of making one and of taking its items, on the library
-    calls that a search finds to show its order, and on the uses that are allowed
-    (src/set_watch.tests). Built-in functions, sets and a dict's views are looked at in many ways,
-    and have to look the same with the watch as without.
-  - The key is compared with plain Python, on five programs and on drawn ones that leave objects to
-    be freed at the end. The limits are tried on runaway programs, and on ones that catch errors.
-- Nothing but a reader checks that an explanation's words fit its rewrite, in either language.
-- What "look the same" means (src/answers.stet) is tested. It ignores the amount of white space,
-  invisible characters, Unicode forms, the order in a set and a short list of lookalikes such as O
-  and 0. Private and unassigned characters count as one. It knows nothing of your font. Sets and
-  dicts are tried among drawn brackets, quotes and colons. It has only the text to go by, so it
-  takes a set of objects that print as `kim: 70` for a dict, and can miss a set with strings such as
-  `'}'` in it, if a stray brace and a stray quote both come before it.
-- The wording of a rejection is tested. So are counting an answer's characters, and reading the
-  command line and the file.
-- Sheets for drawn outputs are read back as a student and a marker would (src/main.tests), with and
-  without `--one-line`. With `--pairs`, the choice of answers is compared with a plain model's. So
-  is the joining of lines (src/answers.tests).
+- All the Python is only tested: the rewrites, the limits on a run and the watch on sets. Each
+  rewrite, and each of the 590 pairs, is run on drawn programs, and has to print what plain Python
+  prints for the student's own reading. Each rewrite also has cases that were worked out by hand.
+- What "look the same" means, counting an answer's characters, the wording of a rejection, and
+  reading the command line and the file are only tested.
+- Whole sheets are compared with expected ones, and their keys with what plain Python prints.
 - That a program prints the same thing every time is checked on each run, by running it again. That
   can miss an output that only rarely changes.
+- Nothing but a reader checks that an explanation's words fit its rewrite, in either language.
+
+## Changing it
+`stet prove --thorough` proves the claims, and `stet test --thorough --scripts` runs all the tests.
+A test runs Python through the helpers in src/running.tests, and the tests of whole questions are in
+src/main.tests and src/end_to_end/.
+
+src/misunderstandings.stet names and explains all the misunderstandings. To add one:
+1. List it there.
+2. Write a rewrite of the same name in src/rewrites/. src/node_facts.py says what to mark on the
+   code that it builds. If it has to go before another in a pair, list it in `EARLY_TURNS` in
+   `src/rewrites/__init__.py`.
+3. Give it a test in src/misunderstandings.tests, and say in src/forms.tests how its student reads
+   the code that it's about.
