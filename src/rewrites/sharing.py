@@ -27,12 +27,13 @@ def copied(value, made=None):
     return new
 
 
-def has_rows(value, kinds):
-    """Says whether it's one of these kinds of container, and has another inside it."""
+@helper
+def with_rows_copied(value, kinds=CONTAINERS, copy_of=copied):
+    """Copies one of these kinds of container, if it has another inside it."""
     if type(value) not in kinds or type(value) in SETS:
-        return False
+        return value
     parts = value.values() if type(value) in DICTS else value
-    return any(type(part) in kinds for part in parts)
+    return copy_of(value) if any(type(part) in kinds for part in parts) else value
 
 
 def copied_set(value):
@@ -153,11 +154,6 @@ COPIERS = ["copy", *(kind.__name__ for kind in LISTS + DICTS)]
 
 
 @helper
-def with_rows_copied(value):
-    return copied(value) if has_rows(value, CONTAINERS) else value
-
-
-@helper
 def copying_deeply(function):
     def convert(*arguments, **keywords):
         """list(zip(a, b)) and dict(key=row) build a container, and don't copy one."""
@@ -187,12 +183,13 @@ SEPARABLE = (list, tuple, dict, *SETS)
 
 @helper
 def with_rows_separate(value):
-    return separated(value, {}) if has_rows(value, SEPARABLE) else value
+    return with_rows_copied(value, SEPARABLE, separated)
 
 
-def separated(value, unfinished):
+def separated(value, unfinished=None):
     """Copies containers at every depth, and makes a new one for each place that held a part."""
-    if (kind := type(value)) not in SEPARABLE:
+    kind, unfinished = type(value), {} if unfinished is None else unfinished
+    if kind not in SEPARABLE:
         return value
     if id(value) in unfinished:  # It contains itself.
         return unfinished[id(value)]
